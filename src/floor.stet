@@ -1,0 +1,70 @@
+// The convex outline of the pit's floor, and the places on it where a road can start.
+import math { pi, tau }
+import ./geometry { Point, Segment }
+
+// The corners run anticlockwise, from the first one that was given.
+pub type Floor { pub readonly corners: List<Point> }
+
+pub type FloorError = no_area | not_convex(Point) | crosses_itself
+
+// A place on the outline: a fraction of the way along one of its edges.
+pub data Place { edge: Int, fraction: F64 }
+
+// Corners in a straight line may seem to turn by this many radians, through rounding alone.
+const straight = 1e-6
+
+pub fn Floor.new(outline: [Point]) -> Floor {
+  var corners = geometry.distinct_corners(outline)
+  if corners.size < 3 { fail FloorError.no_area }
+  area = geometry.signed_area(corners)
+  if area == 0.0 { fail FloorError.no_area }
+  if area < 0.0 { corners[1..].reverse() }
+
+  edges = geometry.edges(corners)
+  var total_turn = 0.0
+  for i, edge in edges {
+    turn = edge.direction().angle_to(edges[(i + 1) % edges.size].direction())
+    if not (-straight <= turn < pi - straight) { fail FloorError.not_convex(edge.to) }
+    total_turn += turn
+  }
+
+  // A star turns the same way at every corner, but goes round more than once.
+  if total_turn > tau + pi { fail FloorError.crosses_itself }
+  Floor { corners }
+}
+
+pub fn Floor.edges(self) -> List<Segment> { geometry.edges(@corners) }
+
+pub fn Floor.perimeter(self) -> F64 { @edges().sum(edge => edge.length()) }
+
+pub fn Floor.point_at(self, place: Place) -> Point { @edges()[place.edge].at(place.fraction) }
+
+// Returns the centre of the floor's area.
+pub fn Floor.centre(self) -> Point {
+  first = @corners[0]
+  var moment = Point(0.0, 0.0)
+  for edge in @edges() {
+    moment += (edge.at(0.5) - first) * (edge.side_of(first) / 3.0)
+  }
+
+  first + moment / geometry.signed_area(@corners)
+}
+
+// Returns places at equal distances round the outline, anticlockwise from its first corner.
+pub fn Floor.spaced_places(self, count: Size) -> List<Place> {
+  claim result.size == count
+
+  edges = @edges()
+  gap = @perimeter() / F64(count)
+  List.filled_by(count, i => place_along(edges, gap * F64(i)))
+}
+
+fn place_along(edges: [Segment], distance: F64) -> Place {
+  var left = distance
+  for i, edge in edges {
+    if left < edge.length() { return Place { edge: i, fraction: left / edge.length() } }
+    left -= edge.length()
+  }
+
+  panic("the distance is less than the perimeter")
+}

@@ -1,0 +1,25 @@
+import ./shapes { polygon, square }
+
+test "an outline may run either way, and have corners in a straight line" {
+  expect Floor(polygon([(-5, -5), (-5, 5), (5, 5), (5, -5)])).corners == square(5)
+  expect Floor(polygon([(0, 0), (2, 0), (4, 0), (0, 3)])).perimeter() == 12.0
+}
+
+test "an outline that isn't convex is refused" {
+  expect Floor([]) fails :no_area
+  expect Floor(polygon([(0, 0), (1, 1), (2, 2)])) fails :no_area
+  expect Floor(polygon([(0, 0), (4, 0), (1, 1), (0, 4)])) fails :not_convex(_)
+  expect Floor(polygon([(0, 0), (8, 0), (4, 0), (0, 4)])) fails :not_convex(_)
+  expect Floor(polygon([(0, 10), (-6, -8), (10, 3), (-10, 3), (6, -8)])) fails :crosses_itself
+}
+
+test "extra corners on one side don't move the centre" {
+  floor = Floor(polygon([(0, 0), (1, 0), (2, 0), (6, 0), (6, 6), (0, 6)]))
+  expect floor.centre() == Point(3.0, 3.0)
+}
+
+test "places are evenly spaced round the outline" {
+  floor = Floor(polygon([(0, 0), (30, 0), (30, 10), (0, 10)]))
+  expect floor.spaced_places(4).map(place => floor.point_at(place))
+    == polygon([(0, 0), (20, 0), (30, 10), (10, 10)])
+}

@@ -1,0 +1,91 @@
+// Points, segments and polygons on the map. Lengths are in metres, x runs east and y runs north.
+
+pub data Point { x: F64, y: F64 }
+pub Point is vector
+
+pub fn Point.new(x: F64, y: F64) -> Point { Point { x, y } }
+
+pub fn Point.dot(self, other: Point) -> F64 { @x * other.x + @y * other.y }
+
+// This is positive if `other` points to the left of self.
+pub fn Point.cross(self, other: Point) -> F64 { @x * other.y - @y * other.x }
+
+pub fn Point.length(self) -> F64 { @dot(self).sqrt() }
+
+pub fn Point.distance_to(self, other: Point) -> F64 { (other - self).length() }
+
+// Angles are in radians, and anticlockwise.
+pub fn Point.angle_to(self, other: Point) -> F64 { @cross(other).atan2(@dot(other)) }
+
+pub fn Point.turned(self, angle: F64) -> Point {
+  Point(@x * angle.cos() - @y * angle.sin(), @x * angle.sin() + @y * angle.cos())
+}
+
+pub fn Point.label(self) -> Text { "E {@x.to_fixed(1)}, N {@y.to_fixed(1)}" }
+
+pub data Segment { from: Point, to: Point }
+
+pub fn Segment.new(from: Point, to: Point) -> Segment { Segment { from, to } }
+
+pub fn Segment.direction(self) -> Point { @to - @from }
+
+pub fn Segment.length(self) -> F64 { @direction().length() }
+
+pub fn Segment.at(self, fraction: F64) -> Point { @from + @direction() * fraction }
+
+pub fn Segment.nearest_to(self, point: Point) -> Point {
+  along = @direction()
+  if along.dot(along) == 0.0 { return @from }
+  @at(((point - @from).dot(along) / along.dot(along)).clamp(0.0, 1.0))
+}
+
+pub fn Segment.distance_to(self, point: Point) -> F64 { @nearest_to(point).distance_to(point) }
+
+// This is positive to the left of the segment's line, and negative to the right.
+pub fn Segment.side_of(self, point: Point) -> F64 { @direction().cross(point - @from) }
+
+// Returns where two segments pass through each other. Segments that only touch don't cross.
+pub fn Segment.crossing(self, other: Segment) -> Point? {
+  (start, end) = (other.side_of(@from), other.side_of(@to))
+  if start * end >= 0.0 or @side_of(other.from) * @side_of(other.to) >= 0.0 { return none }
+  @at(start / (start - end))
+}
+
+pub fn edges(polygon: [Point]) -> List<Segment> {
+  List.filled_by(polygon.size, i => Segment(polygon[i], polygon[(i + 1) % polygon.size]))
+}
+
+// This is positive if the corners run anticlockwise.
+pub fn signed_area(polygon: [Point]) -> F64 {
+  edges(polygon).sum(edge => edge.side_of(polygon[0])) / 2.0
+}
+
+pub fn encloses(outline: [Segment], point: Point) -> Bool {
+  crossings_to_east = outline.count(edge => {
+    is_rising = edge.to.y > point.y
+    (edge.from.y > point.y) != is_rising and (edge.side_of(point) > 0.0) == is_rising
+  })
+
+  crossings_to_east % 2 == 1
+}
+
+// Drops each corner that's within a millimetre of the last, as when a survey closes an outline by
+// repeating its first point.
+pub fn distinct_corners(polygon: [Point]) -> List<Point> {
+  var corners = List<Point>()
+  for point in polygon {
+    if corners.last() is some(last) and last.distance_to(point) < 0.001 { continue }
+    corners.push(point)
+  }
+
+  while corners.size > 1 and corners[corners.size - 1].distance_to(corners[0]) < 0.001 {
+    _ = corners.pop()
+  }
+
+  corners
+}
+
+// Returns how many equal pieces a length must be cut into, for none to be longer than `longest`.
+pub fn piece_count(length: F64, longest: F64) -> Int {
+  (length / longest).ceil().to_int() else panic("a length is finite, and a piece isn't empty")
+}
