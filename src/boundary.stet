@@ -1,0 +1,78 @@
+// The property line, and the margin inside it that the rim has to keep out of.
+import ./geometry { Point, Segment }
+import ./units { Millimetres, millimetres }
+
+// The line needn't be convex.
+pub type Boundary { pub readonly edges: List<Segment>, pub readonly margin: Millimetres }
+
+pub type BoundaryError = no_area | crosses_itself(Point)
+
+// A point, and how far inside the property line it is. The clearance is negative outside.
+pub data Approach { point: Point, clearance: Millimetres }
+
+// How a rim fits the property. The breaches are the stretches of the rim that cross the margin.
+pub data Fit { tightest: Approach, breaches: List<Segment> }
+
+pub fn Fit.is_clear(self) -> Bool { @breaches.is_empty() }
+
+pub fn Boundary.new(outline: [Point], margin: Millimetres) -> Boundary {
+  corners = geometry.distinct_corners(outline)
+  edges = geometry.edges(corners)
+  for i, edge in edges {
+    for earlier in edges[..i] {
+      if edge.crossing(earlier) is some(point) { fail BoundaryError.crosses_itself(point) }
+    }
+  }
+
+  if geometry.signed_area(corners) == 0.0 { fail BoundaryError.no_area }
+  Boundary { edges, margin }
+}
+
+pub fn Boundary.corners(self) -> List<Point> { @edges.map(edge => edge.from) }
+
+// Even with no margin, the rim may not touch the line.
+fn Boundary.allows(self, clearance: Millimetres) -> Bool { clearance >= max(@margin, 1) }
+
+// Finds where a stretch of the rim comes closest to the line. Its ends aren't enough, since a
+// corner of the property may point at its middle.
+fn Boundary.approach(self, stretch: Segment) -> Approach {
+  var point = stretch.from, distance = F64.infinity()
+  for edge in @edges {
+    crossing = stretch.crossing(edge) else stretch.from
+    for candidate in [stretch.from, stretch.to, stretch.nearest_to(edge.from), crossing] {
+      gap = edge.distance_to(candidate)
+      if gap < distance { (point, distance) = (candidate, gap) }
+    }
+  }
+
+  is_inside = geometry.encloses(@edges, point)
+  Approach { point, clearance: millimetres(if is_inside { distance } else { -distance }) }
+}
+
+pub fn Boundary.fit(self, rim: [Segment]) -> Fit {
+  require rim.size > 0
+
+  // A rim is clear just when all of it is inside the line by at least the margin.
+  claim result.is_clear() == every stretch in rim {
+    @approach(stretch).clearance >= @margin and @approach(stretch).clearance > 0
+  }
+
+  // Every stretch that's in the margin is listed, and the place to mark is the worst one.
+  claim every stretch in rim {
+    if @approach(stretch).clearance < @margin {
+      any breach in result.breaches { identical(breach, stretch) }
+    }
+  }
+
+  claim every stretch in rim { result.tightest.clearance <= @approach(stretch).clearance }
+  claim any stretch in rim { identical(result.tightest, @approach(stretch)) }
+
+  var tightest = @approach(rim[0]), breaches = List<Segment>()
+  for stretch in rim {
+    approach = @approach(stretch)
+    if approach.clearance < tightest.clearance { tightest = approach }
+    if not @allows(approach.clearance) { breaches.push(stretch) }
+  }
+
+  Fit { tightest, breaches }
+}

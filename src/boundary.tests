@@ -1,0 +1,55 @@
+import ./shapes { polygon, square }
+
+fn fit_square(outline: [Point], margin: Millimetres) -> Fit {
+  Boundary(outline, margin).fit(geometry.edges(square(10)))
+}
+
+// A property with a thin wedge of someone else's land, which reaches south as far as `tip`.
+fn with_wedge(tip: Int) -> List<Point> {
+  polygon([(-50, -50), (50, -50), (50, 50), (1, 50), (0, tip), (-1, 50), (-50, 50)])
+}
+
+test "a rim may reach the margin, but not pass it by a millimetre" {
+  expect fit_square(square(15), 5_000).is_clear()
+  expect fit_square(square(15), 5_001).breaches.size == 4
+}
+
+test "a corner of the property is noticed between two corners of the rim" {
+  fit = fit_square(with_wedge(12), 5_000)
+  expect fit.tightest == Approach { point: Point(0.0, 10.0), clearance: 2_000 }
+  expect fit.breaches == [Segment(Point(10.0, 10.0), Point(-10.0, 10.0))]
+}
+
+test "with no margin, a wedge that runs into or right through the pit is still a breach" {
+  expect not fit_square(with_wedge(each(10, 0, -30)), 0).is_clear()
+}
+
+test "a rim that's far outside the line isn't clear" {
+  expect fit_square(square(2), 1_000).tightest.clearance == -8_000
+  expect fit_square(polygon([(100, 0), (200, 0), (100, 100)]), 1_000).breaches.size == 4
+}
+
+test "a line that crosses itself or holds no land is refused" {
+  expect Boundary(polygon([(0, 0), (4, 4), (4, 0), (0, 4)]), 0) fails :crosses_itself(_)
+  expect Boundary(polygon([(0, 0), (4, 4)]), 0) fails :no_area
+  expect Boundary([], 0) fails :no_area
+}
+
+type Coordinate = Int where -60 <= it <= 60
+
+test "walking along a stretch finds the same clearance" (
+  from: (Coordinate, Coordinate),
+  to: (Coordinate, Coordinate),
+) {
+  boundary = Boundary(with_wedge(5), 0)
+  stretch = Segment(Point(F64(from.0), F64(from.1)), Point(F64(to.0), F64(to.1)))
+  var least = F64.infinity()
+  for pace in 0..=1000 {
+    point = stretch.at(F64(pace) / 1000.0)
+    if not geometry.encloses(boundary.edges, point) { least = 0.0 }
+    for edge in boundary.edges { least = min(least, edge.distance_to(point)) }
+  }
+
+  found = units.metres(max(boundary.approach(stretch).clearance, 0))
+  expect least - stretch.length() / 2000.0 - 0.001 <= found <= least + 0.001
+}

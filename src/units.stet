@@ -1,0 +1,18 @@
+// Shapes are worked out in metres, as floats. Whatever a rule is decided on is first rounded to
+// whole millimetres, so that the decision is exact.
+
+pub type Millimetres = Int
+
+pub fn millimetres(length: F64) -> Millimetres {
+  (length * 1000.0).round().to_int() else panic("every length on a site is finite")
+}
+
+pub fn metres(length: Millimetres) -> F64 { F64(length) / 1000.0 }
+
+// Writes a length in metres, with just the decimal places that it needs.
+pub fn metres_text(length: Millimetres) -> Text {
+  metres(length).to_fixed(3).without_trailing_zeros()
+}
+
+expect millimetres(-1.2346) == -1235
+expect metres_text(120_000) == "120" and metres_text(-7_500) == "-7.5" and metres_text(0) == "0"
