@@ -11,3 +11,20 @@ pub fn square(half: Int) -> List<Point> {
 }
 
 pub fn is_near(a: F64, b: F64, tolerance: F64 = 1e-6) -> Bool { (a - b).abs() <= tolerance }
+
+pub type Hour = Int where 0 <= it < 24
+pub type Radius = Int where 2 <= it <= 150
+
+// A recipe for a convex outline, from a sliver of a triangle to a full oval.
+pub data Oval { hours: List<Hour>, east: Radius, north: Radius }
+
+pub fn Oval.corners(self) -> List<Point> {
+  var corners = List<Point>()
+  for hour in 0..24 {
+    if hour is not (0 | 1 | 11) and not @hours.has(hour) { continue }
+    angle = F64(hour * 15).to_radians()
+    corners.push(Point(F64(@east) * angle.cos(), F64(@north) * angle.sin()))
+  }
+
+  corners
+}
