@@ -1,0 +1,83 @@
+// The haul road, as a surveyor would peg it out. Each stretch joins one station to the next, so a
+// road can't have a gap, and the only way to lengthen one keeps to its gradient.
+import ./geometry { Point }
+import ./units { Millimetres, metres, millimetres }
+
+// The N of "1 in N".
+type Hundredths = Decimal(2)
+pub type Gradient = Hundredths where 1 <= it <= 100
+
+pub data Peg { x: Millimetres, y: Millimetres }
+
+pub fn Peg.new(point: Point) -> Peg { Peg { x: millimetres(point.x), y: millimetres(point.y) } }
+
+pub fn Peg.point(self) -> Point { Point(metres(@x), metres(@y)) }
+
+// A level line across the road. The inner edge is the one beside the drop.
+pub data Station { inner: Peg, outer: Peg, level: Millimetres }
+
+pub fn Station.centre(self) -> Point { (@inner.point() + @outer.point()) / 2.0 }
+
+// Says that rise * N <= distance. Both sides are squared, so that nothing is rounded.
+spec fn has_room_to_rise(from: Peg, to: Peg, rise: Int, one_in: Gradient) -> Bool {
+  (east, north, needed) = (to.x - from.x, to.y - from.y, rise * one_in.units)
+  needed * needed <= 100 * 100 * (east * east + north * north)
+}
+
+spec fn is_drivable(from: Station, to: Station, one_in: Gradient) -> Bool {
+  to.level >= from.level
+    and has_room_to_rise(from.inner, to.inner, to.level - from.level, one_in)
+    and has_room_to_rise(from.outer, to.outer, to.level - from.level, one_in)
+}
+
+pub type Road { pub readonly one_in: Gradient, pub readonly stations: List<Station> }
+  claim @stations.size > 0
+  // The road never dips, and neither of its edges is ever too steep.
+  claim every i in 1..@stations.size { is_drivable(@stations[i - 1], @stations[i], @one_in) }
+
+pub fn Road.new(one_in: Gradient, start: Station) -> Road { Road { one_in, stations: [start] } }
+
+pub fn Road.start(self) -> Station { @stations[0] }
+
+pub fn Road.end(self) -> Station { @stations[@stations.size - 1] }
+
+pub fn greatest_rise(from: Peg, to: Peg, one_in: Gradient) -> Millimetres {
+  claim result >= 0 and has_room_to_rise(from, to, result, one_in)
+
+  (east, north) = (to.x - from.x, to.y - from.y)
+  (east * east + north * north).isqrt() * 100 / one_in.units
+}
+
+// Adds a station at the given pegs, as near to the wanted level as the gradient allows.
+pub fn Road.climb_toward(edit self, wanted: Station) {
+  require wanted.level >= @end().level
+
+  claim @one_in == old @one_in and @stations == old @stations + [@end()]
+  claim @end().inner == wanted.inner and @end().outer == wanted.outer
+  claim @end().level <= wanted.level
+
+  last = @end()
+  inner = greatest_rise(last.inner, wanted.inner, @one_in)
+  outer = greatest_rise(last.outer, wanted.outer, @one_in)
+  rise = min(wanted.level - last.level, min(inner, outer))
+  proof lesser_rise_has_room(last.inner, wanted.inner, rise, inner, @one_in)
+  proof lesser_rise_has_room(last.outer, wanted.outer, rise, outer, @one_in)
+  @stations.push(Station { ..wanted, level: last.level + rise })
+}
+
+proof fn lesser_rise_has_room(from: Peg, to: Peg, lesser: Int, greater: Int, one_in: Gradient) {
+  require 0 <= lesser <= greater, has_room_to_rise(from, to, greater, one_in)
+  claim has_room_to_rise(from, to, lesser, one_in)
+
+  prove 0 <= lesser * one_in.units <= greater * one_in.units
+}
+
+// Returns the length of the centre line on the plan, in metres.
+pub fn Road.length(self) -> F64 {
+  var length = 0.0
+  for i in 1..@stations.size {
+    length += @stations[i - 1].centre().distance_to(@stations[i].centre())
+  }
+
+  length
+}
