@@ -3,8 +3,9 @@
 import ./geometry { Point }
 import ./units { Millimetres, metres, millimetres }
 
+pub type Hundredths = Decimal(2)
+
 // The N of "1 in N".
-type Hundredths = Decimal(2)
 pub type Gradient = Hundredths where 1 <= it <= 100
 
 pub data Peg { x: Millimetres, y: Millimetres }

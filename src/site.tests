@@ -1,0 +1,44 @@
+import ./shapes { is_near, square }
+import ./sites { square_pit, square_site }
+
+fn refusal(from: Str, to: Str) -> Text {
+  _ = square_site([(from, to)]) catch e { return e.message }
+  "accepted"
+}
+
+test "a site file is read" {
+  found = square_site([(`"slope_degrees": 45`, `"slope_degrees": 60`)])
+  expect found.name == "Square" and found.floor.corners == square(40)
+  expect found.wall.floor_level == 70_000 and found.wall.step_height == 10_000
+  expect is_near(found.wall.lean, 0.57735)
+  expect found.wall.ledge_width == 5.0 and found.wall.road_width == 12.0 and found.one_in == 10
+  expect found.boundary.margin == 20_000 and found.boundary.corners() == square(200)
+}
+
+test "a number that's out of range or misspelled is named" {
+  expect refusal(`"width": 12`, `"width": 0`) == `"road.width": must be from 0.5 to 200 m`
+  expect refusal(": 45", ": 91") == `"wall.slope_degrees": must be from 5 to 90 degrees`
+  expect refusal(`"one_in": 10`, `"one_in": 0.1`).starts_with(`"road.one_in"`)
+  expect refusal(`"level": 70`, `"level": "NaN"`).starts_with(`"floor.level"`)
+  expect refusal(`"margin"`, `"margins"`).contains("margins")
+  expect refusal("Square", `Squ\nare`) == `"name": must be one line of text`
+}
+
+test "a site that makes no sense is refused, with the place" {
+  expect refusal("[40, 40]", "[-9, -9]") == "the floor outline isn't convex at E -9.0, N -9.0"
+  expect refusal("[200, 200], [-200, 200]", "[-200, 200], [200, 200]")
+    == "the boundary crosses itself at E 0.0, N 0.0"
+  expect refusal("[200, 200]", "[301, 200]")
+    == "the ground levels don't reach the corner at E 301.0, N 200.0"
+  expect refusal(`"level": 70`, `"level": 100`)
+    == "the floor isn't below the ground at E -40.0, N -40.0"
+  expect refusal("[100, 100]]", "[100]]")
+    == "row 2 of the ground levels isn't the same length as row 1"
+}
+
+test "a damaged file is read or refused, and never panics" (position: u16, new_byte: u8?) {
+  var source = copy square_pit.bytes
+  index = Int(position) % source.size
+  if new_byte is some(byte) { source[index] = byte } else { source.truncate(index) }
+  _ = parse(source) catch _ { return }
+}
