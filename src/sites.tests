@@ -1,5 +1,8 @@
 // Sites that the tests share.
+import ./floor { Floor, Place }
+import ./shapes { Hour, Oval }
 import ./site { Site }
+import ./spokes { Winding }
 
 // A floor 80 m square, which is 30 m below flat ground.
 pub const square_pit = `
@@ -25,3 +28,38 @@ pub fn square_text(changes: [(Str, Str)]) -> Text {
 }
 
 pub fn square_site(changes: [(Str, Str)]) -> Site { site.parse(square_text(changes)) }
+
+pub type Dimension = Int where 3 <= it <= 25
+pub type Ledge = Int where 0 <= it <= 10
+pub type Degrees = Int where 30 <= it <= 90
+pub type Depth = Int where 1 <= it <= 70
+
+// A recipe for a site on uneven ground, and for a start of its road.
+pub data Sketch {
+  oval: Oval,
+  step_height: Dimension,
+  slope: Degrees,
+  ledge_width: Ledge,
+  road_width: Dimension,
+  one_in: Dimension,
+  depths: [[Depth; 3]; 3],
+  start: Hour,
+  winding: Winding,
+}
+
+pub fn Sketch.site(self) -> Site {
+  levels = @depths.map(row => row.map(depth => 70 + depth))
+  square = square_site([
+    (`"step_height": 10`, "\"step_height\": {@step_height}"),
+    (`"slope_degrees": 45`, "\"slope_degrees\": {@slope}"),
+    (`"ledge_width": 5`, "\"ledge_width\": {@ledge_width}"),
+    (`"width": 12`, "\"width\": {@road_width}"),
+    (`"one_in": 10`, "\"one_in\": {@one_in}"),
+    (`"spacing": 600`, `"spacing": 300`),
+    ("[[100, 100], [100, 100]]", "{levels}"),
+  ])
+
+  Site { ..square, floor: Floor(@oval.corners()) }
+}
+
+pub fn Sketch.place(self) -> Place { Floor(@oval.corners()).spaced_places(24)[@start] }

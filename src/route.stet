@@ -1,0 +1,88 @@
+// Winds the road up the wall, with a station on each spoke that it passes.
+import ./ground { Ground }
+import ./road { Peg, Road, Station, greatest_rise }
+import ./site { Site }
+import ./spokes { Spoke }
+import ./units { Millimetres, millimetres }
+import ./wall { Wall }
+
+// Where the road meets a ledge, it runs level and swings across to the foot of the next face. This
+// is how far it goes forward for each metre that it swings.
+const landing_taper = 3.0
+
+fn is_at_surface(station: Station, ground: Ground) -> Bool {
+  station.level >= millimetres(ground.level_at(station.centre()))
+}
+
+pub fn wind(site: Site, spokes: [Spoke]) -> Road {
+  // The road starts on the floor, and doesn't stop until it's out of the ground.
+  claim result.start().level == site.wall.floor_level
+  claim result.end().level >= millimetres(site.ground.level_at(result.end().centre()))
+  claim result.one_in == site.one_in
+
+  var climb = Climb { wall: site.wall, spoke: spokes[0], entry_left: site.wall.road_width }
+  var road = Road(site.one_in, climb.station(site.wall.floor_level, 0.0))
+  while not is_at_surface(road.end(), site.ground) {
+    climb.spoke = spoke_for(road.stations.size, spokes, site.wall.road_width)
+    last = road.end()
+    road.climb_toward(climb.next_station(last, site))
+    if road.end().level > last.level { climb.swing = 0.0 }
+  }
+
+  road
+}
+
+// The last spoke of one lap is the first of the next, and each lap is a road's width further out.
+fn spoke_for(station: Int, spokes: [Spoke], road_width: F64) -> Spoke {
+  lap_size = spokes.size - 1
+  spoke = spokes[station % lap_size]
+  Spoke { ..spoke, foot: spoke.at(F64(station / lap_size) * road_width) }
+}
+
+data Climb {
+  wall: Wall,
+  spoke: Spoke,
+  // the road starts level for this far, so that a lorry can drive on from the side
+  entry_left: F64,
+  swing: F64 = 0.0,  // how far the road has moved across the ledge that it's on
+}
+
+fn Climb.station(self, level: Millimetres, swing: F64) -> Station {
+  inner = @wall.face_distance(level) + swing
+  Station { inner: Peg(@spoke.at(inner)), outer: Peg(@spoke.at(inner + @wall.road_width)), level }
+}
+
+fn Climb.next_station(edit self, last: Station, site: Site) -> Station {
+  level_ahead = @station(last.level, @swing)
+  pace = last.inner.point().distance_to(level_ahead.inner.point())
+  if @entry_left > 0.0 {
+    @entry_left -= pace
+    return level_ahead
+  }
+
+  if @wall.has_ledge_at(last.level) and @swing < @wall.ledge_width {
+    @swing = min(@swing + pace / landing_taper, @wall.ledge_width)
+    return @station(last.level, @swing)
+  }
+
+  rise = greatest_rise(last.inner, level_ahead.inner, site.one_in)
+  if rise == 0 or is_at_surface(level_ahead, site.ground) { return level_ahead }
+  highest = min(last.level + rise, @wall.ledge_above(last.level))
+  @rise_to_ground(last.level + 1, highest, site.ground)
+}
+
+// Returns the station at the highest level, or a lower one if the road meets the ground sooner.
+fn Climb.rise_to_ground(
+  self,
+  lowest: Millimetres,
+  highest: Millimetres,
+  ground: Ground,
+) -> Station {
+  var low = lowest, high = highest
+  while low < high {
+    middle = low + (high - low) / 2
+    if is_at_surface(@station(middle, 0.0), ground) { high = middle } else { low = middle + 1 }
+  }
+
+  @station(high, 0.0)
+}

@@ -1,0 +1,42 @@
+import ./floor { Place }
+import ./geometry { Point, Segment }
+import ./shapes { is_near }
+import ./sites { Sketch, square_site }
+import ./spokes { lay_out }
+import ./units { metres }
+
+fn across(station: Station) -> Segment { Segment(station.inner.point(), station.outer.point()) }
+
+test "on a straight wall the road enters level, climbs at its gradient and lands on the ledge" {
+  site = square_site([("[40, -40], [40, 40]", "[160, -40], [160, 40]")])
+  start = Place { edge: 0, fraction: 0.0 }
+  road = wind(site, lay_out(site.floor, start, :anticlockwise, 12.0, 1.0))
+  (along, out, level) =
+    each((12, 0.0, 70_000), (62, 5.0, 75_000), (112, 10.0, 80_000), (127, 15.0, 80_000))
+
+  expect road.stations[along].level == level
+  expect road.stations[along].inner.point() == Point(F64(along) - 40.0, -40.0 - out)
+  expect road.end().level == 100_000
+}
+
+test "on any site the road keeps its width and gradient, and ends at the ground" (sketch: Sketch) {
+  site = sketch.site()
+  road = wind(site, lay_out(site.floor, sketch.place(), sketch.winding, site.wall.road_width, 2.0))
+  expect road.start().level == 70_000
+  expect road.start().inner == Peg(site.floor.point_at(sketch.place()))
+  for i in 1..road.stations.size {
+    (from, to) = (road.stations[i - 1], road.stations[i])
+    expect metres(from.level) < site.ground.level_at(from.centre())
+    expect is_near(across(to).length(), site.wall.road_width, 0.002)
+    for lane in [0.0, 0.5, 1.0] {
+      run = across(from).at(lane).distance_to(across(to).at(lane))
+      expect metres(to.level - from.level) * F64(sketch.one_in) <= run + 1e-9
+    }
+  }
+
+  // The road only ends above the ground if that has dropped away from under it, in which case the
+  // last stretch doesn't climb.
+  above = metres(road.end().level) - site.ground.level_at(road.end().centre())
+  last_rise = road.end().level - road.stations[road.stations.size - 2].level
+  expect above >= -0.001 and (above <= 0.003 or last_rise == 0)
+}
