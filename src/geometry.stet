@@ -33,6 +33,11 @@ pub fn Segment.length(self) -> F64 { @direction().length() }
 
 pub fn Segment.at(self, fraction: F64) -> Point { @from + @direction() * fraction }
 
+// Returns one of `count` equal parts.
+pub fn Segment.part(self, index: Int, count: Int) -> Segment {
+  Segment(@at(F64(index) / F64(count)), @at(F64(index + 1) / F64(count)))
+}
+
 pub fn Segment.nearest_to(self, point: Point) -> Point {
   along = @direction()
   if along.dot(along) == 0.0 { return @from }

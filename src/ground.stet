@@ -28,6 +28,9 @@ pub fn Ground.position(self, row: Int, column: Int) -> Point {
   @south_west + Point(F64(column), F64(@rows.size - 1 - row)) * @spacing
 }
 
+// Samples that are this far apart show all the detail that the grid has.
+pub fn Ground.sample_gap(self) -> F64 { @spacing / 4.0 }
+
 // A point on the grid's edge counts, to the nearest millimetre.
 pub fn Ground.covers(self, point: Point) -> Bool {
   north_east = @position(0, @rows[0].size - 1)

@@ -14,11 +14,14 @@ fn is_at_surface(station: Station, ground: Ground) -> Bool {
   station.level >= millimetres(ground.level_at(station.centre()))
 }
 
+// The road starts on the floor, and doesn't stop until it's out of the ground.
+pub fn joins_floor_to_surface(road: Road, site: Site) -> Bool {
+  road.start().level == site.wall.floor_level
+    and road.end().level >= millimetres(site.ground.level_at(road.end().centre()))
+}
+
 pub fn wind(site: Site, spokes: [Spoke]) -> Road {
-  // The road starts on the floor, and doesn't stop until it's out of the ground.
-  claim result.start().level == site.wall.floor_level
-  claim result.end().level >= millimetres(site.ground.level_at(result.end().centre()))
-  claim result.one_in == site.one_in
+  claim result.one_in == site.one_in and joins_floor_to_surface(result, site)
 
   var climb = Climb { wall: site.wall, spoke: spokes[0], entry_left: site.wall.road_width }
   var road = Road(site.one_in, climb.station(site.wall.floor_level, 0.0))
@@ -37,6 +40,17 @@ fn spoke_for(station: Int, spokes: [Spoke], road_width: F64) -> Spoke {
   lap_size = spokes.size - 1
   spoke = spokes[station % lap_size]
   Spoke { ..spoke, foot: spoke.at(F64(station / lap_size) * road_width) }
+}
+
+// Returns the stations that stand on one spoke, from the lowest up.
+pub fn stations_on(road: Road, spoke: Int, spoke_count: Int) -> List<Station> {
+  var stations = List<Station>(), at = spoke
+  while road.stations.get(at) is some(station) {
+    stations.push(station)
+    at += spoke_count - 1
+  }
+
+  stations
 }
 
 data Climb {

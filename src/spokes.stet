@@ -29,6 +29,10 @@ pub fn Spoke.at(self, distance: F64) -> Point { @foot + @outward * distance }
 
 pub fn Spoke.distance_along(self, point: Point) -> F64 { (point - @foot).dot(@outward) }
 
+pub fn Spoke.distance_to(self, point: Point) -> F64 {
+  @at(max(@distance_along(point), 0.0)).distance_to(point)
+}
+
 // Round a corner, spokes are at most a degree apart.
 const fan_angle = pi / 180.0
 

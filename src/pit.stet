@@ -1,0 +1,55 @@
+// The whole pit that follows from one start of the road.
+import ./floor { Place }
+import ./geometry { Point }
+import ./ground { Ground }
+import ./rib { Rib, grow_rims }
+import ./road { Road }
+import ./route
+import ./site { Site }
+import ./spokes { Winding, lay_out }
+import ./units { millimetres }
+
+// The ribs are in the order that the road passes them.
+pub data Pit { road: Road, ribs: List<Rib> }
+
+// Spokes are close enough to follow both the floor and the ground. Any closer than half a metre,
+// and the road would lose a noticeable part of its climb to rounding.
+fn spoke_gap(site: Site) -> F64 {
+  max(min(site.floor.perimeter() / 360.0, site.ground.sample_gap()), 0.5)
+}
+
+pub fn Pit.new(site: Site, start: Place, winding: Winding) -> Pit {
+  claim result.road.one_in == site.one_in and route.joins_floor_to_surface(result.road, site)
+
+  spokes = lay_out(site.floor, start, winding, site.wall.road_width, spoke_gap(site))
+  road = route.wind(site, spokes)
+  var ribs = List<Rib>()
+  for i, spoke in spokes {
+    passes = route.stations_on(road, i, spokes.size)
+    levels = passes.map(station => station.level)
+    profile = site.wall.profile(levels, millimetres(site.ground.highest))
+
+    // The rim takes in the road's whole width, even where its outer edge is out of the ground.
+    rim = if passes.last() is some(top) { spoke.distance_along(top.outer.point()) } else { 0.0 }
+    ribs.push(Rib { spoke, profile, rim })
+  }
+
+  grow_rims(edit ribs, site.ground)
+  Pit { road, ribs }
+}
+
+// Returns the outline of the floor with its apron.
+pub fn Pit.foot(self) -> List<Point> { @ribs.map(rib => rib.spoke.foot) }
+
+pub fn Pit.rim(self) -> List<Point> { @ribs.map(rib => rib.spoke.at(rib.rim)) }
+
+// Returns the level of the land at each point, once the pit is dug.
+pub fn Pit.levels_at(self, points: [Point], ground: Ground) -> List<F64> {
+  foot = geometry.edges(@foot())
+  points.map(point => {
+    rib = @ribs.min_by(each => each.spoke.distance_to(point)) else panic("a pit has ribs")
+    distance = if geometry.encloses(foot, point) { 0.0 } else { rib.spoke.distance_along(point) }
+    undug = ground.level_at(point)
+    if distance > rib.rim { undug } else { min(rib.level_at(distance), undug) }
+  })
+}

@@ -1,0 +1,86 @@
+import ./geometry { Segment }
+import ./shapes { is_near }
+import ./sites { Sketch, square_site }
+import ./units { metres }
+
+fn from_first_corner(site: Site) -> Pit {
+  Pit(site, Place { edge: 0, fraction: 0.0 }, :anticlockwise)
+}
+
+fn Pit.level_at(self, x: F64, y: F64, site: Site) -> F64 {
+  @levels_at([Point(x, y)], site.ground)[0]
+}
+
+fn Pit.west_edge(self) -> F64 {
+  @rim().map(point => point.x).min_by(x => x) else panic("no rim")
+}
+
+test "a wall is a road's width further out only where the road climbs it" {
+  site = square_site([(`"one_in": 10`, `"one_in": 4`)])
+  pit = from_first_corner(site)
+  expect is_near(pit.west_edge(), -40.0 - 3.0 * 10.0 - 2.0 * 5.0, 0.001)
+  expect is_near(pit.rim()[0].y, -40.0 - 3.0 * 10.0 - 2.0 * 5.0 - 12.0, 0.001)
+
+  for (x, level) in [(0.0, 70.0), (-44.0, 74.0), (-53.0, 80.0), (-79.0, 99.0), (-90.0, 100.0)] {
+    expect is_near(pit.level_at(x, 0.0, site), level)
+  }
+}
+
+// The ground is an older pit with a floor at 100 m, and a cliff on its west side.
+fn below_cliff(cliff_x: Int) -> Site {
+  row = List.filled_by(121, i => if i * 5 - 300 < cliff_x { 200.0 } else { 100.0 })
+  ground = Ground(Point(-300.0, -300.0), 5.0, List.filled(121, row))
+  Site { ..square_site([(`"one_in": 10`, `"one_in": 4`)]), ground }
+}
+
+test "a cliff that the pit doesn't reach is left alone" {
+  site = below_cliff(-100)
+  pit = from_first_corner(site)
+  expect is_near(pit.west_edge(), -80.0, 0.001)
+  expect pit.level_at(-110.0, 0.0, site) == 200.0
+}
+
+test "a cliff that the pit undercuts is stepped back to its top, and out to each side" {
+  site = below_cliff(-70)
+  pit = from_first_corner(site)
+  expect is_near(pit.west_edge(), -40.0 - 13.0 * 10.0 - 12.0 * 5.0, 0.001)
+
+  // This is 100 m from a corner of the floor, on a rib that first comes out in the older pit.
+  expect is_near(pit.level_at(-100.0, 120.0, site), 140.0, 0.01)
+}
+
+test "on any site the whole road is dug out, and lies inside the rim" (sketch: Sketch) {
+  site = sketch.site()
+  pit = Pit(site, sketch.place(), sketch.winding)
+  for i, station in pit.road.stations {
+    rib = pit.ribs[i % (pit.ribs.size - 1)]
+    for lane in [0.01, 0.99] {
+      point = Segment(station.inner.point(), station.outer.point()).at(lane)
+      distance = rib.spoke.distance_along(point)
+      expect rib.spoke.distance_to(point) < 0.001 and distance < rib.rim
+      expect is_near(rib.level_at(distance), metres(station.level))
+    }
+  }
+}
+
+test "on any site the wall meets itself behind the start, and reaches the ground" (sketch: Sketch) {
+  site = sketch.site()
+  pit = Pit(site, sketch.place(), sketch.winding)
+  (first, last) = (pit.ribs[0], pit.ribs[pit.ribs.size - 1])
+  expect is_near(first.rim, last.rim + site.wall.road_width, 0.001)
+  for i in 0..20 {
+    distance = last.rim * (F64(i) + 0.123) / 20.0
+    expect is_near(first.level_at(distance + site.wall.road_width), last.level_at(distance))
+  }
+
+  for rib in pit.ribs {
+    just_outside = rib.rim + 0.001
+    expect rib.level_at(just_outside) >= site.ground.level_at(rib.spoke.at(just_outside)) - 0.001
+  }
+}
+
+test "a sheer wall with no ledges has a level just past its top" {
+  site = square_site([(": 45", ": 90"), (`"ledge_width": 5`, `"ledge_width": 0`)])
+  rib = from_first_corner(site).ribs[0]
+  expect rib.level_at(rib.rim + 0.001) == 110.0
+}
