@@ -1,0 +1,29 @@
+// The volumes that are reported, in whole cubic metres.
+
+pub type Litres = Int where it >= 0
+
+// The steps are listed from the floor up.
+pub type Volumes { pub readonly by_step: List<Int>, pub readonly total: Int }
+  claim @by_step.sum() == @total
+  claim every volume in @by_step { volume >= 0 }
+
+// Rounds the running total and not each step, so that the errors don't build up in the total.
+pub fn Volumes.new(measured: [Litres]) -> Volumes {
+  claim (result.total * 1000 - measured.sum()).abs() <= 500
+  claim result.by_step.size == measured.size
+  claim every i in 0..measured.size { (result.by_step[i] * 1000 - measured[i]).abs() < 1000 }
+
+  var by_step = List<Int>(), total = 0, litres_so_far = 0
+  for litres in measured {
+    litres_so_far += litres
+    rounded = (litres_so_far + 500) / 1000
+    by_step.push(rounded - total)
+    total = rounded
+  }
+
+  Volumes { by_step, total }
+}
+
+expect Volumes([1_400, 1_400, 1_400]) == Volumes { by_step: [1, 2, 1], total: 4 }
+expect Volumes([500, 0, 500]) == Volumes { by_step: [1, 0, 0], total: 1 }
+expect Volumes([]).total == 0
