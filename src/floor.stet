@@ -59,12 +59,14 @@ pub fn Floor.spaced_places(self, count: Size) -> List<Place> {
   List.filled_by(count, i => place_along(edges, gap * F64(i)))
 }
 
+// A place that's within a millimetre of a corner is at that corner.
 fn place_along(edges: [Segment], distance: F64) -> Place {
   var left = distance
   for i, edge in edges {
-    if left < edge.length() { return Place { edge: i, fraction: left / edge.length() } }
+    if left < 0.001 { return Place { edge: i, fraction: 0.0 } }
+    if left <= edge.length() - 0.001 { return Place { edge: i, fraction: left / edge.length() } }
     left -= edge.length()
   }
 
-  panic("the distance is less than the perimeter")
+  Place { edge: 0, fraction: 0.0 }
 }

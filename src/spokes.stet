@@ -59,7 +59,9 @@ fn sides_from(floor: Floor, first: Int, winding: Winding) -> List<Side> {
 }
 
 fn spiral(floor: Floor, start: Place, winding: Winding, road_width: F64) -> List<Side> {
-  var sides = sides_from(floor, start.edge, winding)
+  // From a corner, a clockwise road sets off along the edge that ends there.
+  first = if start.fraction == 0.0 and winding is :clockwise { start.edge - 1 } else { start.edge }
+  var sides = sides_from(floor, first, winding)
   sides[0].line.from = floor.point_at(start)
   end = sides[0].line.from + sides[0].outward * road_width
   last = sides.find_last_where(side => not side.faces(end))
