@@ -19,6 +19,10 @@ pub data Site {
 
 pub data InvalidSite { message: Text }
 
+pub InvalidSite is Shown {
+  fn text(self) -> Text { @message }
+}
+
 // These ranges take in any quarry on Earth, and catch a slip such as millimetres for metres.
 type Coordinate = F64 where it.abs() <= 1e7, "must be within 10,000,000 m of zero"
 type Level = F64 where it.abs() <= 10_000.0, "must be within 10,000 m of zero"

@@ -1,0 +1,88 @@
+// The written report: the starts that were compared, the verdict and the volumes.
+import unicode
+import ./boundary { Approach }
+import ./comparison { Comparison, Trial }
+import ./site { Site }
+import ./units { Millimetres, metres, metres_text }
+import ./volumes { Volumes }
+import ./wall { Wall }
+
+pub fn write(site: Site, comparison: Comparison) -> Text {
+  chosen = comparison.chosen()
+  """
+    {site.name}
+
+    {starts_table(site, comparison)}
+    {road_summary(site, chosen)}
+    {verdict(site, chosen)}
+
+    {volumes_table(site.wall, chosen.volumes)}
+    """
+}
+
+pub fn road_summary(site: Site, trial: Trial) -> Text {
+  "From start {trial.start_number}, the road climbs {trial.winding.name} "
+    + "from {metres_text(site.wall.floor_level)} m to {metres(trial.exit_level).to_fixed(1)} m "
+    + "in {whole_metres(trial.road_length)} m, never steeper than "
+    + "1 in {site.one_in.text().without_trailing_zeros()}."
+}
+
+pub fn verdict(site: Site, trial: Trial) -> Text {
+  margin = "{metres_text(site.boundary.margin)} m margin"
+  place = describe(trial.fit.tightest)
+  if trial.fit.is_clear() {
+    "ACCEPTED: the rim keeps the {margin}. It's closest at {place}."
+  } else {
+    "REJECTED: the rim crosses the {margin}. It's worst at {place}."
+  }
+}
+
+// This gives every millimetre, so that a narrow miss isn't rounded up to the margin.
+fn describe(approach: Approach) -> Text {
+  distance = metres_text(approach.clearance.abs())
+  side: Text = match approach.clearance.sign() {
+    0 => "on"
+    1 => "{distance} m inside"
+    else => "{distance} m outside"
+  }
+
+  "{approach.point.label()}, {side} the boundary"
+}
+
+fn whole_metres(length: Millimetres) -> Text { metres(length).to_fixed(0).with_commas() }
+
+fn starts_table(site: Site, comparison: Comparison) -> Text {
+  var rows: List<List<Text>> = [["Start", "At", "Direction", "Road m", "Dug m3", "Clearance m"]]
+  for i, trial in comparison.trials {
+    rows.push([
+      "{trial.start_number}",
+      site.floor.point_at(trial.start).label(),
+      trial.winding.name,
+      whole_metres(trial.road_length),
+      trial.volumes.total.with_commas(),
+      metres(trial.fit.tightest.clearance).to_fixed(1),
+      outcome(trial.fit.is_clear(), i == comparison.chosen_index),
+    ])
+  }
+
+  unicode.format_table(rows, [:right, :left, :left, :right, :right, :right])
+}
+
+table outcome(is_clear: Bool, is_chosen: Bool) -> Str {
+  true  | true  => "fits, chosen"
+  true  | false => "fits"
+  false | true  => "rejected, drawn"
+  false | false => "rejected"
+}
+
+// Lists the levels from the top down, as they'll be dug.
+fn volumes_table(wall: Wall, volumes: Volumes) -> Text {
+  var rows: List<List<Text>> = [["Level m", "Dug m3"]]
+  for step, volume in reverse volumes.by_step {
+    levels = "{metres_text(wall.base_of(step))} to {metres_text(wall.base_of(step + 1))}"
+    rows.push([levels, volume.with_commas()])
+  }
+
+  rows.push(["Total", volumes.total.with_commas()])
+  unicode.format_table(rows, [:left, :right])
+}
