@@ -4,7 +4,9 @@ import io
 import system
 import ./comparison { Comparison, StartCount, compare }
 import ./report
+import ./section { Section }
 import ./site { Site }
+import ./svg { Heading }
 
 // Designs a stepped pit and its haul road. Exits with 1 if the rim crosses the boundary margin.
 data Options {
@@ -18,6 +20,20 @@ Options is cli.Cli { site_file as "SITE", folder as "OUT" }
 type Failure = bad_input(Text) | write_failed(Text)
 
 data Output { name: Text, contents: Text }
+
+fn drawings(given: Site, found: Comparison) -> List<Output> {
+  verdict = report.verdict(given, found.chosen())
+  Section.all.map(cut => {
+    heading = Heading {
+      title: "{given.name}: section {cut.letter}–{cut.letter}′",
+      subtitle: "From {cut.course} through the centre of the floor. Heights are to scale.",
+      verdict,
+      is_accepted: found.is_accepted(),
+    }
+
+    Output { name: "section-{cut.name}.svg", contents: cut.draw(given, found.pit, heading) }
+  })
+}
 
 fn save_all(outputs: [Output], options: Options) {
   folder = options.folder.path()
@@ -34,7 +50,7 @@ fn save_all(outputs: [Output], options: Options) {
 // A rejected design is written too, to show where it fails.
 fn publish(given: Site, found: Comparison, options: Options) {
   text = report.write(given, found)
-  save_all([Output { name: "report.txt", contents: text }], options)
+  save_all(drawings(given, found) + [Output { name: "report.txt", contents: text }], options)
   io.write_stdout(text)
 }
 

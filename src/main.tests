@@ -15,6 +15,9 @@ test "a design that fits is printed and saved" with scenarios {
     expect ran.stdout.count("fits") == 2 and ran.stdout.count("chosen") == 1
     expect ran.stdout.contains("ACCEPTED: the rim keeps the 20 m margin.")
     expect read_file("out/report.txt") == ran.stdout
+    for name in ["section-a", "section-b"] {
+      expect read_file("out/{name}.svg") is some(drawing) and drawing.contains("ACCEPTED")
+    }
   })
 }
 

@@ -73,6 +73,12 @@ proof fn lesser_rise_has_room(from: Peg, to: Peg, lesser: Int, greater: Int, one
   prove 0 <= lesser * one_in.units <= greater * one_in.units
 }
 
+// Returns the polygon that the road covers between two of its stations.
+pub fn Road.outline(self, first: Int, last: Int) -> List<Point> {
+  stations = @stations[first..last + 1]
+  stations.map(each => each.inner.point()) + stations.reversed().map(each => each.outer.point())
+}
+
 // Returns the length of the centre line on the plan, in metres.
 pub fn Road.length(self) -> F64 {
   var length = 0.0

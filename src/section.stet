@@ -1,0 +1,126 @@
+// The two cross sections, which pass through the centre of the floor.
+import markup
+import ./geometry { Point, Segment }
+import ./pit { Pit }
+import ./road { Road }
+import ./site { Site }
+import ./svg { Bounds, Heading, View, label }
+import ./units { metres, metres_text, millimetres }
+
+pub table Section | letter: Str | course: Str      | direction: Point {
+  a               | "A"         | "west to east"   | Point(1.0, 0.0)
+  b               | "B"         | "south to north" | Point(0.0, 1.0)
+}
+
+// That's about two for each pixel.
+const sounding_count = 2000
+
+// Returns the section's line on the map, which runs a little past the rim at each end.
+pub fn Section.line(self, site: Site, pit: Pit) -> Segment {
+  centre = site.floor.centre()
+  rim = Bounds.around(pit.rim())
+  wider = rim.grown(rim.span() * 0.12)
+  Segment(
+    centre + @direction * (wider.low - centre).dot(@direction),
+    centre + @direction * (wider.high - centre).dot(@direction),
+  )
+}
+
+// In the drawing, x is the easting or the northing, and y is the level.
+fn Section.project(self, place: Point, level: F64) -> Point { Point(place.dot(@direction), level) }
+
+pub fn Section.draw(self, site: Site, pit: Pit, heading: Heading) -> Text {
+  line = @line(site, pit)
+  places = List.filled_by(sounding_count + 1, i => line.at(F64(i) / F64(sounding_count)))
+  levels = pit.levels_at(places, site.ground)
+  before = places.map(place => @project(place, site.ground.level_at(place)))
+  after = List.filled_by(places.size, i => @project(places[i], levels[i]))
+
+  land = Bounds.around(before + after)
+  headroom = max(land.span().x * 0.04, land.span().y * 0.08)
+  view = View(land.grown(Point(0.0, headroom)), 700.0)
+  bedrock = [Point(land.high.x, view.world.low.y), Point(land.low.x, view.world.low.y)]
+
+  svg.sheet(heading, view.bottom_edge() + 45.0, [
+    view.polygon("dug", before + after.reversed()),
+    view.polygon("rock", after + bedrock),
+    level_scale(view, site),
+    distance_scale(view),
+    view.polyline("old-ground", before),
+    view.polyline("new-ground", after),
+    road_marks(view, pit.road, line, places, after),
+    @boundary_marks(view, site, line),
+    view.frame("frame"),
+    label("strong", Point(svg.left_edge + 8.0, svg.top_edge + 20.0), @letter),
+    label("strong before", Point(svg.right_edge - 8.0, svg.top_edge + 20.0), "{@letter}′"),
+  ])
+}
+
+// Rules a line at each step's level, or at every few if they'd be crowded.
+fn level_scale(view: View, site: Site) -> Html {
+  stride = geometry.piece_count(18.0, metres(site.wall.step_height) * view.scale)
+  var marks: Html = ""
+  for step in 0..site.wall.steps_to(millimetres(view.world.high.y)) by stride {
+    level = site.wall.base_of(step)
+    rule = Segment(Point(view.world.low.x, metres(level)), Point(view.world.high.x, metres(level)))
+    marks.add(view.lines("grid", [rule]))
+    marks.add(label("before", view.place(rule.from) + Point(-6.0, 4.0), "{metres_text(level)} m"))
+  }
+
+  marks
+}
+
+fn distance_scale(view: View) -> Html {
+  Bounds { low, high } = view.world
+  var marks: Html = ""
+  for x in svg.multiples_between(low.x, high.x, svg.round_interval(high.x - low.x, 12)) {
+    marks.add(view.lines("grid", [Segment(Point(x, low.y), Point(x, high.y))]))
+    marks.add(label("centred", view.place(Point(x, low.y)) + Point(0.0, 18.0), x.to_fixed(0)))
+  }
+
+  marks
+}
+
+// Returns each run of places that lies on the road, as a list of their indexes.
+fn road_crossings(road: Road, line: Segment, places: [Point]) -> List<List<Int>> {
+  var stretches = List<List<Segment>>()
+  for i in 1..road.stations.size {
+    corners = road.outline(i - 1, i)
+    on_left = corners.count(corner => line.side_of(corner) > 0.0)
+    on_right = corners.count(corner => line.side_of(corner) < 0.0)
+    if max(on_left, on_right) < corners.size { stretches.push(geometry.edges(corners)) }
+  }
+
+  var runs = List<List<Int>>(), was_on_road = false
+  for i, place in places {
+    is_on_road = stretches.any(stretch => geometry.encloses(stretch, place))
+    if is_on_road and not was_on_road { runs.push([]) }
+    if is_on_road { runs[runs.size - 1].push(i) }
+    was_on_road = is_on_road
+  }
+
+  runs
+}
+
+fn road_marks(view: View, road: Road, line: Segment, places: [Point], surface: [Point]) -> Html {
+  var marks: Html = ""
+  for run in road_crossings(road, line, places) {
+    middle = surface[run[run.size / 2]]
+    marks.add(view.polyline("road-cut", run.map(i => surface[i])))
+    marks.add(label("centred halo", view.place(middle) + Point(0.0, -8.0), "road"))
+    marks.add(label("centred", view.place(middle) + Point(0.0, 17.0), middle.y.to_fixed(1)))
+  }
+
+  marks
+}
+
+fn Section.boundary_marks(self, view: View, site: Site, line: Segment) -> Html {
+  var marks: Html = ""
+  for place in site.boundary.edges.filter_map(edge => line.crossing(edge)) {
+    post = Segment(@project(place, view.world.low.y), @project(place, view.world.high.y))
+    marks.add(view.lines("boundary", [post]))
+    marks.add(label("centred halo", view.place(post.from) + Point(0.0, -8.0), "boundary"))
+  }
+
+  marks
+}

@@ -1,0 +1,34 @@
+import ./floor { Place }
+import ./sites { square_site }
+
+const heading = Heading { title: "Clay & <Co>", subtitle: "", verdict: "", is_accepted: true }
+
+fn from_first_corner(site: Site) -> Pit {
+  Pit(site, Place { edge: 0, fraction: 0.0 }, :anticlockwise)
+}
+
+test "each section passes through the floor's centre, and clears the rim" (section: Section) {
+  site = square_site([])
+  pit = from_first_corner(site)
+  line = section.line(site, pit)
+  expect line.distance_to(Point(0.0, 0.0)) < 1e-9
+  expect pit.levels_at([line.from, line.to], site.ground) == [100.0, 100.0]
+}
+
+test "the road is marked once for each lap that a section cuts, at its width" {
+  site = square_site([(`"one_in": 10`, `"one_in": 25`)])
+  line = Segment(Point(0.0, 0.05), Point(0.0, -199.95))
+  places = List.filled_by(2000, i => line.at(F64(i) / 2000.0))
+  expect road_crossings(from_first_corner(site).road, line, places).map(run => run.size)
+    == [120, 120]
+}
+
+test "a section shows the levels, the road and a boundary that it crosses" {
+  site = square_site([("[-200, -200], [200, -200]", "[-200, -99], [200, -99]")])
+  drawing = Section.b.draw(site, from_first_corner(site), heading)
+
+  // After its level entry, the road climbs 31 stations of 88 mm to reach the section.
+  expect drawing.contains(
+    each(">70 m<", ">100 m<", ">72.7<", ">boundary<", "Clay &amp; &lt;Co&gt;")
+  )
+}

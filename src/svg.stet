@@ -1,0 +1,124 @@
+// What the drawings share. Points here are pixels on the sheet, with y running down.
+import markup
+import ./geometry { Point, Segment }
+
+const style: Html = embed "style.html"
+
+pub const sheet_width = 1200.0
+pub const left_edge = 80.0
+pub const right_edge = 1160.0
+pub const top_edge = 110.0
+
+pub data Bounds { low: Point, high: Point }
+
+pub fn Bounds.around(points: [Point]) -> Bounds {
+  var low = points[0], high = points[0]
+  for point in points {
+    low = Point(min(low.x, point.x), min(low.y, point.y))
+    high = Point(max(high.x, point.x), max(high.y, point.y))
+  }
+
+  Bounds { low, high }
+}
+
+pub fn Bounds.span(self) -> Point { @high - @low }
+
+pub fn Bounds.grown(self, by: Point) -> Bounds { Bounds { low: @low - by, high: @high + by } }
+
+// A part of the world, drawn across the sheet at the same scale in both directions.
+pub data View { world: Bounds, scale: F64 }
+
+// Shows all of `wanted`, and more to each side if it would otherwise be too tall.
+pub fn View.new(wanted: Bounds, tallest: F64) -> View {
+  width = right_edge - left_edge
+  scale = min(width / wanted.span().x, tallest / wanted.span().y)
+  View { world: wanted.grown(Point((width / scale - wanted.span().x) / 2.0, 0.0)), scale }
+}
+
+pub fn View.place(self, point: Point) -> Point {
+  Point(
+    left_edge + (point.x - @world.low.x) * @scale,
+    top_edge + (@world.high.y - point.y) * @scale,
+  )
+}
+
+pub fn View.bottom_edge(self) -> F64 { @place(@world.low).y }
+
+fn View.points(self, points: [Point]) -> Text { points.map(point => pair(@place(point))).join(" ") }
+
+pub fn View.polygon(self, class: Str, corners: [Point]) -> Html {
+  "<polygon class='{class}' points='{@points(corners)}'/>\n"
+}
+
+pub fn View.polyline(self, class: Str, points: [Point]) -> Html {
+  "<polyline class='{class}' points='{@points(points)}'/>\n"
+}
+
+pub fn View.lines(self, class: Str, lines: [Segment]) -> Html {
+  path = lines.map(line => "M{@points([line.from, line.to])}").join("")
+  "<path class='{class}' d='{path}'/>\n"
+}
+
+pub fn View.frame(self, class: Str) -> Html {
+  Bounds { low, high } = @world
+  @polygon(class, [low, Point(high.x, low.y), high, Point(low.x, high.y)])
+}
+
+fn number(pixels: F64) -> Text { pixels.to_fixed(1).without_trailing_zeros() }
+
+fn pair(at: Point) -> Text { "{number(at.x)},{number(at.y)}" }
+
+pub fn label(class: Str, at: Point, words: Str) -> Html {
+  "<text class='{class}' x='{number(at.x)}' y='{number(at.y)}'>{words}</text>\n"
+}
+
+// Returns the first of 1, 2, 5, 10, 20 and so on that cuts a span into no more than `parts`.
+pub fn round_interval(span: F64, parts: Int) -> F64 {
+  var power = 1.0
+  loop {
+    for factor in [1.0, 2.0, 5.0] {
+      if power * factor * F64(parts) >= span { return power * factor }
+    }
+
+    power *= 10.0
+  }
+}
+
+pub fn multiples_between(low: F64, high: F64, interval: F64) -> List<F64> {
+  var multiples = List<F64>(), next = (low / interval).floor() * interval
+  while next <= high {
+    if next >= low { multiples.push(next) }
+    next += interval
+  }
+
+  multiples
+}
+
+pub data Heading { title: Text, subtitle: Text, verdict: Text, is_accepted: Bool }
+
+pub fn sheet(heading: Heading, height: F64, body: [Html]) -> Text {
+  (wide, high) = (number(sheet_width), number(height.ceil()))
+  verdict_class = if heading.is_accepted { "accepted" } else { "rejected" }
+  lines = [
+    label("title", Point(left_edge, 42.0), heading.title),
+    label("subtitle", Point(left_edge, 68.0), heading.subtitle),
+    label(verdict_class, Point(left_edge, 90.0), heading.verdict),
+  ]
+
+  page: Html = """
+    <svg xmlns='http://www.w3.org/2000/svg' width='{wide}' height='{high}' viewBox='0 0 {wide} {high}'>
+    {style}<rect class='paper' width='100%' height='100%'/>
+    {Html.join(lines)}{Html.join(body)}</svg>
+
+    """
+  page.xml()
+}
+
+expect round_interval(830.0, 8) == 200.0 and round_interval(0.0, 8) == 1.0
+expect multiples_between(-15.0, 20.0, 10.0) == [-10.0, 0.0, 10.0, 20.0]
+
+test "a tall view is widened to fill the sheet, with north at the top" {
+  view = View(Bounds.around([Point(0.0, 100.0), Point(10.0, 0.0)]), 500.0)
+  expect view.place(Point(5.0, 100.0)) == Point(620.0, top_edge)
+  expect view.bottom_edge() == top_edge + 500.0
+}
