@@ -3,6 +3,7 @@ import cli
 import io
 import system
 import ./comparison { Comparison, StartCount, compare }
+import ./plan
 import ./report
 import ./section { Section }
 import ./site { Site }
@@ -22,17 +23,27 @@ type Failure = bad_input(Text) | write_failed(Text)
 data Output { name: Text, contents: Text }
 
 fn drawings(given: Site, found: Comparison) -> List<Output> {
-  verdict = report.verdict(given, found.chosen())
-  Section.all.map(cut => {
-    heading = Heading {
-      title: "{given.name}: section {cut.letter}–{cut.letter}′",
-      subtitle: "From {cut.course} through the centre of the floor. Heights are to scale.",
-      verdict,
-      is_accepted: found.is_accepted(),
-    }
+  var heading = Heading {
+    title: "{given.name}: plan",
+    subtitle: report.road_summary(given, found.chosen()),
+    verdict: report.verdict(given, found.chosen()),
+    is_accepted: found.is_accepted(),
+  }
 
-    Output { name: "section-{cut.name}.svg", contents: cut.draw(given, found.pit, heading) }
-  })
+  var outputs: List<Output> = [
+    Output { name: "plan.svg", contents: plan.draw(given, found, heading) },
+  ]
+  for cut in Section.all {
+    heading.title = "{given.name}: section {cut.letter}–{cut.letter}′"
+    heading.subtitle = "From {cut.course} through the centre of the floor. Heights are to scale, "
+      + "and today's ground is dashed."
+    outputs.push(Output {
+      name: "section-{cut.name}.svg",
+      contents: cut.draw(given, found.pit, heading),
+    })
+  }
+
+  outputs
 }
 
 fn save_all(outputs: [Output], options: Options) {

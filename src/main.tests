@@ -15,7 +15,7 @@ test "a design that fits is printed and saved" with scenarios {
     expect ran.stdout.count("fits") == 2 and ran.stdout.count("chosen") == 1
     expect ran.stdout.contains("ACCEPTED: the rim keeps the 20 m margin.")
     expect read_file("out/report.txt") == ran.stdout
-    for name in ["section-a", "section-b"] {
+    for name in ["plan", "section-a", "section-b"] {
       expect read_file("out/{name}.svg") is some(drawing) and drawing.contains("ACCEPTED")
     }
   })
@@ -27,6 +27,7 @@ test "a design that crosses the margin is rejected, with the place" with scenari
     expect ran.exit_code == 1 and ran.stdout.count("rejected") == 2
     expect ran.stdout.contains("REJECTED: the rim crosses the 115 m margin.")
     expect ran.stdout.contains("It's worst at E -40.0, N -92.0, 108 m inside the boundary.")
+    expect read_file("out/plan.svg") is some(drawing) and drawing.contains("<circle class='breach'")
   })
 }
 

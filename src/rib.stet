@@ -21,6 +21,22 @@ pub fn Rib.level_at(self, distance: F64) -> F64 {
   piece.at((distance - piece.from.x) / piece.direction().x).y
 }
 
+pub fn Rib.rim_level(self) -> F64 { @level_at(@rim) }
+
+// These return the distances to the inner and outer edges of the shelf at a ledge's level, or to
+// the rim if the pit ends sooner.
+pub fn Rib.crest_at(self, level: F64) -> F64 {
+  @start_of(@profile.partition_point(piece => piece.from.y < level))
+}
+
+pub fn Rib.toe_at(self, level: F64) -> F64 {
+  @start_of(@profile.partition_point(piece => piece.to.y <= level))
+}
+
+fn Rib.start_of(self, piece: Int) -> F64 {
+  if piece == 0 { 0.0 } else { min(@profile[piece - 1].to.x, @rim) }
+}
+
 // A ledge that's level with the ground isn't buried, however the ground's level was rounded.
 fn Rib.is_buried(self, on_profile: Point, ground: Ground) -> Bool {
   ground.level_at(@spoke.at(on_profile.x)) > on_profile.y + 1e-6

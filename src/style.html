@@ -18,4 +18,17 @@ text { fill: #33312c }
 .old-ground { stroke: #4d7a3c; stroke-width: 1.2; stroke-dasharray: 6 4 }
 .new-ground { stroke: #33312c; stroke-width: 1.5 }
 .road-cut { stroke: #e58a1f; stroke-width: 5 }
+.small { font-size: 10px }
+.land { fill: #e4ecd3 }
+.margin { stroke: #c45ae0; stroke-opacity: 0.18 }
+.bench { stroke: #55636b; stroke-width: 0.6 }
+.ticks { stroke: #55636b; stroke-width: 0.5 }
+.rim { stroke: #33312c; stroke-width: 1.8 }
+.road { fill: #f4bd6c; stroke: #9a5a10 }
+.arrows { stroke: #9a5a10; stroke-width: 1.5; stroke-linecap: round }
+.section { stroke: #1f4f8a; stroke-dasharray: 10 4 }
+.start { fill: #fdfcf8; stroke: #55636b }
+.chosen { fill: #ffd84d; stroke: #33312c; stroke-width: 2 }
+.closest { stroke: #2c6b38; stroke-width: 2.5 }
+.breach { stroke: #d01818; stroke-width: 4; stroke-linecap: round }
 </style>

@@ -25,6 +25,10 @@ pub fn Bounds.span(self) -> Point { @high - @low }
 
 pub fn Bounds.grown(self, by: Point) -> Bounds { Bounds { low: @low - by, high: @high + by } }
 
+pub fn Bounds.nearest_to(self, point: Point) -> Point {
+  Point(point.x.clamp(@low.x, @high.x), point.y.clamp(@low.y, @high.y))
+}
+
 // A part of the world, drawn across the sheet at the same scale in both directions.
 pub data View { world: Bounds, scale: F64 }
 
@@ -59,9 +63,19 @@ pub fn View.lines(self, class: Str, lines: [Segment]) -> Html {
   "<path class='{class}' d='{path}'/>\n"
 }
 
-pub fn View.frame(self, class: Str) -> Html {
+pub fn View.corners(self) -> List<Point> {
   Bounds { low, high } = @world
-  @polygon(class, [low, Point(high.x, low.y), high, Point(low.x, high.y)])
+  [low, Point(high.x, low.y), high, Point(low.x, high.y)]
+}
+
+pub fn View.frame(self, class: Str) -> Html { @polygon(class, @corners()) }
+
+// Shows only the parts of the marks that are inside an outline.
+pub fn View.clipped(self, id: Literal, outline: [Point], marks: [Html]) -> Html {
+  """
+    <clipPath id='{id}'><polygon points='{@points(outline)}'/></clipPath>
+    <g clip-path='url(#{id})'>{Html.join(marks)}</g>
+    """
 }
 
 fn number(pixels: F64) -> Text { pixels.to_fixed(1).without_trailing_zeros() }
@@ -70,6 +84,10 @@ fn pair(at: Point) -> Text { "{number(at.x)},{number(at.y)}" }
 
 pub fn label(class: Str, at: Point, words: Str) -> Html {
   "<text class='{class}' x='{number(at.x)}' y='{number(at.y)}'>{words}</text>\n"
+}
+
+pub fn circle(class: Str, at: Point, radius: F64) -> Html {
+  "<circle class='{class}' cx='{number(at.x)}' cy='{number(at.y)}' r='{number(radius)}'/>\n"
 }
 
 // Returns the first of 1, 2, 5, 10, 20 and so on that cuts a span into no more than `parts`.

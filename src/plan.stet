@@ -1,0 +1,121 @@
+// The plan: the pit from above, with its road, the property line and any breach of the margin.
+import markup
+import ./benches
+import ./boundary { Boundary, Fit }
+import ./comparison { Comparison }
+import ./geometry { Point, Segment }
+import ./pit { Pit }
+import ./road { Road }
+import ./section { Section }
+import ./site { Site }
+import ./svg { Bounds, Heading, View, circle, label }
+import ./units { metres, metres_text }
+
+const pixels_between_arrows = 70.0
+
+pub fn draw(site: Site, found: Comparison, heading: Heading) -> Text {
+  pit = found.pit
+  view = View(area_to_show(site, pit), 1000.0)
+  floor_label = view.place(site.floor.centre()) + Point(0.0, 4.0)
+  svg.sheet(heading, view.bottom_edge() + 80.0, [
+    view.frame("land"),
+    view.clipped("frame", view.corners(), [property(view, site.boundary)]),
+    benches.draw(view, pit, site.wall),
+    view.polygon("rim", pit.rim()),
+    haul_road(view, pit.road),
+    Html.join(Section.all.map(cut => section_line(view, cut.letter, cut.line(site, pit)))),
+    benches.level_labels(view, pit, site.wall),
+    label("centred halo", floor_label, "floor {metres_text(site.wall.floor_level)} m"),
+    starts(view, site, found),
+    tightest_place(view, found.chosen().fit, site.floor.centre()),
+    view.frame("frame"),
+  ])
+}
+
+// Takes in the property too, as far as that can be done without dwarfing the pit.
+fn area_to_show(site: Site, pit: Pit) -> Bounds {
+  rim = Bounds.around(pit.rim())
+  (least, most) = (rim.grown(rim.span() * 0.14), rim.grown(rim.span() * 0.5))
+  corners = site.boundary.corners().map(corner => most.nearest_to(corner))
+  wanted = Bounds.around(corners + [least.low, least.high])
+  wanted.grown(wanted.span() * 0.03)
+}
+
+// The margin is the inner half of a thick line that follows the boundary.
+fn property(view: View, boundary: Boundary) -> Html {
+  corners = boundary.corners()
+  thickness = (2.0 * metres(boundary.margin) * view.scale).to_fixed(1)
+  band: Html = "<g stroke-width='{thickness}'>{view.polygon("margin", corners)}</g>"
+  Html.join([view.clipped("property", corners, [band]), view.polygon("boundary", corners)])
+}
+
+fn haul_road(view: View, road: Road) -> Html {
+  Html.join([
+    view.polygon("road", road.outline(0, road.stations.size - 1)),
+    view.lines("arrows", uphill_arrows(road, pixels_between_arrows / view.scale)),
+  ])
+}
+
+fn uphill_arrows(road: Road, gap: F64) -> List<Segment> {
+  var strokes = List<Segment>(), since_last = gap / 2.0
+  for i in 1..road.stations.size {
+    station = road.stations[i]
+    forward = station.centre() - road.stations[i - 1].centre()
+    since_last += forward.length()
+    if since_last < gap { continue }
+    since_last = 0.0
+    barb = forward / forward.length() * 0.7 * station.centre().distance_to(station.inner.point())
+    for angle in [-2.4, 2.4] {
+      strokes.push(Segment(station.centre(), station.centre() + barb.turned(angle)))
+    }
+  }
+
+  strokes
+}
+
+fn section_line(view: View, letter: Str, line: Segment) -> Html {
+  beyond = line.direction() / line.length() * 12.0 / view.scale
+  Html.join([
+    view.lines("section", [line]),
+    label("strong centred halo", view.place(line.from - beyond) + Point(0.0, 5.0), letter),
+    label("strong centred halo", view.place(line.to + beyond) + Point(0.0, 5.0), "{letter}′"),
+  ])
+}
+
+// Numbers the starts as the report does. The chosen one is drawn last, to be on top in a crowd.
+fn starts(view: View, site: Site, found: Comparison) -> Html {
+  chosen = found.chosen()
+  others = found.trials.filter(trial => {
+    trial.winding == chosen.winding and trial.start_number != chosen.start_number
+  })
+
+  var marks: Html = ""
+  for trial in others + [chosen] {
+    at = view.place(site.floor.point_at(trial.start))
+    marks.add(
+      circle(if trial.start_number == chosen.start_number { "chosen" } else { "start" }, at, 8.0)
+    )
+    marks.add(label("small centred", at + Point(0.0, 3.5), "{trial.start_number}"))
+  }
+
+  marks
+}
+
+// The words go on the side that's away from the pit's centre, so that they don't hide the rim.
+fn tightest_place(view: View, fit: Fit, centre: Point) -> Html {
+  at = view.place(fit.tightest.point)
+  away = fit.tightest.point - centre
+  beside =
+    at + Point(if away.x < 0.0 { -18.0 } else { 18.0 }, if away.y < 0.0 { 26.0 } else { -16.0 })
+  side = if away.x < 0.0 { "halo before" } else { "halo" }
+  if fit.is_clear() {
+    words = "{metres(fit.tightest.clearance).to_fixed(1)} m clear"
+    return Html.join([circle("closest", at, 9.0), label("accepted {side}", beside, words)])
+  }
+
+  Html.join([
+    view.lines("breach", fit.breaches),
+    circle("breach", at, 16.0),
+    label("rejected {side}", beside, "worst breach"),
+  ])
+}
