@@ -1,5 +1,6 @@
 // The plan: the pit from above, with its road, the property line and any breach of the margin.
 import markup
+import ./base_map
 import ./benches
 import ./boundary { Boundary, Fit }
 import ./comparison { Comparison }
@@ -16,10 +17,14 @@ const pixels_between_arrows = 70.0
 pub fn draw(site: Site, found: Comparison, heading: Heading) -> Text {
   pit = found.pit
   view = View(area_to_show(site, pit), 1000.0)
-  floor_label = view.place(site.floor.centre()) + Point(0.0, 4.0)
+  floor_label = view.place(site.floor.centre()) + Point(0.0, -6.0)
   svg.sheet(heading, view.bottom_edge() + 80.0, [
     view.frame("land"),
-    view.clipped("frame", view.corners(), [property(view, site.boundary)]),
+    view.clipped("frame", view.corners(), [
+      base_map.contour_lines(view, site.ground),
+      property(view, site.boundary),
+    ]),
+    base_map.grid(view),
     benches.draw(view, pit, site.wall),
     view.polygon("rim", pit.rim()),
     haul_road(view, pit.road),
@@ -29,6 +34,7 @@ pub fn draw(site: Site, found: Comparison, heading: Heading) -> Text {
     starts(view, site, found),
     tightest_place(view, found.chosen().fit, site.floor.centre()),
     view.frame("frame"),
+    base_map.legend(view),
   ])
 }
 

@@ -45,7 +45,7 @@ pub fn Section.draw(self, site: Site, pit: Pit, heading: Heading) -> Text {
     view.polygon("dug", before + after.reversed()),
     view.polygon("rock", after + bedrock),
     level_scale(view, site),
-    distance_scale(view),
+    view.rules_across(),
     view.polyline("old-ground", before),
     view.polyline("new-ground", after),
     road_marks(view, pit.road, line, places, after),
@@ -65,17 +65,6 @@ fn level_scale(view: View, site: Site) -> Html {
     rule = Segment(Point(view.world.low.x, metres(level)), Point(view.world.high.x, metres(level)))
     marks.add(view.lines("grid", [rule]))
     marks.add(label("before", view.place(rule.from) + Point(-6.0, 4.0), "{metres_text(level)} m"))
-  }
-
-  marks
-}
-
-fn distance_scale(view: View) -> Html {
-  Bounds { low, high } = view.world
-  var marks: Html = ""
-  for x in svg.multiples_between(low.x, high.x, svg.round_interval(high.x - low.x, 12)) {
-    marks.add(view.lines("grid", [Segment(Point(x, low.y), Point(x, high.y))]))
-    marks.add(label("centred", view.place(Point(x, low.y)) + Point(0.0, 18.0), x.to_fixed(0)))
   }
 
   marks

@@ -31,4 +31,8 @@ text { fill: #33312c }
 .chosen { fill: #ffd84d; stroke: #33312c; stroke-width: 2 }
 .closest { stroke: #2c6b38; stroke-width: 2.5 }
 .breach { stroke: #d01818; stroke-width: 4; stroke-linecap: round }
+.contour { stroke: #a3b383; stroke-linecap: round }
+.contour-level { fill: #66784a }
+.key { font-size: 11px }
+.thick { stroke-width: 12 }
 </style>

@@ -29,6 +29,8 @@ pub fn Bounds.nearest_to(self, point: Point) -> Point {
   Point(point.x.clamp(@low.x, @high.x), point.y.clamp(@low.y, @high.y))
 }
 
+pub fn Bounds.holds(self, point: Point) -> Bool { @nearest_to(point) == point }
+
 // A part of the world, drawn across the sheet at the same scale in both directions.
 pub data View { world: Bounds, scale: F64 }
 
@@ -76,6 +78,20 @@ pub fn View.clipped(self, id: Literal, outline: [Point], marks: [Html]) -> Html 
     <clipPath id='{id}'><polygon points='{@points(outline)}'/></clipPath>
     <g clip-path='url(#{id})'>{Html.join(marks)}</g>
     """
+}
+
+pub fn View.rule_interval(self) -> F64 { round_interval(@world.span().x, 16) }
+
+// Rules upright lines at a round interval, and numbers them along the bottom.
+pub fn View.rules_across(self) -> Html {
+  Bounds { low, high } = @world
+  var marks: Html = ""
+  for x in multiples_between(low.x, high.x, @rule_interval()) {
+    marks.add(@lines("grid", [Segment(Point(x, low.y), Point(x, high.y))]))
+    marks.add(label("centred", @place(Point(x, low.y)) + Point(0.0, 18.0), x.to_fixed(0)))
+  }
+
+  marks
 }
 
 fn number(pixels: F64) -> Text { pixels.to_fixed(1).without_trailing_zeros() }

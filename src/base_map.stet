@@ -1,0 +1,60 @@
+// What makes the plan a map: contours, a grid, a north arrow, a scale bar and a key.
+import markup
+import ./contours
+import ./geometry { Point, Segment }
+import ./ground { Ground }
+import ./svg { View, label }
+
+// Each contour is labelled at its western end, which the pit is unlikely to cover.
+pub fn contour_lines(view: View, ground: Ground) -> Html {
+  legible = view.world.grown(Point(-18.0, -12.0) / view.scale)
+  var marks: Html = ""
+  for contour in contours.within(ground, view.world) {
+    if contour.pieces.is_empty() { continue }
+    marks.add(view.lines("contour", contour.pieces))
+    places = contour.pieces.map(piece => piece.at(0.5)).filter(place => legible.holds(place))
+    if places.min_by(place => place.x) is some(west) {
+      at = view.place(west) + Point(0.0, 3.5)
+      marks.add(label("small centred halo contour-level", at, contour.level.to_fixed(0)))
+    }
+  }
+
+  marks
+}
+
+pub fn grid(view: View) -> Html {
+  (low, high) = (view.world.low, view.world.high)
+  var marks = view.rules_across()
+  for y in svg.multiples_between(low.y, high.y, view.rule_interval()) {
+    marks.add(view.lines("grid", [Segment(Point(low.x, y), Point(high.x, y))]))
+    marks.add(label("before", view.place(Point(low.x, y)) + Point(-6.0, 4.0), y.to_fixed(0)))
+  }
+
+  marks
+}
+
+const symbols: [(Str, Str)] = [
+  ("rim", "rim"),
+  ("road-cut", "road (arrows uphill)"),
+  ("boundary", "boundary"),
+  ("margin thick", "margin"),
+  ("contour", "ground contour"),
+  ("section", "section line"),
+]
+
+// Draws the key, the scale bar and the north arrow in a row under the map.
+pub fn legend(view: View) -> Html {
+  var marks: Html = ""
+  for i, (class, meaning) in symbols {
+    marks.add("<path class='{class}' d='M{i * 148},0h26'/>")
+    marks.add(label("key", Point(F64(i * 148 + 32), 4.0), meaning))
+  }
+
+  length = view.rule_interval()
+  marks.add("<path class='rim' d='M870,-4v6h{(length * view.scale).to_fixed(1)}v-6'/>")
+  marks.add(label("key", Point(875.0, -3.0), "{length.to_fixed(0)} m"))
+  marks.add("<path class='rim' d='M1060,10v-22m-5,8l5,-8l5,8'/>")
+  marks.add(label("strong", Point(1068.0, 6.0), "N"))
+  top = (view.bottom_edge() + 50.0).to_fixed(0)
+  "<g transform='translate({svg.left_edge.to_fixed(0)},{top})'>{marks}</g>\n"
+}

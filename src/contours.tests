@@ -1,0 +1,17 @@
+import ./shapes { is_near }
+
+const area = Bounds { low: Point(0.0, 0.0), high: Point(100.0, 100.0) }
+
+test "an even slope has straight contours, right across it" {
+  found = within(Ground(area.low, 100.0, [[101.0, 151.0], [101.0, 151.0]]), area)
+  expect found.size == 10 and found[0].level == 105.0
+  for contour in found {
+    expect is_near(contour.pieces.sum(piece => piece.length()), 100.0)
+    expect contour.pieces.all(piece => is_near(piece.from.x, (contour.level - 101.0) * 2.0))
+  }
+}
+
+test "flat ground has no contours, and nor has ground that wasn't surveyed" {
+  flat = Ground(each(area.low, Point(900.0, 900.0)), 100.0, [[5.0, 5.0], [5.0, 5.0]])
+  expect within(flat, area).all(contour => contour.pieces.is_empty())
+}
