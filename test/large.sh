@@ -1,0 +1,32 @@
+#!/bin/sh
+# Designs a pit as deep as any in the world, on a survey of a million levels, and checks its total.
+set -eu
+
+awk '
+  function oval(corners, east, north,    i, angle) {
+    for (i = 0; i < corners; i++) {
+      angle = 6.2831853 * i / corners
+      printf "%s[%.3f, %.3f]", i ? ", " : "", east * cos(angle), north * sin(angle)
+    }
+  }
+
+  BEGIN {
+    printf "{\"floor\": {\"level\": -700, \"outline\": ["; oval(200, 300, 200); print "]},"
+    printf "\"boundary\": {\"margin\": 50, \"outline\": ["; oval(500, 2400, 2400); print "]},"
+    print "\"wall\": {\"step_height\": 15, \"slope_degrees\": 65, \"ledge_width\": 8},"
+    print "\"road\": {\"width\": 30, \"one_in\": 10},"
+    print "\"ground\": {\"south_west\": [-2500, -2500], \"spacing\": 5, \"levels\": ["
+    for (row = 0; row <= 1000; row++) {
+      printf "%s[", row ? "," : ""
+      for (column = 0; column <= 1000; column++)
+        printf "%s%.2f", column ? "," : "", 300 + 60 * sin(row / 70) * cos(column / 90)
+      print "]"
+    }
+    print "]}}"
+  }' > large.json
+
+"$PROGRAM" large.json pit > out
+tr -d , < out | awk '
+  $2 == "to" { levels++; sum += $4 }
+  $1 == "Total" { total = $2 }
+  END { if (levels < 70 || sum != total) { print levels, "levels:", sum, "of", total; exit 1 } }'
