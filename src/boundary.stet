@@ -1,6 +1,6 @@
 // The property line, and the margin inside it that the rim has to keep out of.
 import ./geometry { Point, Segment }
-import ./units { Millimetres, millimetres }
+import ./units { Millimetres, metres, millimetres }
 
 // The line needn't be convex.
 pub type Boundary { pub readonly edges: List<Segment>, pub readonly margin: Millimetres }
@@ -9,6 +9,9 @@ pub type BoundaryError = no_area | crosses_itself(Point)
 
 // A point, and how far inside the property line it is. The clearance is negative outside.
 pub data Approach { point: Point, clearance: Millimetres }
+
+// Writes the clearance in metres. It's rounded down, so that a narrow miss can't look like a fit.
+pub fn Approach.clearance_text(self) -> Text { metres(@clearance.floor_div(100) * 100).to_fixed(1) }
 
 // How a rim fits the property. The breaches are the stretches of the rim that cross the margin.
 pub data Fit { tightest: Approach, breaches: List<Segment> }

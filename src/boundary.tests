@@ -35,6 +35,11 @@ test "a line that crosses itself or holds no land is refused" {
   expect Boundary([], 0) fails :no_area
 }
 
+test "a clearance is never written as more than it is" {
+  expect Approach { point: Point(0.0, 0.0), clearance: 29_999 }.clearance_text() == "29.9"
+  expect Approach { point: Point(0.0, 0.0), clearance: -1 }.clearance_text() == "-0.1"
+}
+
 type Coordinate = Int where -60 <= it <= 60
 
 test "walking along a stretch finds the same clearance" (

@@ -115,7 +115,7 @@ fn tightest_place(view: View, fit: Fit, centre: Point) -> Html {
     at + Point(if away.x < 0.0 { -18.0 } else { 18.0 }, if away.y < 0.0 { 26.0 } else { -16.0 })
   side = if away.x < 0.0 { "halo before" } else { "halo" }
   if fit.is_clear() {
-    words = "{metres(fit.tightest.clearance).to_fixed(1)} m clear"
+    words = "{fit.tightest.clearance_text()} m clear"
     return Html.join([circle("closest", at, 9.0), label("accepted {side}", beside, words)])
   }
 

@@ -60,7 +60,7 @@ fn starts_table(site: Site, comparison: Comparison) -> Text {
       trial.winding.name,
       whole_metres(trial.road_length),
       trial.volumes.total.with_commas(),
-      metres(trial.fit.tightest.clearance).to_fixed(1),
+      trial.fit.tightest.clearance_text(),
       outcome(trial.fit.is_clear(), i == comparison.chosen_index),
     ])
   }
