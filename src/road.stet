@@ -69,8 +69,6 @@ pub fn Road.climb_toward(edit self, wanted: Station) {
 proof fn lesser_rise_has_room(from: Peg, to: Peg, lesser: Int, greater: Int, one_in: Gradient) {
   require 0 <= lesser <= greater, has_room_to_rise(from, to, greater, one_in)
   claim has_room_to_rise(from, to, lesser, one_in)
-
-  prove 0 <= lesser * one_in.units <= greater * one_in.units
 }
 
 // Returns the polygon that the road covers between two of its stations.
