@@ -16,3 +16,22 @@
 5. The volumes are those of the pit that's drawn.
 6. Making room for the road never steepens a wall or narrows a ledge.
 7. I'm never told that the pit doesn't fit when one of the compared starting points does.
+
+## Other rules
+- Steps are counted up from the floor, so the top one is cut short by the ground.
+- Walls are rounded at the floor's corners. The widths of the road and the ledges are measured square
+  to the wall.
+- Starts are evenly spaced round the floor, numbered anticlockwise from the first corner given.
+- A triangular apron behind the road's start is dug to the floor's level, and counts in the volumes.
+- The road is level for its first road's width, and round a corner of the floor itself. At each ledge
+  it has a level landing, three ledge widths long. It has no switchbacks.
+- The road's climb is set along its inner edge and rounded down to a millimetre at each station, so
+  it's a little gentler than the limit.
+- The rim takes in the road's whole width. It's found at least every degree round a corner, and runs
+  straight in between. That drawn line is the one that's checked.
+- The rim may touch the margin, to the nearest millimetre. It may never touch the line itself.
+- Ground that the wall undercuts is stepped back to its top. High ground that the pit doesn't reach is
+  left alone, and nothing is filled. The road ends where it first meets the ground, even if that's
+  inside an older pit.
+- Beyond the grid, the levels on its edge are carried outward. Only a rejected pit can reach there.
+- Each run replaces the four files in its folder, one by one.
