@@ -52,21 +52,28 @@ fn Boundary.approach(self, stretch: Segment) -> Approach {
   Approach { point, clearance: millimetres(if is_inside { distance } else { -distance }) }
 }
 
+pub spec fn Boundary.has_room_for(self, stretch: Segment) -> Bool {
+  @approach(stretch).clearance >= @margin and @approach(stretch).clearance > 0
+}
+
 pub fn Boundary.fit(self, rim: [Segment]) -> Fit {
   require rim.size > 0
 
   // A rim is clear just when all of it is inside the line by at least the margin.
-  claim result.is_clear() == every stretch in rim {
-    @approach(stretch).clearance >= @margin and @approach(stretch).clearance > 0
-  }
+  claim result.is_clear() == every stretch in rim { @has_room_for(stretch) }
 
-  // Every stretch that's in the margin is listed, and the place to mark is the worst one.
+  // Every stretch that's in the margin or on the line is listed, and no other.
   claim every stretch in rim {
-    if @approach(stretch).clearance < @margin {
+    if not @has_room_for(stretch) {
       any breach in result.breaches { identical(breach, stretch) }
     }
   }
 
+  claim every breach in result.breaches {
+    not @has_room_for(breach) and any stretch in rim { identical(breach, stretch) }
+  }
+
+  // The place to mark is the worst one.
   claim every stretch in rim { result.tightest.clearance <= @approach(stretch).clearance }
   claim any stretch in rim { identical(result.tightest, @approach(stretch)) }
 

@@ -22,34 +22,113 @@ pub data Trial {
   fit: Fit,
 }
 
-// The pit is the chosen trial's.
-pub data Comparison { trials: List<Trial>, chosen_index: Int, pit: Pit }
+// The pit is the chosen trial's. No other module can make or change a Comparison, so what `compare`
+// claims is still true when it's printed or drawn.
+pub type Comparison {
+  pub readonly trials: List<Trial>,
+  pub readonly chosen_index: Int,
+  pub readonly pit: Pit,
+}
 
 pub fn Comparison.chosen(self) -> read Trial { @trials[@chosen_index] }
 
 pub fn Comparison.is_accepted(self) -> Bool { @chosen().fit.is_clear() }
 
+spec fn keeps_margin(pit: Pit, site: Site) -> Bool {
+  every stretch in geometry.edges(pit.rim()) { site.boundary.has_room_for(stretch) }
+}
+
+// A trial's figures are those of a pit: its road, all that it digs and the whole of its rim.
+spec fn describes(trial: Trial, pit: Pit, site: Site) -> Bool {
+  opaque
+  trial.road_length == millimetres(pit.road.length())
+    and trial.exit_level == pit.road.end().level
+    and digging.measure(pit, site) returns volumes
+    and trial.volumes == volumes
+    and pit.ribs.size > 0
+    and identical(trial.fit, site.boundary.fit(geometry.edges(pit.rim())))
+    and trial.fit.is_clear() == keeps_margin(pit, site)
+}
+
+// Each start has two trials, one in each direction, and they're numbered from 1.
+spec fn covers(trials: [Trial], starts: [Place]) -> Bool {
+  trials.size == 2 * starts.size and every i, trial in trials {
+    trial.start_number == i / 2 + 1
+      and identical(trial.start, starts[i / 2])
+      and trial.winding == if i % 2 == 0 { Winding.anticlockwise } else { Winding.clockwise }
+  }
+}
+
 pub fn compare(site: Site, start_count: StartCount) -> Comparison {
+  // Every start is tried in both directions, and each trial's figures are those of its own pit.
+  claim if succeeds { covers(result.trials, site.floor.spaced_places(start_count)) }
+  claim if succeeds {
+    every trial in result.trials {
+      if Pit(site, trial.start, trial.winding) returns pit { describes(trial, pit, site) }
+    }
+  }
+
   claim if succeeds {
     result.is_accepted() == result.trials.any(trial => trial.fit.is_clear())
+  }
+
+  claim if succeeds {
+    every other in result.trials { is_no_worse(result.chosen(), other) }
+  }
+
+  // The pit that's drawn is the chosen trial's, so it has the volumes and the fit that are printed.
+  claim if succeeds {
+    identical(result.pit, Pit(site, result.chosen().start, result.chosen().winding))
+      and describes(result.chosen(), result.pit, site)
   }
 
   claim if succeeds {
     result.pit.road.one_in == site.one_in and joins_floor_to_surface(result.pit.road, site)
   }
 
-  var trials = List<Trial>()
-  for i, start in site.floor.spaced_places(start_count) {
-    for winding in Winding.all { trials.push(try_start(site, i + 1, start, winding)) }
-  }
+  // No part of an accepted pit's rim is in the margin, and some part of a rejected one's is.
+  claim if succeeds { result.is_accepted() == keeps_margin(result.pit, site) }
+
+  trials = try_each(site, site.floor.spaced_places(start_count))
 
   // Pits are large, so the chosen one is built again in place of keeping them all.
   chosen_index = choose(trials)
   pit = Pit(site, trials[chosen_index].start, trials[chosen_index].winding)
+  prove describes(trials[chosen_index], pit, site)
   Comparison { trials, chosen_index, pit }
 }
 
+fn try_each(site: Site, starts: [Place]) -> List<Trial> {
+  claim if succeeds { covers(result, starts) }
+  claim if succeeds {
+    every trial in result {
+      if Pit(site, trial.start, trial.winding) returns pit { describes(trial, pit, site) }
+    }
+  }
+
+  var trials = List<Trial>()
+  for i, start in starts {
+    invariant covers(trials, starts[..i])
+    invariant every trial in trials {
+      if Pit(site, trial.start, trial.winding) returns pit { describes(trial, pit, site) }
+    }
+
+    trials.push(try_start(site, i + 1, start, :anticlockwise))
+    trials.push(try_start(site, i + 1, start, :clockwise))
+  }
+
+  trials
+}
+
 fn try_start(site: Site, start_number: Int, start: Place, winding: Winding) -> Trial {
+  claim if succeeds {
+    result.start_number == start_number
+      and identical(result.start, start)
+      and result.winding == winding
+  }
+
+  claim if succeeds { describes(result, Pit(site, start, winding), site) }
+
   pit = Pit(site, start, winding)
   Trial {
     start_number,
@@ -62,18 +141,23 @@ fn try_start(site: Site, start_number: Int, start: Place, winding: Winding) -> T
   }
 }
 
+// No trial that fits is passed over for one that doesn't, for one that digs more, or for one that
+// digs the same with a longer road. A miss is never passed over for a wider one.
+spec fn is_no_worse(chosen: Trial, other: Trial) -> Bool {
+  if other.fit.is_clear() {
+    chosen.fit.is_clear()
+      and (chosen.volumes.total, chosen.road_length) <= (other.volumes.total, other.road_length)
+  } else {
+    chosen.fit.is_clear() or chosen.fit.tightest.clearance >= other.fit.tightest.clearance
+  }
+}
+
 // If every trial is rejected, this chooses the nearest miss, so that there's something to draw.
 fn choose(trials: [Trial]) -> Int {
   require trials.size > 0
 
   claim 0 <= result < trials.size
-
-  // No trial that fits is passed over for one that doesn't, or for one that digs more.
-  claim every other in trials {
-    if other.fit.is_clear() {
-      trials[result].fit.is_clear() and trials[result].volumes.total <= other.volumes.total
-    }
-  }
+  claim every other in trials { is_no_worse(trials[result], other) }
 
   trials.find_min_by(rank) else panic("there's a trial")
 }

@@ -26,3 +26,32 @@ test "if no start fits, the nearest miss is chosen and rejected" {
   expect not found.is_accepted() and found.chosen().fit.tightest.clearance == 19_000
   expect millimetres(found.chosen().fit.tightest.point.y) == -80_000
 }
+
+test "a corner of the property is noticed wherever round the rim it points" {
+  site = square_site([])
+  start = Place { edge: 0, fraction: 0.0 }
+  ribs = Pit(site, start, :anticlockwise).ribs
+  rib = ribs[each(0, 1, ribs.size / 2, ribs.size - 20, ribs.size - 2)]
+
+  // The property is a triangle with a thin wedge cut out, whose tip is 19.9 m from this rib's rim.
+  (tip, outward) = (rib.spoke.at(rib.rim + 19.9), rib.spoke.outward)
+  far = [0.001, 2.0, -2.0, -0.001].map(angle => tip + outward.turned(angle) * 2000.0)
+  wedged = Site { ..site, boundary: boundary.Boundary([tip] + far, 20_000) }
+  fit = try_start(wedged, 1, start, :anticlockwise).fit
+  expect not fit.is_clear() and fit.tightest.clearance <= 19_900
+  expect fit.tightest.point.distance_to(tip) <= 19.901
+}
+
+test "the starts are numbered round the floor, and each is tried in both directions" {
+  site = square_site([])
+  tried = compare(site, 2).trials.map(trial => {
+    "{trial.start_number} at {site.floor.point_at(trial.start).label()} {trial.winding.name}"
+  })
+
+  expect tried == [
+    "1 at E -40.0, N -40.0 anticlockwise",
+    "1 at E -40.0, N -40.0 clockwise",
+    "2 at E 40.0, N 40.0 anticlockwise",
+    "2 at E 40.0, N 40.0 clockwise",
+  ]
+}

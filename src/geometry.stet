@@ -57,6 +57,13 @@ pub fn Segment.crossing(self, other: Segment) -> Point? {
 }
 
 pub fn edges(polygon: [Point]) -> List<Segment> {
+  // Each corner is joined to the next, and the last to the first.
+  claim result.size == polygon.size
+  claim every i, edge in result {
+    identical(edge.from, polygon[i])
+      and identical(edge.to, polygon[if i + 1 < polygon.size { i + 1 } else { 0 }])
+  }
+
   List.filled_by(polygon.size, i => Segment(polygon[i], polygon[(i + 1) % polygon.size]))
 }
 

@@ -41,7 +41,13 @@ pub fn Pit.new(site: Site, start: Place, winding: Winding) -> Pit {
 // Returns the outline of the floor with its apron.
 pub fn Pit.foot(self) -> List<Point> { @ribs.map(rib => rib.spoke.foot) }
 
-pub fn Pit.rim(self) -> List<Point> { @ribs.map(rib => rib.spoke.at(rib.rim)) }
+pub fn Pit.rim(self) -> List<Point> {
+  // No rib is left out of the line that's checked and drawn.
+  claim result.size == @ribs.size
+  claim every i, rib in @ribs { identical(result[i], rib.spoke.at(rib.rim)) }
+
+  @ribs.map(rib => rib.spoke.at(rib.rim))
+}
 
 // Returns the level of the land at each point, once the pit is dug.
 pub fn Pit.levels_at(self, points: [Point], ground: Ground) -> List<F64> {
