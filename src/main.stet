@@ -23,6 +23,15 @@ type Failure = bad_input(Text) | write_failed(Text)
 data Output { name: Text, contents: Text }
 
 fn drawings(given: Site, found: Comparison) -> List<Output> {
+  // Every sheet shows the chosen pit, and is headed with its verdict.
+  claim before plan.draw(_, drawn, heading) {
+    identical(drawn, found) and heading.is_accepted == found.is_accepted()
+  }
+
+  claim before Section.draw(_, _, drawn, heading) {
+    identical(drawn, found.pit) and heading.is_accepted == found.is_accepted()
+  }
+
   var heading = Heading {
     title: "{given.name}: plan",
     subtitle: report.road_summary(given, found.chosen()),
@@ -60,6 +69,8 @@ fn save_all(outputs: [Output], options: Options) {
 
 // A rejected design is written too, to show where it fails.
 fn publish(given: Site, found: Comparison, options: Options) {
+  claim if succeeds { io.save never failed and io.write_stdout returned _ }
+
   text = report.write(given, found)
   save_all(drawings(given, found) + [Output { name: "report.txt", contents: text }], options)
   io.write_stdout(text)
@@ -78,6 +89,26 @@ fn report_error(exit_code: u8, message: Str) -> u8 {
 }
 
 fn main() -> u8 {
+  // One comparison is made, of the site that was read and with the starts that were asked for.
+  claim compare.calls.size <= 1
+  claim before compare(given, starts) {
+    last site.parse returned parsed
+      and identical(given, parsed)
+      and last cli.read<Options> returned options
+      and starts == options.starts
+  }
+
+  // The report and the drawings are both made from it.
+  claim before report.write(_, shown) { last compare returned found and identical(shown, found) }
+  claim before drawings(_, shown) { last compare returned found and identical(shown, found) }
+
+  // Once the command line is read, 0 and 1 are its verdict, and mean that all of it was written.
+  claim if result <= 1 {
+    after cli.read<Options>(_, _, _, _, _) returned _ {
+      publish returned _ and last compare returned found and found.is_accepted() == (result == 0)
+    }
+  }
+
   options = cli.read<Options>("benchplan") catch e { return cli.report(e) }
   is_accepted = run(options) catch failure {
     return match failure {
