@@ -8,6 +8,11 @@ import ./volumes { Volumes }
 import ./wall { Wall }
 
 pub fn write(site: Site, comparison: Comparison) -> Text {
+  // The road, the verdict and the volumes are the chosen trial's.
+  claim before road_summary(_, trial) { identical(trial, comparison.chosen()) }
+  claim before verdict(_, trial) { identical(trial, comparison.chosen()) }
+  claim before volumes_table(_, volumes) { volumes == comparison.chosen().volumes }
+
   chosen = comparison.chosen()
   """
     {site.name}

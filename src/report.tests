@@ -1,0 +1,71 @@
+import ./comparison { compare }
+import ./digging
+import ./geometry { Point }
+import ./sites { Sketch, square_site }
+
+// These figures are the program's own, kept so that a change in any column is noticed.
+test "the whole report, where the first trial is rejected and another is chosen" {
+  site = square_site([
+    ("[[100, 100], [100, 100]]", "[[80, 90], [110, 120]]"),
+    (`"margin": 20`, `"margin": 103`),
+    (`"step_height": 10`, `"step_height": 12.5`),
+    (`"one_in": 10`, `"one_in": 7.5`),
+  ])
+
+  expect write(site, compare(site, 3)) == """
+    Square
+
+    Start  At                Direction      Road m   Dug m3  Clearance m
+        1  E -40.0, N -40.0  anticlockwise     264  496,349        102.4  rejected
+        1  E -40.0, N -40.0  clockwise         318  479,059        104.5  fits, chosen
+        2  E 40.0, N -13.3   anticlockwise     315  482,052        105.7  fits
+        2  E 40.0, N -13.3   clockwise         263  508,975        102.4  rejected
+        3  E -13.3, N 40.0   anticlockwise     321  503,820        102.4  rejected
+        3  E -13.3, N 40.0   clockwise         316  497,046        102.4  rejected
+
+    From start 1, the road climbs clockwise from 70 m to 103.4 m in 318 m, never steeper than 1 in 7.5.
+    ACCEPTED: the rim keeps the 103 m margin. It's closest at E 95.5, N -37.3, 104.542 m inside the boundary.
+
+    Level m       Dug m3
+    95 to 107.5  130,055
+    82.5 to 95   231,715
+    70 to 82.5   117,289
+    Total        479,059
+
+    """
+}
+
+fn rows_under(report: Str, title: Str) -> List<List<Text>> {
+  (_, some(rest)) = report.cut_text("\n{title}") else panic("the table is missing")
+  table = rest.cut_text("\n\n").0
+  table.lines()[1..].map(line => line.words().map(word => word.replace(",", "")))
+}
+
+test "on any site, each level is printed with what the drawn pit digs there" (sketch: Sketch) {
+  site = sketch.site()
+  found = compare(site, 2)
+  dug = digging.measure(found.pit, site).by_step
+  var expected = List<List<Text>>()
+  for step, volume in reverse dug {
+    base = 70 + step * sketch.step_height
+    expected.push(["{base}", "to", "{base + sketch.step_height}", "{volume}"])
+  }
+
+  expected.push(["Total", "{dug.sum()}"])
+  report = write(site, found)
+  expect rows_under(report, "Level m") == expected
+
+  // The table of starts marks just one, and gives it the same total.
+  marked = rows_under(report, "Start").filter(row => row.has("chosen") or row.has("drawn"))
+  expect marked.map(row => row[7]) == ["{dug.sum()}"]
+}
+
+fn describe_clearance(clearance: Millimetres) -> Text {
+  describe(Approach { point: Point(1.0, 2.0), clearance })
+}
+
+test describe_clearance {
+  19_999 => "E 1.0, N 2.0, 19.999 m inside the boundary"
+  0      => "E 1.0, N 2.0, on the boundary"
+  -2_500 => "E 1.0, N 2.0, 2.5 m outside the boundary"
+}
