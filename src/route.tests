@@ -35,8 +35,21 @@ test "on any site the road keeps its width and gradient, and ends at the ground"
   }
 
   // The road only ends above the ground if that has dropped away from under it, in which case the
-  // last stretch doesn't climb.
-  above = metres(road.end().level) - site.ground.level_at(road.end().centre())
-  last_rise = road.end().level - road.stations[road.stations.size - 2].level
-  expect above >= -0.001 and (above <= 0.003 or last_rise == 0)
+  // last stretch doesn't climb. Rounding also moves the last station sideways by up to 3 mm, which
+  // tells on the steep wall of an older pit.
+  end = road.end().centre()
+  above = metres(road.end().level) - site.ground.level_at(end)
+  last_rise = road.end().level - road.stations[max(road.stations.size - 2, 0)].level
+  slack = if sketch.older is none { 0.0 } else { rise_within(0.003, end, site.ground) }
+  expect above >= -0.001 and (above <= 0.003 + slack or last_rise == 0)
+}
+
+fn rise_within(distance: F64, point: Point, ground: Ground) -> F64 {
+  var highest = ground.level_at(point)
+  for turn in 0..16 {
+    near = point + Point(distance, 0.0).turned(F64(turn) * 22.5.to_radians())
+    highest = max(highest, ground.level_at(near))
+  }
+
+  highest - ground.level_at(point)
 }

@@ -1,5 +1,7 @@
 // Sites that the tests share.
 import ./floor { Floor, Place }
+import ./geometry { Point }
+import ./ground { Ground }
 import ./shapes { Hour, Oval }
 import ./site { Site }
 import ./spokes { Winding }
@@ -34,7 +36,40 @@ pub type Ledge = Int where 0 <= it <= 10
 pub type Degrees = Int where 30 <= it <= 90
 pub type Depth = Int where 1 <= it <= 70
 
-// A recipe for a site on uneven ground, and for a start of its road.
+pub type Offset = Int where -120 <= it <= 120
+pub type OlderRadius = Int where 10 <= it <= 150
+pub type OlderLevel = Int where 50 <= it <= 100
+pub type OlderSlope = Int where 20 <= it <= 85
+
+// A round pit with a flat bottom, which may be lower than the new floor.
+pub data OlderPit {
+  east: Offset,
+  north: Offset,
+  radius: OlderRadius,
+  bottom: OlderLevel,
+  slope: OlderSlope,
+}
+
+fn OlderPit.level_at(self, point: Point) -> F64 {
+  past_toe = point.distance_to(Point(F64(@east), F64(@north))) - F64(@radius)
+  F64(@bottom) + max(past_toe, 0.0) * F64(@slope).to_radians().tan()
+}
+
+// Surveys the hills every 10 m, with the older pit dug in them. A site is refused unless the
+// floor's corners are below the ground, so some ground is left standing round each one.
+fn OlderPit.dug_in(self, hills: Ground, floor: Floor) -> Ground {
+  rows = List.filled_by(61, row => List.filled_by(61, column => {
+    point = Point(F64(column * 10 - 300), F64(300 - row * 10))
+    level = min(hills.level_at(point), @level_at(point))
+    is_by_corner = level < 71.0 and floor.corners.any(corner => corner.distance_to(point) < 15.0)
+    if is_by_corner { 71.0 } else { level }
+  }))
+
+  Ground(hills.south_west, 10.0, rows)
+}
+
+// A recipe for a site on uneven ground, perhaps with an older pit in it, and for a start of its
+// road.
 pub data Sketch {
   oval: Oval,
   step_height: Dimension,
@@ -43,6 +78,7 @@ pub data Sketch {
   road_width: Dimension,
   one_in: Dimension,
   depths: [[Depth; 3]; 3],
+  older: OlderPit?,
   start: Hour,
   winding: Winding,
 }
@@ -59,7 +95,9 @@ pub fn Sketch.site(self) -> Site {
     ("[[100, 100], [100, 100]]", "{levels}"),
   ])
 
-  Site { ..square, floor: Floor(@oval.corners()) }
+  floor = Floor(@oval.corners())
+  ground = if @older is some(older) { older.dug_in(square.ground, floor) } else { square.ground }
+  Site { ..square, floor, ground }
 }
 
 pub fn Sketch.place(self) -> Place { Floor(@oval.corners()).spaced_places(24)[@start] }
