@@ -21,7 +21,8 @@
 - Steps are counted up from the floor, so the top one is cut short by the ground.
 - Walls are rounded at the floor's corners. The widths of the road and the ledges are measured square
   to the wall.
-- Starts are evenly spaced round the floor, numbered anticlockwise from the first corner given.
+- Starts are evenly spaced round the floor, numbered anticlockwise from the first corner given. One
+  where the floor's edge isn't below the ground is left out of the comparison, and the report names it.
 - A triangular apron behind the road's start is dug to the floor's level, and counts in the volumes.
 - The road is level for its first road's width, and round a corner of the floor itself. At each ledge
   it has a level landing, three ledge widths long. It has no switchbacks.

@@ -12,6 +12,9 @@ import ./volumes { Volumes }
 
 pub type StartCount = Int where 1 <= it <= 1000
 
+// The starts are numbered round the floor from 1.
+data Start { number: Int, place: Place }
+
 pub data Trial {
   start_number: Int,
   start: Place,
@@ -28,6 +31,7 @@ pub type Comparison {
   pub readonly trials: List<Trial>,
   pub readonly chosen_index: Int,
   pub readonly pit: Pit,
+  pub readonly left_out: List<Int>,  // the numbers of the starts that can't have a road
 }
 
 pub fn Comparison.chosen(self) -> read Trial { @trials[@chosen_index] }
@@ -50,18 +54,43 @@ spec fn describes(trial: Trial, pit: Pit, site: Site) -> Bool {
     and trial.fit.is_clear() == keeps_margin(pit, site)
 }
 
-// Each start has two trials, one in each direction, and they're numbered from 1.
-spec fn covers(trials: [Trial], starts: [Place]) -> Bool {
+// Each start has two trials, one in each direction.
+spec fn covers(trials: [Trial], starts: [Start]) -> Bool {
   trials.size == 2 * starts.size and every i, trial in trials {
-    trial.start_number == i / 2 + 1
-      and identical(trial.start, starts[i / 2])
+    trial.start_number == starts[i / 2].number
+      and identical(trial.start, starts[i / 2].place)
       and trial.winding == if i % 2 == 0 { Winding.anticlockwise } else { Winding.clockwise }
   }
 }
 
+// Between two corners, an older pit may already be deeper than the floor's edge. A road that
+// started there would be in the air, and would be chosen for digging nothing.
+fn can_start_at(place: Place, site: Site) -> Bool {
+  site.is_floor_buried_at(site.floor.point_at(place))
+}
+
+// The first start is always usable, since it's a corner and the site's corners are buried.
+fn usable_starts(site: Site, places: [Place]) -> List<Start> {
+  claim every i, place in places {
+    if can_start_at(place, site) {
+      any start in result { start.number == i + 1 and identical(start.place, place) }
+    }
+  }
+
+  claim every start in result { can_start_at(start.place, site) }
+
+  List
+    .filled_by(places.size, i => Start { number: i + 1, place: places[i] })
+    .filter(start => can_start_at(start.place, site))
+}
+
 pub fn compare(site: Site, start_count: StartCount) -> Comparison {
-  // Every start is tried in both directions, and each trial's figures are those of its own pit.
-  claim if succeeds { covers(result.trials, site.floor.spaced_places(start_count)) }
+  // Every start that's below the ground is tried in both directions, and no other.
+  claim if succeeds {
+    covers(result.trials, usable_starts(site, site.floor.spaced_places(start_count)))
+  }
+
+  // Each trial's figures are those of its own pit.
   claim if succeeds {
     every trial in result.trials {
       if Pit(site, trial.start, trial.winding) returns pit { describes(trial, pit, site) }
@@ -89,16 +118,21 @@ pub fn compare(site: Site, start_count: StartCount) -> Comparison {
   // No part of an accepted pit's rim is in the margin, and some part of a rejected one's is.
   claim if succeeds { result.is_accepted() == keeps_margin(result.pit, site) }
 
-  trials = try_each(site, site.floor.spaced_places(start_count))
+  places = site.floor.spaced_places(start_count)
+  trials = try_each(site, usable_starts(site, places))
+  var left_out = List<Int>()
+  for i, place in places {
+    if not can_start_at(place, site) { left_out.push(i + 1) }
+  }
 
   // Pits are large, so the chosen one is built again in place of keeping them all.
   chosen_index = choose(trials)
   pit = Pit(site, trials[chosen_index].start, trials[chosen_index].winding)
   prove describes(trials[chosen_index], pit, site)
-  Comparison { trials, chosen_index, pit }
+  Comparison { trials, chosen_index, pit, left_out }
 }
 
-fn try_each(site: Site, starts: [Place]) -> List<Trial> {
+fn try_each(site: Site, starts: [Start]) -> List<Trial> {
   claim if succeeds { covers(result, starts) }
   claim if succeeds {
     every trial in result {
@@ -113,8 +147,8 @@ fn try_each(site: Site, starts: [Place]) -> List<Trial> {
       if Pit(site, trial.start, trial.winding) returns pit { describes(trial, pit, site) }
     }
 
-    trials.push(try_start(site, i + 1, start, :anticlockwise))
-    trials.push(try_start(site, i + 1, start, :clockwise))
+    trials.push(try_start(site, start.number, start.place, :anticlockwise))
+    trials.push(try_start(site, start.number, start.place, :clockwise))
   }
 
   trials

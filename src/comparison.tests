@@ -1,4 +1,4 @@
-import ./sites { square_site }
+import ./sites { site_with_sump, square_site }
 
 // With this gradient, the road climbs less than half way round the square. The wall alone reaches
 // 80 m from the centre, and the road adds 12 m.
@@ -54,4 +54,11 @@ test "the starts are numbered round the floor, and each is tried in both directi
     "2 at E 40.0, N 40.0 anticlockwise",
     "2 at E 40.0, N 40.0 clockwise",
   ]
+}
+
+test "a start that's in the air over an older pit is left out, and isn't chosen for having no road" {
+  found = compare(site_with_sump(), 8)
+  expect found.left_out == [2]
+  expect found.trials.map(trial => trial.start_number) == [1, 1, 3, 3, 4, 4, 5, 5, 6, 6, 7, 7, 8, 8]
+  expect found.chosen().road_length > 0
 }

@@ -17,7 +17,7 @@ pub fn write(site: Site, comparison: Comparison) -> Text {
   """
     {site.name}
 
-    {starts_table(site, comparison)}
+    {starts_table(site, comparison)}{left_out_note(comparison.left_out)}
     {road_summary(site, chosen)}
     {verdict(site, chosen)}
 
@@ -71,6 +71,12 @@ fn starts_table(site: Site, comparison: Comparison) -> Text {
   }
 
   unicode.format_table(rows, [:right, :left, :left, :right, :right, :right])
+}
+
+fn left_out_note(numbers: [Int]) -> Text {
+  if numbers.is_empty() { return "" }
+  listed = numbers.map(number => "{number}").join(", ")
+  "Starts left out, where the floor's edge isn't below the ground: {listed}\n"
 }
 
 table outcome(is_clear: Bool, is_chosen: Bool) -> Str {

@@ -1,7 +1,7 @@
 import ./comparison { compare }
 import ./digging
 import ./geometry { Point }
-import ./sites { Sketch, square_site }
+import ./sites { Sketch, site_with_sump, square_site }
 
 // These figures are the program's own, kept so that a change in any column is noticed.
 test "the whole report, where the first trial is rejected and another is chosen" {
@@ -68,4 +68,10 @@ test describe_clearance {
   19_999 => "E 1.0, N 2.0, 19.999 m inside the boundary"
   0      => "E 1.0, N 2.0, on the boundary"
   -2_500 => "E 1.0, N 2.0, 2.5 m outside the boundary"
+}
+
+test "the starts that were left out are named under the table" {
+  site = site_with_sump()
+  expect write(site, compare(site, 8))
+    .contains("fits\nStarts left out, where the floor's edge isn't below the ground: 2\n\nFrom")
 }

@@ -23,6 +23,11 @@ pub fn joins_floor_to_surface(road: Road, site: Site) -> Bool {
 pub fn wind(site: Site, spokes: [Spoke]) -> Road {
   claim result.one_in == site.one_in and joins_floor_to_surface(result, site)
 
+  // It stops as soon as it's out, so no part of it needs to be built up.
+  claim every i in 0..result.stations.size - 1 {
+    not is_at_surface(result.stations[i], site.ground)
+  }
+
   var climb = Climb { wall: site.wall, spoke: spokes[0], entry_left: site.wall.road_width }
   var road = Road(site.one_in, climb.station(site.wall.floor_level, 0.0))
   while not is_at_surface(road.end(), site.ground) {

@@ -73,6 +73,10 @@ pub fn parse(source: [u8]) -> Site {
   site
 }
 
+pub fn Site.is_floor_buried_at(self, point: Point) -> Bool {
+  millimetres(@ground.level_at(point)) > @wall.floor_level
+}
+
 // A rim that's inside the property is then on surveyed ground, and never on a guess.
 fn Site.check_ground(self) {
   for corner in @floor.corners + @boundary.corners() {
@@ -82,7 +86,7 @@ fn Site.check_ground(self) {
   }
 
   for corner in @floor.corners {
-    if millimetres(@ground.level_at(corner)) <= @wall.floor_level {
+    if not @is_floor_buried_at(corner) {
       fail InvalidSite { message: "the floor isn't below the ground at {corner.label()}" }
     }
   }
