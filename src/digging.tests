@@ -1,8 +1,9 @@
 import math { pi }
 import ./floor { Place }
 import ./ground
+import ./model
 import ./shapes { is_near }
-import ./sites { Sketch, square_site }
+import ./sites { OlderPit, Sketch, square_over, square_site }
 import ./spokes { Winding }
 
 test "with a mere footpath, the levels match the formula for a square that's grown outward" {
@@ -52,6 +53,52 @@ test "on a hillside, the levels match soundings of the pit" {
   for step, volume in sounded(pit, site, 8) {
     expect is_near(F64(found.by_step.get(step) else 0), volume, F64(found.total) * 0.0005)
   }
+}
+
+test "where an older pit is deepened or cut into, the levels match soundings of the pit" {
+  set_time_limit(120s)
+  site = square_over(
+    each(
+      OlderPit { east: 0, north: 0, radius: 30, bottom: 82, slope: 40 },
+      OlderPit { east: 20, north: 10, radius: 85, bottom: 85, slope: 80 },
+      OlderPit { east: 0, north: -40, radius: 10, bottom: 50, slope: 85 },
+    )
+  )
+
+  pit = Pit(site, Place { edge: 1, fraction: 0.4 }, :anticlockwise)
+  found = measure(pit, site)
+  for step, volume in sounded(pit, site, 3) {
+    expect is_near(F64(found.by_step[step]), volume, F64(found.total) * 0.001)
+  }
+}
+
+test "on any site, each level matches slices through the pit" (sketch: Sketch) {
+  set_time_limit(120s)
+  site = sketch.site()
+  pit = Pit(site, sketch.place(), sketch.winding)
+  found = measure(pit, site)
+
+  // The program sounds the ground four times across a cell of the survey. On an older pit's wall,
+  // that can be out by as much as a centimetre over the whole pit would be.
+  roughness = if sketch.older is none { 0.0 } else { geometry.signed_area(pit.rim()).abs() * 0.01 }
+  tolerance = 10.0 + F64(found.total) * 0.0025 + roughness
+
+  // A quick look can misjudge a sliver of ground or a level bend, so if it disagrees, look closer.
+  var sliced = model.volumes(sketch, pit, site.ground, detail: 1)
+  if not matches(found, sliced, tolerance) {
+    sliced = model.volumes(sketch, pit, site.ground, detail: 6)
+  }
+
+  expect matches(found, sliced, tolerance)
+}
+
+fn matches(found: Volumes, sliced: [F64], tolerance: F64) -> Bool {
+  for step in 0..max(found.by_step.size, sliced.size) {
+    (measured, modelled) = (found.by_step.get(step) else 0, sliced.get(step) else 0.0)
+    if not is_near(F64(measured), modelled, tolerance) { return false }
+  }
+
+  is_near(F64(found.total), sliced.sum(), tolerance)
 }
 
 test "on any site, a mirror image digs the same" (sketch: Sketch) {

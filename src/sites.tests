@@ -31,11 +31,14 @@ pub fn square_text(changes: [(Str, Str)]) -> Text {
 
 pub fn square_site(changes: [(Str, Str)]) -> Site { site.parse(square_text(changes)) }
 
+pub fn square_over(older: OlderPit) -> Site {
+  square = square_site([])
+  Site { ..square, ground: older.dug_in(square.ground, square.floor) }
+}
+
 // The square pit, where an older pit is already 20 m deeper than the middle of its southern edge.
 pub fn site_with_sump() -> Site {
-  square = square_site([])
-  sump = OlderPit { east: 0, north: -40, radius: 10, bottom: 50, slope: 85 }
-  Site { ..square, ground: sump.dug_in(square.ground, square.floor) }
+  square_over(OlderPit { east: 0, north: -40, radius: 10, bottom: 50, slope: 85 })
 }
 
 pub type Dimension = Int where 3 <= it <= 25

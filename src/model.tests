@@ -1,0 +1,91 @@
+// A slow model of a pit's shape, which the volumes and the drawings are both compared with. It
+// takes the spokes, the road and the rim from the pit, and works out the wall from the planner's
+// numbers.
+import ./geometry { Point }
+import ./ground { Ground }
+import ./pit { Pit }
+import ./sites { Sketch }
+
+pub const floor_level = 70.0
+
+// Returns how far out the wall is at a level. Just above a shelf, that's the shelf's outer edge.
+pub fn reach(sketch: Sketch, pit: Pit, rib: Int, level: F64) -> F64 {
+  height = level - floor_level
+  ledges = max((height / F64(sketch.step_height)).ceil() - 1.0, 0.0)
+  var distance = height / F64(sketch.slope).to_radians().tan() + ledges * F64(sketch.ledge_width)
+  var station = rib
+  while station < pit.road.stations.size
+      and F64(pit.road.stations[station].level) / 1000.0 < level {
+    distance += F64(sketch.road_width)
+    station += pit.ribs.size - 1
+  }
+
+  distance
+}
+
+// Returns the line round the pit at a level, which follows the rim where the pit ends lower down.
+pub fn outline_at(sketch: Sketch, pit: Pit, level: F64) -> List<Point> {
+  List.filled_by(pit.ribs.size, i => {
+    rib = pit.ribs[i]
+    rib.spoke.foot + rib.spoke.outward * min(reach(sketch, pit, i, level), rib.rim)
+  })
+}
+
+// Returns what's dug in each step, by cutting it into level slices, where the program uses upright
+// columns. The slices are thinnest near the floor, to suit a shallow pit as well as a deep one.
+pub fn volumes(sketch: Sketch, pit: Pit, ground: Ground, detail: Int) -> List<F64> {
+  var by_step = List<F64>(), bottom = floor_level
+  while bottom < ground.highest {
+    ledge = bottom + F64(sketch.step_height)
+    var volume = 0.0
+    while bottom < ledge {
+      top = min(bottom + ((bottom - floor_level) / 20.0).clamp(0.05, 1.0) / F64(detail), ledge)
+      outline = outline_at(sketch, pit, (bottom + top) / 2.0)
+      slice = slice_volume(outline, bottom, top, ground, detail)
+      if slice == 0.0 and outline == pit.rim() { return by_step + [volume] }
+      volume += slice
+      bottom = top
+    }
+
+    by_step.push(volume)
+  }
+
+  by_step
+}
+
+// The rows are at a slant, so that none runs along a side of the pit or a line of the survey.
+const slant = 0.4
+
+fn slice_volume(outline: [Point], bottom: F64, top: F64, ground: Ground, detail: Int) -> F64 {
+  (rows, soundings) = (60 * detail, 40 * detail)
+  corners = outline.map(point => point.turned(-slant))
+  northings = corners.map(point => point.y).sorted_by(y => y)
+  gap = (northings[northings.size - 1] - northings[0]) / F64(rows)
+  var volume = 0.0
+  for row in 0..rows {
+    y = northings[0] + (F64(row) + 0.5) * gap
+    for ends in crossings(corners, y).chunks(2) {
+      pace = (ends[1] - ends[0]) / F64(soundings)
+      for i in 0..soundings {
+        level = ground.level_at(Point(ends[0] + (F64(i) + 0.5) * pace, y).turned(slant))
+        volume += pace * gap * (level.clamp(bottom, top) - bottom)
+      }
+    }
+  }
+
+  volume
+}
+
+// Returns where an outline crosses a row, from west to east.
+fn crossings(corners: [Point], y: F64) -> List<F64> {
+  var eastings = List<F64>(), from = corners[corners.size - 1]
+  for to in corners {
+    if (from.y < y) != (to.y < y) {
+      eastings.push(from.x + (to.x - from.x) * (y - from.y) / (to.y - from.y))
+    }
+
+    from = to
+  }
+
+  eastings.sorted_by(x => x)
+}
