@@ -78,9 +78,10 @@ test "on any site, each level matches slices through the pit" (sketch: Sketch) {
   pit = Pit(site, sketch.place(), sketch.winding)
   found = measure(pit, site)
 
-  // The program sounds the ground four times across a cell of the survey. On an older pit's wall,
-  // that can be out by as much as a centimetre over the whole pit would be.
-  roughness = if sketch.older is none { 0.0 } else { geometry.signed_area(pit.rim()).abs() * 0.01 }
+  // The program sounds the ground four times across a cell of the survey, so it misplaces the brink
+  // of an older pit a little. That error grows with the length of the brink.
+  rim_length = geometry.edges(pit.rim()).sum(stretch => stretch.length())
+  roughness = if sketch.older is none { 0.0 } else { rim_length * 0.1 }
   tolerance = 10.0 + F64(found.total) * 0.0025 + roughness
 
   // A quick look can misjudge a sliver of ground or a level bend, so if it disagrees, look closer.
