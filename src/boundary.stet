@@ -36,9 +36,21 @@ pub fn Boundary.corners(self) -> List<Point> { @edges.map(edge => edge.from) }
 // Even with no margin, the rim may not touch the line.
 fn Boundary.allows(self, clearance: Millimetres) -> Bool { clearance >= max(@margin, 1) }
 
-// Finds where a stretch of the rim comes closest to the line. Its ends aren't enough, since a
-// corner of the property may point at its middle.
+// Finds the worst place on a stretch of the rim. That's where it comes closest to the line, unless
+// one of its ends is further out.
 fn Boundary.approach(self, stretch: Segment) -> Approach {
+  var worst = @nearest_approach(stretch)
+  if worst.clearance > 0 { return worst }
+  for end in [stretch.from, stretch.to] {
+    at_end = @nearest_approach(Segment(end, end))
+    if at_end.clearance < worst.clearance { worst = at_end }
+  }
+
+  worst
+}
+
+// A stretch's ends aren't enough, since a corner of the property may point at its middle.
+fn Boundary.nearest_approach(self, stretch: Segment) -> Approach {
   var point = stretch.from, distance = F64.infinity()
   for edge in @edges {
     crossing = stretch.crossing(edge) else stretch.from

@@ -25,8 +25,13 @@ test "with no margin, a wedge that runs into or right through the pit is still a
 }
 
 test "a rim that's far outside the line isn't clear" {
-  expect fit_square(square(2), 1_000).tightest.clearance == -8_000
+  expect fit_square(square(2), 1_000).tightest.clearance == -11_314  // from corner to corner
   expect fit_square(polygon([(100, 0), (200, 0), (100, 100)]), 1_000).breaches.size == 4
+}
+
+test "a corner of the rim that pokes over the line is the worst place, and not where it crosses" {
+  fit = Boundary(square(15), 1_000).fit(geometry.edges(polygon([(0, 0), (18, 4), (0, 10)])))
+  expect fit.tightest == Approach { point: Point(18.0, 4.0), clearance: -3_000 }
 }
 
 test "a line that crosses itself or holds no land is refused" {

@@ -1,6 +1,8 @@
 import ./comparison { compare }
-import ./shapes { is_near }
-import ./sites { square_site }
+import ./model
+import ./shapes { is_near, square }
+import ./sheets { Sheet }
+import ./sites { Sketch, square_site }
 
 const heading = Heading { title: "", subtitle: "", verdict: "", is_accepted: true }
 
@@ -30,3 +32,81 @@ test "a breach is ringed where the neighbour's corner points at the rim" {
   expect drawing.contains(circle("breach", at, 16.0).text())
   expect drawing.contains("<path class='breach' d='M")
 }
+
+data Drawn { site: Site, found: Comparison, sheet: Sheet }
+
+fn Drawn.new(sketch: Sketch) -> Drawn {
+  site = sketch.site()
+  found = compare(site, 2)
+  Drawn { site, found, sheet: Sheet(draw(site, found, heading)) }
+}
+
+test "on any site, both edges of the road are drawn from its start to its end" (sketch: Sketch) {
+  Drawn { found, sheet, .. } = Drawn(sketch)
+  stations = found.pit.road.stations
+  inner = stations.map(station => Point(F64(station.inner.x), F64(station.inner.y)) / 1000.0)
+  outer = stations.map(station => Point(F64(station.outer.x), F64(station.outer.y)) / 1000.0)
+  expect sheet.shows("polygon", "road", inner + outer.reversed())
+  expect sheet.agrees(sheet.circles("chosen"), [inner[0]])
+}
+
+test "on any site, the rim and each toe and crest are drawn where they're dug" (sketch: Sketch) {
+  Drawn { site, found, sheet } = Drawn(sketch)
+  outline_at = model.outline_at(sketch, found.pit, _)
+  rim = outline_at(site.ground.highest + 100.0)
+  expect sheet.shows("polygon", "rim", rim)
+
+  // From the floor up, that's the foot, and then each step's crest and the toe that's behind it.
+  benches = sheet.shapes("polygon", "bench").reversed()
+  top = model.floor_level + F64(benches.size / 2 * sketch.step_height)
+  expect benches.size % 2 == 1 and sheet.agrees(outline_at(top + 1e-6), rim)
+  expect sheet.agrees(benches[0], outline_at(model.floor_level))
+  for step in 1..=benches.size / 2 {
+    ledge = model.floor_level + F64(step * sketch.step_height)
+    expect sheet.agrees(benches[2 * step - 1], outline_at(ledge - 1e-6))
+    expect sheet.agrees(benches[2 * step], outline_at(ledge + 1e-6))
+  }
+
+  for label in sheet.find("text", "small centred halo") {
+    ledge = label.words.to_float() else panic("a ledge's label isn't a level")
+    at = sheet.in_metres(Point(label.number("x"), label.number("y") - 3.5))
+    half_ledge = F64(sketch.ledge_width) / 2.0
+    expect outline_at(ledge + 1e-6)
+      .any(toe => { is_near(toe.distance_to(at), half_ledge, sheet.precision()) })
+  }
+}
+
+// The generated sites' property is a square, which reaches 200 m from the origin.
+fn clearance_of(point: Point) -> F64 {
+  (east, north) = (point.x.abs() - 200.0, point.y.abs() - 200.0)
+  if east > 0.0 and north > 0.0 { -Point(east, north).length() } else { -max(east, north) }
+}
+
+test "on any site, the verdict and the marks are those of the rim that's drawn" (sketch: Sketch) {
+  Drawn { found, sheet, .. } = Drawn(sketch)
+  expect sheet.shows("polygon", "boundary", square(200))
+  expect sheet.shows("polygon", "margin", square(200))
+  band = sheet.marks.first_where(mark => mark.tag.starts_with("g stroke-width"))
+    else panic("the margin has no width")
+  expect is_near(band.number("stroke-width") / sheet.scale, 2.0 * 20.0, 0.01 + sheet.precision())
+
+  // In a square, a stretch is tightest at one of its ends.
+  (rim, slack) = (sheet.shapes("polygon", "rim")[0], sheet.precision())
+  least = rim.map(clearance_of).min_by(each => each) else panic("there's no rim")
+  expect if found.is_accepted() { least > 20.0 - slack } else { least < 20.0 + slack }
+
+  (ringed, unused) = if found.is_accepted() { ("closest", "breach") } else { ("breach", "closest") }
+  expect sheet.circles(unused).is_empty()
+  [ring] = sheet.circles(ringed) else panic("there isn't one ring")
+  expect geometry.edges(rim).any(stretch => stretch.distance_to(ring) <= slack)
+  expect is_near(clearance_of(ring), least, slack)
+  expect is_near(metres(found.chosen().fit.tightest.clearance), least, slack)
+
+  red = sheet.shapes("path", "breach").flat_map(ends => ends.chunks(2).map(to_stretch))
+  for stretch in geometry.edges(rim) {
+    clearance = min(clearance_of(stretch.from), clearance_of(stretch.to))
+    expect is_near(clearance, 20.0, slack) or red.has(stretch) == (clearance < 20.0)
+  }
+}
+
+fn to_stretch(ends: [Point]) -> Segment { Segment(ends[0], ends[1]) }
