@@ -1,6 +1,7 @@
 // These tests run the real main on a simulated machine.
 import server/scenarios { CommandResult, read_file, run_command, write_file }
-import ./sites { square_pit, square_text }
+import ./sheets { Sheet }
+import ./sites { square_pit, square_site, square_text }
 
 fn with_site(changes: [(Str, Str)], scene: fn()) {
   scenarios.run(main, autostart: false, files: [("site.json", square_text(changes))], scene)
@@ -17,6 +18,26 @@ test "a design that fits is printed and saved" with scenarios {
     expect read_file("out/report.txt") == ran.stdout
     for name in ["plan", "section-a", "section-b"] {
       expect read_file("out/{name}.svg") is some(drawing) and drawing.contains("ACCEPTED")
+    }
+  })
+}
+
+test "the saved drawings are those of the design that's printed" with scenarios {
+  changes = [("[[100, 100], [100, 100]]", "[[80, 90], [110, 120]]")]
+  given = square_site(changes)
+  found = compare(given, 3)
+  with_site(changes, () => {
+    expect run_command("site.json out --starts 3").stdout == report.write(given, found)
+    plan_sheet = Sheet(read_file("out/plan.svg") else "")
+    expect plan_sheet.shows("polygon", "rim", found.pit.rim())
+
+    // The ground rises to the east, and falls to the north.
+    (name, rises) = each(("a", true), ("b", false))
+    section_sheet = Sheet(read_file("out/section-{name}.svg") else "")
+    ground = section_sheet.shapes("polyline", "old-ground")[0]
+    expect (ground[0].y < ground[ground.size - 1].y) == rises
+    for sheet in [plan_sheet, section_sheet] {
+      expect sheet.find("text", "accepted")[0].words == report.verdict(given, found.chosen())
     }
   })
 }

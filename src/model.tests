@@ -89,3 +89,22 @@ fn crossings(corners: [Point], y: F64) -> List<F64> {
 
   eastings.sorted_by(x => x)
 }
+
+// Returns the level of the land at a point, once the pit is dug.
+pub fn land_level(sketch: Sketch, pit: Pit, point: Point, ground: Ground) -> F64 {
+  undug = ground.level_at(point)
+  if geometry.encloses(geometry.edges(outline_at(sketch, pit, floor_level)), point) {
+    return min(floor_level, undug)
+  }
+
+  rib = pit.ribs.find_min_by(each => each.spoke.distance_to(point)) else panic("a pit has ribs")
+  distance = pit.ribs[rib].spoke.distance_along(point)
+  if distance > pit.ribs[rib].rim { return undug }
+  var low = floor_level, high = ground.highest
+  for _ in 0..30 {
+    middle = (low + high) / 2.0
+    if reach(sketch, pit, rib, middle) < distance { low = middle } else { high = middle }
+  }
+
+  min(high, undug)
+}

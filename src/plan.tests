@@ -50,6 +50,16 @@ test "on any site, both edges of the road are drawn from its start to its end" (
   expect sheet.agrees(sheet.circles("chosen"), [inner[0]])
 }
 
+test "each section's line is drawn where that section is cut" {
+  site = square_site([("[40, -40], [40, 40]", "[90, -40], [40, 40]")])
+  found = compare(site, 1)
+  sheet = Sheet(draw(site, found, heading))
+  for i, cut in Section.all {
+    line = cut.line(site, found.pit)
+    expect sheet.agrees(sheet.shapes("path", "section")[i], [line.from, line.to])
+  }
+}
+
 test "on any site, the rim and each toe and crest are drawn where they're dug" (sketch: Sketch) {
   Drawn { site, found, sheet } = Drawn(sketch)
   outline_at = model.outline_at(sketch, found.pit, _)

@@ -1,5 +1,7 @@
 import ./floor { Place }
-import ./sites { square_site }
+import ./model
+import ./sheets { Sheet }
+import ./sites { OlderPit, Sketch, square_over, square_site }
 
 const heading = Heading { title: "Clay & <Co>", subtitle: "", verdict: "", is_accepted: true }
 
@@ -31,4 +33,30 @@ test "a section shows the levels, the road and a boundary that it crosses" {
   expect drawing.contains(
     each(">70 m<", ">100 m<", ">72.7<", ">boundary<", "Clay &amp; &lt;Co&gt;")
   )
+}
+
+test "a section that's all below the floor, in an older pit, still has a level to read by" {
+  site = square_over(OlderPit { east: 0, north: 0, radius: 150, bottom: 50, slope: 45 })
+  expect Section.a.draw(site, from_first_corner(site), heading).contains(">70 m<")
+}
+
+test "on any site, a section shows the land as it is and as it's dug" (
+  sketch: Sketch,
+  section: Section,
+) {
+  site = sketch.site()
+  pit = Pit(site, sketch.place(), sketch.winding)
+  sheet = Sheet(section.draw(site, pit, heading))
+  (before, after) =
+    (sheet.shapes("polyline", "old-ground")[0], sheet.shapes("polyline", "new-ground")[0])
+  expect sheet.shows("polygon", "dug", before + after.reversed())
+
+  line = section.line(site, pit)
+  for i in 3..after.size by 19 {
+    place = line.at(F64(i) / F64(after.size - 1))
+    along = if section is :a { place.x } else { place.y }
+    undug = Point(along, site.ground.level_at(place))
+    dug = Point(along, model.land_level(sketch, pit, place, site.ground))
+    expect sheet.agrees([before[i], after[i]], [undug, dug])
+  }
 }

@@ -24,9 +24,10 @@ pub data Sheet { marks: List<Mark>, origin: Point, scale: F64 }
 data Rule { pixel: F64, metres: F64 }
 
 pub fn Sheet.new(svg: Str) -> Sheet {
-  marks = svg.split('<').map(element => {
+  // The plan's key comes last, and isn't part of the map.
+  marks = svg.cut_text("<g transform").0.split('<').map(element => {
     (tag, words) = element.cut('>')
-    Mark { tag, words: words else "" }
+    Mark { tag, words: (words else "").replace("&#39;", "'") }
   })
 
   var upright = List<Rule>(), level = List<Rule>()
