@@ -1,4 +1,4 @@
-import ./shapes { polygon, square }
+import ./shapes { Oval, is_near, polygon, square }
 
 test "an outline may run either way, and have corners in a straight line" {
   expect Floor(polygon([(-5, -5), (-5, 5), (5, 5), (5, -5)])).corners == square(5)
@@ -22,4 +22,20 @@ test "places are evenly spaced round the outline" {
   floor = Floor(polygon([(0, 0), (30, 0), (30, 10), (0, 10)]))
   expect floor.spaced_places(4).map(place => floor.point_at(place))
     == polygon([(0, 0), (20, 0), (30, 10), (10, 10)])
+}
+
+type PlaceCount = Int where 1 <= it <= 50
+
+test "on any floor, places start at the first corner and are evenly spaced" (
+  oval: Oval,
+  count: PlaceCount,
+) {
+  floor = Floor(oval.corners())
+  places = floor.spaced_places(count)
+  expect floor.point_at(places[0]) == oval.corners()[0]
+  for i, place in places {
+    to_corner = floor.edges()[..place.edge].sum(edge => edge.length())
+    walked = to_corner + floor.corners[place.edge].distance_to(floor.point_at(place))
+    expect is_near(walked, floor.perimeter() * F64(i) / F64(count), 0.001)
+  }
 }

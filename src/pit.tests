@@ -63,6 +63,24 @@ test "on any site the whole road is dug out, and lies inside the rim" (sketch: S
   }
 }
 
+test "on any site no face is steeper than was asked, and no ledge is narrower" (sketch: Sketch) {
+  site = sketch.site()
+  for rib in Pit(site, sketch.place(), sketch.winding).ribs {
+    for piece in rib.profile {
+      along = piece.direction()
+      expect along.x >= 0.0 and along.y >= 0.0
+      expect along.y.atan2(along.x).to_degrees() <= F64(sketch.slope) + 1e-6
+    }
+
+    var ledge = 70.0 + F64(sketch.step_height)
+    while ledge < site.ground.highest {
+      flats = rib.profile.filter(piece => piece.from.y == ledge and piece.to.y == ledge)
+      expect flats.sum(piece => piece.length()) >= F64(sketch.ledge_width) - 1e-6
+      ledge += F64(sketch.step_height)
+    }
+  }
+}
+
 test "on any site the wall meets itself behind the start, and reaches the ground" (sketch: Sketch) {
   site = sketch.site()
   pit = Pit(site, sketch.place(), sketch.winding)

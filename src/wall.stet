@@ -34,13 +34,50 @@ pub fn Wall.face_distance(self, level: Millimetres) -> F64 {
   metres(level - @floor_level) * @lean + F64(ledges_below) * @ledge_width
 }
 
+spec fn Wall.is_face(self, piece: Segment) -> Bool {
+  identical(piece.to.x, piece.from.x + (piece.to.y - piece.from.y) * @lean)
+}
+
+spec fn is_shelf(piece: Segment, width: F64) -> Bool {
+  identical(piece.to.x, piece.from.x + width) and identical(piece.to.y, piece.from.y)
+}
+
+// The pieces join end to end, and each is a face at the wall's slope or a shelf at its full width.
+spec fn Wall.is_staircase(self, profile: [Segment]) -> Bool {
+  every i, piece in profile {
+    (i == 0 or identical(piece.from, profile[i - 1].to))
+      and (@is_face(piece) or is_shelf(piece, @ledge_width) or is_shelf(piece, @road_width))
+  }
+}
+
+spec fn Wall.has_whole_ledge(self, profile: [Segment], step: Int) -> Bool {
+  any piece in profile {
+    is_shelf(piece, @ledge_width) and identical(piece.from.y, metres(@base_of(step + 1)))
+  }
+}
+
+// No face is steepened, and no ledge up to `top` is narrowed or left out.
+pub spec fn Wall.is_kept_by(self, profile: [Segment], top: Millimetres) -> Bool {
+  @is_staircase(profile) and every step in 0..@steps_to(top + 1) { @has_whole_ledge(profile, step) }
+}
+
 // Builds the staircase until it's above `top`. The road passes at each of `road_levels`, which are
 // in rising order, and pushes all that's above it outward by its width.
 pub fn Wall.profile(self, road_levels: [Millimetres], top: Millimetres) -> List<Segment> {
+  claim @is_kept_by(result, top)
+
   var profile = List<Segment>(), end = Point(0.0, metres(@floor_level)), passes = 0
   for step in 0..@steps_to(top + 1) {
+    invariant @is_staircase(profile)
+    invariant profile.is_empty() or identical(end, profile[profile.size - 1].to)
+    invariant every below in 0..step { @has_whole_ledge(profile, below) }
+
     ledge = @base_of(step + 1)
     while road_levels.get(passes) is some(road) and road <= ledge {
+      invariant @is_staircase(profile)
+      invariant profile.is_empty() or identical(end, profile[profile.size - 1].to)
+      invariant every below in 0..step { @has_whole_ledge(profile, below) }
+
       end = @add_shelf(edit profile, end, road, @road_width)
       passes += 1
     }
