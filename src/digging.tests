@@ -82,7 +82,12 @@ test "on any site, each level matches slices through the pit" (sketch: Sketch) {
   // of an older pit a little. That error grows with the length of the brink.
   rim_length = geometry.edges(pit.rim()).sum(stretch => stretch.length())
   roughness = if sketch.older is none { 0.0 } else { rim_length * 0.1 }
-  tolerance = 10.0 + F64(found.total) * 0.0025 + roughness
+
+  // Above the road's end, the wall steps back in between two spokes. Round a corner, the drawn line
+  // cuts across that degree, while the program takes half of it from each side.
+  above_end = metres(site.wall.base_of(found.by_step.size) - pit.road.end().level)
+  wedge = max(above_end, 0.0) * site.wall.road_width.powi(2) * 1.0.to_radians() / 4.0
+  tolerance = 10.0 + F64(found.total) * 0.0025 + roughness + wedge
 
   // A quick look can misjudge a sliver of ground or a level bend, so if it disagrees, look closer.
   var sliced = model.volumes(sketch, pit, site.ground, detail: 1)
