@@ -72,6 +72,26 @@ test "where an older pit is deepened or cut into, the levels match soundings of 
   }
 }
 
+fn dug_under(rows: [List<F64>]) -> Int {
+  wide = square_site([
+    (
+      "[[-40, -40], [40, -40], [40, 40], [-40, 40]]",
+      "[[-150, -150], [150, -150], [150, 150], [-150, 150]]",
+    ),
+  ])
+
+  site = Site { ..wide, ground: ground.Ground(Point(-300.0, -300.0), 5.0, copy rows) }
+  measure(Pit(site, Place { edge: 0, fraction: 0.0 }, :anticlockwise), site).total
+}
+
+test "a heap that shows in just one level of the survey is counted" {
+  var rows = List.filled(121, List.filled(121, 100.0))
+  flat = dug_under(rows)
+  (row, column) = each((60, 60), (41, 77), (80, 52), (33, 35))
+  rows[row][column] += 40.0
+  expect is_near(F64(dug_under(rows) - flat), 5.0 * 5.0 * 40.0, 20.0)
+}
+
 test "on any site, each level matches slices through the pit" (sketch: Sketch) {
   set_time_limit(120s)
   site = sketch.site()

@@ -24,6 +24,8 @@ data Output { name: Text, contents: Text }
 
 fn drawings(given: Site, found: Comparison) -> List<Output> {
   // Every sheet shows the chosen pit, and is headed with its verdict.
+  claim before report.verdict(_, trial) { identical(trial, found.chosen()) }
+  claim before report.road_summary(_, trial) { identical(trial, found.chosen()) }
   claim before plan.draw(_, drawn, heading) {
     identical(drawn, found) and heading.is_accepted == found.is_accepted()
   }

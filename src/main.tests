@@ -23,9 +23,15 @@ test "a design that fits is printed and saved" with scenarios {
 }
 
 test "the saved drawings are those of the design that's printed" with scenarios {
-  changes = [("[[100, 100], [100, 100]]", "[[80, 90], [110, 120]]")]
+  changes = [
+    ("[[100, 100], [100, 100]]", "[[80, 90], [110, 120]]"),
+    (`"step_height": 10`, `"step_height": 12.5`),
+    (`"one_in": 10`, `"one_in": 7.5`),
+  ]
+
   given = square_site(changes)
   found = compare(given, 3)
+  expect report.verdict(given, found.chosen()) != report.verdict(given, found.trials[0])
   with_site(changes, () => {
     expect run_command("site.json out --starts 3").stdout == report.write(given, found)
     plan_sheet = Sheet(read_file("out/plan.svg") else "")
@@ -36,6 +42,8 @@ test "the saved drawings are those of the design that's printed" with scenarios 
     section_sheet = Sheet(read_file("out/section-{name}.svg") else "")
     ground = section_sheet.shapes("polyline", "old-ground")[0]
     expect (ground[0].y < ground[ground.size - 1].y) == rises
+    expect plan_sheet.find("text", "subtitle")[0].words
+      == report.road_summary(given, found.chosen())
     for sheet in [plan_sheet, section_sheet] {
       expect sheet.find("text", "accepted")[0].words == report.verdict(given, found.chosen())
     }

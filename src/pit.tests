@@ -2,6 +2,7 @@ import ./geometry { Segment }
 import ./shapes { is_near }
 import ./sites { Sketch, square_site }
 import ./units { metres }
+import ./wall
 
 fn from_first_corner(site: Site) -> Pit {
   Pit(site, Place { edge: 0, fraction: 0.0 }, :anticlockwise)
@@ -38,6 +39,12 @@ test "a cliff that the pit doesn't reach is left alone" {
   pit = from_first_corner(site)
   expect is_near(pit.west_edge(), -80.0, 0.001)
   expect pit.level_at(-110.0, 0.0, site) == 200.0
+}
+
+test "a cliff that's just a metre beyond the rim is left alone too" {
+  site = below_cliff(-75)
+  narrow = Site { ..site, wall: wall.Wall { ..site.wall, ledge_width: 2.0 } }
+  expect is_near(from_first_corner(narrow).west_edge(), -74.0, 0.001)
 }
 
 test "a cliff that the pit undercuts is stepped back to its top, and out to each side" {

@@ -50,6 +50,16 @@ test "on any site, both edges of the road are drawn from its start to its end" (
   expect sheet.agrees(sheet.circles("chosen"), [inner[0]])
 }
 
+test "the road's arrows point uphill" {
+  site = square_site([])
+  found = compare(site, 1)
+  barbs = Sheet(draw(site, found, heading)).shapes("path", "arrows")[0].chunks(2).map(to_stretch)
+  expect barbs.size >= 10
+
+  // The pit is round the origin, and each barb trails from its arrow's tip.
+  expect barbs.all(barb => barb.to.cross(barb.from) * found.chosen().winding.sign > 0.0)
+}
+
 test "each section's line is drawn where that section is cut" {
   site = square_site([("[40, -40], [40, 40]", "[90, -40], [40, 40]")])
   found = compare(site, 1)

@@ -35,6 +35,13 @@ test "a section shows the levels, the road and a boundary that it crosses" {
   )
 }
 
+test "a boundary that a section crosses is marked at its northing" {
+  site = square_site([("[-200, -200], [200, -200]", "[-200, -99], [200, -99]")])
+  sheet = Sheet(Section.b.draw(site, from_first_corner(site), heading))
+  [post] = sheet.shapes("path", "boundary") else panic("there isn't one post")
+  expect post.all(end => (end.x + 99.0).abs() <= sheet.precision())
+}
+
 test "a section that's all below the floor, in an older pit, still has a level to read by" {
   site = square_over(OlderPit { east: 0, north: 0, radius: 150, bottom: 50, slope: 45 })
   expect Section.a.draw(site, from_first_corner(site), heading).contains(">70 m<")

@@ -24,6 +24,17 @@ test "a number that's out of range or misspelled is named" {
   expect refusal("Square", `Squ\nare`) == `"name": must be one line of text`
 }
 
+test "no number that a rule depends on may be left out" {
+  (name, entry) = each(
+    ("margin", `"margin": 20, `),
+    ("one_in", `, "one_in": 10`),
+    ("slope_degrees", `"slope_degrees": 45, `),
+    ("ledge_width", `, "ledge_width": 5`),
+  )
+
+  expect refusal(entry, "").contains(name)
+}
+
 test "a site that makes no sense is refused, with the place" {
   expect refusal("[40, 40]", "[-9, -9]") == "the floor outline isn't convex at E -9.0, N -9.0"
   expect refusal("[200, 200], [-200, 200]", "[-200, 200], [200, 200]")
