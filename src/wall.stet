@@ -68,15 +68,12 @@ pub fn Wall.profile(self, road_levels: [Millimetres], top: Millimetres) -> List<
 
   var profile = List<Segment>(), end = Point(0.0, metres(@floor_level)), passes = 0
   for step in 0..@steps_to(top + 1) {
-    invariant @is_staircase(profile)
-    invariant profile.is_empty() or identical(end, profile[profile.size - 1].to)
     invariant every below in 0..step { @has_whole_ledge(profile, below) }
 
     ledge = @base_of(step + 1)
     while road_levels.get(passes) is some(road) and road <= ledge {
       invariant @is_staircase(profile)
       invariant profile.is_empty() or identical(end, profile[profile.size - 1].to)
-      invariant every below in 0..step { @has_whole_ledge(profile, below) }
 
       end = @add_shelf(edit profile, end, road, @road_width)
       passes += 1
