@@ -1,6 +1,12 @@
 # Notes
 
 ## Open questions
+- **May the road end inside an older pit, under a wall that's still being dug?** Today it may, and
+  that strains rules 1 and 6. Say an old sump cuts the floor's edge. A road that runs into it has met
+  the ground, so it stops there, far below the rim, and it's chosen for digging least. Above its end,
+  the wall steps back in by the road's width, in a sheer face that cuts the ledges. But a road that
+  ends on the floor of a wide older pit is what a deepening wants. Telling the two apart needs a rule
+  from the owner, such as a level that the road must reach, or leave to fill.
 - **Which starting point is best?** The brief only says to compare them. The program takes the one
   that digs least among those that keep the margin, and then the one with the shorter road.
 - **What form do the ground levels take?** The program takes a square grid, as a terrain model gives.
@@ -31,6 +37,7 @@
 - The rim takes in the road's whole width. It's found at least every degree round a corner, and runs
   straight in between. That drawn line is the one that's checked.
 - The rim may touch the margin, to the nearest millimetre. It may never touch the line itself.
+- Where the rim leaves the property, the place that's ringed is its corner that's furthest outside.
 - Ground that the wall undercuts is stepped back to its top. High ground that the pit doesn't reach is
   left alone, and nothing is filled. The road ends where it first meets the ground, even if that's
   inside an older pit.

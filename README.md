@@ -11,11 +11,12 @@ least while keeping the boundary margin.
 It prints the comparison, the verdict and the volume dug at each level. The folder gets the same as
 `report.txt`, with `plan.svg`, `section-a.svg` (west to east) and `section-b.svg` (south to north).
 Each start is tried in both directions, and there are 8 unless `--starts` gives from 1 to 1,000.
+A start is left out if the floor's edge isn't below the ground there.
 
 | Exit code | Meaning |
 |-|-|
 | 0 | The design is accepted. |
-| 1 | Every start crosses the margin. The nearest miss is drawn, with the place marked in red. |
+| 1 | Every compared start crosses the margin. The nearest miss is drawn, with the place marked in red. |
 | 2 | The command line or the site file is wrong, and no file is written. |
 | 3 | The results couldn't be written. |
 
@@ -48,20 +49,41 @@ Lengths are in metres, and a point is `[easting, northing]`.
 
 Proved, for every run that finishes:
 - **The road** starts at the floor's level, never dips, and ends with its centre at or above the
-  ground. From each station to the next, neither of its edges is steeper than was asked.
+  ground. From each station to the next, neither of its edges is steeper than was asked. Where the
+  stations stand is only tested.
+- **The wall,** along each line outward from the floor, is an unbroken run of faces at the wall's
+  slope and shelves at their full width, with a whole ledge at every step. That's up to the rounding
+  of floats. Turning degrees into that slope is only tested. Nothing is proved between one line and
+  the next, and NOTES.md has a case where the wall is sheer there.
 - **The volumes** for the levels are whole, never negative, and add up exactly to the total. Rounding
-  moves no level by a cubic metre, nor the total by more than half of one.
-- **A rim** is clear just when every stretch of it is measured to be inside the line by at least the
-  margin. Each stretch that's in the margin is listed, and the worst is picked out.
-- **The choice** is a rejection only if every compared start is rejected. Otherwise no start that
-  fits digs less than the chosen one.
+  moves no level by a cubic metre, nor the total by more than half of one. Measuring them is only
+  tested.
+- **The verdict** is acceptance just when every stretch of the chosen pit's rim, all the way round, is
+  measured to be inside the line by at least the margin. The stretches that aren't are listed, and no
+  others, and the worst is picked out. Finding the rim and measuring a stretch are only tested.
+- **The comparison** tries every start that's below the ground, in both directions, and each trial's
+  volumes and fit are those of its own pit. Spacing the starts is only tested.
+- **The choice** is a rejection only if every compared start is rejected, and is then the nearest miss.
+  Otherwise no start that fits digs less than the chosen one, or the same with a shorter road.
+- **One pit is reported.** The pit that's handed to the drawings is the chosen trial's, as are the
+  verdict and the volumes that are handed to the report. A design's exit code is 0 or 1 just as that
+  verdict says, and only if no write failed. Turning them into text and SVG is only tested.
 
-Only tested:
-- That the road lies on the dug wall at its full width, and that faces and ledges keep their slope
-  and width. These are tried on generated sites.
-- Interpolating the ground, finding the rim, and measuring its distance from the line.
-- Measuring the volumes, which is compared with a formula and with soundings on a grid.
-- Reading the file, the printed report, the drawings and the exit codes.
+Tested on generated sites, many of which have an older pit in them:
+- The road lies on the dug wall at its full width, and faces and ledges keep their slope and width.
+- The volumes agree with a slow model that slices the pit, to a quarter of a percent of the total, with
+  some cubic metres more for rounding, an older pit's brink and the road's end.
+- The plan is read back from its SVG by its own grid, and has the whole road, the rim, each crest and
+  toe, the margin and the marks of a breach in the right places. So are the sections' ground lines.
+- The report gives each level the volume that the chosen pit digs there.
+
+The model works out the wall from the planner's numbers, but takes the road and the rim from the
+program. Which ground a pit undercuts, and which it leaves alone, is tested on a few examples. So are
+interpolating the ground, reading the file, the contours, and the other exit codes.
+
+Checked as it runs: that the site's numbers are in range, its floor is convex with its corners below
+the ground, its boundary doesn't cross itself, and the survey covers both. It isn't proved that the
+road's loop ends, or that the program never panics.
 
 The example takes a tenth of a second. A pit of 70 steps on a survey of a million levels takes about
 six seconds, and the time grows with the square of the number of steps.
