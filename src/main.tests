@@ -1,7 +1,7 @@
 // These tests run the real main on a simulated machine.
 import server/scenarios { CommandResult, read_file, run_command, write_file }
 import ./sheets { Sheet }
-import ./sites { square_pit, square_site, square_text }
+import ./sites { deepening_text, square_pit, square_site, square_text, sump_text }
 
 fn with_site(changes: [(Str, Str)], scene: fn()) {
   scenarios.run(main, autostart: false, files: [("site.json", square_text(changes))], scene)
@@ -103,4 +103,65 @@ test "results that can't be saved exit with 3" with scenarios {
     ran = run_command("site.json out --starts 1")
     expect ran.exit_code == 3 and ran.stderr.contains("the results are incomplete")
   })
+}
+
+// The verdict that's printed has to be in all four files too.
+fn expect_design(site_text: Str, starts: Int, exit_code: u8, report: Str) {
+  scenarios.run(main, autostart: false, files: [("site.json", site_text)], () => {
+    expect run_command("site.json out --starts {starts}")
+      == CommandResult { exit_code, stdout: report }
+    expect read_file("out/report.txt") == report
+    for name in ["plan", "section-a", "section-b"] {
+      sheet = Sheet(read_file("out/{name}.svg") else "")
+      [verdict, ..] = sheet.find("text", if exit_code == 0 { "accepted" } else { "rejected" })
+        else panic("the sheet has no verdict")
+      expect report.lines().has(verdict.words)
+    }
+  })
+}
+
+test "a road that stops in a sump is passed over for the best that gets out" with scenarios {
+  expect_design(sump_text("Sump"), 2, 0, """
+    Sump
+
+    Start  At                Direction      Road m   Dug m3  Clearance m
+        1  E -40.0, N -40.0  anticlockwise      40  439,405        108.0  dead end
+        1  E -40.0, N -40.0  clockwise         379  505,750        108.0  fits
+        2  E 40.0, N 40.0    anticlockwise     379  505,752        108.0  fits
+        2  E 40.0, N 40.0    clockwise         379  505,642        108.0  fits, chosen
+
+    From start 2, the road climbs clockwise from 70 m to 100.0 m in 379 m, never steeper than 1 in 10.
+    ACCEPTED: the rim keeps the 20 m margin. It's closest at E 92.0, N 40.0, 108 m inside the boundary.
+
+    Level m     Dug m3
+    90 to 100  251,153
+    80 to 90   165,002
+    70 to 80    89,487
+    Total      505,642
+
+    """)
+}
+
+test "a deepening whose roads all stop under the new wall is rejected" with scenarios {
+  expect_design(deepening_text("Old floor"), 1, 1, """
+    Old floor
+
+    Start  At                Direction      Road m   Dug m3  Clearance m
+        1  E -40.0, N -40.0  anticlockwise     379  988,582         48.0  dead end, drawn
+        1  E -40.0, N -40.0  clockwise         379  988,582         48.0  dead end
+
+    From start 1, the road climbs anticlockwise from 70 m to 100.0 m in 379 m, never steeper than 1 in 10.
+    REJECTED: the road is a dead end at E -86.0, N 32.9.
+
+    Level m      Dug m3
+    130 to 140  214,002
+    120 to 130  140,769
+    110 to 120   77,416
+    100 to 110   32,390
+    90 to 100   265,332
+    80 to 90    169,063
+    70 to 80     89,610
+    Total       988,582
+
+    """)
 }

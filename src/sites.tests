@@ -31,6 +31,34 @@ pub fn square_text(changes: [(Str, Str)]) -> Text {
 
 pub fn square_site(changes: [(Str, Str)]) -> Site { site.parse(square_text(changes)) }
 
+// Returns the file of the square pit, on ground that's surveyed out to `reach` from its centre.
+fn surveyed(name: Str, reach: Int, spacing: Int, level_at: fn(Int, Int) -> F64) -> Text {
+  size = 2 * reach / spacing + 1
+  levels = List.filled_by(size, row => {
+    List.filled_by(size, column => level_at(column * spacing - reach, reach - row * spacing))
+  })
+
+  square_text([
+    ("Square", name),
+    (`[-300, -300], "spacing": 600`, "[{-reach}, {-reach}], \"spacing\": {spacing}"),
+    ("[[100, 100], [100, 100]]", "{levels}"),
+  ])
+}
+
+// Level land, with one hole 50 m across by the floor's south side.
+pub fn sump_text(name: Str) -> Text {
+  surveyed(name, 200, 25, (east, north) => if (east, north) == (0, -50) { 70.0 } else { 100.0 })
+}
+
+// The land is at 140 m, and the new wall digs away all the wall of an older pit that's 40 m deep.
+pub fn deepening_text(name: Str) -> Text {
+  surveyed(name, 210, 30, (east, north) => old_floor(east, north, 90))
+}
+
+fn old_floor(east: Int, north: Int, reach: Int) -> F64 {
+  if max(east.abs(), north.abs()) <= reach { 100.0 } else { 140.0 }
+}
+
 pub fn square_over(older: OlderPit) -> Site {
   square = square_site([])
   Site { ..square, ground: older.dug_in(square.ground, square.floor) }
