@@ -108,3 +108,17 @@ pub fn land_level(sketch: Sketch, pit: Pit, point: Point, ground: Ground) -> F64
 
   min(high, undug)
 }
+
+// Says whether some point 50 m from the road's end is outside the rim, and low enough to climb to.
+pub fn gets_out(pit: Pit, ground: Ground, one_in: Int) -> Bool {
+  end = pit.road.stations[pit.road.stations.size - 1]
+  centre = Point(F64(end.inner.x + end.outer.x), F64(end.inner.y + end.outer.y)) / 2000.0
+  highest = (F64(end.level) + 50_000.0 / F64(one_in)).round()
+  rim = pit.rim()
+  bearings = List.filled_by(360, degrees => F64(degrees).to_radians())
+  bearings.any(bearing => {
+    point = centre + Point(bearing.sin(), bearing.cos()) * 50.0
+    (ground.level_at(point) * 1000.0).round() <= highest
+      and crossings(rim, point.y).count(x => x < point.x) % 2 == 0
+  })
+}
