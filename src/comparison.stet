@@ -9,6 +9,7 @@ import ./site { Site }
 import ./spokes { Winding }
 import ./units { Millimetres, millimetres }
 import ./volumes { Volumes }
+import ./way_on { has_way_on }
 
 pub type StartCount = Int where 1 <= it <= 1000
 
@@ -117,6 +118,18 @@ pub fn compare(site: Site, start_count: StartCount) -> Comparison {
 
   // No part of an accepted pit's rim is in the margin, and some part of a rejected one's is.
   claim if succeeds { result.is_accepted() == keeps_margin(result.pit, site) }
+
+  // An accepted design's road is never a dead end.
+  claim if succeeds and result.is_accepted() { has_way_on(result.pit, site.ground) }
+
+  // The design is never rejected when some trial keeps the margin and has a way on.
+  claim if succeeds {
+    every trial in result.trials {
+      if Pit(site, trial.start, trial.winding) returns pit {
+        if keeps_margin(pit, site) and has_way_on(pit, site.ground) { result.is_accepted() }
+      }
+    }
+  }
 
   places = site.floor.spaced_places(start_count)
   trials = try_each(site, usable_starts(site, places))

@@ -1,4 +1,6 @@
-import ./sites { site_with_sump, square_site }
+import ./model
+import ./shapes { square }
+import ./sites { Hollow, Sketch, site_with_sump, square_site }
 
 // With this gradient, the road climbs less than half way round the square. The wall alone reaches
 // 80 m from the centre, and the road adds 12 m.
@@ -61,4 +63,37 @@ test "a start that's in the air over an older pit is left out, and isn't chosen 
   expect found.left_out == [2]
   expect found.trials.map(trial => trial.start_number) == [1, 1, 3, 3, 4, 4, 5, 5, 6, 6, 7, 7, 8, 8]
   expect found.chosen().road_length > 0
+}
+
+// The model says which roads get out. The best of those is drawn, and accepted if it keeps the
+// margin. If there are none, the best of the rest is drawn, and rejected.
+fn expect_best_way_out(site: Site, one_in: Int) {
+  found = compare(site, 2)
+  ways_out = found.trials.filter(trial => {
+    model.gets_out(Pit(site, trial.start, trial.winding), site.ground, one_in)
+  })
+
+  expect found.is_accepted() == ways_out.any(trial => trial.fit.is_clear())
+  expect model.gets_out(found.pit, site.ground, one_in) == not ways_out.is_empty()
+
+  (chosen, choices) = (found.chosen(), if ways_out.is_empty() { found.trials } else { ways_out })
+  clear = choices.filter(trial => trial.fit.is_clear())
+  if clear.is_empty() {
+    expect chosen.fit.tightest.clearance == choices.map(trial => trial.fit.tightest.clearance).max()
+  } else {
+    expect chosen.fit.is_clear()
+    expect chosen.volumes.total == clear.map(trial => trial.volumes.total).min()
+  }
+}
+
+test "on any site, a design is accepted only if its road gets out" (sketch: Sketch) {
+  expect_best_way_out(sketch.site(), sketch.one_in)
+}
+
+// The square pit's rim is from 108 m to 120 m inside the line, so these margins tell trials apart.
+type Margin = Int where 100 <= it <= 125
+
+test "by any hollow, the best road that gets out is chosen" (hollow: Hollow, margin: Margin) {
+  property = boundary.Boundary(square(200), margin * 1000)
+  expect_best_way_out(Site { ..hollow.site(), boundary: property }, 10)
 }

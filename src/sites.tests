@@ -106,6 +106,24 @@ fn OlderPit.dug_in(self, hills: Ground, floor: Floor) -> Ground {
   Ground(hills.south_west, 10.0, rows)
 }
 
+pub type SumpOffset = Int where -20 <= it <= 20
+pub type SumpRadius = Int where 15 <= it <= 45
+pub type OldFloorRadius = Int where 60 <= it <= 130
+pub type HollowLevel = Int where 71 <= it <= 97
+
+// A recipe for an older pit that's likely to trap a road: a sump beside the square floor's south
+// edge, or an old floor all round it. Few of the other generated sites have one.
+pub type Hollow =
+  | sump(SumpOffset, SumpRadius, HollowLevel)
+  | old_floor(OldFloorRadius, HollowLevel)
+
+pub fn Hollow.site(self) -> Site {
+  square_over(match self {
+    :sump(east, radius, bottom) => OlderPit { east, north: -60, radius, bottom, slope: 70 }
+    :old_floor(radius, bottom) => OlderPit { east: 0, north: 0, radius, bottom, slope: 70 }
+  })
+}
+
 // A recipe for a site on uneven ground, perhaps with an older pit in it, and for a start of its
 // road.
 pub data Sketch {
