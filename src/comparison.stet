@@ -2,7 +2,7 @@
 import ./boundary { Fit }
 import ./digging
 import ./floor { Place }
-import ./geometry
+import ./geometry { Point }
 import ./pit { Pit }
 import ./route { joins_floor_to_surface }
 import ./site { Site }
@@ -24,7 +24,12 @@ pub data Trial {
   exit_level: Millimetres,
   volumes: Volumes,
   fit: Fit,
+  dead_end: Point?,  // the centre of the road's end, if it has no way on
 }
+
+pub fn Trial.is_dead_end(self) -> Bool { @dead_end is not none }
+
+fn Trial.fits(self) -> Bool { @fit.is_clear() and not @is_dead_end() }
 
 // The pit is the chosen trial's. No other module can make or change a Comparison, so what `compare`
 // claims is still true when it's printed or drawn.
@@ -37,7 +42,7 @@ pub type Comparison {
 
 pub fn Comparison.chosen(self) -> read Trial { @trials[@chosen_index] }
 
-pub fn Comparison.is_accepted(self) -> Bool { @chosen().fit.is_clear() }
+pub fn Comparison.is_accepted(self) -> Bool { @chosen().fits() }
 
 spec fn keeps_margin(pit: Pit, site: Site) -> Bool {
   every stretch in geometry.edges(pit.rim()) { site.boundary.has_room_for(stretch) }
@@ -53,6 +58,8 @@ spec fn describes(trial: Trial, pit: Pit, site: Site) -> Bool {
     and pit.ribs.size > 0
     and identical(trial.fit, site.boundary.fit(geometry.edges(pit.rim())))
     and trial.fit.is_clear() == keeps_margin(pit, site)
+    and trial.is_dead_end() == not has_way_on(pit, site.ground)
+    and if trial.dead_end is some(end) { identical(end, pit.road.end().centre()) }
 }
 
 // Each start has two trials, one in each direction.
@@ -99,7 +106,7 @@ pub fn compare(site: Site, start_count: StartCount) -> Comparison {
   }
 
   claim if succeeds {
-    result.is_accepted() == result.trials.any(trial => trial.fit.is_clear())
+    result.is_accepted() == result.trials.any(trial => trial.fits())
   }
 
   claim if succeeds {
@@ -116,8 +123,11 @@ pub fn compare(site: Site, start_count: StartCount) -> Comparison {
     result.pit.road.one_in == site.one_in and joins_floor_to_surface(result.pit.road, site)
   }
 
-  // No part of an accepted pit's rim is in the margin, and some part of a rejected one's is.
-  claim if succeeds { result.is_accepted() == keeps_margin(result.pit, site) }
+  // No part of an accepted pit's rim is in the margin. Some part of a rejected one's is, unless its
+  // road is a dead end.
+  claim if succeeds {
+    result.is_accepted() == (keeps_margin(result.pit, site) and has_way_on(result.pit, site.ground))
+  }
 
   // An accepted design's road is never a dead end.
   claim if succeeds and result.is_accepted() { has_way_on(result.pit, site.ground) }
@@ -185,13 +195,17 @@ fn try_start(site: Site, start_number: Int, start: Place, winding: Winding) -> T
     exit_level: pit.road.end().level,
     volumes: digging.measure(pit, site),
     fit: site.boundary.fit(geometry.edges(pit.rim())),
+    dead_end: if has_way_on(pit, site.ground) { none } else { pit.road.end().centre() },
   }
 }
 
-// No trial that fits is passed over for one that doesn't, for one that digs more, or for one that
-// digs the same with a longer road. A miss is never passed over for a wider one.
+// A road with a way on is never passed over for a dead end. Between two that are alike in that, no
+// trial that keeps the margin is passed over for one that doesn't, for one that digs more, or for
+// one that digs the same with a longer road. A miss is never passed over for a wider one.
 spec fn is_no_worse(chosen: Trial, other: Trial) -> Bool {
-  if other.fit.is_clear() {
+  if chosen.is_dead_end() != other.is_dead_end() {
+    other.is_dead_end()
+  } else if other.fit.is_clear() {
     chosen.fit.is_clear()
       and (chosen.volumes.total, chosen.road_length) <= (other.volumes.total, other.road_length)
   } else {
@@ -199,7 +213,7 @@ spec fn is_no_worse(chosen: Trial, other: Trial) -> Bool {
   }
 }
 
-// If every trial is rejected, this chooses the nearest miss, so that there's something to draw.
+// This chooses a trial even if none fits, so that there's something to draw.
 fn choose(trials: [Trial]) -> Int {
   require trials.size > 0
 
@@ -209,8 +223,8 @@ fn choose(trials: [Trial]) -> Int {
   trials.find_min_by(rank) else panic("there's a trial")
 }
 
-fn rank(trial: Trial) -> (Bool, Int, Int, Int) {
-  is_rejected = not trial.fit.is_clear()
-  overreach = if is_rejected { -trial.fit.tightest.clearance } else { 0 }
-  (is_rejected, overreach, trial.volumes.total, trial.road_length)
+fn rank(trial: Trial) -> (Bool, Bool, Int, Int, Int) {
+  crosses_margin = not trial.fit.is_clear()
+  overreach = if crosses_margin { -trial.fit.tightest.clearance } else { 0 }
+  (trial.is_dead_end(), crosses_margin, overreach, trial.volumes.total, trial.road_length)
 }

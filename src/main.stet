@@ -9,7 +9,8 @@ import ./section { Section }
 import ./site { Site }
 import ./svg { Heading }
 
-// Designs a stepped pit and its haul road. Exits with 1 if the rim crosses the boundary margin.
+// Designs a stepped pit and its haul road. Exits with 1 if the rim crosses the boundary margin, or
+// the road is a dead end.
 data Options {
   site_file: cli.File,     // the site, as JSON
   folder: cli.File,        // the folder to write the results in

@@ -103,7 +103,7 @@ fn clearance_of(point: Point) -> F64 {
 }
 
 test "on any site, the verdict and the marks are those of the rim that's drawn" (sketch: Sketch) {
-  Drawn { found, sheet, .. } = Drawn(sketch)
+  Drawn { site, found, sheet } = Drawn(sketch)
   expect sheet.shows("polygon", "boundary", square(200))
   expect sheet.shows("polygon", "margin", square(200))
   band = sheet.marks.first_where(mark => mark.tag.starts_with("g stroke-width"))
@@ -113,9 +113,11 @@ test "on any site, the verdict and the marks are those of the rim that's drawn" 
   // In a square, a stretch is tightest at one of its ends.
   (rim, slack) = (sheet.shapes("polygon", "rim")[0], sheet.precision())
   least = rim.map(clearance_of).min_by(each => each) else panic("there's no rim")
-  expect if found.is_accepted() { least > 20.0 - slack } else { least < 20.0 + slack }
+  is_clear = found.chosen().fit.is_clear()
+  expect if is_clear { least > 20.0 - slack } else { least < 20.0 + slack }
+  expect found.is_accepted() == (is_clear and model.gets_out(found.pit, site.ground, sketch.one_in))
 
-  (ringed, unused) = if found.is_accepted() { ("closest", "breach") } else { ("breach", "closest") }
+  (ringed, unused) = if is_clear { ("closest", "breach") } else { ("breach", "closest") }
   expect sheet.circles(unused).is_empty()
   [ring] = sheet.circles(ringed) else panic("there isn't one ring")
   expect geometry.edges(rim).any(stretch => stretch.distance_to(ring) <= slack)

@@ -35,10 +35,12 @@ pub fn road_summary(site: Site, trial: Trial) -> Text {
 pub fn verdict(site: Site, trial: Trial) -> Text {
   margin = "{metres_text(site.boundary.margin)} m margin"
   place = describe(trial.fit.tightest)
-  if trial.fit.is_clear() {
-    "ACCEPTED: the rim keeps the {margin}. It's closest at {place}."
-  } else {
+  if not trial.fit.is_clear() {
     "REJECTED: the rim crosses the {margin}. It's worst at {place}."
+  } else if trial.dead_end is some(end) {
+    "REJECTED: the road is a dead end at {end.label()}."
+  } else {
+    "ACCEPTED: the rim keeps the {margin}. It's closest at {place}."
   }
 }
 
@@ -66,7 +68,7 @@ fn starts_table(site: Site, comparison: Comparison) -> Text {
       whole_metres(trial.road_length),
       trial.volumes.total.with_commas(),
       trial.fit.tightest.clearance_text(),
-      outcome(trial.fit.is_clear(), i == comparison.chosen_index),
+      outcome(trial.is_dead_end(), trial.fit.is_clear(), i == comparison.chosen_index),
     ])
   }
 
@@ -79,11 +81,13 @@ fn left_out_note(numbers: [Int]) -> Text {
   "Starts left out, where the floor's edge isn't below the ground: {listed}\n"
 }
 
-table outcome(is_clear: Bool, is_chosen: Bool) -> Str {
-  true  | true  => "fits, chosen"
-  true  | false => "fits"
-  false | true  => "rejected, drawn"
-  false | false => "rejected"
+table outcome(is_dead_end: Bool, is_clear: Bool, is_chosen: Bool) -> Str {
+  true  | _     | true  => "dead end, drawn"
+  true  | _     | false => "dead end"
+  false | true  | true  => "fits, chosen"
+  false | true  | false => "fits"
+  false | false | true  => "rejected, drawn"
+  false | false | false => "rejected"
 }
 
 // Lists the levels from the top down, as they'll be dug.

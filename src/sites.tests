@@ -113,9 +113,7 @@ pub type HollowLevel = Int where 71 <= it <= 97
 
 // A recipe for an older pit that's likely to trap a road: a sump beside the square floor's south
 // edge, or an old floor all round it. Few of the other generated sites have one.
-pub type Hollow =
-  | sump(SumpOffset, SumpRadius, HollowLevel)
-  | old_floor(OldFloorRadius, HollowLevel)
+pub type Hollow = sump(SumpOffset, SumpRadius, HollowLevel) | old_floor(OldFloorRadius, HollowLevel)
 
 pub fn Hollow.site(self) -> Site {
   square_over(match self {
