@@ -1,7 +1,9 @@
 // These tests run the real main on a simulated machine.
 import server/scenarios { CommandResult, read_file, run_command, write_file }
 import ./sheets { Sheet }
-import ./sites { deepening_text, square_pit, square_site, square_text, sump_text }
+import ./sites {
+  deepening_text, dip_text, square_pit, square_site, square_text, sump_text, wide_floor_text,
+}
 
 fn with_site(changes: [(Str, Str)], scene: fn()) {
   scenarios.run(main, autostart: false, files: [("site.json", square_text(changes))], scene)
@@ -162,6 +164,113 @@ test "a deepening whose roads all stop under the new wall is rejected" with scen
     80 to 90    169,063
     70 to 80     89,610
     Total       988,582
+
+    """)
+}
+
+test "a near miss with a way on is drawn before a dead end that keeps the margin" with scenarios {
+  near_line =
+    sump_text("Sump near the line").replace("[200, -200], [200, 200]", "[105, -200], [105, 200]")
+  expect_design(near_line, 1, 1, """
+    Sump near the line
+
+    Start  At                Direction      Road m   Dug m3  Clearance m
+        1  E -40.0, N -40.0  anticlockwise      40  439,405         25.0  dead end
+        1  E -40.0, N -40.0  clockwise         379  505,750         13.0  rejected, drawn
+
+    From start 1, the road climbs clockwise from 70 m to 100.0 m in 379 m, never steeper than 1 in 10.
+    REJECTED: the rim crosses the 20 m margin. It's worst at E 92.0, N 40.0, 13 m inside the boundary.
+
+    Level m     Dug m3
+    90 to 100  251,157
+    80 to 90   165,106
+    70 to 80    89,487
+    Total      505,750
+
+    """)
+}
+
+test "a dead end that also crosses the margin has the margin's verdict" with scenarios {
+  too_wide = deepening_text("Old floor, wide margin").replace(`"margin": 20`, `"margin": 60`)
+  expect_design(too_wide, 1, 1, """
+    Old floor, wide margin
+
+    Start  At                Direction      Road m   Dug m3  Clearance m
+        1  E -40.0, N -40.0  anticlockwise     379  988,582         48.0  dead end, drawn
+        1  E -40.0, N -40.0  clockwise         379  988,582         48.0  dead end
+
+    From start 1, the road climbs anticlockwise from 70 m to 100.0 m in 379 m, never steeper than 1 in 10.
+    REJECTED: the rim crosses the 60 m margin. It's worst at E -40.0, N -152.0, 48 m inside the boundary.
+
+    Level m      Dug m3
+    130 to 140  214,002
+    120 to 130  140,769
+    110 to 120   77,416
+    100 to 110   32,390
+    90 to 100   265,332
+    80 to 90    169,063
+    70 to 80     89,610
+    Total       988,582
+
+    """)
+}
+
+test "a road may end in a dip that's just as deep as it can climb in 50 m" with scenarios {
+  expect_design(dip_text("Shallow hollow", 95.0), 1, 0, """
+    Shallow hollow
+
+    Start  At                Direction      Road m   Dug m3  Clearance m
+        1  E -40.0, N -40.0  anticlockwise     255  377,026        113.0  fits, chosen
+        1  E -40.0, N -40.0  clockwise         321  377,343        113.0  fits
+
+    From start 1, the road climbs anticlockwise from 70 m to 90.0 m in 255 m, never steeper than 1 in 10.
+    ACCEPTED: the rim keeps the 20 m margin. It's closest at E -40.0, N -87.0, 113 m inside the boundary.
+
+    Level m     Dug m3
+    90 to 100  118,355
+    80 to 90   169,061
+    70 to 80    89,610
+    Total      377,026
+
+    """)
+}
+
+test "a dip that's a millimetre deeper is a dead end" with scenarios {
+  expect_design(dip_text("Deeper hollow", 95.001), 1, 0, """
+    Deeper hollow
+
+    Start  At                Direction      Road m   Dug m3  Clearance m
+        1  E -40.0, N -40.0  anticlockwise     255  377,051        112.9  dead end
+        1  E -40.0, N -40.0  clockwise         321  377,368        112.9  fits, chosen
+
+    From start 1, the road climbs clockwise from 70 m to 95.0 m in 321 m, never steeper than 1 in 10.
+    ACCEPTED: the rim keeps the 20 m margin. It's closest at E -87.0, N -40.0, 112.999 m inside the boundary.
+
+    Level m     Dug m3
+    90 to 100  119,023
+    80 to 90   168,735
+    70 to 80    89,610
+    Total      377,368
+
+    """)
+}
+
+test "a road may end on the floor of a wide older pit" with scenarios {
+  expect_design(wide_floor_text("Wide old floor"), 1, 0, """
+    Wide old floor
+
+    Start  At                Direction      Road m   Dug m3  Clearance m
+        1  E -40.0, N -40.0  anticlockwise     379  524,005        108.0  fits, chosen
+        1  E -40.0, N -40.0  clockwise         379  524,005        108.0  fits
+
+    From start 1, the road climbs anticlockwise from 70 m to 100.0 m in 379 m, never steeper than 1 in 10.
+    ACCEPTED: the rim keeps the 20 m margin. It's closest at E -40.0, N -92.0, 108 m inside the boundary.
+
+    Level m     Dug m3
+    90 to 100  265,332
+    80 to 90   169,063
+    70 to 80    89,610
+    Total      524,005
 
     """)
 }

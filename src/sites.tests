@@ -55,6 +55,16 @@ pub fn deepening_text(name: Str) -> Text {
   surveyed(name, 210, 30, (east, north) => old_floor(east, north, 90))
 }
 
+// The older pit's floor is so wide that the new pit doesn't reach its wall.
+pub fn wide_floor_text(name: Str) -> Text {
+  surveyed(name, 200, 50, (east, north) => old_floor(east, north, 150))
+}
+
+// Level land, with a dip north of the floor in which the anticlockwise road comes out at 90 m.
+pub fn dip_text(name: Str, land: F64) -> Text {
+  surveyed(name, 200, 25, (east, north) => if (east, north) == (0, 75) { 85.0 } else { land })
+}
+
 fn old_floor(east: Int, north: Int, reach: Int) -> F64 {
   if max(east.abs(), north.abs()) <= reach { 100.0 } else { 140.0 }
 }
