@@ -1,4 +1,5 @@
-// The plan: the pit from above, with its road, the property line and any breach of the margin.
+// The plan: the pit from above, with its road, the property line, and any breach of the margin or
+// dead end.
 import markup
 import ./base_map
 import ./benches
@@ -33,6 +34,7 @@ pub fn draw(site: Site, found: Comparison, heading: Heading) -> Text {
     label("centred halo", floor_label, "floor {metres_text(site.wall.floor_level)} m"),
     starts(view, site, found),
     tightest_place(view, found.chosen().fit, site.floor.centre()),
+    dead_end_mark(view, found.chosen().dead_end, site.floor.centre()),
     view.frame("frame"),
     base_map.legend(view),
   ])
@@ -111,17 +113,32 @@ fn starts(view: View, site: Site, found: Comparison) -> Html {
 fn tightest_place(view: View, fit: Fit, centre: Point) -> Html {
   at = view.place(fit.tightest.point)
   away = fit.tightest.point - centre
-  beside =
-    at + Point(if away.x < 0.0 { -18.0 } else { 18.0 }, if away.y < 0.0 { 26.0 } else { -16.0 })
-  side = if away.x < 0.0 { "halo before" } else { "halo" }
   if fit.is_clear() {
     words = "{fit.tightest.clearance_text()} m clear"
-    return Html.join([circle("closest", at, 9.0), label("accepted {side}", beside, words)])
+    return Html.join([circle("closest", at, 9.0), ring_label("accepted", at, away, words)])
   }
 
   Html.join([
     view.lines("breach", fit.breaches),
     circle("breach", at, 16.0),
-    label("rejected {side}", beside, "worst breach"),
+    ring_label("rejected", at, away, "worst breach"),
   ])
+}
+
+// The rim is often tightest by the road's end, so these words go on the side toward the centre.
+fn dead_end_mark(view: View, dead_end: Point?, centre: Point) -> Html {
+  end = dead_end else return ""
+  at = view.place(end)
+  Html.join([
+    circle("breach dead-end", at, 16.0),
+    ring_label("rejected", at, centre - end, "dead end"),
+  ])
+}
+
+// Writes beside a ring. `toward` is a direction on the map, and says on which side.
+fn ring_label(class: Str, at: Point, toward: Point, words: Str) -> Html {
+  (is_west, is_south) = (toward.x < 0.0, toward.y < 0.0)
+  beside = at + Point(if is_west { -18.0 } else { 18.0 }, if is_south { 26.0 } else { -16.0 })
+  side = if is_west { "halo before" } else { "halo" }
+  label("{class} {side}", beside, words)
 }

@@ -2,7 +2,7 @@ import ./comparison { compare }
 import ./model
 import ./shapes { is_near, square }
 import ./sheets { Sheet }
-import ./sites { Sketch, square_site }
+import ./sites { Hollow, Sketch, deepening_text, square_site, sump_text }
 
 const heading = Heading { title: "", subtitle: "", verdict: "", is_accepted: true }
 
@@ -31,6 +31,38 @@ test "a breach is ringed where the neighbour's corner points at the rim" {
   drawing = draw(site, found, heading)
   expect drawing.contains(circle("breach", at, 16.0).text())
   expect drawing.contains("<path class='breach' d='M")
+}
+
+test "a dead end is ringed and labelled in red, and so is any breach" {
+  margin = each(20, 60)
+  given = site.parse(deepening_text("Old floor").replace(`"margin": 20`, "\"margin\": {margin}"))
+  sheet = Sheet(draw(given, compare(given, 1), heading))
+  expect sheet.agrees(sheet.circles("breach dead-end"), [Point(-86.0, 32.9)])
+
+  [words] = sheet.find("text", "rejected halo").filter(mark => mark.words == "dead end")
+    else panic("the ring hasn't one label")
+  at = sheet.in_metres(Point(words.number("x"), words.number("y")))
+  expect at.distance_to(Point(-86.0, 32.9)) * sheet.scale < 35.0
+
+  worst: List<Point> = if margin == 60 { [Point(-40.0, -152.0)] } else { [] }
+  expect sheet.agrees(sheet.circles("breach"), worst)
+  expect sheet.shapes("path", "breach").size == worst.size
+}
+
+test "a dead end that isn't drawn isn't marked" {
+  given = site.parse(sump_text("Sump"))
+  found = compare(given, 1)
+  expect found.trials[0].is_dead_end() and not draw(given, found, heading).contains("dead")
+}
+
+test "by any hollow, the road's end is ringed just if it's a dead end" (hollow: Hollow) {
+  site = hollow.site()
+  found = compare(site, 1)
+  sheet = Sheet(draw(site, found, heading))
+  gets_out = model.gets_out(found.pit, site.ground, 10)
+  ends: List<Point> = if gets_out { [] } else { [found.pit.road.end().centre()] }
+  expect sheet.agrees(sheet.circles("breach dead-end"), ends)
+  expect sheet.marks.count(mark => mark.words == "dead end") == ends.size
 }
 
 data Drawn { site: Site, found: Comparison, sheet: Sheet }
