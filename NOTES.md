@@ -1,29 +1,30 @@
 # Notes
 
 ## Open questions
-- **May the road end inside an older pit, under a wall that's still being dug?** Today it may, and
-  that strains rules 1 and 6. Say an old sump cuts the floor's edge. A road that runs into it has met
-  the ground, so it stops there, far below the rim, and it's chosen for digging least. Above its end,
-  the wall steps back in by the road's width, in a sheer face that cuts the ledges. But a road that
-  ends on the floor of a wide older pit is what a deepening wants. Telling the two apart needs a rule
-  from the owner, such as a level that the road must reach, or leave to fill.
-- **Which starting point is best?** The brief only says to compare them. The program takes the one
-  that digs least among those that keep the margin, and then the one with the shorter road.
-- **What form do the ground levels take?** The program takes a square grid, as a terrain model gives.
-  Scattered spot heights have to be gridded first.
-- **Where is "the surface" on a side slope?** The road is level from side to side, so it ends where
-  its centre line meets the ground. The little cut and fill that ties it in isn't designed.
+- **Should a way on have to be on the property, or on surveyed ground?** The rule for dead ends only
+  asks that it's outside the rim, so today it needn't be either. It matters when a road ends within
+  50 m of the line. Beyond the grid, the level is a guess from the grid's edge.
 
 ## Rules that must always hold
-1. The road runs unbroken from the floor to the surface.
+1. The road runs unbroken from the floor to the surface, which may be inside an older pit.
 2. The road is never steeper than I asked, even on the inside of a bend.
 3. A design whose rim crosses the boundary margin is rejected, and the place is marked.
 4. The whole-number volumes for the levels add up exactly to the printed total.
 5. The volumes are those of the pit that's drawn.
-6. Making room for the road never steepens a wall or narrows a ledge.
-7. I'm never told that the pit doesn't fit when one of the compared starting points does.
+6. Making room for the road never steepens a wall or narrows a ledge. The one exception is where the
+   road ends under a wall that's still dug, which may step back sheer.
+7. I'm never told that the pit doesn't fit when a compared start keeps the margin and isn't a dead
+   end.
+8. An accepted design's road is never a dead end.
 
 ## Other rules
+- Among the starts that fit, the best digs least, and then has the shorter road.
+- The ground is a square grid, so scattered spot heights have to be gridded first.
+- The road is level from side to side, and ends where its centre line first meets the ground. The
+  little cut and fill that ties it in isn't designed.
+- A road may end inside an older pit, if it has a way on. What it may climb in 50 m is rounded to the
+  nearest millimetre, so at 1 in 3 it's 16.667 m.
+- A dead end that keeps the margin still has its closest place ringed in green.
 - Steps are counted up from the floor, so the top one is cut short by the ground.
 - Walls are rounded at the floor's corners. The widths of the road and the ledges are measured square
   to the wall.
@@ -39,7 +40,7 @@
 - The rim may touch the margin, to the nearest millimetre. It may never touch the line itself.
 - Where the rim leaves the property, the place that's ringed is its corner that's furthest outside.
 - Ground that the wall undercuts is stepped back to its top. High ground that the pit doesn't reach is
-  left alone, and nothing is filled. The road ends where it first meets the ground, even if that's
-  inside an older pit.
-- Beyond the grid, the levels on its edge are carried outward. Only a rejected pit can reach there.
+  left alone, and nothing is filled.
+- Beyond the grid, the levels on its edge are carried outward. Only a rejected pit can reach there,
+  but any road's way on may.
 - Each run replaces the four files in its folder, one by one.

@@ -2,7 +2,7 @@
 
 Grows a stepped quarry outward from its floor, winds a haul road up the sides, and checks the rim
 against the property line. It compares starting points for the road, and draws the one that digs
-least while keeping the boundary margin.
+least while keeping the boundary margin, with a road that isn't a dead end.
 
     stet build -o tmp/benchplan
     tmp/benchplan examples/wheal-morva.json tmp/pit
@@ -16,11 +16,33 @@ A start is left out if the floor's edge isn't below the ground there.
 | Exit code | Meaning |
 |-|-|
 | 0 | The design is accepted. |
-| 1 | Every compared start crosses the margin. The nearest miss is drawn, with the place marked in red. |
+| 1 | Every compared start crosses the margin or is a dead end. One is drawn, with the place marked in red. |
 | 2 | The command line or the site file is wrong, and no file is written. |
 | 3 | The results couldn't be written. |
 
 To see a rejection, lower the example's floor from 140 to 110.
+
+## Dead ends
+
+A road stops where it first meets the ground, and that may be in a sump or on an older pit's floor.
+So the program takes the 360 points that are 50 m from the centre of the road's end, one at each whole
+degree of bearing. The road has a way on if at least one of them is outside that trial's rim, on
+ground that's no higher than the road's end plus what the road may climb in 50 m. At 1 in 10 that's
+5 m. Levels are compared to the nearest millimetre, and equal is enough.
+
+A road with no way on is a dead end, and doesn't fit. It keeps its figures in the table, where it's
+marked `dead end` whatever its clearance.
+- If any trial isn't a dead end, the choice is among just those. If they all cross the margin, their
+  nearest miss is drawn and rejected, even where a dead end keeps the margin.
+- If every trial is a dead end, the choice is among them all, and the design is rejected. The plan
+  rings the road's end in red. The verdict says where that is, unless the pit also crosses the
+  margin, and then it's the margin's.
+
+Ground levels can't always show whether a lorry can get away, and the rule has its limits:
+- A hollow much wider than 50 m is taken for an older pit with its own way out.
+- Where a road with a way on ends under a wall that's still dug, that wall may step back sheer.
+- Only those points are looked at, and not the ground on the way to them. They may be outside the
+  property, or beyond the survey, where the levels on its edge are carried outward.
 
 ## The site file
 
@@ -54,17 +76,19 @@ Proved, for every run that finishes:
 - **The wall,** along each line outward from the floor, is an unbroken run of faces at the wall's
   slope and shelves at their full width, with a whole ledge at every step. That's up to the rounding
   of floats. Turning degrees into that slope is only tested. Nothing is proved between one line and
-  the next, and NOTES.md has a case where the wall is sheer there.
+  the next, and above a road's end the wall may be sheer there.
 - **The volumes** for the levels are whole, never negative, and add up exactly to the total. Rounding
   moves no level by a cubic metre, nor the total by more than half of one. Measuring them is only
   tested.
-- **The verdict** is acceptance just when every stretch of the chosen pit's rim, all the way round, is
-  measured to be inside the line by at least the margin. The stretches that aren't are listed, and no
-  others, and the worst is picked out. Finding the rim and measuring a stretch are only tested.
+- **The verdict** is acceptance just when the chosen pit's road is found to have a way on, and every
+  stretch of its rim, all the way round, is measured to be inside the line by at least the margin. The
+  stretches that aren't are listed, and no others, and the worst is picked out. Finding the rim,
+  measuring a stretch and looking for a way on are only tested.
 - **The comparison** tries every start that's below the ground, in both directions, and each trial's
-  volumes and fit are those of its own pit. Spacing the starts is only tested.
-- **The choice** is a rejection only if every compared start is rejected, and is then the nearest miss.
-  Otherwise no start that fits digs less than the chosen one, or the same with a shorter road.
+  volumes, fit and dead end are those of its own pit. Spacing the starts is only tested.
+- **The choice** is a rejection only if every trial crosses the margin or is a dead end. It's a dead end
+  only if they all are. Of the trials that it's made among, none that keeps the margin digs less than
+  the chosen one, or the same with a shorter road. If none keeps the margin, it's the nearest miss.
 - **One pit is reported.** The pit that's handed to the drawings is the chosen trial's, as are the
   verdict and the volumes that are handed to the report. A design's exit code is 0 or 1 just as that
   verdict says, and only if no write failed. Turning them into text and SVG is only tested.
@@ -75,11 +99,13 @@ Tested on generated sites, many of which have an older pit in them:
   some cubic metres more for rounding, an older pit's brink and the road's end.
 - The plan is read back from its SVG by its own grid, and has the whole road, the rim, each crest and
   toe, the margin and the marks of a breach in the right places. So are the sections' ground lines.
+- A road has a way on just when a slow model finds one, and always on level land. The best road that
+  gets out is chosen, beside sumps and on old floors too, and a dead end that's drawn is ringed.
 - The report gives each level the volume that the chosen pit digs there.
 
-The model works out the wall from the planner's numbers, but takes the road and the rim from the
-program. Which ground a pit undercuts, and which it leaves alone, is tested on a few examples. So are
-interpolating the ground, reading the file, the contours, and the other exit codes.
+The model works out the wall from the planner's numbers, but takes the road, the rim and the ground
+from the program. Which ground a pit undercuts, and which it leaves alone, is tested on a few examples.
+So are interpolating the ground, reading the file, the contours, and the other exit codes.
 
 Checked as it runs: that the site's numbers are in range, its floor is convex with its corners below
 the ground, its boundary doesn't cross itself, and the survey covers both. It isn't proved that the
