@@ -1,6 +1,6 @@
 import ./model
 import ./shapes { square }
-import ./sites { Hollow, Sketch, site_with_sump, square_site }
+import ./sites { Hollow, Sketch, site_with_ridge, site_with_sump, square_site }
 
 // With this gradient, the road climbs less than half way round the square. The wall alone reaches
 // 80 m from the centre, and the road adds 12 m.
@@ -42,6 +42,14 @@ test "a corner of the property is noticed wherever round the rim it points" {
   fit = try_start(wedged, 1, start, :anticlockwise).fit
   expect not fit.is_clear() and fit.tightest.clearance <= 19_900
   expect fit.tightest.point.distance_to(tip) <= 19.901
+}
+
+// At 45 degrees, 48 m of faces and four ledges reach N 268, and 51.5 m and five reach N 276.5.
+test "a rim that a ridge carries into the margin between two spokes is rejected" {
+  (crest, north) = each((118.0, 268.0), (121.5, 276.5))
+  found = compare(site_with_ridge(crest), 1)
+  expect found.is_accepted() == (north <= 270.0)
+  expect found.chosen().fit.tightest.point.distance_to(Point(25.0, north)) < 0.1
 }
 
 test "the starts are numbered round the floor, and each is tried in both directions" {

@@ -65,6 +65,26 @@ pub fn dip_text(name: Str, land: F64) -> Text {
   surveyed(name, 200, 25, (east, north) => if (east, north) == (0, 75) { 85.0 } else { land })
 }
 
+// A floor that's 600 m by 400 m, so its spokes are 5.6 m apart. None is nearer to E 25 than 2.7 m.
+pub fn large_floor(level_at: fn(Int, Int) -> F64) -> Site {
+  site.parse(
+    surveyed("Large floor", 500, 25, level_at)
+      .replace(
+        "[[-200, -200], [200, -200], [200, 200], [-200, 200]]",
+        "[[-450, -450], [450, -450], [450, 290], [-450, 290]]",
+      )
+      .replace(
+        "[[-40, -40], [40, -40], [40, 40], [-40, 40]]",
+        "[[-300, -200], [300, -200], [300, 200], [-300, 200]]",
+      )
+  )
+}
+
+// Level land, with a ridge that runs north along E 25.
+pub fn site_with_ridge(crest: F64) -> Site {
+  large_floor((east, _) => if east == 25 { crest } else { 100.0 })
+}
+
 fn old_floor(east: Int, north: Int, reach: Int) -> F64 {
   if max(east.abs(), north.abs()) <= reach { 100.0 } else { 140.0 }
 }
