@@ -109,6 +109,16 @@ pub fn land_level(sketch: Sketch, pit: Pit, point: Point, ground: Ground) -> F64
   min(high, undug)
 }
 
+// Says whether the ground at a point is above the wall. Where the road ends between two spokes, the
+// wall is the one without it.
+pub fn is_above_wall(sketch: Sketch, pit: Pit, point: Point, ground: Ground) -> Bool {
+  nearest = pit.ribs.find_min_by(each => each.spoke.distance_to(point)) else panic("a pit has ribs")
+  level = ground.level_at(point) - 0.001
+  [nearest, nearest % (pit.ribs.size - 1) + 1].all(rib => {
+    reach(sketch, pit, rib, level) > pit.ribs[rib].spoke.distance_along(point)
+  })
+}
+
 // Says whether some point 50 m from the road's end is outside the rim, and low enough to climb to.
 pub fn gets_out(pit: Pit, ground: Ground, one_in: Int) -> Bool {
   end = pit.road.stations[pit.road.stations.size - 1]

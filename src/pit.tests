@@ -1,4 +1,5 @@
 import ./geometry { Segment }
+import ./model
 import ./shapes { is_near }
 import ./sites { Sketch, square_site }
 import ./units { metres }
@@ -101,6 +102,18 @@ test "on any site the wall meets itself behind the start, and reaches the ground
   for rib in pit.ribs {
     just_outside = rib.rim + 0.001
     expect rib.level_at(just_outside) >= site.ground.level_at(rib.spoke.at(just_outside)) - 0.001
+  }
+}
+
+// If the ground were above the wall all round a point of the rim, the pit couldn't end there.
+test "on any site the wall is out of the ground within 0.15 m, all along the rim" (sketch: Sketch) {
+  site = sketch.site()
+  pit = Pit(site, sketch.place(), sketch.winding)
+  around = List.filled_by(8, i => Point(0.15, 0.0).turned(F64(i * 45).to_radians()))
+  for stretch in geometry.edges(pit.rim()) {
+    for point in [stretch.at(0.23), stretch.at(0.61)] {
+      expect not around.all(by => model.is_above_wall(sketch, pit, point + by, site.ground))
+    }
   }
 }
 
