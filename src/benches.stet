@@ -13,7 +13,7 @@ const pixels_between_labels = 22.0
 // The steps are painted from the top down, each over the middle of the one above.
 pub fn draw(view: View, pit: Pit, wall: Wall) -> Html {
   steps = wall.steps_to(millimetres(tallest_rib(pit).rim_level()))
-  var marks: Html = ""
+  var marks = view.polygon("dug", pit.rim())
   for step in reverse 0..steps {
     top = metres(wall.base_of(step + 1))
     height = F64(step + 1) / F64(steps)

@@ -56,6 +56,7 @@ spec fn describes(trial: Trial, pit: Pit, site: Site) -> Bool {
     and digging.measure(pit, site) returns volumes
     and trial.volumes == volumes
     and pit.ribs.size > 0
+    and pit.rim() returns _
     and identical(trial.fit, site.boundary.fit(geometry.edges(pit.rim())))
     and trial.fit.is_clear() == keeps_margin(pit, site)
     and trial.is_dead_end() == not has_way_on(pit, site.ground)

@@ -101,3 +101,10 @@ pub fn distinct_corners(polygon: [Point]) -> List<Point> {
 pub fn piece_count(length: F64, longest: F64) -> Int {
   (length / longest).ceil().to_int() else panic("a length is finite, and a piece isn't empty")
 }
+
+// Between two spokes, the ground is probed this often.
+pub const probe_gap = 0.1
+
+// Returns how many pieces to probe a length in. Spokes are only over 25 m apart in a pit that's
+// kilometres across, and there the probes spread out too.
+pub fn probe_count(length: F64) -> Int { piece_count(min(length, 25.0), probe_gap) }

@@ -49,6 +49,9 @@ pub fn Ground.level_at(self, point: Point) -> F64 {
   blend(northern, southern, south)
 }
 
+// A ledge that's level with the ground isn't buried, however the ground's level was rounded.
+pub fn Ground.buries(self, point: Point, level: F64) -> Bool { @level_at(point) > level + 1e-6 }
+
 // Returns the cell that's nearest to a position along one axis, and the fraction across that cell.
 fn locate(position: F64, line_count: Int) -> (Int, F64) {
   cell = position.floor().to_int_clamped(0, line_count - 2)

@@ -42,7 +42,7 @@ pub fn volumes(sketch: Sketch, pit: Pit, ground: Ground, detail: Int) -> List<F6
       top = min(bottom + ((bottom - floor_level) / 20.0).clamp(0.05, 1.0) / F64(detail), ledge)
       outline = outline_at(sketch, pit, (bottom + top) / 2.0)
       slice = slice_volume(outline, bottom, top, ground, detail)
-      if slice == 0.0 and outline == pit.rim() { return by_step + [volume] }
+      if slice == 0.0 and outline == pit.ribs.map(rib => rib.end()) { return by_step + [volume] }
       volume += slice
       bottom = top
     }
@@ -90,6 +90,10 @@ fn crossings(corners: [Point], y: F64) -> List<F64> {
   eastings.sorted_by(x => x)
 }
 
+fn is_outside(outline: [Point], point: Point) -> Bool {
+  crossings(outline, point.y).count(x => x < point.x) % 2 == 0
+}
+
 // Returns the level of the land at a point, once the pit is dug.
 pub fn land_level(sketch: Sketch, pit: Pit, point: Point, ground: Ground) -> F64 {
   undug = ground.level_at(point)
@@ -99,7 +103,7 @@ pub fn land_level(sketch: Sketch, pit: Pit, point: Point, ground: Ground) -> F64
 
   rib = pit.ribs.find_min_by(each => each.spoke.distance_to(point)) else panic("a pit has ribs")
   distance = pit.ribs[rib].spoke.distance_along(point)
-  if distance > pit.ribs[rib].rim { return undug }
+  if distance > pit.ribs[rib].rim and is_outside(pit.rim(), point) { return undug }
   var low = floor_level, high = ground.highest
   for _ in 0..30 {
     middle = (low + high) / 2.0
@@ -128,7 +132,6 @@ pub fn gets_out(pit: Pit, ground: Ground, one_in: Int) -> Bool {
   bearings = List.filled_by(360, degrees => F64(degrees).to_radians())
   bearings.any(bearing => {
     point = centre + Point(bearing.sin(), bearing.cos()) * 50.0
-    (ground.level_at(point) * 1000.0).round() <= highest
-      and crossings(rim, point.y).count(x => x < point.x) % 2 == 0
+    (ground.level_at(point) * 1000.0).round() <= highest and is_outside(rim, point)
   })
 }

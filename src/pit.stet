@@ -3,6 +3,7 @@ import ./floor { Place }
 import ./geometry { Point }
 import ./ground { Ground }
 import ./rib { Rib, grow_rims }
+import ./rim { follow_rim }
 import ./road { Road }
 import ./route
 import ./site { Site }
@@ -38,27 +39,42 @@ pub fn Pit.new(site: Site, start: Place, winding: Winding) -> Pit {
   }
 
   grow_rims(edit ribs, site.ground)
+  follow_rim(edit ribs, site.ground)
   Pit { road, ribs }
 }
 
 // Returns the outline of the floor with its apron.
 pub fn Pit.foot(self) -> List<Point> { @ribs.map(rib => rib.spoke.foot) }
 
-pub fn Pit.rim(self) -> List<Point> {
-  // No rib is left out of the line that's checked and drawn.
-  claim result.size == @ribs.size
-  claim every i, rib in @ribs { identical(result[i], rib.spoke.at(rib.rim)) }
+spec fn has_corner(outline: [Point], point: Point) -> Bool {
+  any corner in outline { identical(corner, point) }
+}
 
-  @ribs.map(rib => rib.spoke.at(rib.rim))
+pub fn Pit.rim(self) -> List<Point> {
+  // No rib is left out of the line that's checked and drawn, and nor is any corner between two.
+  claim result.is_empty() == @ribs.is_empty()
+  claim every rib in @ribs { has_corner(result, rib.spoke.at(rib.rim)) }
+  claim every rib in @ribs {
+    every corner in rib.corners_before { has_corner(result, corner) }
+  }
+
+  var corners = List<Point>()
+  for rib in @ribs {
+    corners.extend(rib.corners_before)
+    corners.push(rib.end())
+  }
+
+  corners
 }
 
 // Returns the level of the land at each point, once the pit is dug.
 pub fn Pit.levels_at(self, points: [Point], ground: Ground) -> List<F64> {
-  foot = geometry.edges(@foot())
+  (foot, rim) = (geometry.edges(@foot()), geometry.edges(@rim()))
   points.map(point => {
     rib = @ribs.min_by(each => each.spoke.distance_to(point)) else panic("a pit has ribs")
     distance = if geometry.encloses(foot, point) { 0.0 } else { rib.spoke.distance_along(point) }
     undug = ground.level_at(point)
-    if distance > rib.rim { undug } else { min(rib.level_at(distance), undug) }
+    is_outside = distance > rib.rim and not geometry.encloses(rim, point)
+    if is_outside { undug } else { min(rib.level_at(distance), undug) }
   })
 }

@@ -1,7 +1,7 @@
 import ./geometry { Segment }
 import ./model
 import ./shapes { is_near }
-import ./sites { Sketch, square_site }
+import ./sites { Sketch, site_with_ridge, square_site }
 import ./units { metres }
 import ./wall
 
@@ -55,6 +55,12 @@ test "a cliff that the pit undercuts is stepped back to its top, and out to each
 
   // This is 100 m from a corner of the floor, on a rib that first comes out in the older pit.
   expect is_near(pit.level_at(-100.0, 120.0, site), 140.0, 0.01)
+}
+
+test "a ridge between two spokes is stepped back to its top" {
+  site = site_with_ridge(121.5)
+  (y, level) = each((269.9, 119.9), (273.0, 120.0), (276.0, 121.0), (277.0, 121.5))
+  expect is_near(from_first_corner(site).level_at(25.0, y, site), level)
 }
 
 test "on any site the whole road is dug out, and lies inside the rim" (sketch: Sketch) {
@@ -113,6 +119,22 @@ test "on any site the wall is out of the ground within 0.15 m, all along the rim
   for stretch in geometry.edges(pit.rim()) {
     for point in [stretch.at(0.23), stretch.at(0.61)] {
       expect not around.all(by => model.is_above_wall(sketch, pit, point + by, site.ground))
+    }
+  }
+}
+
+test "on any site the rim bulges between two ribs only as far as the wall is dug" (sketch: Sketch) {
+  site = sketch.site()
+  pit = Pit(site, sketch.place(), sketch.winding)
+  straight = geometry.edges(pit.ribs.map(rib => rib.end()))
+  for i, rib in pit.ribs {
+    for corner in rib.corners_before {
+      if straight[i - 1].distance_to(corner) < 0.001 or geometry.encloses(straight, corner) {
+        continue
+      }
+
+      dug_to = model.reach(sketch, pit, i, site.ground.level_at(corner))
+      expect rib.spoke.distance_along(corner) <= dug_to + 0.001
     }
   }
 }

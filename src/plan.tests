@@ -106,7 +106,8 @@ test "on any site, the rim and each toe and crest are drawn where they're dug" (
   Drawn { site, found, sheet } = Drawn(sketch)
   outline_at = model.outline_at(sketch, found.pit, _)
   rim = outline_at(site.ground.highest + 100.0)
-  expect sheet.shows("polygon", "rim", rim)
+  with_bends = List.filled_by(rim.size, i => found.pit.ribs[i].corners_before + [rim[i]])
+  expect sheet.shows("polygon", "rim", with_bends.join([]))
 
   // From the floor up, that's the foot, and then each step's crest and the toe that's behind it.
   benches = sheet.shapes("polygon", "bench").reversed()

@@ -6,7 +6,8 @@ import ./spokes { Spoke }
 pub data Rib {
   spoke: Spoke,
   profile: List<Segment>,
-  rim: F64,  // how far out along the spoke the pit ends
+  rim: F64,                          // how far out along the spoke the pit ends
+  corners_before: List<Point> = [],  // where the rim bends, on its way from the rib before
 }
 
 // A range of distances along a spoke, over which the profile is under the ground.
@@ -20,6 +21,8 @@ pub fn Rib.level_at(self, distance: F64) -> F64 {
   if distance <= piece.from.x { return piece.from.y }
   piece.at((distance - piece.from.x) / piece.direction().x).y
 }
+
+pub fn Rib.end(self) -> Point { @spoke.at(@rim) }
 
 pub fn Rib.rim_level(self) -> F64 { @level_at(@rim) }
 
@@ -37,9 +40,8 @@ fn Rib.start_of(self, piece: Int) -> F64 {
   if piece == 0 { 0.0 } else { min(@profile[piece - 1].to.x, @rim) }
 }
 
-// A ledge that's level with the ground isn't buried, however the ground's level was rounded.
 fn Rib.is_buried(self, on_profile: Point, ground: Ground) -> Bool {
-  ground.level_at(@spoke.at(on_profile.x)) > on_profile.y + 1e-6
+  ground.buries(@spoke.at(on_profile.x), on_profile.y)
 }
 
 fn Rib.cuts(self, ground: Ground) -> List<Cut> {
@@ -87,7 +89,7 @@ pub fn grow_rims(edit ribs: [Rib], ground: Ground) {
   cuts = ribs.map(rib => rib.cuts(ground))
   var unsettled = List.filled_by(ribs.size, i => i)
   while unsettled.pop() is some(at) {
-    edge = ribs[at].spoke.at(ribs[at].rim)
+    edge = ribs[at].end()
     for near in [at, (at + 1) % ribs.size, (at - 1).floor_mod(ribs.size)] {
       edit rib = ribs[near]
       dug_to = max(rib.spoke.distance_along(edge), rib.rim)

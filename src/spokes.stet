@@ -33,6 +33,12 @@ pub fn Spoke.distance_to(self, point: Point) -> F64 {
   @at(max(@distance_along(point), 0.0)).distance_to(point)
 }
 
+// Returns the spoke that's a fraction of the way to the next one.
+pub fn Spoke.toward(self, next: Spoke, fraction: F64) -> Spoke {
+  outward = Segment(@outward, next.outward).at(fraction)
+  Spoke { foot: Segment(@foot, next.foot).at(fraction), outward: outward / outward.length() }
+}
+
 // Round a corner, spokes are at most a degree apart.
 const fan_angle = pi / 180.0
 
