@@ -1,7 +1,8 @@
 import ./floor { Place }
 import ./geometry { Point, Segment }
+import ./pit { Pit }
 import ./shapes { is_near }
-import ./sites { Sketch, square_site }
+import ./sites { Sketch, large_floor, square_site }
 import ./spokes { lay_out }
 import ./units { metres }
 
@@ -52,4 +53,17 @@ fn rise_within(distance: F64, point: Point, ground: Ground) -> F64 {
   }
 
   highest - ground.level_at(point)
+}
+
+// The road sets off east from E -300, toward a gully that runs across its way.
+fn road_by_gully(east: Int, bottom: F64) -> (Road, Ground) {
+  site = large_floor((at, _) => if at == east { bottom } else { 100.0 })
+  (Pit(site, Place { edge: 0, fraction: 0.0 }, :anticlockwise).road, site.ground)
+}
+
+test "a road ends at a gully that it meets between two spokes" {
+  (road, ground) = road_by_gully(-125, 82.5)
+  end = road.end()
+  expect -128.0 < end.centre().x < -125.0
+  expect is_near(metres(end.level), ground.level_at(end.centre()), 0.1)
 }
