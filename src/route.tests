@@ -67,3 +67,30 @@ test "a road ends at a gully that it meets between two spokes" {
   expect -128.0 < end.centre().x < -125.0
   expect is_near(metres(end.level), ground.level_at(end.centre()), 0.1)
 }
+
+// Walks the centre line up to the last stretch, which is where it comes out of the ground.
+fn expect_no_break(road: Road, ground: Ground) {
+  for i in 1..road.stations.size - 1 {
+    (from, to) = (road.stations[i - 1], road.stations[i])
+    for pace in 1..17 {
+      fraction = F64(pace) / 17.0
+      point = Segment(from.centre(), to.centre()).at(fraction)
+      above = metres(from.level) + metres(to.level - from.level) * fraction - ground.level_at(point)
+      expect above <= 0.0 or above <= 0.005 + rise_within(0.1, point, ground)
+    }
+  }
+}
+
+type GridLine = Int where -11 <= it <= 0
+type Decimetres = Int where -30 <= it <= 10
+
+test "across any gully, the road is never in the air" (line: GridLine, depth: Decimetres) {
+  // That's near the road's own level there.
+  (road, ground) = road_by_gully(line * 25, 94.0 + F64(line * 2) + F64(depth) / 10.0)
+  expect_no_break(road, ground)
+}
+
+test "on any site, the road is never in the air" (sketch: Sketch) {
+  site = sketch.site()
+  expect_no_break(Pit(site, sketch.place(), sketch.winding).road, site.ground)
+}
