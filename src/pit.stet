@@ -1,6 +1,6 @@
 // The whole pit that follows from one start of the road.
 import ./floor { Place }
-import ./geometry { Point }
+import ./geometry { Point, Segment }
 import ./ground { Ground }
 import ./rib { Rib, grow_rims }
 import ./rim { follow_rim }
@@ -38,9 +38,19 @@ pub fn Pit.new(site: Site, start: Place, winding: Winding) -> Pit {
     ribs.push(Rib { spoke, profile, rim })
   }
 
+  take_in_end(edit ribs, road)
   grow_rims(edit ribs, site.ground)
   follow_rim(edit ribs, site.ground)
   Pit { road, ribs }
+}
+
+// If the road ends between two ribs, both reach as far out as it does.
+fn take_in_end(edit ribs: [Rib], road: Road) {
+  before = (road.stations.size - 2).floor_mod(ribs.size - 1)
+  (from, to, corner) = (ribs[before].spoke, ribs[before + 1].spoke, road.end().outer.point())
+  if to.distance_to(corner) < 0.001 { return }
+  distance = Segment(from.foot, to.foot).distance_to(corner)
+  for edit rib in ribs[before..before + 2] { rib.rim = max(rib.rim, distance) }
 }
 
 // Returns the outline of the floor with its apron.

@@ -1,7 +1,8 @@
 import ./geometry { Segment }
 import ./model
 import ./shapes { is_near }
-import ./sites { Sketch, site_with_ridge, square_site }
+import ./sites { Sketch, large_floor, site_with_ridge, square_site }
+import ./spokes { Spoke }
 import ./units { metres }
 import ./wall
 
@@ -63,6 +64,23 @@ test "a ridge between two spokes is stepped back to its top" {
   expect is_near(from_first_corner(site).level_at(25.0, y, site), level)
 }
 
+test "the rim takes in a road that ends between two spokes, with its outer edge in the air" {
+  site = large_floor((east, north) => if north < -225 {
+    0.0
+  } else if east == -125 {
+    82.5
+  } else {
+    100.0
+  })
+
+  pit = from_first_corner(site)
+  end = pit.road.end()
+  expect -127.7 < end.centre().x < -125.0
+  expect geometry.encloses(geometry.edges(pit.rim()), end.outer.point() + Point(0.0, 0.001))
+}
+
+fn is_left_of(spoke: Spoke, point: Point) -> Bool { spoke.outward.cross(point - spoke.foot) > 0.0 }
+
 test "on any site the whole road is dug out, and lies inside the rim" (sketch: Sketch) {
   site = sketch.site()
   pit = Pit(site, sketch.place(), sketch.winding)
@@ -70,8 +88,19 @@ test "on any site the whole road is dug out, and lies inside the rim" (sketch: S
     rib = pit.ribs[i % (pit.ribs.size - 1)]
     for lane in [0.01, 0.99] {
       point = Segment(station.inner.point(), station.outer.point()).at(lane)
-      distance = rib.spoke.distance_along(point)
-      expect rib.spoke.distance_to(point) < 0.001 and distance < rib.rim
+      var distance = rib.spoke.distance_along(point)
+      if rib.spoke.distance_to(point) >= 0.001 {
+        // Only the road's end may be short of its spoke.
+        before = pit.ribs[(i - 1) % (pit.ribs.size - 1)].spoke
+        expect i == pit.road.stations.size - 1
+        expect is_left_of(before, point) != is_left_of(rib.spoke, point)
+        along_side = before.outward.dot(rib.spoke.outward) > 1.0 - 1e-12
+        if not along_side {
+          distance = before.foot.distance_to(point) + rib.spoke.distance_along(before.foot)
+        }
+      }
+
+      expect distance < rib.rim
       expect is_near(rib.level_at(distance), metres(station.level))
     }
   }

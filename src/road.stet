@@ -1,6 +1,6 @@
 // The haul road, as a surveyor would peg it out. Each stretch joins one station to the next, so a
 // road can't have a gap, and the only way to lengthen one keeps to its gradient.
-import ./geometry { Point }
+import ./geometry { Point, Segment }
 import ./units { Millimetres, metres, millimetres }
 
 pub type Hundredths = Decimal(2)
@@ -18,6 +18,15 @@ pub fn Peg.point(self) -> Point { Point(metres(@x), metres(@y)) }
 pub data Station { inner: Peg, outer: Peg, level: Millimetres }
 
 pub fn Station.centre(self) -> Point { (@inner.point() + @outer.point()) / 2.0 }
+
+// Returns the station that's a fraction of the way to the next one.
+pub fn Station.toward(self, next: Station, fraction: F64) -> Station {
+  Station {
+    inner: Peg(Segment(@inner.point(), next.inner.point()).at(fraction)),
+    outer: Peg(Segment(@outer.point(), next.outer.point()).at(fraction)),
+    level: @level + millimetres(metres(next.level - @level) * fraction),
+  }
+}
 
 // Says that rise * N <= distance. Both sides are squared, so that nothing is rounded.
 spec fn has_room_to_rise(from: Peg, to: Peg, rise: Int, one_in: Gradient) -> Bool {
@@ -49,13 +58,13 @@ pub fn greatest_rise(from: Peg, to: Peg, one_in: Gradient) -> Millimetres {
   (east * east + north * north).isqrt() * 100 / one_in.units
 }
 
-// Adds a station at the given pegs, as near to the wanted level as the gradient allows.
-pub fn Road.climb_toward(edit self, wanted: Station) {
+// Returns a station at the given pegs, as near to the wanted level as the gradient allows.
+pub fn Road.nearest_allowed(self, wanted: Station) -> Station {
   require wanted.level >= @end().level
 
-  claim @one_in == old @one_in and @stations == old @stations + [@end()]
-  claim @end().inner == wanted.inner and @end().outer == wanted.outer
-  claim @end().level <= wanted.level
+  claim is_drivable(@end(), result, @one_in)
+  claim result.inner == wanted.inner and result.outer == wanted.outer
+  claim result.level <= wanted.level
 
   last = @end()
   inner = greatest_rise(last.inner, wanted.inner, @one_in)
@@ -63,7 +72,17 @@ pub fn Road.climb_toward(edit self, wanted: Station) {
   rise = min(wanted.level - last.level, min(inner, outer))
   proof lesser_rise_has_room(last.inner, wanted.inner, rise, inner, @one_in)
   proof lesser_rise_has_room(last.outer, wanted.outer, rise, outer, @one_in)
-  @stations.push(Station { ..wanted, level: last.level + rise })
+  Station { ..wanted, level: last.level + rise }
+}
+
+pub fn Road.climb_toward(edit self, wanted: Station) {
+  require wanted.level >= @end().level
+
+  claim @one_in == old @one_in and @stations == old @stations + [@end()]
+  claim @end().inner == wanted.inner and @end().outer == wanted.outer
+  claim @end().level <= wanted.level
+
+  @stations.push(@nearest_allowed(wanted))
 }
 
 proof fn lesser_rise_has_room(from: Peg, to: Peg, lesser: Int, greater: Int, one_in: Gradient) {

@@ -1,4 +1,6 @@
-// Winds the road up the wall, with a station on each spoke that it passes.
+// Winds the road up the wall, with a station on each spoke that it passes. Only its end may stand
+// short of a spoke, and the wall is then widened as far as that spoke.
+import ./geometry { probe_count }
 import ./ground { Ground }
 import ./road { Peg, Road, Station, greatest_rise }
 import ./site { Site }
@@ -23,7 +25,7 @@ pub fn joins_floor_to_surface(road: Road, site: Site) -> Bool {
 pub fn wind(site: Site, spokes: [Spoke]) -> Road {
   claim result.one_in == site.one_in and joins_floor_to_surface(result, site)
 
-  // It stops as soon as it's out, so no part of it needs to be built up.
+  // It stops at the first station whose centre is out of the ground.
   claim every i in 0..result.stations.size - 1 {
     not is_at_surface(result.stations[i], site.ground)
   }
@@ -33,11 +35,24 @@ pub fn wind(site: Site, spokes: [Spoke]) -> Road {
   while not is_at_surface(road.end(), site.ground) {
     climb.spoke = spoke_for(road.stations.size, spokes, site.wall.road_width)
     last = road.end()
-    road.climb_toward(climb.next_station(last, site))
+    next = road.nearest_allowed(climb.next_station(last, site))
+    road.climb_toward(gap_before(next, road, site.ground) else next)
     if road.end().level > last.level { climb.swing = 0.0 }
   }
 
   road
+}
+
+// Finds where the road would come out of the ground on its way to a station that's back under it.
+fn gap_before(next: Station, road: Road, ground: Ground) -> Station? {
+  if is_at_surface(next, ground) { return none }
+  count = probe_count(road.end().centre().distance_to(next.centre()))
+  for step in 1..count {
+    between = road.nearest_allowed(road.end().toward(next, F64(step) / F64(count)))
+    if is_at_surface(between, ground) { return between }
+  }
+
+  none
 }
 
 // The last spoke of one lap is the first of the next, and each lap is a road's width further out.
