@@ -40,6 +40,12 @@ test "a line that crosses itself or holds no land is refused" {
   expect Boundary([], 0) fails :no_area
 }
 
+test "a line that crosses itself at a corner, or goes round twice, is refused" {
+  bow = polygon([(0, 0), (2, 2), (6, 6), (6, -2), (0, 4)])
+  expect Boundary(bow, 0) fails :crosses_itself(at) and at == Point(2.0, 2.0)
+  expect Boundary(square(200) + square(200), 0) fails :crosses_itself(_)
+}
+
 test "a clearance is never written as more than it is" {
   expect Approach { point: Point(0.0, 0.0), clearance: 29_999 }.clearance_text() == "29.9"
   expect Approach { point: Point(0.0, 0.0), clearance: -1 }.clearance_text() == "-0.1"

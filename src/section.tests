@@ -1,5 +1,7 @@
-import ./floor { Place }
+import ./boundary { Boundary }
+import ./floor { Floor, Place }
 import ./model
+import ./shapes { polygon, square }
 import ./sheets { Sheet }
 import ./sites { OlderPit, Sketch, square_over, square_site }
 
@@ -40,6 +42,17 @@ test "a boundary that a section crosses is marked at its northing" {
   sheet = Sheet(Section.b.draw(site, from_first_corner(site), heading))
   [post] = sheet.shapes("path", "boundary") else panic("there isn't one post")
   expect post.all(end => (end.x + 99.0).abs() <= sheet.precision())
+}
+
+// This floor's centre comes out as exactly the origin.
+fn site_within(outline: [Point]) -> Site {
+  Site { ..square_site([]), floor: Floor(square(30)), boundary: Boundary(outline, 0) }
+}
+
+test "a boundary is marked where a section passes right through one of its corners" {
+  site = site_within(polygon([(-200, -90), (0, -90), (200, -90), (200, 200), (-200, 200)]))
+  sheet = Sheet(Section.b.draw(site, from_first_corner(site), heading))
+  expect sheet.shapes("path", "boundary").size == 1
 }
 
 test "a section that's all below the floor, in an older pit, still has a level to read by" {
