@@ -46,6 +46,35 @@ test "a line that crosses itself at a corner, or goes round twice, is refused" {
   expect Boundary(square(200) + square(200), 0) fails :crosses_itself(_)
 }
 
+test "a line may touch itself, or run back along itself to go round a neighbour's plot" {
+  _ = Boundary(polygon([(0, 0), (4, 0), (2, 2), (4, 4), (0, 4), (2, 2)]), 0)
+  _ = Boundary(square(9) + polygon([(-9, -9), (-2, -2), (-2, 2), (2, 2), (2, -2), (-2, -2)]), 0)
+}
+
+// On so small a grid, most corners are on another corner or edge.
+type GridLine = Int where 0 <= it <= 2
+
+test "a line is accepted just if it goes once round all its land, the same way" (
+  corners: [(GridLine, GridLine); 6],
+) {
+  outline = corners.map(((x, y)) => Point(F64(x), F64(y)))
+  edges = geometry.edges(outline)
+  var turns_seen = List<Int>()
+  for (east, north) in List.filled_by(400, i => (i / 20, i % 20)) {
+    point = Point(F64(east) + 0.31, F64(north) + 0.57) / 10.0
+    angle = edges.sum(edge => (edge.from - point).angle_to(edge.to - point))
+    turns = (angle.to_degrees() / 360.0).round().to_int() else panic("an angle is finite")
+    if turns != 0 { turns_seen.push_unique(turns) }
+  }
+
+  edges_cross = edges.any(edge => edges.any(other => edge.crossing(other) is not none))
+  if turns_seen is [1] | [-1] and not edges_cross {
+    _ = Boundary(outline, 0)
+  } else {
+    expect Boundary(outline, 0) fails _
+  }
+}
+
 test "a clearance is never written as more than it is" {
   expect Approach { point: Point(0.0, 0.0), clearance: 29_999 }.clearance_text() == "29.9"
   expect Approach { point: Point(0.0, 0.0), clearance: -1 }.clearance_text() == "-0.1"

@@ -55,6 +55,29 @@ test "a boundary is marked where a section passes right through one of its corne
   expect sheet.shapes("path", "boundary").size == 1
 }
 
+type Reach = Int where 20 <= it <= 70
+type Offset = Int where -1 <= it <= 1
+
+test "a section marks both sides of any property that it runs across" (
+  corners: [(Reach, Offset); 4],
+  section: Section,
+) {
+  [east, north, west, south] = corners
+  site = site_within(polygon([
+    (east.0, east.1),
+    (north.1, north.0),
+    (-west.0, west.1),
+    (south.1, -south.0),
+  ]))
+
+  sheet = Sheet(section.draw(site, from_first_corner(site), heading))
+  posts = sheet.shapes("path", "boundary").map(post => section.direction * post[0].x)
+  expect posts is [one, other] and one.dot(other) < 0.0
+  for post in posts {
+    expect site.boundary.edges.any(edge => edge.distance_to(post) <= sheet.precision())
+  }
+}
+
 test "a section that's all below the floor, in an older pit, still has a level to read by" {
   site = square_over(OlderPit { east: 0, north: 0, radius: 150, bottom: 50, slope: 45 })
   expect Section.a.draw(site, from_first_corner(site), heading).contains(">70 m<")
