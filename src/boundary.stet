@@ -27,11 +27,36 @@ pub fn Boundary.new(outline: [Point], margin: Millimetres) -> Boundary {
     }
   }
 
+  if crossing_corner(edges) is some(corner) { fail BoundaryError.crosses_itself(corner) }
   if geometry.signed_area(corners) == 0.0 { fail BoundaryError.no_area }
   Boundary { edges, margin }
 }
 
+// At a corner, a line may just touch itself or pass right through. If it passes through, it goes
+// round some land twice or the wrong way, and that land reaches to beside a corner.
+fn crossing_corner(edges: [Segment]) -> Point? {
+  var fewest = 0, most = 0
+  for edge in edges {
+    step = edge.direction() / edge.length() * 0.0004
+    for (corner, along) in [(edge.from, step), (edge.to, -step)] {
+      for aside in [-0.01, 0.01] {
+        turns = geometry.turns_round(edges, corner + along.turned(aside))
+        (fewest, most) = (min(fewest, turns), max(most, turns))
+        if most - fewest > 1 { return corner }
+      }
+    }
+  }
+
+  none
+}
+
 pub fn Boundary.corners(self) -> List<Point> { @edges.map(edge => edge.from) }
+
+// Returns each place where a line meets the boundary, at a corner or between two.
+pub fn Boundary.places_on(self, line: Segment) -> List<Point> {
+  @edges.filter_map(edge => line.crossing(edge))
+    + @corners().filter(corner => line.side_of(corner) == 0.0 and line.distance_to(corner) < 0.001)
+}
 
 // Even with no margin, the rim may not touch the line.
 fn Boundary.allows(self, clearance: Millimetres) -> Bool { clearance >= max(@margin, 1) }

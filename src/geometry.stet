@@ -72,14 +72,17 @@ pub fn signed_area(polygon: [Point]) -> F64 {
   edges(polygon).sum(edge => edge.side_of(polygon[0])) / 2.0
 }
 
-pub fn encloses(outline: [Segment], point: Point) -> Bool {
-  crossings_to_east = outline.count(edge => {
+// Returns how many times an outline goes round a point. Clockwise turns are negative.
+pub fn turns_round(outline: [Segment], point: Point) -> Int {
+  outline.sum(edge => {
     is_rising = edge.to.y > point.y
-    (edge.from.y > point.y) != is_rising and (edge.side_of(point) > 0.0) == is_rising
+    passes_to_east =
+      (edge.from.y > point.y) != is_rising and (edge.side_of(point) > 0.0) == is_rising
+    if not passes_to_east { 0 } else if is_rising { 1 } else { -1 }
   })
-
-  crossings_to_east % 2 == 1
 }
+
+pub fn encloses(outline: [Segment], point: Point) -> Bool { turns_round(outline, point) % 2 != 0 }
 
 // Drops each corner that's within a millimetre of the last, as when a survey closes an outline by
 // repeating its first point.

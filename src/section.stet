@@ -106,7 +106,7 @@ fn road_marks(view: View, road: Road, line: Segment, places: [Point], surface: [
 
 fn Section.boundary_marks(self, view: View, site: Site, line: Segment) -> Html {
   var marks: Html = ""
-  for place in site.boundary.edges.filter_map(edge => line.crossing(edge)) {
+  for place in site.boundary.places_on(line) {
     post = Segment(@project(place, view.world.low.y), @project(place, view.world.high.y))
     marks.add(view.lines("boundary", [post]))
     marks.add(label("centred halo", view.place(post.from) + Point(0.0, -8.0), "boundary"))
