@@ -33,6 +33,13 @@ test "a breach is ringed where the neighbour's corner points at the rim" {
   expect drawing.contains("<path class='breach' d='M")
 }
 
+test "a neighbour's land that runs into the pit is drawn over the benches" {
+  site = square_site([("[200, -200], ", "[200, -200], [200, -20], [55, 0], [200, 20], ")])
+  (_, some(later)) = draw(site, compare(site, 1), heading).cut_text("<polygon class='boundary'")
+    else panic("the boundary isn't drawn")
+  expect later.count("class='bench'") == 0
+}
+
 test "a dead end is ringed and labelled in red, and so is any breach" {
   margin = each(20, 60)
   given = site.parse(deepening_text("Old floor").replace(`"margin": 20`, "\"margin\": {margin}"))
