@@ -171,4 +171,15 @@ test "on any site, the verdict and the marks are those of the rim that's drawn" 
   }
 }
 
+test "on any site, nothing solid is painted over the property line or a ring" (sketch: Sketch) {
+  sheet = Drawn(sketch).sheet
+  vital = ["margin", "boundary"].flat_map(class => sheet.find("polygon", class))
+    + ["closest", "breach", "breach dead-end"].flat_map(class => sheet.find("circle", class))
+  see_through = vital + sheet.find("polygon", "frame") + sheet.find("polygon", "rim")
+  first = sheet.marks.find_where(mark => vital.has(mark)) else panic("nothing is marked")
+  for mark in sheet.marks[first..] {
+    expect see_through.has(mark) or not mark.tag.starts_with("polygon class")
+  }
+}
+
 fn to_stretch(ends: [Point]) -> Segment { Segment(ends[0], ends[1]) }
