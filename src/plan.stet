@@ -21,14 +21,12 @@ pub fn draw(site: Site, found: Comparison, heading: Heading) -> Text {
   floor_label = view.place(site.floor.centre()) + Point(0.0, -6.0)
   svg.sheet(heading, view.bottom_edge() + 80.0, [
     view.frame("land"),
-    view.clipped("frame", view.corners(), [
-      base_map.contour_lines(view, site.ground),
-      property(view, site.boundary),
-    ]),
+    view.clipped("frame", view.corners(), [base_map.contour_lines(view, site.ground)]),
     base_map.grid(view),
     benches.draw(view, pit, site.wall),
     view.polygon("rim", pit.rim()),
     haul_road(view, pit.road),
+    view.clipped("map", view.corners(), [property(view, site.boundary)]),
     Html.join(Section.all.map(cut => section_line(view, cut.letter, cut.line(site, pit)))),
     benches.level_labels(view, pit, site.wall),
     label("centred halo", floor_label, "floor {metres_text(site.wall.floor_level)} m"),
