@@ -15,3 +15,10 @@ test "flat ground has no contours, and nor has ground that wasn't surveyed" {
   flat = Ground(each(area.low, Point(900.0, 900.0)), 100.0, [[5.0, 5.0], [5.0, 5.0]])
   expect within(flat, area).all(contour => contour.pieces.is_empty())
 }
+
+test "a saddle's high contours keep away from its middle, which is at 105 m" {
+  ground = Ground(area.low, 100.0, [[120.0, 90.0], [90.0, 120.0]])
+  high = within(ground, area).filter(contour => contour.level == 118.0)[0]
+  expect high.pieces.size > 0
+  expect high.pieces.all(piece => piece.distance_to(Point(50.0, 50.0)) > 60.0)
+}
