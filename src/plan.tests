@@ -1,8 +1,9 @@
 import ./comparison { compare }
+import ./ground { Ground }
 import ./model
 import ./shapes { is_near, square }
 import ./sheets { Sheet }
-import ./sites { Hollow, Sketch, deepening_text, square_site, sump_text }
+import ./sites { Hollow, Sketch, deepening_text, site_with_sump, square_site, sump_text }
 
 const heading = Heading { title: "", subtitle: "", verdict: "", is_accepted: true }
 
@@ -70,6 +71,23 @@ test "by any hollow, the road's end is ringed just if it's a dead end" (hollow: 
   ends: List<Point> = if gets_out { [] } else { [found.pit.road.end().centre()] }
   expect sheet.agrees(sheet.circles("breach dead-end"), ends)
   expect sheet.marks.count(mark => mark.words == "dead end") == ends.size
+}
+
+test "no floor is drawn over a deeper, older pit" {
+  site = site_with_sump()
+  sheet = Sheet(draw(site, compare(site, 1), heading))
+  expect sheet.paint_at(Point(1.0, -35.0)) == "undug" and sheet.paint_at(Point(1.0, 0.0)) == "bench"
+}
+
+test "no bench is drawn in the air, in front of a cliff that's stepped back" {
+  row = List.filled_by(61, i => if i * 10 - 300 < -70 { 200.0 } else { 100.0 })
+  ground = Ground(Point(-300.0, -300.0), 10.0, List.filled(61, row))
+  site = Site { ..square_site([(`"one_in": 10`, `"one_in": 4`)]), ground }
+  sheet = Sheet(draw(site, compare(site, 1), heading))
+
+  // The wall would be at about 140 m at both places, but at the first the land is at 100 m.
+  expect sheet.paint_at(Point(-68.0, 140.0)) == "undug"
+  expect sheet.paint_at(Point(-85.0, 135.0)) == "bench"
 }
 
 data Drawn { site: Site, found: Comparison, sheet: Sheet }

@@ -72,6 +72,17 @@ pub fn Sheet.shapes(self, element: Str, class: Str) -> List<List<Point>> {
   @find(element, class).map(mark => mark.pixels().map(pixel => @in_metres(pixel)))
 }
 
+// Returns the class of the last solid shape that's painted at a place.
+pub fn Sheet.paint_at(self, place: Point) -> Text {
+  pixel = @origin + Point(place.x, -place.y) * @scale
+  top = @marks.last_where(mark => {
+    mark.attribute("class") is some("land" | "dug" | "bench" | "undug" | "road")
+      and geometry.encloses(geometry.edges(mark.pixels()), pixel)
+  })
+
+  top?.attribute("class") else panic("the place is off the map")
+}
+
 pub fn Sheet.circles(self, class: Str) -> List<Point> {
   @find("circle", class).map(mark => @in_metres(Point(mark.number("cx"), mark.number("cy"))))
 }
