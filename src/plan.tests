@@ -154,6 +154,37 @@ test "on any site, the rim and each toe and crest are drawn where they're dug" (
   }
 }
 
+test "on any site, the pit is painted and labelled just where it's dug" (sketch: Sketch) {
+  set_time_limit(120s)
+  Drawn { site, found, sheet } = Drawn(sketch)
+  var shown = sheet.find("text", "small centred halo").map(label => {
+    (sheet.in_metres(Point(label.number("x"), label.number("y") - 3.5)), true)
+  })
+
+  ribs = found.pit.ribs
+  for i in 0..24 {
+    rib = ribs[i * ribs.size / 24]
+    place = Segment(site.floor.centre(), rib.end()).at([0.93, 0.37, 0.71][i % 3])
+    paint = sheet.paint_at(place)
+    if paint != "road" { shown.push((place, paint is "bench" | "dug")) }
+  }
+
+  lattice = List.filled_by(41 * 41, i => Point(F64(i / 41 - 20), F64(i % 41 - 20)) / 20.0)
+  offsets = lattice.sorted_by(offset => offset.length())
+
+  // The paint may be out by two pixels, and by the gap between two spokes.
+  for (place, is_shown_dug) in shown {
+    slack = 2.0 / sheet.scale
+      + site.floor.perimeter() / 360.0
+      + place.distance_to(site.floor.centre()) / 50.0
+    expect offsets.any(offset => {
+      near = place + offset * slack
+      dug = site.ground.level_at(near) - model.land_level(sketch, found.pit, near, site.ground)
+      (dug > 1e-6) == is_shown_dug
+    })
+  }
+}
+
 // The generated sites' property is a square, which reaches 200 m from the origin.
 fn clearance_of(point: Point) -> F64 {
   (east, north) = (point.x.abs() - 200.0, point.y.abs() - 200.0)
