@@ -1,14 +1,16 @@
 // Draws the pit's faces and ledges on the plan.
 import markup
-import ./geometry { Point, Segment }
+import ./geometry { Point, Segment, piece_count }
+import ./ground { Ground }
 import ./pit { Pit }
 import ./rib { Rib }
 import ./svg { View, label }
-import ./units { metres, metres_text, millimetres }
+import ./units { Millimetres, metres, metres_text, millimetres }
 import ./wall { Wall }
 
 const pixels_between_ticks = 5.0
 const pixels_between_labels = 22.0
+const pixels_between_soundings = 2.0
 
 // The steps are painted from the top down, each over the middle of the one above.
 pub fn draw(view: View, pit: Pit, wall: Wall) -> Html {
@@ -53,17 +55,78 @@ fn slope_ticks(pit: Pit, wall: Wall, step: Int, gap: F64) -> List<Segment> {
   ticks
 }
 
-// Writes the ledges' levels up the tallest wall, leaving out any that would overlap.
-pub fn level_labels(view: View, pit: Pit, wall: Wall) -> Html {
-  rib = tallest_rib(pit)
+// Inside the rim, an older pit may already be below the floor or the wall. Nothing is dug or filled
+// there, so the land is painted back over the benches.
+pub fn undug_land(view: View, pit: Pit, ground: Ground) -> Html {
+  start = pit.ribs[0].spoke.foot
+  var marks: Html = ""
+  for i in 1..pit.ribs.size {
+    (one, other) = (pit.ribs[i - 1], pit.ribs[i])
+    floor = Strip(Segment(start, one.spoke.foot), Segment(start, other.spoke.foot))
+    if one.spoke.foot != other.spoke.foot {
+      marks.add(floor.undug_patches(view, ground, _ => one.level_at(0.0)))
+    }
+
+    reach = max(one.rim, other.rim)
+    wall = Strip(
+      Segment(one.spoke.foot, one.spoke.at(reach)),
+      Segment(other.spoke.foot, other.spoke.at(reach)),
+    )
+    marks.add(wall.undug_patches(view, ground, fraction => one.level_at(reach * fraction)))
+  }
+
+  marks
+}
+
+// The land between two lines that run side by side.
+data Strip { one: Segment, other: Segment }
+
+fn Strip.new(one: Segment, other: Segment) -> Strip { Strip { one, other } }
+
+// `level_at` gives the pit's level at a fraction of the way along the strip.
+fn Strip.undug_patches(self, view: View, ground: Ground, level_at: fn(F64) -> F64) -> Html {
+  count = piece_count(@one.length() * view.scale, pixels_between_soundings)
+  soundings = List.filled_by(count, i => {
+    fraction = (F64(i) + 0.5) / F64(count)
+    ground.buries((@one.at(fraction) + @other.at(fraction)) / 2.0, level_at(fraction))
+  })
+
+  var marks: Html = "", from = 0.0
+  for run in soundings.chunks_by(is_dug => is_dug) {
+    to = from + F64(run.size) / F64(count)
+    if not run[0] {
+      marks.add(view.polygon("undug", [@one.at(from), @one.at(to), @other.at(to), @other.at(from)]))
+    }
+
+    from = to
+  }
+
+  marks
+}
+
+// Writes the levels up the wall that has most ledges, leaving out any that would overlap.
+pub fn level_labels(view: View, pit: Pit, wall: Wall, ground: Ground) -> Html {
+  rib = pit.ribs.max_by(each => (dug_ledges(each, wall, ground).size, each.rim_level()))
+    else panic("a pit has ribs")
   var marks: Html = "", last: Point? = none
-  for step in 1..wall.steps_to(millimetres(rib.rim_level())) {
-    level = wall.base_of(step)
-    at = view.place(rib.spoke.at(rib.toe_at(metres(level)) - wall.ledge_width / 2.0))
+  for (middle, level) in dug_ledges(rib, wall, ground) {
+    at = view.place(middle)
     if last is some(other) and other.distance_to(at) < pixels_between_labels { continue }
     marks.add(label("small centred halo", at + Point(0.0, 3.5), metres_text(level)))
     last = at
   }
 
   marks
+}
+
+// Returns the middle and the level of each ledge on a rib that's cut in the ground.
+fn dug_ledges(rib: Rib, wall: Wall, ground: Ground) -> List<(Point, Millimetres)> {
+  var ledges = List<(Point, Millimetres)>()
+  for step in 1..wall.steps_to(millimetres(rib.rim_level())) {
+    level = wall.base_of(step)
+    middle = rib.spoke.at(rib.toe_at(metres(level)) - wall.ledge_width / 2.0)
+    if ground.buries(middle, metres(level)) { ledges.push((middle, level)) }
+  }
+
+  ledges
 }

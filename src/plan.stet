@@ -24,11 +24,12 @@ pub fn draw(site: Site, found: Comparison, heading: Heading) -> Text {
     view.clipped("frame", view.corners(), [base_map.contour_lines(view, site.ground)]),
     base_map.grid(view),
     benches.draw(view, pit, site.wall),
+    benches.undug_land(view, pit, site.ground),
     view.polygon("rim", pit.rim()),
     haul_road(view, pit.road),
     view.clipped("map", view.corners(), [property(view, site.boundary)]),
     Html.join(Section.all.map(cut => section_line(view, cut.letter, cut.line(site, pit)))),
-    benches.level_labels(view, pit, site.wall),
+    benches.level_labels(view, pit, site.wall, site.ground),
     label("centred halo", floor_label, "floor {metres_text(site.wall.floor_level)} m"),
     starts(view, site, found),
     tightest_place(view, found.chosen().fit, site.floor.centre()),

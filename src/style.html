@@ -20,6 +20,7 @@ text { fill: #33312c }
 .road-cut { stroke: #e58a1f; stroke-width: 5 }
 .small { font-size: 10px }
 .land { fill: #e4ecd3 }
+.undug { fill: #e4ecd3; stroke: #e4ecd3 }
 .margin { stroke: #c45ae0; stroke-opacity: 0.18 }
 .bench { stroke: #55636b; stroke-width: 0.6 }
 .ticks { stroke: #55636b; stroke-width: 0.5 }
