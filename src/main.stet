@@ -105,7 +105,7 @@ fn main() -> u8 {
   claim before report.write(_, shown) { last compare returned found and identical(shown, found) }
   claim before drawings(_, shown) { last compare returned found and identical(shown, found) }
 
-  // Once the command line is read, 0 and 1 are its verdict, and mean that all of it was written.
+  // Once the command line is read, 0 and 1 are its verdict, and mean that no write failed.
   claim if result <= 1 {
     after cli.read<Options>(_, _, _, _, _) returned _ {
       publish returned _ and last compare returned found and found.is_accepted() == (result == 0)

@@ -42,10 +42,15 @@ spec fn is_shelf(piece: Segment, width: F64) -> Bool {
   identical(piece.to.x, piece.from.x + width) and identical(piece.to.y, piece.from.y)
 }
 
-// The pieces join end to end, and each is a face at the wall's slope or a shelf at its full width.
+spec fn Wall.start_of(self, profile: [Segment], piece: Int) -> Point {
+  if piece == 0 { Point(0.0, metres(@floor_level)) } else { profile[piece - 1].to }
+}
+
+// The pieces join end to end from the floor's edge, and each is a face at the wall's slope or a
+// shelf at its full width.
 spec fn Wall.is_staircase(self, profile: [Segment]) -> Bool {
   every i, piece in profile {
-    (i == 0 or identical(piece.from, profile[i - 1].to))
+    identical(piece.from, @start_of(profile, i))
       and (@is_face(piece) or is_shelf(piece, @ledge_width) or is_shelf(piece, @road_width))
   }
 }
@@ -68,12 +73,13 @@ pub fn Wall.profile(self, road_levels: [Millimetres], top: Millimetres) -> List<
 
   var profile = List<Segment>(), end = Point(0.0, metres(@floor_level)), passes = 0
   for step in 0..@steps_to(top + 1) {
+    invariant identical(end, @start_of(profile, profile.size))
     invariant every below in 0..step { @has_whole_ledge(profile, below) }
 
     ledge = @base_of(step + 1)
     while road_levels.get(passes) is some(road) and road <= ledge {
       invariant @is_staircase(profile)
-      invariant profile.is_empty() or identical(end, profile[profile.size - 1].to)
+      invariant identical(end, @start_of(profile, profile.size))
 
       end = @add_shelf(edit profile, end, road, @road_width)
       passes += 1
