@@ -17,6 +17,18 @@ test "a plan that fits shows its levels, its road and each start, and no breach"
   expect drawing.count("<circle class='start'") == 2 and not drawing.contains("class='breach'")
 }
 
+// On the uphill side, the rim is between 100 m and 110 m.
+test "every ledge has its level, however steep the faces are" {
+  site = square_site([
+    (": 45", each(": 60", ": 89", ": 90")),
+    (`"ledge_width": 5`, `"ledge_width": 10`),
+    ("[[100, 100], [100, 100]]", "[[80, 120], [80, 120]]"),
+  ])
+
+  labels = Sheet(draw(site, compare(site, 1), heading)).find("text", "small centred halo")
+  expect labels.map(label => label.words) == ["80", "90", "100"]
+}
+
 test "a breach is ringed where the neighbour's corner points at the rim" {
   // The road is steep, so that it ends well before this side of the pit.
   site = square_site([
