@@ -122,7 +122,7 @@ pub fn level_labels(view: View, pit: Pit, wall: Wall, ground: Ground) -> Html {
 // Returns the middle and the level of each ledge on a rib that's cut in the ground.
 fn dug_ledges(rib: Rib, wall: Wall, ground: Ground) -> List<(Point, Millimetres)> {
   var ledges = List<(Point, Millimetres)>()
-  for step in 1..wall.steps_to(millimetres(rib.rim_level())) {
+  for step in 1..wall.steps_to(millimetres(ground.level_at(rib.end()))) {
     level = wall.base_of(step)
     middle = rib.spoke.at(rib.toe_at(metres(level)) - wall.ledge_width / 2.0)
     if ground.buries(middle, metres(level)) { ledges.push((middle, level)) }
