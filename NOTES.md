@@ -1,9 +1,25 @@
 # Notes
 
 ## Open questions
+- **Should a drop count as a way on?** The rule limits how far up the ground may be, but not how far
+  down. With a 30 m cliff along the floor's edge, the design that's chosen and accepted has a road 0 m
+  long, whose centre is in the air. The alternative is to limit the fall as the climb is limited.
 - **Should a way on have to be on the property, or on surveyed ground?** The rule for dead ends only
   asks that it's outside the rim, so today it needn't be either. It matters when a road ends within
-  50 m of the line. Beyond the grid, the level is a guess from the grid's edge.
+  50 m of the line. A road that stops in a sump is accepted if there's a ditch on the neighbour's
+  side. Beyond the grid, the level is a guess from the grid's edge.
+- **May part of the road's width hang over an older pit?** Only its centre line has to be in the
+  ground, so a road along a brink was accepted with its outer edge in the air for all its 162 m. The
+  alternative is to limit that length, or the fill that it would take.
+- **Should the margin apply where the rim crosses land that isn't dug?** Beside a cliff that's stepped
+  back, the rim runs straight out to the cut, and a neighbour's corner by that stretch gets the design
+  rejected. The alternative is a rim that follows only the dug ground.
+- **Should a level such as -9999 or 9999 be refused?** Surveys often use them for "no reading". Today
+  they're taken as a real hole, which can get a design accepted, or as a peak, which makes a run slow.
+- **Should the road's width be measured square to its travel?** It's measured square to the wall, so a
+  12 m road is 11.4 m across on a landing, and 10.5 m at 1 in 5 on a 20 degree face.
+- **Should a floor that's dented by under a millimetre count as convex?** Today it's refused, as when a
+  corner on a straight side is written as [10, 6.667].
 
 ## Rules that must always hold
 1. The road runs unbroken from the floor to the surface, which may be inside an older pit.
@@ -21,7 +37,8 @@
 - Among the starts that fit, the best digs least, and then has the shorter road.
 - The ground is a square grid, so scattered spot heights have to be gridded first.
 - The road is level from side to side, and ends where its centre line first meets the ground. The
-  little cut and fill that ties it in isn't designed.
+  cut and fill that ties it in isn't designed. Where the ground drops away, it runs on level to the
+  next station, which in a large pit may be some metres.
 - A road may end inside an older pit, if it has a way on. What it may climb in 50 m is rounded to the
   nearest millimetre, so at 1 in 3 it's 16.667 m.
 - A dead end that keeps the margin still has its closest place ringed in green.
@@ -35,12 +52,15 @@
   it has a level landing, three ledge widths long. It has no switchbacks.
 - The road's climb is set along its inner edge and rounded down to a millimetre at each station, so
   it's a little gentler than the limit.
-- The rim takes in the road's whole width. It's found at least every degree round a corner, and runs
-  straight in between. That drawn line is the one that's checked.
+- The rim takes in the road's whole width. The line that's drawn is the one that's checked.
+- The ground is probed every 0.1 m along the rim and the road, so a narrower ridge or gap may be
+  missed. In a pit that's kilometres across, the probes may be further apart.
+- Land inside the rim that's already below the floor or the wall is left green on the plan.
 - The rim may touch the margin, to the nearest millimetre. It may never touch the line itself.
 - Where the rim leaves the property, the place that's ringed is its corner that's furthest outside.
 - Ground that the wall undercuts is stepped back to its top. High ground that the pit doesn't reach is
   left alone, and nothing is filled.
 - Beyond the grid, the levels on its edge are carried outward. Only a rejected pit can reach there,
   but any road's way on may.
-- Each run replaces the four files in its folder, one by one.
+- Each run replaces the four files in its folder, one by one. A run that fails or is killed partway
+  may leave new drawings beside an old report.

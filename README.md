@@ -60,7 +60,7 @@ Lengths are in metres, and a point is `[easting, northing]`.
 ```
 
 - `floor.outline` is convex, and its corners are below the ground. `boundary.outline` is any shape
-  that doesn't cross itself. Either may run in either direction.
+  that doesn't cross itself, though it may touch itself. Either may run in either direction.
 - `slope_degrees` is the angle of each step's face from the horizontal, from 5 to 90.
 - `step_height` and the road's `width` are from 0.5 to 200, and `ledge_width` is from 0 to 200.
 - `one_in` is the road's greatest steepness, from 1 to 100, with up to two decimals. 12.5 is 8%.
@@ -72,8 +72,9 @@ Lengths are in metres, and a point is `[easting, northing]`.
 Proved, for every run that finishes:
 - **The road** starts at the floor's level, never dips, and ends with its centre at or above the
   ground. From each station to the next, neither of its edges is steeper than was asked. Where the
-  stations stand is only tested.
-- **The wall,** along each line outward from the floor, is an unbroken run of faces at the wall's
+  stations stand is only tested, and so is the ground between them. Nothing limits how far above the
+  ground it ends.
+- **The wall,** along each line out from the floor's edge, is an unbroken run of faces at the wall's
   slope and shelves at their full width, with a whole ledge at every step. That's up to the rounding
   of floats. Turning degrees into that slope is only tested. Nothing is proved between one line and
   the next, and above a road's end the wall may be sheer there.
@@ -94,24 +95,28 @@ Proved, for every run that finishes:
   verdict says, and only if no write failed. Turning them into text and SVG is only tested.
 
 Tested on generated sites, many of which have an older pit in them:
-- The road lies on the dug wall at its full width, and faces and ledges keep their slope and width.
+- The wall leaves room for the road's full width, and faces and ledges keep their slope and width.
+- The road's centre line has ground under it up to its last stretch. Its edges may not.
+- All along the rim, the wall is out of the ground within 0.15 m.
 - The volumes agree with a slow model that slices the pit, to a quarter of a percent of the total, with
   some cubic metres more for rounding, an older pit's brink and the road's end.
 - The plan is read back from its SVG by its own grid, and has the whole road, the rim, each crest and
   toe, the margin and the marks of a breach in the right places. So are the sections' ground lines.
+  The pit is painted just where it's dug, and never over the property line.
 - A road has a way on just when a slow model finds one, and always on level land. The best road that
   gets out is chosen, beside sumps and on old floors too, and a dead end that's drawn is ringed.
 - The report gives each level the volume that the chosen pit digs there.
 
 The model works out the wall from the planner's numbers, but takes the road, the rim and the ground
 from the program. Which ground a pit undercuts, and which it leaves alone, is tested on a few examples.
-So are interpolating the ground, reading the file, the contours, and the other exit codes.
+So are interpolating the ground, reading the file, and the other exit codes. The contours are compared
+with generated ground.
 
 Checked as it runs: that the site's numbers are in range, its floor is convex with its corners below
 the ground, its boundary doesn't cross itself, and the survey covers both. It isn't proved that the
 road's loop ends, or that the program never panics.
 
-The example takes a tenth of a second. A pit of 70 steps on a survey of a million levels takes about
-six seconds, and the time grows with the square of the number of steps.
+The example takes a fifth of a second. A pit of 70 steps on a survey of a million levels takes about
+ten seconds, and the time grows with the square of the number of steps.
 
 To read the code, start with `src/spokes.stet`, which explains the geometry, and then `src/pit.stet`.
