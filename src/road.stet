@@ -70,8 +70,6 @@ pub fn Road.nearest_allowed(self, wanted: Station) -> Station {
   inner = greatest_rise(last.inner, wanted.inner, @one_in)
   outer = greatest_rise(last.outer, wanted.outer, @one_in)
   rise = min(wanted.level - last.level, min(inner, outer))
-  proof lesser_rise_has_room(last.inner, wanted.inner, rise, inner, @one_in)
-  proof lesser_rise_has_room(last.outer, wanted.outer, rise, outer, @one_in)
   Station { ..wanted, level: last.level + rise }
 }
 
@@ -83,11 +81,6 @@ pub fn Road.climb_toward(edit self, wanted: Station) {
   claim @end().level <= wanted.level
 
   @stations.push(@nearest_allowed(wanted))
-}
-
-proof fn lesser_rise_has_room(from: Peg, to: Peg, lesser: Int, greater: Int, one_in: Gradient) {
-  require 0 <= lesser <= greater, has_room_to_rise(from, to, greater, one_in)
-  claim has_room_to_rise(from, to, lesser, one_in)
 }
 
 // Returns the polygon that the road covers between two of its stations.

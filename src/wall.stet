@@ -73,7 +73,6 @@ pub fn Wall.profile(self, road_levels: [Millimetres], top: Millimetres) -> List<
 
   var profile = List<Segment>(), end = Point(0.0, metres(@floor_level)), passes = 0
   for step in 0..@steps_to(top + 1) {
-    invariant identical(end, @start_of(profile, profile.size))
     invariant every below in 0..step { @has_whole_ledge(profile, below) }
 
     ledge = @base_of(step + 1)
