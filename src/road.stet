@@ -1,6 +1,6 @@
 // The haul road, as a surveyor would peg it out. Each stretch joins one station to the next, so a
 // road can't have a gap, and the only way to lengthen one keeps to its gradient.
-import ./geometry { Point, Segment }
+import ./geometry { Point }
 import ./units { Millimetres, metres, millimetres }
 
 pub type Hundredths = Decimal(2)
@@ -18,15 +18,6 @@ pub fn Peg.point(self) -> Point { Point(metres(@x), metres(@y)) }
 pub data Station { inner: Peg, outer: Peg, level: Millimetres }
 
 pub fn Station.centre(self) -> Point { (@inner.point() + @outer.point()) / 2.0 }
-
-// Returns the station that's a fraction of the way to the next one.
-pub fn Station.toward(self, next: Station, fraction: F64) -> Station {
-  Station {
-    inner: Peg(Segment(@inner.point(), next.inner.point()).at(fraction)),
-    outer: Peg(Segment(@outer.point(), next.outer.point()).at(fraction)),
-    level: @level + millimetres(metres(next.level - @level) * fraction),
-  }
-}
 
 // Says that rise * N <= distance. Both sides are squared, so that nothing is rounded.
 spec fn has_room_to_rise(from: Peg, to: Peg, rise: Int, one_in: Gradient) -> Bool {

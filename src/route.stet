@@ -1,11 +1,11 @@
 // Winds the road up the wall, with a station on each spoke that it passes. Only its end may stand
 // short of a spoke, and the wall is then widened as far as that spoke.
-import ./geometry { probe_count }
+import ./geometry { Segment, probe_count }
 import ./ground { Ground }
 import ./road { Peg, Road, Station, greatest_rise }
 import ./site { Site }
 import ./spokes { Spoke }
-import ./units { Millimetres, millimetres }
+import ./units { Millimetres, metres, millimetres }
 import ./wall { Wall }
 
 // Where the road meets a ledge, it runs level and swings across to the foot of the next face. This
@@ -36,7 +36,7 @@ pub fn wind(site: Site, spokes: [Spoke]) -> Road {
     climb.spoke = spoke_for(road.stations.size, spokes, site.wall.road_width)
     last = road.end()
     next = road.nearest_allowed(climb.next_station(last, site))
-    road.climb_toward(gap_before(next, road, site.ground) else next)
+    road.climb_toward(gap_before(next, road, site) else next)
     if road.end().level > last.level { climb.swing = 0.0 }
   }
 
@@ -44,15 +44,34 @@ pub fn wind(site: Site, spokes: [Spoke]) -> Road {
 }
 
 // Finds where the road would come out of the ground on its way to a station that's back under it.
-fn gap_before(next: Station, road: Road, ground: Ground) -> Station? {
-  if is_at_surface(next, ground) { return none }
+fn gap_before(next: Station, road: Road, site: Site) -> Station? {
+  if is_at_surface(next, site.ground) { return none }
   count = probe_count(road.end().centre().distance_to(next.centre()))
   for step in 1..count {
-    between = road.nearest_allowed(road.end().toward(next, F64(step) / F64(count)))
-    if is_at_surface(between, ground) { return between }
+    var under = F64(step - 1) / F64(count), out = F64(step) / F64(count)
+    if not is_at_surface(part_way(road, next, out, site.wall), site.ground) { continue }
+    for _ in 0..10 {
+      middle = (under + out) / 2.0
+      is_out = is_at_surface(part_way(road, next, middle, site.wall), site.ground)
+      if is_out { out = middle } else { under = middle }
+    }
+
+    return part_way(road, next, out, site.wall)
   }
 
   none
+}
+
+// Returns the station that's a fraction of the way from the road's end to the next.
+fn part_way(road: Road, next: Station, fraction: F64, wall: Wall) -> Station {
+  last = road.end()
+  inner = Segment(last.inner.point(), next.inner.point()).at(fraction)
+  across = Segment(last.outer.point(), next.outer.point()).at(fraction) - inner
+  road.nearest_allowed(Station {
+    inner: Peg(inner),
+    outer: Peg(inner + across / across.length() * wall.road_width),
+    level: last.level + millimetres(metres(next.level - last.level) * fraction),
+  })
 }
 
 // The last spoke of one lap is the first of the next, and each lap is a road's width further out.

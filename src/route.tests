@@ -1,8 +1,8 @@
 import ./floor { Place }
 import ./geometry { Point, Segment }
 import ./pit { Pit }
-import ./shapes { is_near }
-import ./sites { Sketch, large_floor, square_site }
+import ./shapes { Oval, is_near }
+import ./sites { OlderPit, Sketch, large_floor, square_site }
 import ./spokes { lay_out }
 import ./units { metres }
 
@@ -21,6 +21,25 @@ test "on a straight wall the road enters level, climbs at its gradient and lands
 }
 
 test "on any site the road keeps its width and gradient, and ends at the ground" (sketch: Sketch) {
+  expect_sound_road(sketch)
+}
+
+test "a road that's still climbing when it meets a gap ends right at the ground" {
+  expect_sound_road(Sketch {
+    oval: Oval { hours: [], east: 7, north: 140 },
+    step_height: 3,
+    slope: 30,
+    ledge_width: 0,
+    road_width: 18,
+    one_in: 20,
+    depths: [[1; 3]; 3],
+    older: OlderPit { east: 0, north: 0, radius: 29, bottom: 70, slope: 20 },
+    start: 0,
+    winding: :anticlockwise,
+  })
+}
+
+fn expect_sound_road(sketch: Sketch) {
   site = sketch.site()
   road = wind(site, lay_out(site.floor, sketch.place(), sketch.winding, site.wall.road_width, 2.0))
   expect road.start().level == 70_000
@@ -65,7 +84,7 @@ test "a road ends at a gully that it meets between two spokes" {
   (road, ground) = road_by_gully(-125, 82.5)
   end = road.end()
   expect -128.0 < end.centre().x < -125.0
-  expect is_near(metres(end.level), ground.level_at(end.centre()), 0.1)
+  expect is_near(metres(end.level), ground.level_at(end.centre()), 0.002)
 }
 
 // Walks the centre line up to the last stretch, which is where it comes out of the ground.
