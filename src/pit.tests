@@ -168,6 +168,19 @@ test "on any site the rim bulges between two ribs only as far as the wall is dug
   }
 }
 
+test "beside a narrow floor, the wall is the one on that side" {
+  site = square_site([
+    (
+      "[[-40, -40], [40, -40], [40, 40], [-40, 40]]",
+      "[[-280, 0], [280, 0], [278, 0.5], [-279, 0.5]]",
+    ),
+  ])
+  pit = from_first_corner(site)
+  for level in pit.levels_at(List.filled_by(200, i => Point(F64(i), 1.0)), site.ground) {
+    expect is_near(level, 70.5)
+  }
+}
+
 test "a sheer wall with no ledges has a level just past its top" {
   site = square_site([(": 45", ": 90"), (`"ledge_width": 5`, `"ledge_width": 0`)])
   rib = from_first_corner(site).ribs[0]
