@@ -94,6 +94,22 @@ fn is_outside(outline: [Point], point: Point) -> Bool {
   crossings(outline, point.y).count(x => x < point.x) % 2 == 0
 }
 
+// Finds the two spokes that a point is in front of and between, and returns the nearer.
+fn rib_facing(pit: Pit, point: Point) -> Int {
+  var found = 0, least = F64.infinity(), before = 0.0
+  for i, rib in pit.ribs {
+    aside = rib.spoke.outward.cross(point - rib.spoke.foot)
+    if i > 0 and aside * before <= 1e-12 and rib.spoke.distance_along(point) >= -1e-9 {
+      if before.abs() < least { (found, least) = (i - 1, before.abs()) }
+      if aside.abs() < least { (found, least) = (i, aside.abs()) }
+    }
+
+    before = aside
+  }
+
+  found
+}
+
 // Returns the level of the land at a point, once the pit is dug.
 pub fn land_level(sketch: Sketch, pit: Pit, point: Point, ground: Ground) -> F64 {
   undug = ground.level_at(point)
@@ -101,7 +117,7 @@ pub fn land_level(sketch: Sketch, pit: Pit, point: Point, ground: Ground) -> F64
     return min(floor_level, undug)
   }
 
-  rib = pit.ribs.find_min_by(each => each.spoke.distance_to(point)) else panic("a pit has ribs")
+  rib = rib_facing(pit, point)
   distance = pit.ribs[rib].spoke.distance_along(point)
   if distance > pit.ribs[rib].rim and is_outside(pit.rim(), point) { return undug }
   var low = floor_level, high = ground.highest
@@ -116,7 +132,7 @@ pub fn land_level(sketch: Sketch, pit: Pit, point: Point, ground: Ground) -> F64
 // Says whether the ground at a point is above the wall. Where the road ends between two spokes, the
 // wall is the one without it.
 pub fn is_above_wall(sketch: Sketch, pit: Pit, point: Point, ground: Ground) -> Bool {
-  nearest = pit.ribs.find_min_by(each => each.spoke.distance_to(point)) else panic("a pit has ribs")
+  nearest = rib_facing(pit, point)
   level = ground.level_at(point) - 0.001
   [nearest, nearest % (pit.ribs.size - 1) + 1].all(rib => {
     reach(sketch, pit, rib, level) > pit.ribs[rib].spoke.distance_along(point)

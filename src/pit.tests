@@ -181,6 +181,18 @@ test "beside a narrow floor, the wall is the one on that side" {
   }
 }
 
+test "on any site, the land just outside the floor is at the model's level" (sketch: Sketch) {
+  site = sketch.site()
+  pit = Pit(site, sketch.place(), sketch.winding)
+  points = List.filled_by(pit.ribs.size - 1, i => {
+    Segment(pit.ribs[i].spoke.at(0.3), pit.ribs[i + 1].spoke.at(0.3)).at(0.41)
+  })
+
+  for i, level in pit.levels_at(points, site.ground) {
+    expect is_near(level, model.land_level(sketch, pit, points[i], site.ground))
+  }
+}
+
 test "a sheer wall with no ledges has a level just past its top" {
   site = square_site([(": 45", ": 90"), (`"ledge_width": 5`, `"ledge_width": 0`)])
   rib = from_first_corner(site).ribs[0]
