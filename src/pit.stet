@@ -77,11 +77,28 @@ pub fn Pit.rim(self) -> List<Point> {
   corners
 }
 
+// Returns the nearer of the two ribs that a point is between. The nearest of all may be across the
+// floor.
+fn Pit.rib_facing(self, point: Point) -> read Rib {
+  var found = 0, furthest_out = -F64.infinity(), before = @ribs.size - 1
+  for i, rib in @ribs {
+    (last_side, side) = (@ribs[before].spoke.side_of(point), rib.spoke.side_of(point))
+    if last_side * side <= 0.0 and rib.spoke.distance_along(point) > furthest_out {
+      furthest_out = rib.spoke.distance_along(point)
+      found = if last_side.abs() <= side.abs() { before } else { i }
+    }
+
+    before = i
+  }
+
+  @ribs[found]
+}
+
 // Returns the level of the land at each point, once the pit is dug.
 pub fn Pit.levels_at(self, points: [Point], ground: Ground) -> List<F64> {
   (foot, rim) = (geometry.edges(@foot()), geometry.edges(@rim()))
   points.map(point => {
-    rib = @ribs.min_by(each => each.spoke.distance_to(point)) else panic("a pit has ribs")
+    rib = @rib_facing(point)
     distance = if geometry.encloses(foot, point) { 0.0 } else { rib.spoke.distance_along(point) }
     undug = ground.level_at(point)
     is_outside = distance > rib.rim and not geometry.encloses(rim, point)

@@ -2,7 +2,6 @@ import ./geometry { Segment }
 import ./model
 import ./shapes { is_near }
 import ./sites { Sketch, large_floor, site_with_ridge, square_site }
-import ./spokes { Spoke }
 import ./units { metres }
 import ./wall
 
@@ -79,8 +78,6 @@ test "the rim takes in a road that ends between two spokes, with its outer edge 
   expect geometry.encloses(geometry.edges(pit.rim()), end.outer.point() + Point(0.0, 0.001))
 }
 
-fn is_left_of(spoke: Spoke, point: Point) -> Bool { spoke.outward.cross(point - spoke.foot) > 0.0 }
-
 test "on any site the whole road is dug out, and lies inside the rim" (sketch: Sketch) {
   site = sketch.site()
   pit = Pit(site, sketch.place(), sketch.winding)
@@ -93,7 +90,7 @@ test "on any site the whole road is dug out, and lies inside the rim" (sketch: S
         // Only the road's end may be short of its spoke.
         before = pit.ribs[(i - 1) % (pit.ribs.size - 1)].spoke
         expect i == pit.road.stations.size - 1
-        expect is_left_of(before, point) != is_left_of(rib.spoke, point)
+        expect before.side_of(point) * rib.spoke.side_of(point) < 0.0
         along_side = before.outward.dot(rib.spoke.outward) > 1.0 - 1e-12
         if not along_side {
           distance = before.foot.distance_to(point) + rib.spoke.distance_along(before.foot)

@@ -29,6 +29,9 @@ pub fn Spoke.at(self, distance: F64) -> Point { @foot + @outward * distance }
 
 pub fn Spoke.distance_along(self, point: Point) -> F64 { (point - @foot).dot(@outward) }
 
+// Returns how far a point is to the left of the spoke's line.
+pub fn Spoke.side_of(self, point: Point) -> F64 { @outward.cross(point - @foot) }
+
 pub fn Spoke.distance_to(self, point: Point) -> F64 {
   @at(max(@distance_along(point), 0.0)).distance_to(point)
 }
