@@ -141,7 +141,10 @@ test "on any site the wall meets itself behind the start, and reaches the ground
 test "on any site the wall is out of the ground within 0.15 m, all along the rim" (sketch: Sketch) {
   site = sketch.site()
   pit = Pit(site, sketch.place(), sketch.winding)
-  around = List.filled_by(8, i => Point(0.15, 0.0).turned(F64(i * 45).to_radians()))
+
+  // These spiral inward, since a crest may be out of the ground for only a few millimetres.
+  around =
+    List.filled_by(3000, i => Point(0.15 * (1.0 - F64(i) / 3000.0), 0.0).turned(F64(i) * 2.4))
   for stretch in geometry.edges(pit.rim()) {
     for point in [stretch.at(0.23), stretch.at(0.61)] {
       expect not around.all(by => model.is_above_wall(sketch, pit, point + by, site.ground))

@@ -76,8 +76,13 @@ pub fn Sheet.shapes(self, element: Str, class: Str) -> List<List<Point>> {
 pub fn Sheet.paint_at(self, place: Point) -> Text {
   pixel = @origin + Point(place.x, -place.y) * @scale
   top = @marks.last_where(mark => {
-    mark.attribute("class") is some("land" | "dug" | "bench" | "undug" | "road")
-      and geometry.encloses(geometry.edges(mark.pixels()), pixel)
+    class = mark.attribute("class")
+    if class is not some("land" | "dug" | "bench" | "undug" | "road") { return false }
+    outline = geometry.edges(mark.pixels())
+
+    // Undug patches have a stroke a pixel wide, which closes the cracks between them.
+    geometry.encloses(outline, pixel)
+      or (class == "undug" and outline.any(edge => edge.distance_to(pixel) <= 0.5))
   })
 
   top?.attribute("class") else panic("the place is off the map")
