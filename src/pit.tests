@@ -76,11 +76,15 @@ test "the rim takes in a road that ends between two spokes, with its outer edge 
   end = pit.road.end()
   expect -127.7 < end.centre().x < -125.0
   expect geometry.encloses(geometry.edges(pit.rim()), end.outer.point() + Point(0.0, 0.001))
+  expect_road_dug_out(pit)
 }
 
 test "on any site the whole road is dug out, and lies inside the rim" (sketch: Sketch) {
   site = sketch.site()
-  pit = Pit(site, sketch.place(), sketch.winding)
+  expect_road_dug_out(Pit(site, sketch.place(), sketch.winding))
+}
+
+fn expect_road_dug_out(pit: Pit) {
   for i, station in pit.road.stations {
     rib = pit.ribs[i % (pit.ribs.size - 1)]
     for lane in [0.01, 0.99] {
