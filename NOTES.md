@@ -1,25 +1,7 @@
 # Notes
 
 ## Open questions
-- **Should a drop count as a way on?** The rule limits how far up the ground may be, but not how far
-  down. With a 30 m cliff along the floor's edge, the design that's chosen and accepted has a road 0 m
-  long, whose centre is in the air. The alternative is to limit the fall as the climb is limited.
-- **Should a way on have to be on the property, or on surveyed ground?** The rule for dead ends only
-  asks that it's outside the rim, so today it needn't be either. It matters when a road ends within
-  50 m of the line. A road that stops in a sump is accepted if there's a ditch on the neighbour's
-  side. Beyond the grid, the level is a guess from the grid's edge.
-- **May part of the road's width hang over an older pit?** Only its centre line has to be in the
-  ground, so a road along a brink was accepted with its outer edge in the air for all its 162 m. The
-  alternative is to limit that length, or the fill that it would take.
-- **Should the margin apply where the rim crosses land that isn't dug?** Beside a cliff that's stepped
-  back, the rim runs straight out to the cut, and a neighbour's corner by that stretch gets the design
-  rejected. The alternative is a rim that follows only the dug ground.
-- **Should a level such as -9999 or 9999 be refused?** Surveys often use them for "no reading". Today
-  they're taken as a real hole, which can get a design accepted, or as a peak, which makes a run slow.
-- **Should the road's width be measured square to its travel?** It's measured square to the wall, so a
-  12 m road is 11.4 m across on a landing, and 10.5 m at 1 in 5 on a 20 degree face.
-- **Should a floor that's dented by under a millimetre count as convex?** Today it's refused, as when a
-  corner on a straight side is written as [10, 6.667].
+None.
 
 ## Rules that must always hold
 1. The road runs unbroken from the floor to the surface, which may be inside an older pit.
@@ -32,6 +14,8 @@
 7. I'm never told that the pit doesn't fit when a compared start keeps the margin and isn't a dead
    end.
 8. An accepted design's road is never a dead end.
+9. No design is ever made from a survey with a level that's 9,000 m or more from zero.
+10. An accepted design's road never starts with its centre more than 1 m above the ground.
 
 ## Other rules
 - Among the starts that fit, the best digs least, and then has the shorter road.
@@ -41,10 +25,14 @@
   next station, which in a large pit may be some metres.
 - A road may end inside an older pit, if it has a way on. What it may climb in 50 m is rounded to the
   nearest millimetre, so at 1 in 3 it's 16.667 m.
+- A drop counts as a way on, however far down it is.
+- A way on needn't be on the property, or on surveyed ground.
+- Only the road's centre line has to be in the ground.
 - A dead end that keeps the margin still has its closest place ringed in green.
 - Steps are counted up from the floor, so the top one is cut short by the ground.
 - Walls are rounded at the floor's corners. The widths of the road and the ledges are measured square
-  to the wall.
+  to the wall, even where the road doesn't run along it.
+- A dented floor is refused, even for a dent under a millimetre.
 - Starts are evenly spaced round the floor, numbered anticlockwise from the first corner given. One
   where the floor's edge isn't below the ground is left out of the comparison, and the report names it.
 - A triangular apron behind the road's start is dug to the floor's level, and counts in the volumes.
@@ -52,7 +40,8 @@
   it has a level landing, three ledge widths long. It has no switchbacks.
 - The road's climb is set along its inner edge and rounded down to a millimetre at each station, so
   it's a little gentler than the limit.
-- The rim takes in the road's whole width. The line that's drawn is the one that's checked.
+- The rim takes in the road's whole width. The margin applies to the whole rim as it's drawn, even
+  across land that isn't dug.
 - The ground is probed every 0.1 m along the rim and the road, so a narrower ridge or gap may be
   missed. In a pit that's kilometres across, the probes may be further apart.
 - Land inside the rim that's already below the floor or the wall is left green on the plan.

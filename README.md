@@ -43,6 +43,17 @@ Ground levels can't always show whether a lorry can get away, and the rule has i
 - Where a road with a way on ends under a wall that's still dug, that wall may step back sheer.
 - Only those points are looked at, and not the ground on the way to them. They may be outside the
   property, or beyond the survey, where the levels on its edge are carried outward.
+- A drop counts as a way on. So a road that comes out partway up an older pit's wall may be accepted,
+  and you must check its end on the plan.
+
+## What to allow for
+
+- Only the road's centre line has to be in the ground. Its edge may hang over an older pit, and that
+  fill isn't designed.
+- The road's width is measured square to the wall. It's narrower square to its travel, so you must
+  allow for that. A 12 m road is 11.4 m across on a landing, and 10.5 m at 1 in 5 on a 20 degree face.
+- The margin applies to the whole rim as it's drawn, even across land that isn't dug. Beside a cliff
+  that's stepped back, the rim runs straight out to the cut, and a design may be rejected there.
 
 ## The site file
 
@@ -61,6 +72,9 @@ Lengths are in metres, and a point is `[easting, northing]`.
 
 - `floor.outline` is convex, and its corners are below the ground. `boundary.outline` is any shape
   that doesn't cross itself, though it may touch itself. Either may run in either direction.
+- A dented floor is refused, even for a dent under a millimetre, as when a corner on a straight side
+  is rounded to `[10, 6.667]`. The message names the corner, and you can leave that corner out. Only a
+  bend of under a millionth of a radian is taken as straight.
 - `slope_degrees` is the angle of each step's face from the horizontal, from 5 to 90.
 - `step_height` and the road's `width` are from 0.5 to 200, and `ledge_width` is from 0 to 200.
 - `one_in` is the road's greatest steepness, from 1 to 100, with up to two decimals. 12.5 is 8%.

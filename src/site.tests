@@ -47,6 +47,13 @@ test "a site that makes no sense is refused, with the place" {
     == "row 2 of the ground levels isn't the same length as row 1"
 }
 
+test "a floor that's dented by under a millimetre is refused, until that corner is left out" {
+  outline = "[[-40, -40], [40, -40], [40, 40], [-40, 40]]"
+  expect refusal(outline, "[[0, 0], [10, 6.667], [30, 20], [0, 40]]")
+    == "the floor outline isn't convex at E 10.0, N 6.7"
+  expect refusal(outline, "[[0, 0], [30, 20], [0, 40]]") == "accepted"
+}
+
 test "a damaged file is read or refused, and never panics" (position: u16, new_byte: u8?) {
   var source = copy square_pit.bytes
   index = Int(position) % source.size
