@@ -274,3 +274,60 @@ test "a road may end on the floor of a wide older pit" with scenarios {
 
     """)
 }
+
+fn expect_refusal(site_text: Str, message: Str) {
+  scenarios.run(main, autostart: false, files: [("site.json", site_text)], () => {
+    expect run_command("site.json out --starts 1")
+      == CommandResult { exit_code: 2, stderr: "benchplan: {message}\n" }
+    for name in ["report.txt", "plan.svg", "section-a.svg", "section-b.svg"] {
+      expect read_file("out/{name}") is none
+    }
+  })
+}
+
+test "a missing reading is refused, and isn't taken for a sump" with scenarios {
+  expect_refusal(
+    sump_text("Missing reading", each(-9999.0, -32768.0)),
+    "the ground level in row 12, column 9 looks like a missing reading",
+  )
+}
+
+// The survey reaches just as far as the property.
+const close_survey = (`[-300, -300], "spacing": 600`, `[-200, -200], "spacing": 400`)
+
+test "of two missing readings, the first in the file is named" with scenarios {
+  site_text = square_text([
+    close_survey,
+    (`"spacing": 400`, `"spacing": 200`),
+    ("[[100, 100], [100, 100]]", "[[100, 100, 9000], [9999, 100, 100], [100, 100, 100]]"),
+  ])
+
+  expect_refusal(site_text, "the ground level in row 1, column 3 looks like a missing reading")
+}
+
+test "land that's just under 9,000 m is real" with scenarios {
+  site_text = square_text([
+    ("Square", "High land"),
+    close_survey,
+    (`"level": 70`, `"level": 8969.9`),
+    ("100", "8999.9"),
+  ])
+
+  expect_design(site_text, 1, 0, """
+    High land
+
+    Start  At                Direction      Road m   Dug m3  Clearance m
+        1  E -40.0, N -40.0  anticlockwise     379  524,005        108.0  fits, chosen
+        1  E -40.0, N -40.0  clockwise         379  524,005        108.0  fits
+
+    From start 1, the road climbs anticlockwise from 8969.9 m to 8999.9 m in 379 m, never steeper than 1 in 10.
+    ACCEPTED: the rim keeps the 20 m margin. It's closest at E -40.0, N -92.0, 108 m inside the boundary.
+
+    Level m            Dug m3
+    8989.9 to 8999.9  265,332
+    8979.9 to 8989.9  169,063
+    8969.9 to 8979.9   89,610
+    Total             524,005
+
+    """)
+}
