@@ -8,6 +8,8 @@ pub type Ground {
   pub readonly rows: List<List<F64>>,
   pub readonly highest: F64,
 }
+  // No level is 9,000 m or more from zero, so nothing can be designed on a missing reading.
+  claim every row in @rows { every level in row { -9000.0 < level < 9000.0 } }
 
 pub type GroundError = too_few_levels | uneven_row(Int)
 

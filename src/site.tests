@@ -1,5 +1,5 @@
 import ./shapes { is_near, square }
-import ./sites { square_pit, square_site }
+import ./sites { square_pit, square_site, square_text }
 
 fn refusal(from: Str, to: Str) -> Text {
   _ = square_site([(from, to)]) catch e { return e.message }
@@ -52,6 +52,38 @@ test "a floor that's dented by under a millimetre is refused, until that corner 
   expect refusal(outline, "[[0, 0], [10, 6.667], [30, 20], [0, 40]]")
     == "the floor outline isn't convex at E 10.0, N 6.7"
   expect refusal(outline, "[[0, 0], [30, 20], [0, 40]]") == "accepted"
+}
+
+type RealLevel = Int where -8999 <= it <= 8999
+type Row = Int where 1 <= it <= 3
+type Column = Int where 1 <= it <= 4
+
+// A hole in a survey, which is marked by a number that's `excess` metres beyond 9,000.
+data Hole { row: Row, column: Column, is_negative: Bool, excess: u32 }
+
+test "any survey with holes in it is refused, for the first in the file" (
+  real: [[RealLevel; 4]; 3],
+  holes: List<Hole>,
+) {
+  var levels = real.map(row => row.map(level => F64(level)))
+  for hole in holes {
+    mark = 9000.0 + F64(hole.excess)
+    levels[hole.row - 1][hole.column - 1] = if hole.is_negative { -mark } else { mark }
+  }
+
+  text = square_text([(`"level": 70`, `"level": -9500`), ("[[100, 100], [100, 100]]", "{levels}")])
+  if holes.map(hole => (hole.row, hole.column)).min() is some((row, column)) {
+    message = "the ground level in row {row}, column {column} looks like a missing reading"
+    expect parse(text) fails InvalidSite { message: said } and said == message
+  } else {
+    expect parse(text).ground.rows == levels
+  }
+}
+
+test "the other marks that surveys use for no reading get the same message" {
+  mark = each("-9000", "-32768", "-3.4028235e38", "1.7976931348623157e308", `"NaN"`, `"Infinity"`)
+  expect refusal("[100, 100]]", "[{mark}, 100]]")
+    == "the ground level in row 2, column 1 looks like a missing reading"
 }
 
 test "a damaged file is read or refused, and never panics" (position: u16, new_byte: u8?) {
