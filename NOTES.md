@@ -20,6 +20,8 @@ None.
 ## Other rules
 - Among the starts that fit, the best digs least, and then has the shorter road.
 - The ground is a square grid, so scattered spot heights have to be gridded first.
+- A ground level of "NaN" or "Infinity" is a missing reading too. One that can't be read as a number,
+  such as null or 1e999, is refused with the JSON reader's message.
 - The road is level from side to side, and ends where its centre line first meets the ground. The
   cut and fill that ties it in isn't designed. Where the ground drops away, it runs on level to the
   next station, which in a large pit may be some metres.

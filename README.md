@@ -80,10 +80,14 @@ Lengths are in metres, and a point is `[easting, northing]`.
 - `one_in` is the road's greatest steepness, from 1 to 100, with up to two decimals. 12.5 is 8%.
 - `ground.levels` is a square grid, laid out like a map with the northern row first. It has to cover
   the floor and the boundary.
+- A ground level that's 9,000 m or more from zero, such as -9999, is refused as a missing reading,
+  wherever it is in the grid. The message names the first in the file, by its row and column from 1.
 
 ## What's proved, and what's only tested
 
 Proved, for every run that finishes:
+- **The survey** that a design is made from has no level that's 9,000 m or more from zero. That other
+  surveys are read, and which level a refusal names, is only tested.
 - **The road** starts at the floor's level, never dips, and ends with its centre at or above the
   ground. From each station to the next, neither of its edges is steeper than was asked. Where the
   stations stand is only tested, and so is the ground between them. Nothing limits how far above the

@@ -9,9 +9,15 @@ pub type Ground {
   pub readonly highest: F64,
 }
   // No level is 9,000 m or more from zero, so nothing can be designed on a missing reading.
-  claim every row in @rows { every level in row { -9000.0 < level < 9000.0 } }
+  claim every row in @rows {
+    every level in row { -9000.0 < level < 9000.0 }
+  }
 
-pub type GroundError = too_few_levels | uneven_row(Int)
+// Rows and columns are counted from 1.
+pub type GroundError = too_few_levels | uneven_row(Int) | missing_reading(row: Int, column: Int)
+
+// Surveys write a level such as -9999, or NaN, for "no reading".
+fn is_reading(level: F64) -> Bool { level.abs() < 9000.0 }
 
 pub fn Ground.new(south_west: Point, spacing: F64, take rows: List<List<F64>>) -> Ground {
   require spacing > 0.0
@@ -20,7 +26,10 @@ pub fn Ground.new(south_west: Point, spacing: F64, take rows: List<List<F64>>) -
   var highest = rows[0][0]
   for i, row in rows {
     if row.size != rows[0].size { fail GroundError.uneven_row(i + 1) }
-    for level in row { highest = max(highest, level) }
+    for j, level in row {
+      if not is_reading(level) { fail GroundError.missing_reading(i + 1, j + 1) }
+      highest = max(highest, level)
+    }
   }
 
   Ground { south_west, spacing, rows, highest }

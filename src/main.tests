@@ -2,7 +2,8 @@
 import server/scenarios { CommandResult, read_file, run_command, write_file }
 import ./sheets { Sheet }
 import ./sites {
-  deepening_text, dip_text, square_pit, square_site, square_text, sump_text, wide_floor_text,
+  deepening_text, dip_text, missing_reading_text, square_pit, square_site, square_text, sump_text,
+  wide_floor_text,
 }
 
 fn with_site(changes: [(Str, Str)], scene: fn()) {
@@ -287,7 +288,7 @@ fn expect_refusal(site_text: Str, message: Str) {
 
 test "a missing reading is refused, and isn't taken for a sump" with scenarios {
   expect_refusal(
-    sump_text("Missing reading", each(-9999.0, -32768.0)),
+    missing_reading_text("Missing reading", each(-9999.0, -32768.0)),
     "the ground level in row 12, column 9 looks like a missing reading",
   )
 }

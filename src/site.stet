@@ -39,7 +39,7 @@ data FloorEntry { level: Level, outline: List<Position> }
 data WallEntry { step_height: Dimension, slope_degrees: Slope, ledge_width: LedgeWidth }
 data RoadEntry { width: Dimension, one_in: Gradient }
 data BoundaryEntry { margin: Margin, outline: List<Position> }
-data GroundEntry { south_west: Position, spacing: Spacing, levels: List<List<Level>> }
+data GroundEntry { south_west: Position, spacing: Spacing, levels: List<List<F64>> }
 
 data SiteFile {
   name: Name = "Open pit",
@@ -118,14 +118,12 @@ fn BoundaryEntry.to_boundary(self) -> Boundary {
 }
 
 fn GroundEntry.to_ground(self) -> Ground {
-  Ground(
-    to_point(@south_west),
-    @spacing,
-    @levels.map(row => row.map(level => F64(level))),
-  ) catch e {
+  Ground(to_point(@south_west), @spacing, @levels) catch e {
     message: Text = match e {
       :too_few_levels => "the ground needs at least two rows of two levels"
       :uneven_row(row) => "row {row} of the ground levels isn't the same length as row 1"
+      :missing_reading(row, column) =>
+        "the ground level in row {row}, column {column} looks like a missing reading"
     }
 
     fail InvalidSite { message }

@@ -46,8 +46,13 @@ fn surveyed(name: Str, reach: Int, spacing: Int, level_at: fn(Int, Int) -> F64) 
 }
 
 // Level land, with one hole 50 m across by the floor's south side.
-pub fn sump_text(name: Str, bottom: F64 = 70.0) -> Text {
-  surveyed(name, 200, 25, (east, north) => if (east, north) == (0, -50) { bottom } else { 100.0 })
+pub fn sump_text(name: Str) -> Text {
+  surveyed(name, 200, 25, (east, north) => if (east, north) == (0, -50) { 70.0 } else { 100.0 })
+}
+
+// Level land, with no reading 35 m south of the floor.
+pub fn missing_reading_text(name: Str, mark: F64) -> Text {
+  surveyed(name, 200, 25, (east, north) => if (east, north) == (0, -75) { mark } else { 100.0 })
 }
 
 // The land is at 140 m, and the new wall digs away all the wall of an older pit that's 40 m deep.
