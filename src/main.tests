@@ -2,8 +2,8 @@
 import server/scenarios { CommandResult, read_file, run_command, write_file }
 import ./sheets { Sheet }
 import ./sites {
-  deepening_text, dip_text, missing_reading_text, square_pit, square_site, square_text, sump_text,
-  wide_floor_text,
+  brink_text, deepening_text, dip_text, missing_reading_text, spur_text, square_pit, square_site,
+  square_text, sump_text, wide_floor_text,
 }
 
 fn with_site(changes: [(Str, Str)], scene: fn()) {
@@ -329,6 +329,100 @@ test "land that's just under 9,000 m is real" with scenarios {
     8979.9 to 8989.9  169,063
     8969.9 to 8979.9   89,610
     Total             524,005
+
+    """)
+}
+
+test "a road that starts in the air is passed over for one that reaches the land" with scenarios {
+  expect_design(brink_text("Brink"), 1, 0, """
+    Brink
+
+    Start  At                Direction      Road m   Dug m3  Clearance m
+        1  E -40.0, N -40.0  anticlockwise       0  387,619        120.0  dead end
+        1  E -40.0, N -40.0  clockwise         379  464,826        108.0  fits, chosen
+
+    From start 1, the road climbs clockwise from 70 m to 100.0 m in 379 m, never steeper than 1 in 10.
+    ACCEPTED: the rim keeps the 20 m margin. It's closest at E -92.0, N -20.0, 108 m inside the boundary.
+
+    Level m     Dug m3
+    90 to 100  225,306
+    80 to 90   152,270
+    70 to 80    87,250
+    Total      464,826
+
+    """)
+}
+
+fn hillside_text(name: Str, levels: Str) -> Text {
+  square_text([("Square", name), close_survey, ("[[100, 100], [100, 100]]", levels)])
+}
+
+test "a floor may open onto a hillside that's just 1 m below the road's start" with scenarios {
+  expect_design(hillside_text("Hillside", "[[130.5, 130.5], [30.5, 30.5]]"), 1, 0, """
+    Hillside
+
+    Start  At                Direction      Road m   Dug m3  Clearance m
+        1  E -40.0, N -40.0  anticlockwise       0  129,640        112.6  fits, chosen
+        1  E -40.0, N -40.0  clockwise         234  181,265         96.6  fits
+
+    From start 1, the road climbs anticlockwise from 70 m to 70.0 m in 0 m, never steeper than 1 in 10.
+    ACCEPTED: the rim keeps the 20 m margin. It's closest at E 40.0, N 87.3, 112.667 m inside the boundary.
+
+    Level m      Dug m3
+    100 to 110      867
+    90 to 100    21,005
+    80 to 90     48,145
+    70 to 80     59,623
+    Total       129,640
+
+    """)
+}
+
+test "a hillside that's a millimetre lower makes a dead end" with scenarios {
+  lower = hillside_text("Lower hillside", "[[130.499, 130.499], [30.499, 30.499]]")
+  expect_design(lower, 1, 0, """
+    Lower hillside
+
+    Start  At                Direction      Road m   Dug m3  Clearance m
+        1  E -40.0, N -40.0  anticlockwise       0  129,625        112.6  dead end
+        1  E -40.0, N -40.0  clockwise         234  181,246         96.6  fits, chosen
+
+    From start 1, the road climbs clockwise from 70 m to 88.2 m in 234 m, never steeper than 1 in 10.
+    ACCEPTED: the rim keeps the 20 m margin. It's closest at E -40.0, N 103.3, 96.668 m inside the boundary.
+
+    Level m      Dug m3
+    100 to 110    7,734
+    90 to 100    41,362
+    80 to 90     66,741
+    70 to 80     65,409
+    Total       181,246
+
+    """)
+}
+
+test "a design whose roads all start in the air is rejected" with scenarios {
+  expect_design(spur_text("Spur"), 1, 1, """
+    Spur
+
+    Start  At                Direction      Road m   Dug m3  Clearance m
+        1  E -40.0, N -40.0  anticlockwise       0  563,296        130.7  dead end, drawn
+        1  E -40.0, N -40.0  clockwise           0  563,296        130.7  dead end
+
+    From start 1, the road climbs anticlockwise from 70 m to 70.0 m in 0 m, never steeper than 1 in 10.
+    REJECTED: the road is a dead end at E -40.0, N -46.0.
+
+    Level m      Dug m3
+    160 to 170    3,844
+    150 to 160   14,666
+    140 to 150   28,420
+    130 to 140   42,547
+    120 to 130   56,259
+    110 to 120   69,498
+    100 to 110   82,208
+    90 to 100    93,201
+    80 to 90     96,450
+    70 to 80     76,203
+    Total       563,296
 
     """)
 }

@@ -3,7 +3,7 @@ import ./ground { Ground }
 import ./model
 import ./shapes { is_near, square }
 import ./sheets { Sheet }
-import ./sites { Hollow, Sketch, deepening_text, site_with_sump, square_site, sump_text }
+import ./sites { Hollow, Sketch, deepening_text, site_with_sump, spur_text, square_site, sump_text }
 
 const heading = Heading { title: "", subtitle: "", verdict: "", is_accepted: true }
 
@@ -67,6 +67,13 @@ test "a dead end is ringed and labelled in red, and so is any breach" {
   worst: List<Point> = if margin == 60 { [Point(-40.0, -152.0)] } else { [] }
   expect sheet.agrees(sheet.circles("breach"), worst)
   expect sheet.shapes("path", "breach").size == worst.size
+}
+
+test "a road that starts in the air is ringed like any other dead end" {
+  given = site.parse(spur_text("Spur"))
+  sheet = Sheet(draw(given, compare(given, 1), heading))
+  expect sheet.agrees(sheet.circles("breach dead-end"), [Point(-40.0, -46.0)])
+  expect sheet.marks.count(mark => mark.words == "dead end") == 1
 }
 
 test "a dead end that isn't drawn isn't marked" {

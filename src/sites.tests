@@ -70,6 +70,18 @@ pub fn dip_text(name: Str, land: F64) -> Text {
   surveyed(name, 200, 25, (east, north) => if (east, north) == (0, 75) { 85.0 } else { land })
 }
 
+// Level land, with an older pit whose brink is along the west half of the floor's south side.
+pub fn brink_text(name: Str) -> Text {
+  surveyed(name, 200, 20, (east, north) => {
+    if east >= 0 or north > -40 { 100.0 } else if north == -40 { 75.0 } else { 40.0 }
+  })
+}
+
+// The land falls so steeply to the south-west that both roads from that corner start in the air.
+pub fn spur_text(name: Str) -> Text {
+  square_text([("Square", name), ("[[100, 100], [100, 100]]", "[[98.1, 254.1], [-69.9, 86.1]]")])
+}
+
 // A floor that's 600 m by 400 m, so its spokes are 5.6 m apart. None is nearer to E 25 than 2.7 m.
 pub fn large_floor(level_at: fn(Int, Int) -> F64) -> Site {
   site.parse(
