@@ -133,6 +133,12 @@ pub fn compare(site: Site, start_count: StartCount) -> Comparison {
   // An accepted design's road is never a dead end.
   claim if succeeds and result.is_accepted() { has_way_on(result.pit, site.ground) }
 
+  // An accepted design's road never starts with its centre more than 1 m above the ground.
+  claim if succeeds and result.is_accepted() {
+    site.wall.floor_level
+      <= millimetres(site.ground.level_at(result.pit.road.start().centre())) + 1000
+  }
+
   // The design is never rejected when some trial keeps the margin and has a way on.
   claim if succeeds {
     every trial in result.trials {

@@ -1,3 +1,4 @@
+import ./ground { Ground }
 import ./model
 import ./shapes { square }
 import ./sites { Hollow, Sketch, site_with_ridge, site_with_sump, square_site }
@@ -75,12 +76,13 @@ test "a start that's in the air over an older pit is left out, and isn't chosen 
 
 // The model says which roads get out. The best of those is drawn, and accepted if it keeps the
 // margin. If there are none, the best of the rest is drawn, and rejected.
-fn expect_best_way_out(site: Site, one_in: Int) {
-  found = compare(site, 2)
+fn expect_best_way_out(site: Site, one_in: Int, starts: StartCount = 2) {
+  found = compare(site, starts)
   ways_out = found.trials.filter(trial => {
     model.gets_out(Pit(site, trial.start, trial.winding), site.ground, one_in)
   })
 
+  expect found.trials.filter(trial => not trial.is_dead_end()) == ways_out
   expect found.is_accepted() == ways_out.any(trial => trial.fit.is_clear())
   expect model.gets_out(found.pit, site.ground, one_in) == not ways_out.is_empty()
 
@@ -104,4 +106,22 @@ type Margin = Int where 100 <= it <= 125
 test "by any hollow, the best road that gets out is chosen" (hollow: Hollow, margin: Margin) {
   property = boundary.Boundary(square(200), margin * 1000)
   expect_best_way_out(Site { ..hollow.site(), boundary: property }, 10)
+}
+
+// A road's centre starts 6 m downhill of the floor, so these put it up to 2.4 m in the air.
+type Percent = Int where 10 <= it <= 40
+type Cover = Millimetres where 1 <= it <= 800
+
+test "on any hillside, the best road that doesn't start in the air is chosen" (
+  rise_east: Percent,
+  rise_north: Percent,
+  over_corner: Cover,
+) {
+  rise = Point(F64(rise_east), F64(rise_north)) / 100.0
+  rows = [300.0, -300.0].map(north => [-300.0, 300.0].map(east => {
+    F64(70_000 + over_corner) / 1000.0 + rise.dot(Point(east, north) - Point(-40.0, -40.0))
+  }))
+
+  hillside = Site { ..square_site([]), ground: Ground(Point(-300.0, -300.0), 600.0, rows) }
+  expect_best_way_out(hillside, 10, starts: 1)
 }

@@ -140,7 +140,7 @@ pub fn is_above_wall(sketch: Sketch, pit: Pit, point: Point, ground: Ground) -> 
 }
 
 // Says whether some point 50 m from the road's end is outside the rim, and low enough to climb to.
-pub fn gets_out(pit: Pit, ground: Ground, one_in: Int) -> Bool {
+pub fn finds_way_on(pit: Pit, ground: Ground, one_in: Int) -> Bool {
   end = pit.road.stations[pit.road.stations.size - 1]
   centre = Point(F64(end.inner.x + end.outer.x), F64(end.inner.y + end.outer.y)) / 2000.0
   highest = (F64(end.level) + 50_000.0 / F64(one_in)).round()
@@ -150,4 +150,12 @@ pub fn gets_out(pit: Pit, ground: Ground, one_in: Int) -> Bool {
     point = centre + Point(bearing.sin(), bearing.cos()) * 50.0
     (ground.level_at(point) * 1000.0).round() <= highest and is_outside(rim, point)
   })
+}
+
+// Says whether a road starts no more than a metre above the ground, and has a way on.
+pub fn gets_out(pit: Pit, ground: Ground, one_in: Int) -> Bool {
+  start = pit.road.stations[0]
+  centre = Point(F64(start.inner.x + start.outer.x), F64(start.inner.y + start.outer.y)) / 2000.0
+  (ground.level_at(centre) * 1000.0).round() >= (floor_level - 1.0) * 1000.0
+    and finds_way_on(pit, ground, one_in)
 }

@@ -57,7 +57,7 @@ test "low ground counts only at 50 m, and only at a whole degree" {
 test "on any site, a road has a way on just when the model finds one" (sketch: Sketch) {
   site = sketch.site()
   pit = Pit(site, sketch.place(), sketch.winding)
-  expect has_way_on(pit, site.ground) == model.gets_out(pit, site.ground, sketch.one_in)
+  expect has_way_on(pit, site.ground) == model.finds_way_on(pit, site.ground, sketch.one_in)
 }
 
 test "a road that comes out on level land is never a dead end" (sketch: Sketch) {
