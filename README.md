@@ -30,8 +30,12 @@ degree of bearing. The road has a way on if at least one of them is outside that
 ground that's no higher than the road's end plus what the road may climb in 50 m. At 1 in 10 that's
 5 m. Levels are compared to the nearest millimetre, and equal is enough.
 
-A road with no way on is a dead end, and doesn't fit. It keeps its figures in the table, where it's
-marked `dead end` whatever its clearance.
+A road with no way on is a dead end. So is one whose centre, at its very start, is more than 1 m above
+the ground, whatever lies 50 m away. Exactly 1 m is allowed, to the nearest millimetre, so a floor can
+still open onto a hillside, with a road that's 0 m long.
+
+A dead end doesn't fit. It keeps its figures in the table, where it's marked `dead end` whatever its
+clearance.
 - If any trial isn't a dead end, the choice is among just those. If they all cross the margin, their
   nearest miss is drawn and rejected, even where a dead end keeps the margin.
 - If every trial is a dead end, the choice is among them all, and the design is rejected. The plan
@@ -99,10 +103,11 @@ Proved, for every run that finishes:
 - **The volumes** for the levels are whole, never negative, and add up exactly to the total. Rounding
   moves no level by a cubic metre, nor the total by more than half of one. Measuring them is only
   tested.
-- **The verdict** is acceptance just when the chosen pit's road is found to have a way on, and every
-  stretch of its rim, all the way round, is measured to be inside the line by at least the margin. The
-  stretches that aren't are listed, and no others, and the worst is picked out. Finding the rim,
-  measuring a stretch and looking for a way on are only tested.
+- **The verdict** is acceptance just when the chosen pit's road starts with its centre no more than 1 m
+  above the ground and is found to have a way on, and every stretch of its rim, all the way round, is
+  measured to be inside the line by at least the margin. The stretches that aren't are listed, and no
+  others, and the worst is picked out. Finding the ground's level and the rim, measuring a stretch and
+  looking for a way on are only tested.
 - **The comparison** tries every start that's below the ground, in both directions, and each trial's
   volumes, fit and dead end are those of its own pit. Spacing the starts is only tested.
 - **The choice** is a rejection only if every trial crosses the margin or is a dead end. It's a dead end
@@ -122,7 +127,8 @@ Tested on generated sites, many of which have an older pit in them:
   toe, the margin and the marks of a breach in the right places. So are the sections' ground lines.
   The pit is painted just where it's dug, and never over the property line.
 - A road has a way on just when a slow model finds one, and always on level land. The best road that
-  gets out is chosen, beside sumps and on old floors too, and a dead end that's drawn is ringed.
+  gets out is chosen, beside sumps and on old floors and hillsides too, and a dead end that's drawn is
+  ringed.
 - The report gives each level the volume that the chosen pit digs there.
 
 The model works out the wall from the planner's numbers, but takes the road, the rim and the ground

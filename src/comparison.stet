@@ -9,7 +9,7 @@ import ./site { Site }
 import ./spokes { Winding }
 import ./units { Millimetres, millimetres }
 import ./volumes { Volumes }
-import ./way_on { has_way_on }
+import ./way_on { gets_out, has_way_on }
 
 pub type StartCount = Int where 1 <= it <= 1000
 
@@ -24,7 +24,7 @@ pub data Trial {
   exit_level: Millimetres,
   volumes: Volumes,
   fit: Fit,
-  dead_end: Point?,  // the centre of the road's end, if it has no way on
+  dead_end: Point?,  // the centre of the road's end, if it starts in the air or has no way on
 }
 
 pub fn Trial.is_dead_end(self) -> Bool { @dead_end is not none }
@@ -59,7 +59,7 @@ spec fn describes(trial: Trial, pit: Pit, site: Site) -> Bool {
     and pit.rim() returns _
     and identical(trial.fit, site.boundary.fit(geometry.edges(pit.rim())))
     and trial.fit.is_clear() == keeps_margin(pit, site)
-    and trial.is_dead_end() == not has_way_on(pit, site.ground)
+    and trial.is_dead_end() == not gets_out(pit, site.ground)
     and if trial.dead_end is some(end) { identical(end, pit.road.end().centre()) }
 }
 
@@ -127,10 +127,10 @@ pub fn compare(site: Site, start_count: StartCount) -> Comparison {
   // No part of an accepted pit's rim is in the margin. Some part of a rejected one's is, unless its
   // road is a dead end.
   claim if succeeds {
-    result.is_accepted() == (keeps_margin(result.pit, site) and has_way_on(result.pit, site.ground))
+    result.is_accepted() == (keeps_margin(result.pit, site) and gets_out(result.pit, site.ground))
   }
 
-  // An accepted design's road is never a dead end.
+  // An accepted design's road always has a way on.
   claim if succeeds and result.is_accepted() { has_way_on(result.pit, site.ground) }
 
   // An accepted design's road never starts with its centre more than 1 m above the ground.
@@ -139,11 +139,11 @@ pub fn compare(site: Site, start_count: StartCount) -> Comparison {
       <= millimetres(site.ground.level_at(result.pit.road.start().centre())) + 1000
   }
 
-  // The design is never rejected when some trial keeps the margin and has a way on.
+  // The design is never rejected when some trial keeps the margin and isn't a dead end.
   claim if succeeds {
     every trial in result.trials {
       if Pit(site, trial.start, trial.winding) returns pit {
-        if keeps_margin(pit, site) and has_way_on(pit, site.ground) { result.is_accepted() }
+        if keeps_margin(pit, site) and gets_out(pit, site.ground) { result.is_accepted() }
       }
     }
   }
@@ -202,11 +202,11 @@ fn try_start(site: Site, start_number: Int, start: Place, winding: Winding) -> T
     exit_level: pit.road.end().level,
     volumes: digging.measure(pit, site),
     fit: site.boundary.fit(geometry.edges(pit.rim())),
-    dead_end: if has_way_on(pit, site.ground) { none } else { pit.road.end().centre() },
+    dead_end: if gets_out(pit, site.ground) { none } else { pit.road.end().centre() },
   }
 }
 
-// A road with a way on is never passed over for a dead end. Between two that are alike in that, no
+// A road that gets out is never passed over for a dead end. Between two that are alike in that, no
 // trial that keeps the margin is passed over for one that doesn't, for one that digs more, or for
 // one that digs the same with a longer road. A miss is never passed over for a wider one.
 spec fn is_no_worse(chosen: Trial, other: Trial) -> Bool {

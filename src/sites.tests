@@ -79,7 +79,14 @@ pub fn brink_text(name: Str) -> Text {
 
 // The land falls so steeply to the south-west that both roads from that corner start in the air.
 pub fn spur_text(name: Str) -> Text {
-  square_text([("Square", name), ("[[100, 100], [100, 100]]", "[[98.1, 254.1], [-69.9, 86.1]]")])
+  square_text([
+    ("Square", name),
+    (
+      "[[-200, -200], [200, -200], [200, 200], [-200, 200]]",
+      "[[-300, -300], [300, -300], [300, 300], [-300, 300]]",
+    ),
+    ("[[100, 100], [100, 100]]", "[[98.1, 254.1], [-69.9, 86.1]]"),
+  ])
 }
 
 // A floor that's 600 m by 400 m, so its spokes are 5.6 m apart. None is nearer to E 25 than 2.7 m.
