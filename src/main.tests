@@ -426,3 +426,34 @@ test "a design whose roads all start in the air is rejected" with scenarios {
 
     """)
 }
+
+test "places and levels that are just under zero are shown with no minus sign" with scenarios {
+  site_text = square_text([
+    ("Square", "Near zero"),
+    close_survey,
+    (`"level": 70`, `"level": -30`),
+    (
+      "[[-40, -40], [40, -40], [40, 40], [-40, 40]]",
+      "[[-0.02, -0.04], [80, -0.04], [80, 70], [-0.02, 70]]",
+    ),
+    ("100", "-0.03"),
+  ])
+
+  expect_design(site_text, 1, 0, """
+    Near zero
+
+    Start  At            Direction      Road m   Dug m3  Clearance m
+        1  E 0.0, N 0.0  anticlockwise     378  487,756         68.0  fits, chosen
+        1  E 0.0, N 0.0  clockwise         378  488,608         68.0  fits
+
+    From start 1, the road climbs anticlockwise from -30 m to 0.0 m in 378 m, never steeper than 1 in 10.
+    ACCEPTED: the rim keeps the 20 m margin. It's closest at E 132.0, N 0.0, 68.03 m inside the boundary.
+
+    Level m      Dug m3
+    -10 to 0    249,841
+    -20 to -10  157,285
+    -30 to -20   80,630
+    Total       487,756
+
+    """)
+}
