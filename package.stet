@@ -4,3 +4,5 @@ stet 55 sha384:26ddffcae810c9e652173bd82c143449b901fbec22662ef3d37be99e9c436ea6b
 limits src/main.stet
   may read $1
   may edit $2
+  // It writes -0.04 as "-0.0", so other modules call units.fixed_text.
+  only src/units may use prelude.F64.to_fixed

@@ -5,6 +5,7 @@ import ./sites {
   brink_text, deepening_text, dip_text, missing_reading_text, spur_text, square_pit, square_site,
   square_text, sump_text, wide_floor_text,
 }
+import ./units { Millimetres, metres }
 
 fn with_site(changes: [(Str, Str)], scene: fn()) {
   scenarios.run(main, autostart: false, files: [("site.json", square_text(changes))], scene)
@@ -456,4 +457,41 @@ test "places and levels that are just under zero are shown with no minus sign" w
     Total       487,756
 
     """)
+}
+
+fn minus_zeros(text: Str) -> List<Str> {
+  text.words().filter(
+    word => word.starts_with("-") and word.trim_chars(",").trim_chars(".").to_float() == 0.0
+  )
+}
+
+type NearZero = Millimetres where -60 <= it <= 60
+
+// The floor's first corner is near the origin, and a section cuts the road on a ledge near level 0.
+test "on any site near zero, no report, message or label shows minus zero" (
+  east: NearZero,
+  north: NearZero,
+  level: NearZero,
+  is_buried: Bool,
+) with scenarios {
+  (x, y, ledge) = (metres(east), metres(north), metres(level))
+  site_text = square_text([
+    (`"level": 70`, "\"level\": {ledge - 2.0}"),
+    (`"step_height": 10`, `"step_height": 2`),
+    ("100", if is_buried { "1" } else { "-5" }),
+    ("[[-40, -40], [40, -40], [40, 40], [-40, 40]]", "[[{x}, {y}], [80, 0], [80, 80], [0, 80]]"),
+  ])
+
+  scenarios.run(main, autostart: false, files: [("site.json", site_text)], () => {
+    ran = run_command("site.json out --starts 1")
+    expect ran.exit_code == if is_buried { 0 } else { 2 }
+    var shown: List<Text> = [ran.stdout, ran.stderr]
+    if is_buried {
+      for name in ["plan", "section-a", "section-b"] {
+        shown += Sheet(read_file("out/{name}.svg") else "").marks.map(mark => mark.words)
+      }
+    }
+
+    expect minus_zeros(shown.join(" ")) == []
+  })
 }
