@@ -130,6 +130,7 @@ Tested on generated sites, many of which have an older pit in them:
   gets out is chosen, beside sumps and on old floors and hillsides too, and a dead end that's drawn is
   ringed.
 - The report gives each level the volume that the chosen pit digs there.
+- Near the origin and sea level, no report, message or label shows minus zero.
 
 The model works out the wall from the planner's numbers, but takes the road, the rim and the ground
 from the program. Which ground a pit undercuts, and which it leaves alone, is tested on a few examples.

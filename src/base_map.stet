@@ -4,6 +4,7 @@ import ./contours
 import ./geometry { Point, Segment }
 import ./ground { Ground }
 import ./svg { View, label }
+import ./units { fixed_text }
 
 // Each contour is labelled at its western end, which the pit is unlikely to cover.
 pub fn contour_lines(view: View, ground: Ground) -> Html {
@@ -15,7 +16,7 @@ pub fn contour_lines(view: View, ground: Ground) -> Html {
     places = contour.pieces.map(piece => piece.at(0.5)).filter(place => legible.holds(place))
     if places.min_by(place => place.x) is some(west) {
       at = view.place(west) + Point(0.0, 3.5)
-      marks.add(label("small centred halo contour-level", at, contour.level.to_fixed(0)))
+      marks.add(label("small centred halo contour-level", at, fixed_text(contour.level, 0)))
     }
   }
 
@@ -27,7 +28,7 @@ pub fn grid(view: View) -> Html {
   var marks = view.rules_across()
   for y in svg.multiples_between(low.y, high.y, view.rule_interval()) {
     marks.add(view.lines("grid", [Segment(Point(low.x, y), Point(high.x, y))]))
-    marks.add(label("before", view.place(Point(low.x, y)) + Point(-6.0, 4.0), y.to_fixed(0)))
+    marks.add(label("before", view.place(Point(low.x, y)) + Point(-6.0, 4.0), fixed_text(y, 0)))
   }
 
   marks
@@ -51,10 +52,10 @@ pub fn legend(view: View) -> Html {
   }
 
   length = view.rule_interval()
-  marks.add("<path class='rim' d='M870,-4v6h{(length * view.scale).to_fixed(1)}v-6'/>")
-  marks.add(label("key", Point(875.0, -3.0), "{length.to_fixed(0)} m"))
+  marks.add("<path class='rim' d='M870,-4v6h{fixed_text(length * view.scale, 1)}v-6'/>")
+  marks.add(label("key", Point(875.0, -3.0), "{fixed_text(length, 0)} m"))
   marks.add("<path class='rim' d='M1060,10v-22m-5,8l5,-8l5,8'/>")
   marks.add(label("strong", Point(1068.0, 6.0), "N"))
-  top = (view.bottom_edge() + 50.0).to_fixed(0)
-  "<g transform='translate({svg.left_edge.to_fixed(0)},{top})'>{marks}</g>\n"
+  top = fixed_text(view.bottom_edge() + 50.0, 0)
+  "<g transform='translate({fixed_text(svg.left_edge, 0)},{top})'>{marks}</g>\n"
 }

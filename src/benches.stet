@@ -5,7 +5,7 @@ import ./ground { Ground }
 import ./pit { Pit }
 import ./rib { Rib }
 import ./svg { View, label }
-import ./units { Millimetres, metres, metres_text, millimetres }
+import ./units { Millimetres, fixed_text, metres, metres_text, millimetres }
 import ./wall { Wall }
 
 const pixels_between_ticks = 5.0
@@ -36,7 +36,7 @@ fn tallest_rib(pit: Pit) -> read Rib {
 
 // Fills an outline with a blue-grey, whose lightness is a percentage.
 fn in_clay(view: View, outline: [Point], lightness: F64) -> Html {
-  "<g fill='hsl(200,16%,{lightness.to_fixed(0)}%)'>{view.polygon("bench", outline)}</g>"
+  "<g fill='hsl(200,16%,{fixed_text(lightness, 0)}%)'>{view.polygon("bench", outline)}</g>"
 }
 
 // A surveyor shows a slope by ticks that hang from its crest, long and short in turn.

@@ -1,6 +1,6 @@
 // The property line, and the margin inside it that the rim has to keep out of.
 import ./geometry { Point, Segment }
-import ./units { Millimetres, metres, millimetres }
+import ./units { Millimetres, fixed_text, metres, millimetres }
 
 // The line needn't be convex.
 pub type Boundary { pub readonly edges: List<Segment>, pub readonly margin: Millimetres }
@@ -11,7 +11,9 @@ pub type BoundaryError = no_area | crosses_itself(Point)
 pub data Approach { point: Point, clearance: Millimetres }
 
 // Writes the clearance in metres. It's rounded down, so that a narrow miss can't look like a fit.
-pub fn Approach.clearance_text(self) -> Text { metres(@clearance.floor_div(100) * 100).to_fixed(1) }
+pub fn Approach.clearance_text(self) -> Text {
+  fixed_text(metres(@clearance.floor_div(100) * 100), 1)
+}
 
 // How a rim fits the property. The breaches are the stretches of the rim that cross the margin.
 pub data Fit { tightest: Approach, breaches: List<Segment> }

@@ -1,4 +1,5 @@
 // Points, segments and polygons on the map. Lengths are in metres, x runs east and y runs north.
+import ./units { fixed_text }
 
 pub data Point { x: F64, y: F64 }
 pub Point is vector
@@ -21,7 +22,7 @@ pub fn Point.turned(self, angle: F64) -> Point {
   Point(@x * angle.cos() - @y * angle.sin(), @x * angle.sin() + @y * angle.cos())
 }
 
-pub fn Point.label(self) -> Text { "E {@x.to_fixed(1)}, N {@y.to_fixed(1)}" }
+pub fn Point.label(self) -> Text { "E {fixed_text(@x, 1)}, N {fixed_text(@y, 1)}" }
 
 pub data Segment { from: Point, to: Point }
 

@@ -11,7 +11,7 @@ import ./road { Road }
 import ./section { Section }
 import ./site { Site }
 import ./svg { Bounds, Heading, View, circle, label }
-import ./units { metres, metres_text }
+import ./units { fixed_text, metres, metres_text }
 
 const pixels_between_arrows = 70.0
 
@@ -51,7 +51,7 @@ fn area_to_show(site: Site, pit: Pit) -> Bounds {
 // The margin is the inner half of a thick line that follows the boundary.
 fn property(view: View, boundary: Boundary) -> Html {
   corners = boundary.corners()
-  thickness = (2.0 * metres(boundary.margin) * view.scale).to_fixed(1)
+  thickness = fixed_text(2.0 * metres(boundary.margin) * view.scale, 1)
   band: Html = "<g stroke-width='{thickness}'>{view.polygon("margin", corners)}</g>"
   Html.join([view.clipped("property", corners, [band]), view.polygon("boundary", corners)])
 }

@@ -3,7 +3,7 @@ import unicode
 import ./boundary { Approach }
 import ./comparison { Comparison, Trial }
 import ./site { Site }
-import ./units { Millimetres, metres, metres_text }
+import ./units { Millimetres, fixed_text, metres, metres_text }
 import ./volumes { Volumes }
 import ./wall { Wall }
 
@@ -27,7 +27,7 @@ pub fn write(site: Site, comparison: Comparison) -> Text {
 
 pub fn road_summary(site: Site, trial: Trial) -> Text {
   "From start {trial.start_number}, the road climbs {trial.winding.name} "
-    + "from {metres_text(site.wall.floor_level)} m to {metres(trial.exit_level).to_fixed(1)} m "
+    + "from {metres_text(site.wall.floor_level)} m to {fixed_text(metres(trial.exit_level), 1)} m "
     + "in {whole_metres(trial.road_length)} m, never steeper than "
     + "1 in {site.one_in.text().without_trailing_zeros()}."
 }
@@ -56,7 +56,7 @@ fn describe(approach: Approach) -> Text {
   "{approach.point.label()}, {side} the boundary"
 }
 
-fn whole_metres(length: Millimetres) -> Text { metres(length).to_fixed(0).with_commas() }
+fn whole_metres(length: Millimetres) -> Text { fixed_text(metres(length), 0).with_commas() }
 
 fn starts_table(site: Site, comparison: Comparison) -> Text {
   var rows: List<List<Text>> = [["Start", "At", "Direction", "Road m", "Dug m3", "Clearance m"]]

@@ -5,7 +5,7 @@ import ./pit { Pit }
 import ./road { Road }
 import ./site { Site }
 import ./svg { Bounds, Heading, View, label }
-import ./units { metres, metres_text, millimetres }
+import ./units { fixed_text, metres, metres_text, millimetres }
 
 pub table Section | letter: Str | course: Str      | direction: Point {
   a               | "A"         | "west to east"   | Point(1.0, 0.0)
@@ -98,7 +98,7 @@ fn road_marks(view: View, road: Road, line: Segment, places: [Point], surface: [
     middle = surface[run[run.size / 2]]
     marks.add(view.polyline("road-cut", run.map(i => surface[i])))
     marks.add(label("centred halo", view.place(middle) + Point(0.0, -8.0), "road"))
-    marks.add(label("centred", view.place(middle) + Point(0.0, 17.0), middle.y.to_fixed(1)))
+    marks.add(label("centred", view.place(middle) + Point(0.0, 17.0), fixed_text(middle.y, 1)))
   }
 
   marks

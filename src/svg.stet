@@ -1,6 +1,7 @@
 // What the drawings share. Points here are pixels on the sheet, with y running down.
 import markup
 import ./geometry { Point, Segment }
+import ./units { fixed_text }
 
 const style: Html = embed "style.html"
 
@@ -88,13 +89,13 @@ pub fn View.rules_across(self) -> Html {
   var marks: Html = ""
   for x in multiples_between(low.x, high.x, @rule_interval()) {
     marks.add(@lines("grid", [Segment(Point(x, low.y), Point(x, high.y))]))
-    marks.add(label("centred", @place(Point(x, low.y)) + Point(0.0, 18.0), x.to_fixed(0)))
+    marks.add(label("centred", @place(Point(x, low.y)) + Point(0.0, 18.0), fixed_text(x, 0)))
   }
 
   marks
 }
 
-fn number(pixels: F64) -> Text { pixels.to_fixed(1).without_trailing_zeros() }
+fn number(pixels: F64) -> Text { fixed_text(pixels, 1).without_trailing_zeros() }
 
 fn pair(at: Point) -> Text { "{number(at.x)},{number(at.y)}" }
 
