@@ -100,6 +100,8 @@ Proved, for every run that finishes:
   slope and shelves at their full width, with a whole ledge at every step. That's up to the rounding
   of floats. Turning degrees into that slope is only tested. Nothing is proved between one line and
   the next, and above a road's end the wall may be sheer there.
+- **The rim** has just the ends of those lines and the corners that were found between them, in the
+  lines' order. Laying the lines out round the pit, and finding the ends and corners, is only tested.
 - **The volumes** for the levels are whole, never negative, and add up exactly to the total. Rounding
   moves no level by a cubic metre, nor the total by more than half of one. Measuring them is only
   tested.

@@ -56,17 +56,10 @@ fn take_in_end(edit ribs: [Rib], road: Road) {
 // Returns the outline of the floor with its apron.
 pub fn Pit.foot(self) -> List<Point> { @ribs.map(rib => rib.spoke.foot) }
 
-spec fn has_corner(outline: [Point], point: Point) -> Bool {
-  any corner in outline { identical(corner, point) }
-}
-
 pub fn Pit.rim(self) -> List<Point> {
-  // No rib is left out of the line that's checked and drawn, and nor is any corner between two.
+  // The line has just the ribs' ends and the corners between them, in order round the pit.
+  claim identical(result, @ribs.flat_map(rib => rib.corners_before + [rib.spoke.at(rib.rim)]))
   claim result.is_empty() == @ribs.is_empty()
-  claim every rib in @ribs { has_corner(result, rib.spoke.at(rib.rim)) }
-  claim every rib in @ribs {
-    every corner in rib.corners_before { has_corner(result, corner) }
-  }
 
   var corners = List<Point>()
   for rib in @ribs {
