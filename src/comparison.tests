@@ -74,6 +74,17 @@ test "a start that's in the air over an older pit is left out, and isn't chosen 
   expect found.chosen().road_length > 0
 }
 
+test "a road that comes out partway up an older pit's wall is accepted" {
+  row = List.filled_by(61, i => if i * 10 - 300 > 40 { 40.0 } else { 100.0 })
+  ground = Ground(Point(-300.0, -300.0), 10.0, List.filled(61, row))
+  found = compare(Site { ..square_site([]), ground }, 1)
+  end = found.pit.road.end()
+  expect found.is_accepted() and 75_000 < end.level < 80_000
+
+  // Its outer edge hangs over the older pit.
+  expect millimetres(ground.level_at(end.outer.point())) < end.level - 5_000
+}
+
 // The model says which roads get out. The best of those is drawn, and accepted if it keeps the
 // margin. If there are none, the best of the rest is drawn, and rejected.
 fn expect_best_way_out(site: Site, one_in: Int, starts: StartCount = 2) {

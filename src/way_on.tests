@@ -54,6 +54,11 @@ test "low ground counts only at 50 m, and only at a whole degree" {
   expect not has_way_on(pit, hole_at(pit, degrees, distance))
 }
 
+test "a way on may be beyond the survey" {
+  far_away = Ground(Point(900.0, 900.0), 10.0, [[100.0, 100.0], [100.0, 100.0]])
+  expect has_way_on(square_pit("10"), far_away)
+}
+
 test "on any site, a road has a way on just when the model finds one" (sketch: Sketch) {
   site = sketch.site()
   pit = Pit(site, sketch.place(), sketch.winding)
