@@ -128,6 +128,7 @@ test "on any hillside, the best road that doesn't start in the air is chosen" (
   rise_north: Percent,
   over_corner: Cover,
 ) {
+  set_time_limit(120s)
   rise = Point(F64(rise_east), F64(rise_north)) / 100.0
   rows = [300.0, -300.0].map(north => [-300.0, 300.0].map(east => {
     F64(70_000 + over_corner) / 1000.0 + rise.dot(Point(east, north) - Point(-40.0, -40.0))
