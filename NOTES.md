@@ -16,6 +16,10 @@ None.
 8. An accepted design's road is never a dead end.
 9. No design is ever made from a survey with a level that's 9,000 m or more from zero.
 10. An accepted design's road never starts with its centre more than 1 m above the ground.
+11. No face is steeper, step higher or ledge narrower than its layer allows, apart from the exception
+    in rule 6.
+12. Neither edge of the road is ever steeper than the layer that it's in allows.
+13. The layers' volumes add up exactly to the printed total.
 
 ## Other rules
 - Among the starts that fit, the best digs least, and then has the shorter road.
@@ -31,7 +35,19 @@ None.
 - A way on needn't be on the property, or on surveyed ground.
 - Only the road's centre line has to be in the ground.
 - A dead end that keeps the margin still has its closest place ringed in green.
-- Steps are counted up from the floor, so the top one is cut short by the ground.
+- A layer's steps are counted up from its base, or from the floor if that's higher. The next base cuts
+  its last step short, even if that base is above the ground. The ground cuts the pit's top step short,
+  but not the levels of its row.
+- Layers with the same name have a row each, and one may be named `bedrock`. A name of only spaces
+  isn't empty. A layer's `one_in` of null is taken as left out.
+- Equal bases are refused even if they're below the floor or above the ground.
+- If the file lists any layer, the report has the table of layers and the sections name them, even
+  where the pit is all in bedrock.
+- A section is tall enough to show every layer in the table, even one that it doesn't cut. A name is
+  written just above its layer's base, or the floor. It moves right to clear other words, and only
+  moves up if the sheet's width is used up.
+- Where a section's levels are crowded, some aren't ruled or labelled. The floor's is kept first, then
+  the bases', and then the other steps'. The plan keeps the lower of two labels that would overlap.
 - Walls are rounded at the floor's corners. The widths of the road and the ledges are measured square
   to the wall, even where the road doesn't run along it.
 - A dented floor is refused, even for a dent under a millimetre.
@@ -39,7 +55,7 @@ None.
   where the floor's edge isn't below the ground is left out of the comparison, and the report names it.
 - A triangular apron behind the road's start is dug to the floor's level, and counts in the volumes.
 - The road is level for its first road's width, and round a corner of the floor itself. At each ledge
-  it has a level landing, three ledge widths long. It has no switchbacks.
+  it has a level landing, three times as long as that ledge is wide. It has no switchbacks.
 - The road's climb is set along its inner edge and rounded down to a millimetre at each station, so
   it's a little gentler than the limit.
 - The rim takes in the road's whole width. The margin applies to the whole rim as it's drawn, even
