@@ -6,7 +6,7 @@ import ./pit { Pit }
 import ./rib { Rib }
 import ./svg { View, label }
 import ./units { Millimetres, fixed_text, metres, metres_text, millimetres }
-import ./wall { Wall }
+import ./wall { Step, Wall }
 
 const pixels_between_ticks = 5.0
 const pixels_between_labels = 22.0
@@ -16,14 +16,14 @@ const pixels_between_soundings = 2.0
 pub fn draw(view: View, pit: Pit, wall: Wall) -> Html {
   steps = wall.steps_to(millimetres(tallest_rib(pit).rim_level()))
   var marks = view.polygon("dug", pit.rim())
-  for step in reverse 0..steps {
-    top = metres(wall.base_of(step + 1))
-    height = F64(step + 1) / F64(steps)
+  for i, step in reverse steps {
+    top = metres(step.top)
+    height = F64(i + 1) / F64(steps.size)
     toes = pit.ribs.map(rib => rib.spoke.at(rib.toe_at(top)))
     crests = pit.ribs.map(rib => rib.spoke.at(rib.crest_at(top)))
     marks.add(in_clay(view, toes, 82.0 + 16.0 * height))
     marks.add(in_clay(view, crests, 68.0 + 18.0 * height))
-    marks.add(view.lines("ticks", slope_ticks(pit, wall, step, pixels_between_ticks / view.scale)))
+    marks.add(view.lines("ticks", slope_ticks(pit, step, pixels_between_ticks / view.scale)))
   }
 
   marks.add(in_clay(view, pit.foot(), 82.0))
@@ -40,12 +40,12 @@ fn in_clay(view: View, outline: [Point], lightness: F64) -> Html {
 }
 
 // A surveyor shows a slope by ticks that hang from its crest, long and short in turn.
-fn slope_ticks(pit: Pit, wall: Wall, step: Int, gap: F64) -> List<Segment> {
-  half_face = metres(wall.step_height) * wall.lean / 2.0
+fn slope_ticks(pit: Pit, step: Step, gap: F64) -> List<Segment> {
+  half_face = metres(step.top - step.base) * step.lean / 2.0
   var ticks = List<Segment>()
   for rib in pit.ribs {
-    toe = rib.toe_at(metres(wall.base_of(step)))
-    crest = rib.crest_at(metres(wall.base_of(step + 1)))
+    toe = rib.toe_at(metres(step.base))
+    crest = rib.crest_at(metres(step.top))
     if crest <= toe { continue }
     if ticks.last() is some(last) and last.from.distance_to(rib.spoke.at(crest)) < gap { continue }
     end = if ticks.size % 2 == 0 { toe } else { max(crest - half_face, (toe + crest) / 2.0) }
@@ -122,10 +122,11 @@ pub fn level_labels(view: View, pit: Pit, wall: Wall, ground: Ground) -> Html {
 // Returns the middle and the level of each ledge on a rib that's cut in the ground.
 fn dug_ledges(rib: Rib, wall: Wall, ground: Ground) -> List<(Point, Millimetres)> {
   var ledges = List<(Point, Millimetres)>()
-  for step in 1..wall.steps_to(millimetres(ground.level_at(rib.end()))) {
-    level = wall.base_of(step)
-    middle = rib.spoke.at(rib.toe_at(metres(level)) - wall.ledge_width / 2.0)
-    if ground.buries(middle, metres(level)) { ledges.push((middle, level)) }
+  surface = millimetres(ground.level_at(rib.end()))
+  for step in wall.steps_to(surface) {
+    if step.top >= surface { break }
+    middle = rib.spoke.at(rib.toe_at(metres(step.top)) - step.ledge_width / 2.0)
+    if ground.buries(middle, metres(step.top)) { ledges.push((middle, step.top)) }
   }
 
   ledges

@@ -3,7 +3,7 @@ import ./geometry { Point, Segment, piece_count }
 import ./pit { Pit }
 import ./rib { Rib }
 import ./site { InvalidSite, Site }
-import ./units { metres, millimetres }
+import ./units { metres }
 import ./volumes { Litres, Volumes }
 
 // However coarse the grid is, a slope needs several columns to be shared out between the levels.
@@ -14,8 +14,8 @@ const least_columns_across_piece = 8
 const largest_volume = 9e15
 
 pub fn measure(pit: Pit, site: Site) -> Volumes {
-  steps = site.wall.steps_to(millimetres(site.ground.highest) + 1)
-  var tally = Tally { by_step: List.filled(steps, 0.0) }
+  spans = site.steps().map(step => Span { base: metres(step.base), top: metres(step.top) })
+  var tally = Tally { spans, by_step: List.filled(spans.size, 0.0) }
   for i, rib in pit.ribs {
     // A rib stands for the wall halfway to each of its neighbours.
     before = pit.ribs[max(i - 1, 0)].spoke
@@ -39,7 +39,10 @@ fn to_litres(cubic_metres: F64) -> Litres {
   (cubic_metres * 1000.0).round().to_int() else panic("the volume isn't too large")
 }
 
-data Tally { by_step: List<F64> }
+// A step's levels, in metres.
+data Span { base: F64, top: F64 }
+
+data Tally { spans: List<Span>, by_step: List<F64> }
 
 // Adds a strip of the wall, which is `width` wide at its foot and spreads by an angle.
 fn Tally.add_wall(edit self, rib: Rib, width: F64, spread: F64, site: Site) {
@@ -73,11 +76,11 @@ fn Tally.add_floor(edit self, start: Point, base: Segment, site: Site) {
 
 fn Tally.add_column(edit self, place: Point, area: F64, bottom: F64, site: Site) {
   top = site.ground.level_at(place)
-  lowest_step = max(site.wall.steps_to(millimetres(bottom)) - 1, 0)
+  lowest_step = @spans.partition_point(span => span.top <= bottom)
   for step in lowest_step..@by_step.size {
-    from = max(metres(site.wall.base_of(step)), bottom)
+    from = max(@spans[step].base, bottom)
     if from >= top { break }
-    to = min(metres(site.wall.base_of(step + 1)), top)
+    to = min(@spans[step].top, top)
     if to > from { @by_step[step] += area * (to - from) }
   }
 }

@@ -5,7 +5,7 @@ import ./comparison { Comparison, Trial }
 import ./site { Site }
 import ./units { Millimetres, fixed_text, metres, metres_text }
 import ./volumes { Volumes }
-import ./wall { Wall }
+import ./wall { Step }
 
 pub fn write(site: Site, comparison: Comparison) -> Text {
   // The road, the verdict and the volumes are the chosen trial's.
@@ -21,7 +21,7 @@ pub fn write(site: Site, comparison: Comparison) -> Text {
     {road_summary(site, chosen)}
     {verdict(site, chosen)}
 
-    {volumes_table(site.wall, chosen.volumes)}
+    {volumes_table(site.steps(), chosen.volumes)}
     """
 }
 
@@ -91,10 +91,10 @@ table outcome(is_dead_end: Bool, is_clear: Bool, is_chosen: Bool) -> Str {
 }
 
 // Lists the levels from the top down, as they'll be dug.
-fn volumes_table(wall: Wall, volumes: Volumes) -> Text {
+fn volumes_table(steps: [Step], volumes: Volumes) -> Text {
   var rows: List<List<Text>> = [["Level m", "Dug m3"]]
-  for step, volume in reverse volumes.by_step {
-    levels = "{metres_text(wall.base_of(step))} to {metres_text(wall.base_of(step + 1))}"
+  for i, volume in reverse volumes.by_step {
+    levels = "{metres_text(steps[i].base)} to {metres_text(steps[i].top)}"
     rows.push([levels, volume.with_commas()])
   }
 

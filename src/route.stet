@@ -113,14 +113,14 @@ fn Climb.next_station(edit self, last: Station, site: Site) -> Station {
     return level_ahead
   }
 
-  if @wall.has_ledge_at(last.level) and @swing < @wall.ledge_width {
-    @swing = min(@swing + pace / landing_taper, @wall.ledge_width)
+  if @wall.ledge_width_at(last.level) is some(width) and @swing < width {
+    @swing = min(@swing + pace / landing_taper, width)
     return @station(last.level, @swing)
   }
 
   rise = greatest_rise(last.inner, level_ahead.inner, site.one_in)
   if rise == 0 or is_at_surface(level_ahead, site.ground) { return level_ahead }
-  highest = min(last.level + rise, @wall.ledge_above(last.level))
+  highest = min(last.level + rise, @wall.step_at(last.level).top)
   @rise_to_ground(last.level + 1, highest, site.ground)
 }
 

@@ -5,7 +5,8 @@ import ./pit { Pit }
 import ./road { Road }
 import ./site { Site }
 import ./svg { Bounds, Heading, View, label }
-import ./units { fixed_text, metres, metres_text, millimetres }
+import ./units { Millimetres, fixed_text, metres, metres_text, millimetres }
+import ./wall { Wall }
 
 pub table Section | letter: Str | course: Str      | direction: Point {
   a               | "A"         | "west to east"   | Point(1.0, 0.0)
@@ -14,6 +15,8 @@ pub table Section | letter: Str | course: Str      | direction: Point {
 
 // That's about two for each pixel.
 const sounding_count = 2000
+
+const pixels_between_rules = 18.0
 
 // Returns the section's line on the map, which runs a little past the rim at each end.
 pub fn Section.line(self, site: Site, pit: Pit) -> Segment {
@@ -57,12 +60,21 @@ pub fn Section.draw(self, site: Site, pit: Pit, heading: Heading) -> Text {
   ])
 }
 
-// Rules a line at each step's level, or at every few if they'd be crowded.
+// Returns each step's level, leaving out any that would be crowded.
+fn ruled_levels(view: View, wall: Wall) -> List<Millimetres> {
+  var ruled = List<Millimetres>()
+  for step in wall.steps_to(millimetres(view.world.high.y)) {
+    if ruled.all(level => metres(step.base - level).abs() * view.scale >= pixels_between_rules) {
+      ruled.push(step.base)
+    }
+  }
+
+  ruled
+}
+
 fn level_scale(view: View, site: Site) -> Html {
-  stride = geometry.piece_count(18.0, metres(site.wall.step_height) * view.scale)
   var marks: Html = ""
-  for step in 0..site.wall.steps_to(millimetres(view.world.high.y)) by stride {
-    level = site.wall.base_of(step)
+  for level in ruled_levels(view, site.wall) {
     rule = Segment(Point(view.world.low.x, metres(level)), Point(view.world.high.x, metres(level)))
     marks.add(view.lines("grid", [rule]))
     marks.add(label("before", view.place(rule.from) + Point(-6.0, 4.0), "{metres_text(level)} m"))

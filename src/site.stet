@@ -6,7 +6,7 @@ import ./geometry { Point }
 import ./ground { Ground }
 import ./road { Gradient }
 import ./units { millimetres }
-import ./wall { Wall }
+import ./wall { Step, Wall }
 
 pub data Site {
   name: Text,
@@ -72,6 +72,9 @@ pub fn parse(source: [u8]) -> Site {
   site.check_ground()
   site
 }
+
+// Returns the steps from the floor to above all the ground.
+pub fn Site.steps(self) -> List<Step> { @wall.steps_to(millimetres(@ground.highest) + 1) }
 
 pub fn Site.is_floor_buried_at(self, point: Point) -> Bool {
   millimetres(@ground.level_at(point)) > @wall.floor_level

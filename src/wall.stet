@@ -13,29 +13,56 @@ pub data Wall {
   road_width: F64,
 }
 
-// Steps are numbered from 0, which stands on the floor.
-pub fn Wall.base_of(self, step: Int) -> Millimetres { @floor_level + step * @step_height }
+// A face, and the ledge on top of it.
+pub data Step { base: Millimetres, top: Millimetres, lean: F64, ledge_width: F64 }
 
-// Returns how many steps it takes to reach a level.
-pub fn Wall.steps_to(self, level: Millimetres) -> Int {
-  max(level - @floor_level, 0).ceil_div(@step_height)
+// Returns the step that a level is in. At a ledge's level, that's the one that stands on the ledge.
+pub fn Wall.step_at(self, level: Millimetres) -> Step {
+  require level >= @floor_level
+
+  base = level - (level - @floor_level) % @step_height
+  Step { base, top: base + @step_height, lean: @lean, ledge_width: @ledge_width }
 }
 
-pub fn Wall.ledge_above(self, level: Millimetres) -> Millimetres { @base_of(@steps_to(level + 1)) }
+// Returns the steps that it takes to reach a level, from the floor up.
+pub fn Wall.steps_to(self, level: Millimetres) -> List<Step> {
+  var steps = List<Step>(), reached = @floor_level
+  while reached < level {
+    step = @step_at(reached)
+    steps.push(step)
+    reached = step.top
+  }
 
-pub fn Wall.has_ledge_at(self, level: Millimetres) -> Bool {
-  level > @floor_level and @base_of(@steps_to(level)) == level
+  steps
+}
+
+// Returns none if there's no ledge at that level.
+pub fn Wall.ledge_width_at(self, level: Millimetres) -> F64? {
+  if level <= @floor_level { return none }
+  below = @step_at(level - 1)
+  if below.top == level { below.ledge_width } else { none }
 }
 
 // Returns how far out the face would be at a level, if there were no road. At a ledge's level,
 // that's the ledge's inner edge.
 pub fn Wall.face_distance(self, level: Millimetres) -> F64 {
-  ledges_below = max(@steps_to(level) - 1, 0)
+  ledges_below = max((level - @floor_level).ceil_div(@step_height) - 1, 0)
   metres(level - @floor_level) * @lean + F64(ledges_below) * @ledge_width
 }
 
-spec fn Wall.is_face(self, piece: Segment) -> Bool {
-  identical(piece.to.x, piece.from.x + (piece.to.y - piece.from.y) * @lean)
+spec fn Step.spans(self, point: Point) -> Bool {
+  any level in @base..=@top { identical(point.y, metres(level)) }
+}
+
+// The piece is within the step's levels, and at its slope.
+spec fn Step.has_face(self, piece: Segment) -> Bool {
+  @spans(piece.from)
+    and @spans(piece.to)
+    and identical(piece.to.x, piece.from.x + (piece.to.y - piece.from.y) * @lean)
+}
+
+spec fn Step.has_ledge(self, piece: Segment) -> Bool {
+  is_shelf(piece, @ledge_width) and identical(piece.from.y, metres(@top))
 }
 
 spec fn is_shelf(piece: Segment, width: F64) -> Bool {
@@ -46,52 +73,54 @@ spec fn Wall.start_of(self, profile: [Segment], piece: Int) -> Point {
   if piece == 0 { Point(0.0, metres(@floor_level)) } else { profile[piece - 1].to }
 }
 
-// The pieces join end to end from the floor's edge, and each is a face at the wall's slope or a
+// The pieces join end to end from the floor's edge, and each is a face at its own step's slope or a
 // shelf at its full width.
-spec fn Wall.is_staircase(self, profile: [Segment]) -> Bool {
+spec fn Wall.is_staircase(self, profile: [Segment], steps: [Step]) -> Bool {
   every i, piece in profile {
-    identical(piece.from, @start_of(profile, i))
-      and (@is_face(piece) or is_shelf(piece, @ledge_width) or is_shelf(piece, @road_width))
+    identical(piece.from, @start_of(profile, i)) and @allows(piece, steps)
   }
 }
 
-spec fn Wall.has_whole_ledge(self, profile: [Segment], step: Int) -> Bool {
-  any piece in profile {
-    is_shelf(piece, @ledge_width) and identical(piece.from.y, metres(@base_of(step + 1)))
-  }
+spec fn Wall.allows(self, piece: Segment, steps: [Step]) -> Bool {
+  is_shelf(piece, @road_width)
+    or any step in steps { step.has_face(piece) or step.has_ledge(piece) }
 }
 
-// No face is steepened, and no ledge up to `top` is narrowed or left out.
-pub spec fn Wall.is_kept_by(self, profile: [Segment], top: Millimetres) -> Bool {
-  @is_staircase(profile) and every step in 0..@steps_to(top + 1) { @has_whole_ledge(profile, step) }
+spec fn has_whole_ledge(profile: [Segment], step: Step) -> Bool {
+  any piece in profile { step.has_ledge(piece) }
+}
+
+// No face is steepened, and none of the steps' ledges is narrowed or left out.
+pub spec fn Wall.is_kept_by(self, profile: [Segment], steps: [Step]) -> Bool {
+  @is_staircase(profile, steps) and every step in steps { has_whole_ledge(profile, step) }
 }
 
 // Builds the staircase until it's above `top`. The road passes at each of `road_levels`, which are
 // in rising order, and pushes all that's above it outward by its width.
 pub fn Wall.profile(self, road_levels: [Millimetres], top: Millimetres) -> List<Segment> {
-  claim @is_kept_by(result, top)
+  claim @is_kept_by(result, @steps_to(top + 1))
 
   var profile = List<Segment>(), end = Point(0.0, metres(@floor_level)), passes = 0
-  for step in 0..@steps_to(top + 1) {
-    invariant every below in 0..step { @has_whole_ledge(profile, below) }
+  steps = @steps_to(top + 1)
+  for i, step in steps {
+    invariant every below in steps[..i] { has_whole_ledge(profile, below) }
 
-    ledge = @base_of(step + 1)
-    while road_levels.get(passes) is some(road) and road <= ledge {
-      invariant @is_staircase(profile)
+    while road_levels.get(passes) is some(road) and road <= step.top {
+      invariant @is_staircase(profile, steps)
       invariant identical(end, @start_of(profile, profile.size))
 
-      end = @add_shelf(edit profile, end, road, @road_width)
+      end = step.add_shelf(edit profile, end, road, @road_width)
       passes += 1
     }
 
-    end = @add_shelf(edit profile, end, ledge, @ledge_width)
+    end = step.add_shelf(edit profile, end, step.top, step.ledge_width)
   }
 
   profile
 }
 
 // Adds a face that rises from `toe` to `level`, and the shelf on top of it. Returns the next toe.
-fn Wall.add_shelf(
+fn Step.add_shelf(
   self,
   edit profile: List<Segment>,
   toe: Point,

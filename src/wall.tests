@@ -20,9 +20,11 @@ test "the road pushes out the wall above it, and not below" {
 }
 
 test "ledges are a whole number of steps above the floor" {
-  expect sample.ledge_above(each(-5_000, 4_999)) == 5_000
-  expect sample.ledge_above(5_000) == 15_000
-  expect sample.has_ledge_at(5_000) and not sample.has_ledge_at(each(-5_000, 5_001))
+  expect sample.step_at(each(-5_000, 4_999)).top == 5_000
+  expect sample.step_at(5_000).top == 15_000
+  expect sample.ledge_width_at(5_000) == 4.0 and sample.ledge_width_at(each(-5_000, 5_001)) is none
+  expect sample.steps_to(each(5_001, 15_000)).map(step => step.top) == [5_000, 15_000]
+  expect sample.steps_to(each(-5_000, -6_000)).is_empty()
 }
 
 type RoadLevel = Int where -5_000 <= it <= 35_000
