@@ -135,7 +135,7 @@ pub fn compare(site: Site, start_count: StartCount) -> Comparison {
 
   // An accepted design's road never starts with its centre more than 1 m above the ground.
   claim if succeeds and result.is_accepted() {
-    site.wall.floor_level
+    site.wall.floor_level()
       <= millimetres(site.ground.level_at(result.pit.road.start().centre())) + 1000
   }
 

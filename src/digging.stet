@@ -70,7 +70,7 @@ fn Tally.add_floor(edit self, start: Point, base: Segment, site: Site) {
   for i in 0..count {
     fraction = (F64(i) + 0.5) / F64(count)
     share = 2.0 * fraction / F64(count)
-    @add_column(axis.at(fraction), area * share, metres(site.wall.floor_level), site)
+    @add_column(axis.at(fraction), area * share, metres(site.wall.floor_level()), site)
   }
 }
 

@@ -3,7 +3,6 @@ import ./model
 import ./shapes { is_near }
 import ./sites { Sketch, large_floor, site_with_ridge, square_site }
 import ./units { metres }
-import ./wall
 
 fn from_first_corner(site: Site) -> Pit {
   Pit(site, Place { edge: 0, fraction: 0.0 }, :anticlockwise)
@@ -44,7 +43,7 @@ test "a cliff that the pit doesn't reach is left alone" {
 
 test "a cliff that's just a metre beyond the rim is left alone too" {
   site = below_cliff(-75)
-  narrow = Site { ..site, wall: wall.Wall { ..site.wall, ledge_width: 2.0 } }
+  narrow = Site { ..site, wall: square_site([(`"ledge_width": 5`, `"ledge_width": 2`)]).wall }
   expect is_near(from_first_corner(narrow).west_edge(), -74.0, 0.001)
 }
 

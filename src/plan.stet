@@ -30,7 +30,7 @@ pub fn draw(site: Site, found: Comparison, heading: Heading) -> Text {
     view.clipped("map", view.corners(), [property(view, site.boundary)]),
     Html.join(Section.all.map(cut => section_line(view, cut.letter, cut.line(site, pit)))),
     benches.level_labels(view, pit, site.wall, site.ground),
-    label("centred halo", floor_label, "floor {metres_text(site.wall.floor_level)} m"),
+    label("centred halo", floor_label, "floor {metres_text(site.wall.floor_level())} m"),
     starts(view, site, found),
     tightest_place(view, found.chosen().fit, site.floor.centre()),
     dead_end_mark(view, found.chosen().dead_end, site.floor.centre()),

@@ -27,7 +27,7 @@ pub fn write(site: Site, comparison: Comparison) -> Text {
 
 pub fn road_summary(site: Site, trial: Trial) -> Text {
   "From start {trial.start_number}, the road climbs {trial.winding.name} "
-    + "from {metres_text(site.wall.floor_level)} m to {fixed_text(metres(trial.exit_level), 1)} m "
+    + "from {metres_text(site.wall.floor_level())} m to {fixed_text(metres(trial.exit_level), 1)} m "
     + "in {whole_metres(trial.road_length)} m, never steeper than "
     + "1 in {site.one_in.text().without_trailing_zeros()}."
 }

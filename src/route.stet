@@ -18,7 +18,7 @@ fn is_at_surface(station: Station, ground: Ground) -> Bool {
 
 // The road starts on the floor, and doesn't stop until it's out of the ground.
 pub fn joins_floor_to_surface(road: Road, site: Site) -> Bool {
-  road.start().level == site.wall.floor_level
+  road.start().level == site.wall.floor_level()
     and road.end().level >= millimetres(site.ground.level_at(road.end().centre()))
 }
 
@@ -31,7 +31,7 @@ pub fn wind(site: Site, spokes: [Spoke]) -> Road {
   }
 
   var climb = Climb { wall: site.wall, spoke: spokes[0], entry_left: site.wall.road_width }
-  var road = Road(site.one_in, climb.station(site.wall.floor_level, 0.0))
+  var road = Road(site.one_in, climb.station(site.wall.floor_level(), 0.0))
   while not is_at_surface(road.end(), site.ground) {
     climb.spoke = spoke_for(road.stations.size, spokes, site.wall.road_width)
     last = road.end()

@@ -40,7 +40,7 @@ pub fn Section.draw(self, site: Site, pit: Pit, heading: Heading) -> Text {
   after = List.filled_by(places.size, i => @project(places[i], levels[i]))
 
   // The levels are ruled from the floor's, so that stays in view even over a deeper, older pit.
-  land = Bounds.around(before + after + [@project(line.from, metres(site.wall.floor_level))])
+  land = Bounds.around(before + after + [@project(line.from, metres(site.wall.floor_level()))])
   headroom = max(land.span().x * 0.04, land.span().y * 0.08)
   view = View(land.grown(Point(0.0, headroom)), 700.0)
   bedrock = [Point(land.high.x, view.world.low.y), Point(land.low.x, view.world.low.y)]

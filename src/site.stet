@@ -4,8 +4,9 @@ import ./boundary { Boundary }
 import ./floor { Floor }
 import ./geometry { Point }
 import ./ground { Ground }
+import ./layers { Layer, Layers }
 import ./road { Gradient }
-import ./units { millimetres }
+import ./units { metres_text, millimetres }
 import ./wall { Step, Wall }
 
 pub data Site {
@@ -57,13 +58,7 @@ pub fn parse(source: [u8]) -> Site {
   site = Site {
     name: file.name,
     floor: file.floor.to_floor(),
-    wall: Wall {
-      floor_level: millimetres(file.floor.level),
-      step_height: millimetres(file.wall.step_height),
-      lean: (90.0 - file.wall.slope_degrees).to_radians().tan(),
-      ledge_width: file.wall.ledge_width,
-      road_width: file.road.width,
-    },
+    wall: Wall { layers: file.to_layers(), road_width: file.road.width },
     one_in: file.road.one_in,
     boundary: file.boundary.to_boundary(),
     ground: file.ground.to_ground(),
@@ -77,7 +72,7 @@ pub fn parse(source: [u8]) -> Site {
 pub fn Site.steps(self) -> List<Step> { @wall.steps_to(millimetres(@ground.highest) + 1) }
 
 pub fn Site.is_floor_buried_at(self, point: Point) -> Bool {
-  millimetres(@ground.level_at(point)) > @wall.floor_level
+  millimetres(@ground.level_at(point)) > @wall.floor_level()
 }
 
 // A rim that's inside the property is then on surveyed ground, and never on a guess.
@@ -106,6 +101,20 @@ fn FloorEntry.to_floor(self) -> Floor {
     }
 
     fail InvalidSite { message }
+  }
+}
+
+fn SiteFile.to_layers(self) -> Layers {
+  bedrock = Layer {
+    name: "bedrock",
+    base: millimetres(@floor.level),
+    step_height: millimetres(@wall.step_height),
+    lean: (90.0 - @wall.slope_degrees).to_radians().tan(),
+    ledge_width: @wall.ledge_width,
+  }
+
+  Layers(bedrock, []) catch e {
+    fail InvalidSite { message: "two layers have their base at {metres_text(e.level)} m" }
   }
 }
 

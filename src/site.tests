@@ -9,9 +9,10 @@ fn refusal(from: Str, to: Str) -> Text {
 test "a site file is read" {
   found = square_site([(`"slope_degrees": 45`, `"slope_degrees": 60`)])
   expect found.name == "Square" and found.floor.corners == square(40)
-  expect found.wall.floor_level == 70_000 and found.wall.step_height == 10_000
-  expect is_near(found.wall.lean, 0.57735)
-  expect found.wall.ledge_width == 5.0 and found.wall.road_width == 12.0 and found.one_in == 10
+  [bedrock] = found.wall.layers.all else panic("there isn't one layer")
+  expect found.wall.floor_level() == 70_000 and bedrock.step_height == 10_000
+  expect is_near(bedrock.lean, 0.57735)
+  expect bedrock.ledge_width == 5.0 and found.wall.road_width == 12.0 and found.one_in == 10
   expect found.boundary.margin == 20_000 and found.boundary.corners() == square(200)
 }
 

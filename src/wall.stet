@@ -1,32 +1,32 @@
 // The wall seen from the side: a staircase that's built outward from the floor, a step at a time.
 // Here a Point's x is its distance out from the foot of the wall, and its y is its level.
 import ./geometry { Point, Segment }
+import ./layers { Layers }
 import ./units { Millimetres, metres }
 
-pub type StepHeight = Millimetres where it > 0
+pub data Wall { layers: Layers, road_width: F64 }
 
-pub data Wall {
-  floor_level: Millimetres,
-  step_height: StepHeight,
-  lean: F64,  // how far a face goes outward for each metre that it rises
-  ledge_width: F64,
-  road_width: F64,
-}
+pub fn Wall.floor_level(self) -> Millimetres { @layers.floor_level() }
 
-// A face, and the ledge on top of it.
-pub data Step { base: Millimetres, top: Millimetres, lean: F64, ledge_width: F64 }
+// A face, and the ledge on top of it. `layer` is an index into the wall's layers.
+pub data Step { layer: Int, base: Millimetres, top: Millimetres, lean: F64, ledge_width: F64 }
 
 // Returns the step that a level is in. At a ledge's level, that's the one that stands on the ledge.
 pub fn Wall.step_at(self, level: Millimetres) -> Step {
-  require level >= @floor_level
+  index = @layers.index_at(level)
+  layer = @layers.all[index]
+  base = level - (level - layer.base) % layer.step_height
+  top = @layers.cut_short(index, base + layer.step_height)
 
-  base = level - (level - @floor_level) % @step_height
-  Step { base, top: base + @step_height, lean: @lean, ledge_width: @ledge_width }
+  // A ledge on a base has to suit the layers on both sides of it.
+  above = @layers.all[@layers.index_at(top)]
+  ledge_width = max(layer.ledge_width, above.ledge_width)
+  Step { layer: index, base, top, lean: layer.lean, ledge_width }
 }
 
 // Returns the steps that it takes to reach a level, from the floor up.
 pub fn Wall.steps_to(self, level: Millimetres) -> List<Step> {
-  var steps = List<Step>(), reached = @floor_level
+  var steps = List<Step>(), reached = @floor_level()
   while reached < level {
     step = @step_at(reached)
     steps.push(step)
@@ -38,7 +38,7 @@ pub fn Wall.steps_to(self, level: Millimetres) -> List<Step> {
 
 // Returns none if there's no ledge at that level.
 pub fn Wall.ledge_width_at(self, level: Millimetres) -> F64? {
-  if level <= @floor_level { return none }
+  if level <= @floor_level() { return none }
   below = @step_at(level - 1)
   if below.top == level { below.ledge_width } else { none }
 }
@@ -46,8 +46,16 @@ pub fn Wall.ledge_width_at(self, level: Millimetres) -> F64? {
 // Returns how far out the face would be at a level, if there were no road. At a ledge's level,
 // that's the ledge's inner edge.
 pub fn Wall.face_distance(self, level: Millimetres) -> F64 {
-  ledges_below = max((level - @floor_level).ceil_div(@step_height) - 1, 0)
-  metres(level - @floor_level) * @lean + F64(ledges_below) * @ledge_width
+  var distance = 0.0
+  for i, layer in @layers.all {
+    if layer.base >= level { break }
+    if @ledge_width_at(layer.base) is some(width) { distance += width }
+    height = @layers.cut_short(i, level) - layer.base
+    ledges_within = height.ceil_div(layer.step_height) - 1
+    distance += metres(height) * layer.lean + F64(ledges_within) * layer.ledge_width
+  }
+
+  distance
 }
 
 spec fn Step.spans(self, point: Point) -> Bool {
@@ -70,7 +78,7 @@ spec fn is_shelf(piece: Segment, width: F64) -> Bool {
 }
 
 spec fn Wall.start_of(self, profile: [Segment], piece: Int) -> Point {
-  if piece == 0 { Point(0.0, metres(@floor_level)) } else { profile[piece - 1].to }
+  if piece == 0 { Point(0.0, metres(@floor_level())) } else { profile[piece - 1].to }
 }
 
 // The pieces join end to end from the floor's edge, and each is a face at its own step's slope or a
@@ -100,7 +108,7 @@ pub spec fn Wall.is_kept_by(self, profile: [Segment], steps: [Step]) -> Bool {
 pub fn Wall.profile(self, road_levels: [Millimetres], top: Millimetres) -> List<Segment> {
   claim @is_kept_by(result, @steps_to(top + 1))
 
-  var profile = List<Segment>(), end = Point(0.0, metres(@floor_level)), passes = 0
+  var profile = List<Segment>(), end = Point(0.0, metres(@floor_level())), passes = 0
   steps = @steps_to(top + 1)
   for i, step in steps {
     invariant every below in steps[..i] { has_whole_ledge(profile, below) }

@@ -1,0 +1,58 @@
+// The level layers of ground that a pit is dug through, and what each allows.
+import ./units { Millimetres }
+
+pub type StepHeight = Millimetres where it > 0
+
+pub data Layer {
+  name: Text,
+  base: Millimetres,
+  step_height: StepHeight,
+  lean: F64,  // how far a face goes outward for each metre that it rises
+  ledge_width: F64,
+}
+
+// These run from the floor up, each as far as the next. The first is cut off at the floor, so its
+// base is the floor's level, and the last has no top.
+pub type Layers { pub readonly all: List<Layer> }
+  claim @all.size > 0
+  claim every upper in 0..@all.size {
+    every lower in 0..upper { @all[lower].base < @all[upper].base }
+  }
+
+pub data SharedBase { level: Millimetres }
+
+// The bedrock's base is the floor's level. The given layers may be in any order.
+pub fn Layers.new(bedrock: Layer, given: [Layer]) -> Layers {
+  sorted = given.sorted_by(layer => layer.base)
+  var all: List<Layer> = [bedrock]
+  for i, layer in sorted {
+    if i > 0 and sorted[i - 1].base == layer.base { fail SharedBase { level: layer.base } }
+    if layer.base > bedrock.base {
+      all.push(layer)
+    } else {
+      all[0] = Layer { ..layer, base: bedrock.base }
+    }
+  }
+
+  Layers { all }
+}
+
+pub fn Layers.floor_level(self) -> Millimetres { @all[0].base }
+
+// A layer has its own base, but not the next one's.
+pub spec fn Layers.holds(self, index: Int, level: Int) -> Bool {
+  0 <= index < @all.size
+    and @all[index].base <= level
+    and (index + 1 == @all.size or level < @all[index + 1].base)
+}
+
+pub fn Layers.index_at(self, level: Millimetres) -> Int {
+  claim @holds(result, level)
+
+  @all.find_last_where(layer => layer.base <= level) else panic("nothing is below the floor")
+}
+
+// Returns the level, or the layer's top if that's lower.
+pub fn Layers.cut_short(self, index: Int, level: Millimetres) -> Millimetres {
+  if @all.get(index + 1) is some(above) { min(level, above.base) } else { level }
+}
