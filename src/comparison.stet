@@ -4,7 +4,7 @@ import ./digging
 import ./floor { Place }
 import ./geometry { Point }
 import ./pit { Pit }
-import ./route { joins_floor_to_surface }
+import ./route { has_gradients_of, joins_floor_to_surface }
 import ./site { Site }
 import ./spokes { Winding }
 import ./units { Millimetres, millimetres }
@@ -121,7 +121,7 @@ pub fn compare(site: Site, start_count: StartCount) -> Comparison {
   }
 
   claim if succeeds {
-    result.pit.road.one_in == site.one_in and joins_floor_to_surface(result.pit.road, site)
+    has_gradients_of(result.pit.road, site) and joins_floor_to_surface(result.pit.road, site)
   }
 
   // No part of an accepted pit's rim is in the margin. Some part of a rejected one's is, unless its

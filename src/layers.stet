@@ -1,5 +1,5 @@
 // The level layers of ground that a pit is dug through, and what each allows.
-import ./units { Millimetres }
+import ./units { Gradient, Millimetres }
 
 pub type StepHeight = Millimetres where it > 0
 
@@ -9,6 +9,7 @@ pub data Layer {
   step_height: StepHeight,
   lean: F64,  // how far a face goes outward for each metre that it rises
   ledge_width: F64,
+  one_in: Gradient,
 }
 
 // These run from the floor up, each as far as the next. The first is cut off at the floor, so its

@@ -1,5 +1,5 @@
 fn named(name: Str, base: Int) -> Layer {
-  Layer { name, base, step_height: 10, lean: 1.0, ledge_width: 5.0 }
+  Layer { name, base, step_height: 10, lean: 1.0, ledge_width: 5.0, one_in: 10 }
 }
 
 // The floor is at 70.

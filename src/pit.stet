@@ -20,7 +20,8 @@ fn spoke_gap(site: Site) -> F64 {
 }
 
 pub fn Pit.new(site: Site, start: Place, winding: Winding) -> Pit {
-  claim result.road.one_in == site.one_in and route.joins_floor_to_surface(result.road, site)
+  claim route.has_gradients_of(result.road, site)
+  claim route.joins_floor_to_surface(result.road, site)
   claim every rib in result.ribs { site.wall.is_kept_by(rib.profile, site.steps()) }
 
   spokes = lay_out(site.floor, start, winding, site.wall.road_width, spoke_gap(site))

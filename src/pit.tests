@@ -28,10 +28,14 @@ test "a wall is a road's width further out only where the road climbs it" {
 }
 
 // The ground is an older pit with a floor at 100 m, and a cliff on its west side.
-fn below_cliff(cliff_x: Int) -> Site {
+fn below_cliff(cliff_x: Int, ledge_width: Int = 5) -> Site {
   row = List.filled_by(121, i => if i * 5 - 300 < cliff_x { 200.0 } else { 100.0 })
   ground = Ground(Point(-300.0, -300.0), 5.0, List.filled(121, row))
-  Site { ..square_site([(`"one_in": 10`, `"one_in": 4`)]), ground }
+  square = square_site([
+    (`"one_in": 10`, `"one_in": 4`),
+    (`"ledge_width": 5`, "\"ledge_width\": {ledge_width}"),
+  ])
+  Site { ..square, ground }
 }
 
 test "a cliff that the pit doesn't reach is left alone" {
@@ -42,8 +46,7 @@ test "a cliff that the pit doesn't reach is left alone" {
 }
 
 test "a cliff that's just a metre beyond the rim is left alone too" {
-  site = below_cliff(-75)
-  narrow = Site { ..site, wall: square_site([(`"ledge_width": 5`, `"ledge_width": 2`)]).wall }
+  narrow = below_cliff(-75, ledge_width: 2)
   expect is_near(from_first_corner(narrow).west_edge(), -74.0, 0.001)
 }
 

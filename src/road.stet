@@ -1,12 +1,8 @@
 // The haul road, as a surveyor would peg it out. Each stretch joins one station to the next, so a
-// road can't have a gap, and the only way to lengthen one keeps to its gradient.
+// road can't have a gap, and the only way to lengthen one keeps to its gradients.
 import ./geometry { Point }
-import ./units { Millimetres, metres, millimetres }
-
-pub type Hundredths = Decimal(2)
-
-// The N of "1 in N".
-pub type Gradient = Hundredths where 1 <= it <= 100
+import ./layers { Layers }
+import ./units { Gradient, Millimetres, metres, millimetres }
 
 pub data Peg { x: Millimetres, y: Millimetres }
 
@@ -31,12 +27,29 @@ spec fn is_drivable(from: Station, to: Station, one_in: Gradient) -> Bool {
     and has_room_to_rise(from.outer, to.outer, to.level - from.level, one_in)
 }
 
-pub type Road { pub readonly one_in: Gradient, pub readonly stations: List<Station> }
+// A stretch suits each layer that any part of it climbs through.
+spec fn suits_layers(from: Station, to: Station, layers: Layers) -> Bool {
+  every i, layer in layers.all {
+    if max(from.level, layer.base) < layers.cut_short(i, to.level) {
+      is_drivable(from, to, layer.one_in)
+    }
+  }
+}
+
+pub type Road {
+  pub readonly one_in: Gradient,
+  pub readonly layers: Layers,
+  pub readonly stations: List<Station>,
+}
   claim @stations.size > 0
   // The road never dips, and neither of its edges is ever too steep.
   claim every i in 1..@stations.size { is_drivable(@stations[i - 1], @stations[i], @one_in) }
+  // Nor is either edge ever steeper than the layer that it's in allows.
+  claim every i in 1..@stations.size { suits_layers(@stations[i - 1], @stations[i], @layers) }
 
-pub fn Road.new(one_in: Gradient, start: Station) -> Road { Road { one_in, stations: [start] } }
+pub fn Road.new(one_in: Gradient, layers: Layers, start: Station) -> Road {
+  Road { one_in, layers, stations: [start] }
+}
 
 pub fn Road.start(self) -> Station { @stations[0] }
 
@@ -49,25 +62,32 @@ pub fn greatest_rise(from: Peg, to: Peg, one_in: Gradient) -> Millimetres {
   (east * east + north * north).isqrt() * 100 / one_in.units
 }
 
-// Returns a station at the given pegs, as near to the wanted level as the gradient allows.
+// The next stretch keeps to the gentler of the road's own gradient and its layer's.
+pub fn Road.gradient_ahead(self) -> Gradient {
+  max(@one_in, @layers.all[@layers.index_at(@end().level)].one_in)
+}
+
+// Returns a station at the given pegs, as near to the wanted level as the gradient allows. A
+// stretch stops at the next base, since the layer above may need a gentler one.
 pub fn Road.nearest_allowed(self, wanted: Station) -> Station {
   require wanted.level >= @end().level
 
-  claim is_drivable(@end(), result, @one_in)
+  claim is_drivable(@end(), result, @one_in) and suits_layers(@end(), result, @layers)
   claim result.inner == wanted.inner and result.outer == wanted.outer
   claim result.level <= wanted.level
 
-  last = @end()
-  inner = greatest_rise(last.inner, wanted.inner, @one_in)
-  outer = greatest_rise(last.outer, wanted.outer, @one_in)
+  (last, one_in) = (@end(), @gradient_ahead())
+  inner = greatest_rise(last.inner, wanted.inner, one_in)
+  outer = greatest_rise(last.outer, wanted.outer, one_in)
   rise = min(wanted.level - last.level, min(inner, outer))
-  Station { ..wanted, level: last.level + rise }
+  Station { ..wanted, level: @layers.cut_short(@layers.index_at(last.level), last.level + rise) }
 }
 
 pub fn Road.climb_toward(edit self, wanted: Station) {
   require wanted.level >= @end().level
 
-  claim @one_in == old @one_in and @stations == old @stations + [@end()]
+  claim @one_in == old @one_in and identical(@layers, old @layers)
+  claim @stations == old @stations + [@end()]
   claim @end().inner == wanted.inner and @end().outer == wanted.outer
   claim @end().level <= wanted.level
 

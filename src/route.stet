@@ -5,7 +5,7 @@ import ./ground { Ground }
 import ./road { Peg, Road, Station, greatest_rise }
 import ./site { Site }
 import ./spokes { Spoke }
-import ./units { Millimetres, metres, millimetres }
+import ./units { Gradient, Millimetres, metres, millimetres }
 import ./wall { Wall }
 
 // Where the road meets a ledge, it runs level and swings across to the foot of the next face. This
@@ -22,8 +22,13 @@ pub fn joins_floor_to_surface(road: Road, site: Site) -> Bool {
     and road.end().level >= millimetres(site.ground.level_at(road.end().centre()))
 }
 
+// What Road claims about its gradients is then true of the planner's.
+pub spec fn has_gradients_of(road: Road, site: Site) -> Bool {
+  road.one_in == site.one_in and identical(road.layers, site.wall.layers)
+}
+
 pub fn wind(site: Site, spokes: [Spoke]) -> Road {
-  claim result.one_in == site.one_in and joins_floor_to_surface(result, site)
+  claim has_gradients_of(result, site) and joins_floor_to_surface(result, site)
 
   // It stops at the first station whose centre is out of the ground.
   claim every i in 0..result.stations.size - 1 {
@@ -31,11 +36,11 @@ pub fn wind(site: Site, spokes: [Spoke]) -> Road {
   }
 
   var climb = Climb { wall: site.wall, spoke: spokes[0], entry_left: site.wall.road_width }
-  var road = Road(site.one_in, climb.station(site.wall.floor_level(), 0.0))
+  var road = Road(site.one_in, site.wall.layers, climb.station(site.wall.floor_level(), 0.0))
   while not is_at_surface(road.end(), site.ground) {
     climb.spoke = spoke_for(road.stations.size, spokes, site.wall.road_width)
     last = road.end()
-    next = road.nearest_allowed(climb.next_station(last, site))
+    next = road.nearest_allowed(climb.next_station(last, road.gradient_ahead(), site.ground))
     road.climb_toward(gap_before(next, road, site) else next)
     if road.end().level > last.level { climb.swing = 0.0 }
   }
@@ -105,7 +110,7 @@ fn Climb.station(self, level: Millimetres, swing: F64) -> Station {
   Station { inner: Peg(@spoke.at(inner)), outer: Peg(@spoke.at(inner + @wall.road_width)), level }
 }
 
-fn Climb.next_station(edit self, last: Station, site: Site) -> Station {
+fn Climb.next_station(edit self, last: Station, one_in: Gradient, ground: Ground) -> Station {
   level_ahead = @station(last.level, @swing)
   pace = last.inner.point().distance_to(level_ahead.inner.point())
   if @entry_left > 0.0 {
@@ -118,10 +123,10 @@ fn Climb.next_station(edit self, last: Station, site: Site) -> Station {
     return @station(last.level, @swing)
   }
 
-  rise = greatest_rise(last.inner, level_ahead.inner, site.one_in)
-  if rise == 0 or is_at_surface(level_ahead, site.ground) { return level_ahead }
+  rise = greatest_rise(last.inner, level_ahead.inner, one_in)
+  if rise == 0 or is_at_surface(level_ahead, ground) { return level_ahead }
   highest = min(last.level + rise, @wall.step_at(last.level).top)
-  @rise_to_ground(last.level + 1, highest, site.ground)
+  @rise_to_ground(last.level + 1, highest, ground)
 }
 
 // Returns the station at the highest level, or a lower one if the road meets the ground sooner.

@@ -5,8 +5,7 @@ import ./floor { Floor }
 import ./geometry { Point }
 import ./ground { Ground }
 import ./layers { Layer, Layers }
-import ./road { Gradient }
-import ./units { metres_text, millimetres }
+import ./units { Gradient, metres_text, millimetres }
 import ./wall { Step, Wall }
 
 pub data Site {
@@ -33,6 +32,8 @@ type Slope = F64 where 5.0 <= it <= 90.0, "must be from 5 to 90 degrees"
 type Margin = F64 where 0.0 <= it <= 10_000.0, "must be from 0 to 10,000 m"
 type Spacing = F64 where 0.5 <= it <= 100_000.0, "must be from 0.5 to 100,000 m"
 type Name = Text where not it.chars.any(c => c.is_unsafe_to_print()), "must be one line of text"
+type LayerName = Name where not it.is_empty(), "must not be empty"
+type LayerEntries = List<LayerEntry> where it.size <= 20, "must have no more than 20 layers"
 
 type Position = (Coordinate, Coordinate)
 
@@ -42,10 +43,20 @@ data RoadEntry { width: Dimension, one_in: Gradient }
 data BoundaryEntry { margin: Margin, outline: List<Position> }
 data GroundEntry { south_west: Position, spacing: Spacing, levels: List<List<F64>> }
 
+data LayerEntry {
+  name: LayerName,
+  base: Level,
+  step_height: Dimension,
+  slope_degrees: Slope,
+  ledge_width: LedgeWidth,
+  one_in: Gradient? = none,
+}
+
 data SiteFile {
   name: Name = "Open pit",
   floor: FloorEntry,
   wall: WallEntry,
+  layers: LayerEntries = [],
   road: RoadEntry,
   boundary: BoundaryEntry,
   ground: GroundEntry,
@@ -104,16 +115,28 @@ fn FloorEntry.to_floor(self) -> Floor {
   }
 }
 
+fn LayerEntry.to_layer(self, road: RoadEntry) -> Layer {
+  Layer {
+    name: @name,
+    base: millimetres(@base),
+    step_height: millimetres(@step_height),
+    lean: (90.0 - @slope_degrees).to_radians().tan(),
+    ledge_width: @ledge_width,
+    one_in: @one_in else road.one_in,
+  }
+}
+
 fn SiteFile.to_layers(self) -> Layers {
-  bedrock = Layer {
+  WallEntry { step_height, slope_degrees, ledge_width } = @wall
+  bedrock = LayerEntry {
     name: "bedrock",
-    base: millimetres(@floor.level),
-    step_height: millimetres(@wall.step_height),
-    lean: (90.0 - @wall.slope_degrees).to_radians().tan(),
-    ledge_width: @wall.ledge_width,
+    base: @floor.level,
+    step_height,
+    slope_degrees,
+    ledge_width,
   }
 
-  Layers(bedrock, []) catch e {
+  Layers(bedrock.to_layer(@road), @layers.map(entry => entry.to_layer(@road))) catch e {
     fail InvalidSite { message: "two layers have their base at {metres_text(e.level)} m" }
   }
 }

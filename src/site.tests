@@ -1,5 +1,5 @@
 import ./shapes { is_near, square }
-import ./sites { square_pit, square_site, square_text }
+import ./sites { layer_text, layered_site, square_pit, square_site, square_text, with_layers }
 
 fn refusal(from: Str, to: Str) -> Text {
   _ = square_site([(from, to)]) catch e { return e.message }
@@ -55,6 +55,71 @@ test "a floor that's dented by under a millimetre is refused, until that corner 
   expect refusal(outline, "[[0, 0], [30, 20], [0, 40]]") == "accepted"
 }
 
+test "layers are read in any order, with their bases to the nearest millimetre" {
+  found = layered_site(
+    [],
+    [layer_text("peat", 95.0006, 2, 45, 3), layer_text("clay", 84.0004, 8, 60, 9, 15)],
+  )
+  [bedrock, clay, peat] = found.wall.layers.all else panic("there aren't three layers")
+  expect (bedrock.name, bedrock.base) == ("bedrock", 70_000) and bedrock.one_in == 10
+  expect (clay.name, clay.base) == ("clay", 84_000) and clay.one_in == 15
+  expect clay.step_height == 8_000 and is_near(clay.lean, 0.57735) and clay.ledge_width == 9.0
+  expect (peat.name, peat.base) == ("peat", 95_001) and peat.one_in == 10
+}
+
+fn refusal_of(layers: [Text]) -> Text {
+  _ = layered_site([], layers) catch e { return e.message }
+  "accepted"
+}
+
+fn layer_refusal(from: Str, to: Str) -> Text {
+  refusal_of([layer_text("clay", 84.0, 7, 40, 9, 15).replace(from, to)])
+}
+
+test layer_refusal {
+  "clay", ""        => `"layers[0].name": must not be empty`
+  "clay", `cl\nay`  => `"layers[0].name": must be one line of text`
+  "clay", " "       => "accepted"
+  "clay", "bedrock" => "accepted"
+  "84", "-10000"    => "accepted"
+  "84", "10000.1"   => `"layers[0].base": must be within 10,000 m of zero`
+  "7", "0.4"        => `"layers[0].step_height": must be from 0.5 to 200 m`
+  "40", "91"        => `"layers[0].slope_degrees": must be from 5 to 90 degrees`
+  "9", "-1"         => `"layers[0].ledge_width": must be from 0 to 200 m`
+  "15", "null"      => "accepted"
+}
+
+test "a layer's gradient is refused just as the road's is" {
+  number = each("0.99", "100.01", "12.345")
+  for_road = refusal(`"one_in": 10`, "\"one_in\": {number}")
+  expect for_road != "accepted"
+    and layer_refusal("15", number) == for_road.replace("road", "layers[0]")
+}
+
+test "only a layer's gradient may be left out" {
+  (name, entry) = each(
+    ("name", `"name": "clay", `),
+    ("base", `"base": 84, `),
+    ("step_height", `"step_height": 7, `),
+    ("slope_degrees", `"slope_degrees": 40, `),
+    ("ledge_width", `"ledge_width": 9, `),
+  )
+
+  expect layer_refusal(entry, "").contains(name)
+}
+
+test "there may be 20 layers, even with one name, but no more" {
+  many = List.filled_by(21, i => layer_text("clay", F64(71 + i), 8, 40, 8))
+  expect refusal_of(many[..20]) == "accepted"
+  expect refusal_of(many) == `"layers": must have no more than 20 layers`
+}
+
+test "of the bases that are equal to the nearest millimetre, the lowest is named" {
+  bases = [90.0, -0.0004, 90.0, 84.0, 0.0004]
+  expect refusal_of(bases.map(base => layer_text("clay", base, 8, 40, 8)))
+    == "two layers have their base at 0 m"
+}
+
 type RealLevel = Int where -8999 <= it <= 8999
 type Row = Int where 1 <= it <= 3
 type Column = Int where 1 <= it <= 4
@@ -88,7 +153,8 @@ test "the other marks that surveys use for no reading get the same message" {
 }
 
 test "a damaged file is read or refused, and never panics" (position: u16, new_byte: u8?) {
-  var source = copy square_pit.bytes
+  layered = with_layers(square_pit, [layer_text("clay", 84.0, 8, 40, 8, 15)])
+  var source = copy each(square_pit, layered[..]).bytes
   index = Int(position) % source.size
   if new_byte is some(byte) { source[index] = byte } else { source.truncate(index) }
   _ = parse(source) catch _ { return }

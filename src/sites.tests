@@ -31,6 +31,28 @@ pub fn square_text(changes: [(Str, Str)]) -> Text {
 
 pub fn square_site(changes: [(Str, Str)]) -> Site { site.parse(square_text(changes)) }
 
+// Returns a layer as it's written in a site file.
+pub fn layer_text(
+  name: Str,
+  base: F64,
+  step: Int,
+  slope: Int,
+  ledge: Int,
+  one_in: Int? = none,
+) -> Text {
+  gradient: Text = if one_in is some(number) { ", \"one_in\": {number}" } else { "" }
+  "\{\"name\": \"{name}\", \"base\": {base}, \"step_height\": {step}, "
+    + "\"slope_degrees\": {slope}, \"ledge_width\": {ledge}{gradient}}"
+}
+
+pub fn with_layers(site_text: Str, layers: [Text]) -> Text {
+  site_text.replace(`"road":`, "\"layers\": [{layers.join(", ")}], \"road\":")
+}
+
+pub fn layered_site(changes: [(Str, Str)], layers: [Text]) -> Site {
+  site.parse(with_layers(square_text(changes), layers))
+}
+
 // Returns the file of the square pit, on ground that's surveyed out to `reach` from its centre.
 fn surveyed(name: Str, reach: Int, spacing: Int, level_at: fn(Int, Int) -> F64) -> Text {
   size = 2 * reach / spacing + 1

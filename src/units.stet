@@ -3,6 +3,11 @@
 
 pub type Millimetres = Int
 
+pub type Hundredths = Decimal(2)
+
+// The N of "1 in N".
+pub type Gradient = Hundredths where 1 <= it <= 100
+
 pub fn millimetres(length: F64) -> Millimetres {
   (length * 1000.0).round().to_int() else panic("every length on a site is finite")
 }

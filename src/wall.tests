@@ -1,7 +1,14 @@
 import ./layers { Layer }
 import ./shapes { is_near, polygon }
 
-const rock = Layer { name: "rock", base: -5_000, step_height: 10_000, lean: 0.5, ledge_width: 4.0 }
+const rock = Layer {
+  name: "rock",
+  base: -5_000,
+  step_height: 10_000,
+  lean: 0.5,
+  ledge_width: 4.0,
+  one_in: 10,
+}
 
 fn rock_under(given: [Layer]) -> Wall {
   Wall { layers: Layers(rock, given) catch _ { panic("the bases differ") }, road_width: 12.0 }

@@ -3,8 +3,8 @@
 import ./geometry { Point }
 import ./ground { Ground }
 import ./pit { Pit }
-import ./road { Gradient, Road }
-import ./units { Millimetres, metres, millimetres }
+import ./road { Road }
+import ./units { Gradient, Millimetres, metres, millimetres }
 
 const reach: Millimetres = 50_000
 
