@@ -105,8 +105,8 @@ test "on any site, each level matches slices through the pit" (sketch: Sketch) {
 
   // Above the road's end, the wall steps back in between two spokes. Round a corner, the drawn line
   // cuts across that degree, while the program takes half of it from each side.
-  top = site.steps()[..found.by_step.size].last()?.top else 70_000
-  above_end = metres(top - pit.road.end().level)
+  top = model.levels(sketch, found.by_step.size)[found.by_step.size]
+  above_end = top - metres(pit.road.end().level)
   wedge = max(above_end, 0.0) * site.wall.road_width.powi(2) * 1.0.to_radians() / 4.0
   tolerance = 10.0 + F64(found.total) * 0.0025 + roughness + wedge
 

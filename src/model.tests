@@ -4,15 +4,67 @@
 import ./geometry { Point }
 import ./ground { Ground }
 import ./pit { Pit }
-import ./sites { Sketch }
+import ./sites { Sketch, Stratum }
 
 pub const floor_level = 70.0
 
+// Returns which of the sketch's strata a level is in, or none for the bedrock.
+fn stratum_index(sketch: Sketch, level: F64) -> Int? {
+  var found: Int? = none, highest = -F64.infinity()
+  for i, stratum in sketch.strata {
+    if highest < stratum.base() <= level { (found, highest) = (i, stratum.base()) }
+  }
+
+  found
+}
+
+pub fn stratum_at(sketch: Sketch, level: F64) -> Stratum {
+  if stratum_index(sketch, level) is some(i) { return sketch.strata[i] }
+  Sketch { step_height, slope, ledge_width, .. } = sketch
+  Stratum { height: 0, step_height, slope, ledge_width, one_in: none }
+}
+
+// Returns each stratum that's passed through on the way up from one level to another.
+pub fn strata_between(sketch: Sketch, low: F64, high: F64) -> List<Stratum> {
+  var passed: List<Stratum> = [stratum_at(sketch, low)]
+  for stratum in sketch.strata {
+    if low < stratum.base() < high { passed.push(stratum_at(sketch, stratum.base())) }
+  }
+
+  passed
+}
+
+// Returns the level of the next ledge up, from the floor or a ledge.
+pub fn next_ledge(sketch: Sketch, toe: F64) -> F64 {
+  var ledge = toe + F64(stratum_at(sketch, toe).step_height)
+  for stratum in sketch.strata {
+    if stratum.base() > toe { ledge = min(ledge, stratum.base()) }
+  }
+
+  ledge
+}
+
+// Returns the floor's level, and then those of the first `count` ledges.
+pub fn levels(sketch: Sketch, count: Int) -> List<F64> {
+  var found: List<F64> = [floor_level]
+  for i in 0..count { found.push(next_ledge(sketch, found[i])) }
+  found
+}
+
+pub fn width_of(sketch: Sketch, ledge: F64) -> F64 {
+  F64(max(stratum_at(sketch, ledge - 0.1).ledge_width, stratum_at(sketch, ledge).ledge_width))
+}
+
 // Returns how far out the wall is at a level. Just above a shelf, that's the shelf's outer edge.
 pub fn reach(sketch: Sketch, pit: Pit, rib: Int, level: F64) -> F64 {
-  height = level - floor_level
-  ledges = max((height / F64(sketch.step_height)).ceil() - 1.0, 0.0)
-  var distance = height / F64(sketch.slope).to_radians().tan() + ledges * F64(sketch.ledge_width)
+  var distance = 0.0, toe = floor_level
+  while toe < level {
+    ledge = next_ledge(sketch, toe)
+    distance += (min(ledge, level) - toe) / F64(stratum_at(sketch, toe).slope).to_radians().tan()
+    if ledge < level { distance += width_of(sketch, ledge) }
+    toe = ledge
+  }
+
   var station = rib
   while station < pit.road.stations.size
       and F64(pit.road.stations[station].level) / 1000.0 < level {
@@ -36,7 +88,7 @@ pub fn outline_at(sketch: Sketch, pit: Pit, level: F64) -> List<Point> {
 pub fn volumes(sketch: Sketch, pit: Pit, ground: Ground, detail: Int) -> List<F64> {
   var by_step = List<F64>(), bottom = floor_level
   while bottom < ground.highest {
-    ledge = bottom + F64(sketch.step_height)
+    ledge = next_ledge(sketch, bottom)
     var volume = 0.0
     while bottom < ledge {
       top = min(bottom + ((bottom - floor_level) / 20.0).clamp(0.05, 1.0) / F64(detail), ledge)

@@ -109,20 +109,25 @@ fn expect_road_dug_out(pit: Pit) {
   }
 }
 
-test "on any site no face is steeper than was asked, and no ledge is narrower" (sketch: Sketch) {
+test "on any site no face is steeper, step higher or ledge narrower than its layer allows" (
+  sketch: Sketch,
+) {
   site = sketch.site()
   for rib in Pit(site, sketch.place(), sketch.winding).ribs {
     for piece in rib.profile {
       along = piece.direction()
       expect along.x >= 0.0 and along.y >= 0.0
-      expect along.y.atan2(along.x).to_degrees() <= F64(sketch.slope) + 1e-6
+      for stratum in model.strata_between(sketch, piece.from.y, piece.to.y) {
+        expect along.y.atan2(along.x).to_degrees() <= F64(stratum.slope) + 1e-6
+        expect along.y <= F64(stratum.step_height)
+      }
     }
 
-    var ledge = 70.0 + F64(sketch.step_height)
+    var ledge = model.next_ledge(sketch, model.floor_level)
     while ledge < site.ground.highest {
       flats = rib.profile.filter(piece => piece.from.y == ledge and piece.to.y == ledge)
-      expect flats.sum(piece => piece.length()) >= F64(sketch.ledge_width) - 1e-6
-      ledge += F64(sketch.step_height)
+      expect flats.sum(piece => piece.length()) >= model.width_of(sketch, ledge) - 1e-6
+      ledge = model.next_ledge(sketch, ledge)
     }
   }
 }

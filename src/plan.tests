@@ -155,11 +155,12 @@ test "on any site, the rim and each toe and crest are drawn where they're dug" (
 
   // From the floor up, that's the foot, and then each step's crest and the toe that's behind it.
   benches = sheet.shapes("polygon", "bench").reversed()
-  top = model.floor_level + F64(benches.size / 2 * sketch.step_height)
+  levels = model.levels(sketch, benches.size / 2)
+  top = levels[benches.size / 2]
   expect benches.size % 2 == 1 and sheet.agrees(outline_at(top + 1e-6), rim)
   expect sheet.agrees(benches[0], outline_at(model.floor_level))
   for step in 1..=benches.size / 2 {
-    ledge = model.floor_level + F64(step * sketch.step_height)
+    ledge = levels[step]
     expect sheet.agrees(benches[2 * step - 1], outline_at(ledge - 1e-6))
     expect sheet.agrees(benches[2 * step], outline_at(ledge + 1e-6))
   }
@@ -167,7 +168,7 @@ test "on any site, the rim and each toe and crest are drawn where they're dug" (
   for label in sheet.find("text", "small centred halo") {
     ledge = label.words.to_float() else panic("a ledge's label isn't a level")
     at = sheet.in_metres(Point(label.number("x"), label.number("y") - 3.5))
-    half_ledge = F64(sketch.ledge_width) / 2.0
+    half_ledge = model.width_of(sketch, ledge) / 2.0
     expect outline_at(ledge + 1e-6)
       .any(toe => { is_near(toe.distance_to(at), half_ledge, sheet.precision()) })
   }

@@ -1,6 +1,7 @@
 import ./comparison { compare }
 import ./digging
 import ./geometry { Point }
+import ./model
 import ./sites { Sketch, site_with_sump, square_site }
 
 // These figures are the program's own, kept so that a change in any column is noticed.
@@ -45,10 +46,10 @@ test "on any site, each level is printed with what the drawn pit digs there" (sk
   site = sketch.site()
   found = compare(site, 2)
   dug = digging.measure(found.pit, site).by_step
+  levels = model.levels(sketch, dug.size)
   var expected = List<List<Text>>()
   for step, volume in reverse dug {
-    base = 70 + step * sketch.step_height
-    expected.push(["{base}", "to", "{base + sketch.step_height}", "{volume}"])
+    expected.push(["{levels[step]}", "to", "{levels[step + 1]}", "{volume}"])
   }
 
   expected.push(["Total", "{dug.sum()}"])

@@ -1,8 +1,9 @@
 import ./floor { Place }
 import ./geometry { Point, Segment }
+import ./model
 import ./pit { Pit }
 import ./shapes { Oval, is_near }
-import ./sites { OlderPit, Sketch, large_floor, square_site }
+import ./sites { OlderPit, Sketch, large_floor, layer_text, layered_site, square_site }
 import ./spokes { lay_out }
 import ./units { metres }
 
@@ -18,6 +19,23 @@ test "on a straight wall the road enters level, climbs at its gradient and lands
   expect road.stations[along].level == level
   expect road.stations[along].inner.point() == Point(F64(along) - 40.0, -40.0 - out)
   expect road.end().level == 100_000
+}
+
+test "the road eases through wet clay and steepens again, with a landing to suit each ledge" {
+  site = layered_site(
+    [("[40, -40], [40, 40]", "[280, -40], [280, 40]")],
+    [layer_text("wet clay", 74.0, 10, 45, 8, 20), layer_text("stent", 76.0, 3, 45, 2, 5)],
+  )
+
+  start = Place { edge: 0, fraction: 0.0 }
+  road = wind(site, lay_out(site.floor, start, :anticlockwise, 12.0, 1.0))
+
+  // The stations are a metre apart, and a landing may run on to the next one.
+  rises = List.filled_by(200, i => road.stations[i + 1].level - road.stations[i].level)
+  runs = rises.chunks_by(rise => rise).map(run => (run[0], run.size))
+  for i, (rise, length) in [(0, 12), (100, 40), (0, 24), (50, 40), (0, 24), (100, 30), (0, 6)] {
+    expect runs[i] == (rise, length) or (rise == 0 and runs[i] == (0, length + 1))
+  }
 }
 
 test "on any site the road keeps its width and gradient, and ends at the ground" (sketch: Sketch) {
@@ -51,6 +69,10 @@ fn expect_sound_road(sketch: Sketch) {
     for lane in [0.0, 0.5, 1.0] {
       run = across(from).at(lane).distance_to(across(to).at(lane))
       expect metres(to.level - from.level) * F64(sketch.one_in) <= run + 1e-9
+      for stratum in model.strata_between(sketch, metres(from.level), metres(to.level)) {
+        one_in = stratum.one_in else continue
+        expect metres(to.level - from.level) * F64(one_in) <= run + 1e-9
+      }
     }
   }
 

@@ -198,13 +198,30 @@ pub fn Hollow.site(self) -> Site {
   })
 }
 
-// A recipe for a site on uneven ground, perhaps with an older pit in it, and for a start of its
-// road.
+// That's in half metres above the floor, from a little below it to above all the ground.
+pub type BaseHeight = Int where -6 <= it <= 150
+
+// A recipe for a layer.
+pub data Stratum {
+  height: BaseHeight,
+  step_height: Dimension,
+  slope: Degrees,
+  ledge_width: Ledge,
+  one_in: Dimension?,
+}
+
+pub fn Stratum.base(self) -> F64 { 70.0 + F64(@height) / 2.0 }
+
+pub type Strata = List<Stratum> where it.size <= 20
+
+// A recipe for a site on uneven ground, perhaps with layers and an older pit in it, and for a start
+// of its road.
 pub data Sketch {
   oval: Oval,
   step_height: Dimension,
   slope: Degrees,
   ledge_width: Ledge,
+  strata: Strata = [],  // of any that share a base, only the first counts
   road_width: Dimension,
   one_in: Dimension,
   depths: [[Depth; 3]; 3],
@@ -213,17 +230,31 @@ pub data Sketch {
   winding: Winding,
 }
 
+fn Sketch.layer_texts(self) -> List<Text> {
+  var texts = List<Text>()
+  for i, each in @strata {
+    if @strata[..i].any(earlier => earlier.height == each.height) { continue }
+    Stratum { step_height, slope, ledge_width, one_in, .. } = each
+    texts.push(layer_text("clay{i}", each.base(), step_height, slope, ledge_width, one_in))
+  }
+
+  texts
+}
+
 pub fn Sketch.site(self) -> Site {
   levels = @depths.map(row => row.map(depth => 70 + depth))
-  square = square_site([
-    (`"step_height": 10`, "\"step_height\": {@step_height}"),
-    (`"slope_degrees": 45`, "\"slope_degrees\": {@slope}"),
-    (`"ledge_width": 5`, "\"ledge_width\": {@ledge_width}"),
-    (`"width": 12`, "\"width\": {@road_width}"),
-    (`"one_in": 10`, "\"one_in\": {@one_in}"),
-    (`"spacing": 600`, `"spacing": 300`),
-    ("[[100, 100], [100, 100]]", "{levels}"),
-  ])
+  square = layered_site(
+    [
+      (`"step_height": 10`, "\"step_height\": {@step_height}"),
+      (`"slope_degrees": 45`, "\"slope_degrees\": {@slope}"),
+      (`"ledge_width": 5`, "\"ledge_width\": {@ledge_width}"),
+      (`"width": 12`, "\"width\": {@road_width}"),
+      (`"one_in": 10`, "\"one_in\": {@one_in}"),
+      (`"spacing": 600`, `"spacing": 300`),
+      ("[[100, 100], [100, 100]]", "{levels}"),
+    ],
+    @layer_texts(),
+  )
 
   floor = Floor(@oval.corners())
   ground = if @older is some(older) { older.dug_in(square.ground, floor) } else { square.ground }
