@@ -1,5 +1,5 @@
 // The level layers of ground that a pit is dug through, and what each allows.
-import ./units { Gradient, Millimetres }
+import ./units { Gradient, Millimetres, metres }
 
 pub type StepHeight = Millimetres where it > 0
 
@@ -10,6 +10,12 @@ pub data Layer {
   lean: F64,  // how far a face goes outward for each metre that it rises
   ledge_width: F64,
   one_in: Gradient,
+}
+
+// Returns the angle of a whole step with its ledge.
+pub fn Layer.overall_degrees(self) -> F64 {
+  height = metres(@step_height)
+  height.atan2(height * @lean + @ledge_width).to_degrees()
 }
 
 // These run from the floor up, each as far as the next. The first is cut off at the floor, so its

@@ -9,7 +9,7 @@ import ./sites { Sketch, Stratum }
 pub const floor_level = 70.0
 
 // Returns which of the sketch's strata a level is in, or none for the bedrock.
-fn stratum_index(sketch: Sketch, level: F64) -> Int? {
+pub fn stratum_index(sketch: Sketch, level: F64) -> Int? {
   var found: Int? = none, highest = -F64.infinity()
   for i, stratum in sketch.strata {
     if highest < stratum.base() <= level { (found, highest) = (i, stratum.base()) }

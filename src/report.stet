@@ -12,8 +12,10 @@ pub fn write(site: Site, comparison: Comparison) -> Text {
   claim before road_summary(_, trial) { identical(trial, comparison.chosen()) }
   claim before verdict(_, trial) { identical(trial, comparison.chosen()) }
   claim before volumes_table(_, volumes) { volumes == comparison.chosen().volumes }
+  claim before layers_table(_, volumes) { volumes == comparison.chosen().volumes }
 
   chosen = comparison.chosen()
+  layers: Text = if site.is_layered { "\n{layers_table(site, chosen.volumes)}" } else { "" }
   """
     {site.name}
 
@@ -21,7 +23,7 @@ pub fn write(site: Site, comparison: Comparison) -> Text {
     {road_summary(site, chosen)}
     {verdict(site, chosen)}
 
-    {volumes_table(site.steps(), chosen.volumes)}
+    {volumes_table(site.steps(), chosen.volumes)}{layers}
     """
 }
 
@@ -90,14 +92,32 @@ table outcome(is_dead_end: Bool, is_clear: Bool, is_chosen: Bool) -> Str {
   false | false | false => "rejected"
 }
 
+fn levels_text(base: Millimetres, top: Millimetres) -> Text {
+  "{metres_text(base)} to {metres_text(top)}"
+}
+
 // Lists the levels from the top down, as they'll be dug.
 fn volumes_table(steps: [Step], volumes: Volumes) -> Text {
   var rows: List<List<Text>> = [["Level m", "Dug m3"]]
   for i, volume in reverse volumes.by_step {
-    levels = "{metres_text(steps[i].base)} to {metres_text(steps[i].top)}"
-    rows.push([levels, volume.with_commas()])
+    rows.push([levels_text(steps[i].base, steps[i].top), volume.with_commas()])
   }
 
   rows.push(["Total", volumes.total.with_commas()])
   unicode.format_table(rows, [:left, :right])
+}
+
+fn layers_table(site: Site, volumes: Volumes) -> Text {
+  var rows: List<List<Text>> = [["Layer", "Level m", "Overall deg", "Dug m3"]]
+  for dug in reverse volumes.by_layer(site.steps()) {
+    layer = site.wall.layers.all[dug.layer]
+    rows.push([
+      layer.name,
+      levels_text(dug.base, dug.top),
+      fixed_text(layer.overall_degrees(), 1),
+      dug.volume.with_commas(),
+    ])
+  }
+
+  unicode.format_table(rows, [:left, :left, :right, :right])
 }

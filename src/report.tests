@@ -2,7 +2,7 @@ import ./comparison { compare }
 import ./digging
 import ./geometry { Point }
 import ./model
-import ./sites { Sketch, site_with_sump, square_site }
+import ./sites { Sketch, layer_text, layered_site, site_with_sump, square_site }
 
 // These figures are the program's own, kept so that a change in any column is noticed.
 test "the whole report, where the first trial is rejected and another is chosen" {
@@ -59,6 +59,52 @@ test "on any site, each level is printed with what the drawn pit digs there" (sk
   // The table of starts marks just one, and gives it the same total.
   marked = rows_under(report, "Start").filter(row => row.has("chosen") or row.has("drawn"))
   expect marked.map(row => row[7]) == ["{dug.sum()}"]
+}
+
+test "on any site, each layer has the sum of its own levels, and they make the total" (
+  sketch: Sketch,
+) {
+  site = sketch.site()
+  report = write(site, compare(site, 1))
+  expect report.contains("Layer") == not sketch.strata.is_empty()
+  if sketch.strata.is_empty() { return }
+
+  levels = rows_under(report, "Level m")
+  stratum_of = row_stratum(sketch, _)
+  var expected = List<List<Text>>()
+  for run in levels[..levels.size - 1].chunks_by(stratum_of) {
+    (top, bottom) = (run[0], run[run.size - 1])
+    name: Text = if stratum_of(top) is some(i) { "clay{i}" } else { "bedrock" }
+    stratum = model.stratum_at(sketch, number(top[0]))
+    height = F64(stratum.step_height)
+    across = height / F64(stratum.slope).to_radians().tan() + F64(stratum.ledge_width)
+    angle = fixed_text((height / across).atan().to_degrees(), 1)
+    expected.push([name, bottom[0], "to", top[2], angle, "{run.sum(row => number(row[3]))}"])
+  }
+
+  layers = rows_under(report, "Layer")
+  expect layers == expected
+  expect levels[levels.size - 1] == ["Total", "{layers.sum(row => number(row[5]))}"]
+}
+
+fn number(word: Str) -> F64 { word.to_float() else panic("a number is missing") }
+
+fn row_stratum(sketch: Sketch, row: List<Text>) -> Int? {
+  model.stratum_index(sketch, number(row[0]))
+}
+
+fn layers_listed(given: [(Str, F64)]) -> Text {
+  site = layered_site([], given.map(((name, base)) => layer_text(name, base, 10, 45, 5)))
+  rows_under(write(site, compare(site, 1)), "Layer").map(row => row[..4].join(" ")).join(", ")
+}
+
+// The floor is at 70 m, and the ground is at 100 m.
+test layers_listed {
+  [("clay", 70.0)]                  => "clay 70 to 100"
+  [("peat", 100.0)]                 => "bedrock 70 to 100"
+  [("peat", 99.999)]                => "peat 99.999 to 109.999, bedrock 70 to 99.999"
+  [("clay", 95.0), ("peat", 102.0)] => "clay 95 to 102, bedrock 70 to 95"
+  [("clay", 60.0), ("clay", 90.0)]  => "clay 90 to 100, clay 70 to 90"
 }
 
 fn describe_clearance(clearance: Millimetres) -> Text {

@@ -12,6 +12,7 @@ pub data Site {
   name: Text,
   floor: Floor,
   wall: Wall,
+  is_layered: Bool,  // the file lists a layer, whether or not the pit reaches it
   one_in: Gradient,
   boundary: Boundary,
   ground: Ground,
@@ -70,6 +71,7 @@ pub fn parse(source: [u8]) -> Site {
     name: file.name,
     floor: file.floor.to_floor(),
     wall: Wall { layers: file.to_layers(), road_width: file.road.width },
+    is_layered: not file.layers.is_empty(),
     one_in: file.road.one_in,
     boundary: file.boundary.to_boundary(),
     ground: file.ground.to_ground(),

@@ -1,4 +1,6 @@
 // The volumes that are reported, in whole cubic metres.
+import ./units { Millimetres }
+import ./wall { Step }
 
 pub type Litres = Int where it >= 0
 
@@ -22,6 +24,29 @@ pub fn Volumes.new(measured: [Litres]) -> Volumes {
   }
 
   Volumes { by_step, total }
+}
+
+// The levels that one layer's steps span, and their volume. `layer` is as in a Step.
+pub data DugLayer { layer: Int, base: Millimetres, top: Millimetres, volume: Int }
+
+// Lists each layer that has a step in the volumes, from the floor up.
+pub fn Volumes.by_layer(self, steps: [Step]) -> List<DugLayer> {
+  require @by_step.size <= steps.size
+
+  claim result.sum(dug => dug.volume) == @total
+
+  var layers = List<DugLayer>()
+  for i, volume in @by_step {
+    Step { layer, base, top, .. } = steps[i]
+    if edit layers.last() is some(dug) and dug.layer == layer {
+      dug.top = top
+      dug.volume += volume
+    } else {
+      layers.push(DugLayer { layer, base, top, volume })
+    }
+  }
+
+  layers
 }
 
 expect Volumes([1_400, 1_400, 1_400]) == Volumes { by_step: [1, 2, 1], total: 4 }
