@@ -4,7 +4,8 @@ import ./geometry { Point, Segment, piece_count }
 import ./ground { Ground }
 import ./pit { Pit }
 import ./rib { Rib }
-import ./svg { View, label }
+import ./site { Site }
+import ./svg { Bounds, View, label }
 import ./units { Millimetres, fixed_text, metres, metres_text, millimetres }
 import ./wall { Step, Wall }
 
@@ -104,16 +105,20 @@ fn Strip.undug_patches(self, view: View, ground: Ground, level_at: fn(F64) -> F6
   marks
 }
 
-// Writes the levels up the wall that has most ledges, leaving out any that would overlap.
-pub fn level_labels(view: View, pit: Pit, wall: Wall, ground: Ground) -> Html {
-  rib = pit.ribs.max_by(each => (dug_ledges(each, wall, ground).size, each.rim_level()))
+// Writes the levels up the wall that has most ledges, leaving out any that would overlap. A layer's
+// short step can also bring a label up against the floor's marks, whose room is `reserved`.
+pub fn level_labels(view: View, pit: Pit, site: Site, reserved: [Bounds]) -> Html {
+  rib = pit.ribs.max_by(each => (dug_ledges(each, site.wall, site.ground).size, each.rim_level()))
     else panic("a pit has ribs")
-  var marks: Html = "", last: Point? = none
-  for (middle, level) in dug_ledges(rib, wall, ground) {
+  var marks: Html = "", last: Point? = none, taken = copy reserved
+  for (middle, level) in dug_ledges(rib, site.wall, site.ground) {
     at = view.place(middle)
     if last is some(other) and other.distance_to(at) < pixels_between_labels { continue }
+    room = Bounds.centred(at, svg.text_span(metres_text(level), 10.0))
+    if site.is_layered and taken.any(other => other.overlaps(room)) { continue }
     marks.add(label("small centred halo", at + Point(0.0, 3.5), metres_text(level)))
     last = at
+    taken.push(room)
   }
 
   marks

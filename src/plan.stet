@@ -14,11 +14,18 @@ import ./svg { Bounds, Heading, View, circle, label }
 import ./units { fixed_text, metres, metres_text }
 
 const pixels_between_arrows = 70.0
+const start_radius = 8.0
 
 pub fn draw(site: Site, found: Comparison, heading: Heading) -> Text {
   pit = found.pit
   view = View(area_to_show(site, pit), 1000.0)
   floor_label = view.place(site.floor.centre()) + Point(0.0, -6.0)
+  floor_words = "floor {metres_text(site.wall.floor_level())} m"
+  floor_room = Bounds.centred(floor_label + Point(0.0, -4.0), svg.text_span(floor_words, 12.0))
+  start_rooms = found.trials.map(trial => {
+    Bounds.centred(view.place(site.floor.point_at(trial.start)), Point(2.0, 2.0) * start_radius)
+  })
+
   svg.sheet(heading, view.bottom_edge() + 80.0, [
     view.frame("land"),
     view.clipped("frame", view.corners(), [base_map.contour_lines(view, site.ground)]),
@@ -29,8 +36,8 @@ pub fn draw(site: Site, found: Comparison, heading: Heading) -> Text {
     haul_road(view, pit.road),
     view.clipped("map", view.corners(), [property(view, site.boundary)]),
     Html.join(Section.all.map(cut => section_line(view, cut.letter, cut.line(site, pit)))),
-    benches.level_labels(view, pit, site.wall, site.ground),
-    label("centred halo", floor_label, "floor {metres_text(site.wall.floor_level())} m"),
+    benches.level_labels(view, pit, site, start_rooms + [floor_room]),
+    label("centred halo", floor_label, floor_words),
     starts(view, site, found),
     tightest_place(view, found.chosen().fit, site.floor.centre()),
     dead_end_mark(view, found.chosen().dead_end, site.floor.centre()),
@@ -100,7 +107,11 @@ fn starts(view: View, site: Site, found: Comparison) -> Html {
   for trial in others + [chosen] {
     at = view.place(site.floor.point_at(trial.start))
     marks.add(
-      circle(if trial.start_number == chosen.start_number { "chosen" } else { "start" }, at, 8.0)
+      circle(
+        if trial.start_number == chosen.start_number { "chosen" } else { "start" },
+        at,
+        start_radius,
+      )
     )
     marks.add(label("small centred", at + Point(0.0, 3.5), "{trial.start_number}"))
   }

@@ -3,7 +3,10 @@ import ./ground { Ground }
 import ./model
 import ./shapes { is_near, square }
 import ./sheets { Sheet }
-import ./sites { Hollow, Sketch, deepening_text, site_with_sump, spur_text, square_site, sump_text }
+import ./sites {
+  Hollow, Sketch, deepening_text, layer_text, layered_site, site_with_sump, spur_text, square_site,
+  sump_text,
+}
 
 const heading = Heading { title: "", subtitle: "", verdict: "", is_accepted: true }
 
@@ -27,6 +30,30 @@ test "every ledge has its level, however steep the faces are" {
 
   labels = Sheet(draw(site, compare(site, 1), heading)).find("text", "small centred halo")
   expect labels.map(label => label.words) == ["80", "90", "100"]
+}
+
+// The ground rises to the east, so the labels are side by side.
+fn labels_with_bases(bases: [F64]) -> Text {
+  site = layered_site(
+    [("[[100, 100], [100, 100]]", "[[80, 120], [80, 120]]")],
+    bases.map(base => layer_text("clay", base, 10, 45, 10)),
+  )
+
+  labels = Sheet(draw(site, compare(site, 1), heading)).find("text", "small centred halo")
+  labels.map(label => label.words).join(" ")
+}
+
+// The ledges above and below a short step have room for two short labels, but not for long ones.
+test labels_with_bases {
+  [80.0, 81.0]     => "80 81 91 101"
+  [80.125, 81.125] => "80 81.125 91.125 101.125"
+  [79.125, 80.125] => "79.125 90.125 100.125"
+}
+
+test "a short first step isn't labelled under a start's number" {
+  site = layered_site([], [layer_text("clay", 70.5, 10, 45, 5)])
+  labels = Sheet(draw(site, compare(site, 40), heading)).find("text", "small centred halo")
+  expect labels.map(label => label.words) == ["80.5", "90.5"]
 }
 
 test "a breach is ringed where the neighbour's corner points at the rim" {
@@ -171,6 +198,19 @@ test "on any site, the rim and each toe and crest are drawn where they're dug" (
     half_ledge = model.width_of(sketch, ledge) / 2.0
     expect outline_at(ledge + 1e-6)
       .any(toe => { is_near(toe.distance_to(at), half_ledge, sheet.precision()) })
+  }
+}
+
+test "slope ticks run down all or half of each face, however short its step is" {
+  site = layered_site([(`"one_in": 10`, `"one_in": 2`)], [layer_text("clay", 84.0, 8, 30, 8)])
+  sheet = Sheet(draw(site, compare(site, 1), heading))
+  steps = sheet.shapes("path", "ticks").reversed()
+  for i, face in [10.0, 4.0, 13.856, 13.856] {
+    // The last ticks are far from the road.
+    ticks =
+      steps[i].last_items(4).chunks(2).map(ends => to_stretch(ends).length()).sorted_by(x => x)
+    expect is_near(ticks[0], face / 2.0, sheet.precision())
+      and is_near(ticks[1], face, sheet.precision())
   }
 }
 

@@ -1,5 +1,6 @@
 // What the drawings share. Points here are pixels on the sheet, with y running down.
 import markup
+import unicode
 import ./geometry { Point, Segment }
 import ./units { fixed_text }
 
@@ -31,6 +32,17 @@ pub fn Bounds.nearest_to(self, point: Point) -> Point {
 }
 
 pub fn Bounds.holds(self, point: Point) -> Bool { @nearest_to(point) == point }
+
+pub fn Bounds.overlaps(self, other: Bounds) -> Bool {
+  @low.x < other.high.x
+    and other.low.x < @high.x
+    and @low.y < other.high.y
+    and other.low.y < @high.y
+}
+
+pub fn Bounds.centred(centre: Point, span: Point) -> Bounds {
+  Bounds.around([centre]).grown(span / 2.0)
+}
 
 // A part of the world, drawn across the sheet at the same scale in both directions.
 pub data View { world: Bounds, scale: F64 }
@@ -101,6 +113,11 @@ fn pair(at: Point) -> Text { "{number(at.x)},{number(at.y)}" }
 
 pub fn label(class: Str, at: Point, words: Str) -> Html {
   "<text class='{class}' x='{number(at.x)}' y='{number(at.y)}'>{words}</text>\n"
+}
+
+// Returns the room that digits or fixed-width letters need, with their halo.
+pub fn text_span(words: Str, font_size: F64) -> Point {
+  Point(F64(unicode.display_width(words)) * 0.6, 1.0) * font_size + 3.0
 }
 
 pub fn circle(class: Str, at: Point, radius: F64) -> Html {
