@@ -31,8 +31,10 @@ fn drawings(given: Site, found: Comparison) -> List<Output> {
     identical(drawn, found) and heading.is_accepted == found.is_accepted()
   }
 
-  claim before Section.draw(_, _, drawn, heading) {
-    identical(drawn, found.pit) and heading.is_accepted == found.is_accepted()
+  claim before Section.draw(_, _, drawn, volumes, heading) {
+    identical(drawn, found.pit)
+      and volumes == found.chosen().volumes
+      and heading.is_accepted == found.is_accepted()
   }
 
   var heading = Heading {
@@ -51,7 +53,7 @@ fn drawings(given: Site, found: Comparison) -> List<Output> {
       + "and today's ground is dashed."
     outputs.push(Output {
       name: "section-{cut.name}.svg",
-      contents: cut.draw(given, found.pit, heading),
+      contents: cut.draw(given, found.pit, found.chosen().volumes, heading),
     })
   }
 

@@ -1,11 +1,13 @@
 // The two cross sections, which pass through the centre of the floor.
 import markup
 import ./geometry { Point, Segment }
+import ./layer_marks
 import ./pit { Pit }
 import ./road { Road }
 import ./site { Site }
 import ./svg { Bounds, Heading, View, label }
 import ./units { Millimetres, fixed_text, metres, metres_text, millimetres }
+import ./volumes { DugLayer, Volumes }
 import ./wall { Wall }
 
 pub table Section | letter: Str | course: Str      | direction: Point {
@@ -32,15 +34,19 @@ pub fn Section.line(self, site: Site, pit: Pit) -> Segment {
 // In the drawing, x is the easting or the northing, and y is the level.
 fn Section.project(self, place: Point, level: F64) -> Point { Point(place.dot(@direction), level) }
 
-pub fn Section.draw(self, site: Site, pit: Pit, heading: Heading) -> Text {
+pub fn Section.draw(self, site: Site, pit: Pit, volumes: Volumes, heading: Heading) -> Text {
   line = @line(site, pit)
   places = List.filled_by(sounding_count + 1, i => line.at(F64(i) / F64(sounding_count)))
   levels = pit.levels_at(places, site.ground)
   before = places.map(place => @project(place, site.ground.level_at(place)))
   after = List.filled_by(places.size, i => @project(places[i], levels[i]))
+  road_cuts = road_crossings(pit.road, line, places).map(run => run.map(i => after[i]))
+  layers: List<DugLayer> = if site.is_layered { volumes.by_layer(site.steps()) } else { [] }
 
-  // The levels are ruled from the floor's, so that stays in view even over a deeper, older pit.
-  land = Bounds.around(before + after + [@project(line.from, metres(site.wall.floor_level()))])
+  // The levels are ruled from the floor's, so that stays in view even over a deeper, older pit. So
+  // does a layer that's only dug in higher ground, away from this section.
+  in_view = layers.map(dug => dug.base) + [site.wall.floor_level()]
+  land = Bounds.around(before + after + in_view.map(level => @project(line.from, metres(level))))
   headroom = max(land.span().x * 0.04, land.span().y * 0.08)
   view = View(land.grown(Point(0.0, headroom)), 700.0)
   bedrock = [Point(land.high.x, view.world.low.y), Point(land.low.x, view.world.low.y)]
@@ -52,30 +58,33 @@ pub fn Section.draw(self, site: Site, pit: Pit, heading: Heading) -> Text {
     view.rules_across(),
     view.polyline("old-ground", before),
     view.polyline("new-ground", after),
-    road_marks(view, pit.road, line, places, after),
+    road_marks(view, road_cuts),
     @boundary_marks(view, site, line),
+    layer_marks.draw(view, site.wall.layers, layers, road_cuts.map(cut => road_room(view, cut))),
     view.frame("frame"),
     label("strong", Point(svg.left_edge + 8.0, svg.top_edge + 20.0), @letter),
     label("strong before", Point(svg.right_edge - 8.0, svg.top_edge + 20.0), "{@letter}′"),
   ])
 }
 
-// Returns each step's level, leaving out any that would be crowded.
+// Returns each step's level, leaving out any that would be crowded. The layers' bases get first
+// pick.
 fn ruled_levels(view: View, wall: Wall) -> List<Millimetres> {
   var ruled = List<Millimetres>()
-  for step in wall.steps_to(millimetres(view.world.high.y)) {
+  steps = wall.steps_to(millimetres(view.world.high.y))
+  for step in steps.sorted_by(each => each.base != wall.layers.all[each.layer].base) {
     if ruled.all(level => metres(step.base - level).abs() * view.scale >= pixels_between_rules) {
       ruled.push(step.base)
     }
   }
 
-  ruled
+  ruled.sorted()
 }
 
 fn level_scale(view: View, site: Site) -> Html {
   var marks: Html = ""
   for level in ruled_levels(view, site.wall) {
-    rule = Segment(Point(view.world.low.x, metres(level)), Point(view.world.high.x, metres(level)))
+    rule = view.level_line(metres(level))
     marks.add(view.lines("grid", [rule]))
     marks.add(label("before", view.place(rule.from) + Point(-6.0, 4.0), "{metres_text(level)} m"))
   }
@@ -104,16 +113,21 @@ fn road_crossings(road: Road, line: Segment, places: [Point]) -> List<List<Int>>
   runs
 }
 
-fn road_marks(view: View, road: Road, line: Segment, places: [Point], surface: [Point]) -> Html {
+fn road_marks(view: View, cuts: [List<Point>]) -> Html {
   var marks: Html = ""
-  for run in road_crossings(road, line, places) {
-    middle = surface[run[run.size / 2]]
-    marks.add(view.polyline("road-cut", run.map(i => surface[i])))
+  for cut in cuts {
+    middle = cut[cut.size / 2]
+    marks.add(view.polyline("road-cut", cut))
     marks.add(label("centred halo", view.place(middle) + Point(0.0, -8.0), "road"))
     marks.add(label("centred", view.place(middle) + Point(0.0, 17.0), fixed_text(middle.y, 1)))
   }
 
   marks
+}
+
+// Returns the room that's taken by the words above and below a cut through the road.
+fn road_room(view: View, cut: [Point]) -> Bounds {
+  Bounds.centred(view.place(cut[cut.size / 2]), Point(46.0, 40.0))
 }
 
 fn Section.boundary_marks(self, view: View, site: Site, line: Segment) -> Html {

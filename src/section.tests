@@ -1,14 +1,19 @@
 import ./boundary { Boundary }
+import ./digging
 import ./floor { Floor, Place }
 import ./model
-import ./shapes { polygon, square }
-import ./sheets { Sheet }
-import ./sites { OlderPit, Sketch, square_over, square_site }
+import ./shapes { is_near, polygon, square }
+import ./sheets { Mark, Sheet }
+import ./sites { OlderPit, Sketch, layer_text, layered_site, square_over, square_site }
 
 const heading = Heading { title: "Clay & <Co>", subtitle: "", verdict: "", is_accepted: true }
 
 fn from_first_corner(site: Site) -> Pit {
   Pit(site, Place { edge: 0, fraction: 0.0 }, :anticlockwise)
+}
+
+fn Section.drawing(self, site: Site, pit: Pit) -> Text {
+  @draw(site, pit, digging.measure(pit, site), heading)
 }
 
 test "each section passes through the floor's centre, and clears the rim" (section: Section) {
@@ -29,7 +34,7 @@ test "the road is marked once for each lap that a section cuts, at its width" {
 
 test "a section shows the levels, the road and a boundary that it crosses" {
   site = square_site([("[-200, -200], [200, -200]", "[-200, -99], [200, -99]")])
-  drawing = Section.b.draw(site, from_first_corner(site), heading)
+  drawing = Section.b.drawing(site, from_first_corner(site))
 
   // After its level entry, the road climbs 31 stations of 88 mm to reach the section.
   expect drawing.contains(
@@ -39,7 +44,7 @@ test "a section shows the levels, the road and a boundary that it crosses" {
 
 test "a boundary that a section crosses is marked at its northing" {
   site = square_site([("[-200, -200], [200, -200]", "[-200, -99], [200, -99]")])
-  sheet = Sheet(Section.b.draw(site, from_first_corner(site), heading))
+  sheet = Sheet(Section.b.drawing(site, from_first_corner(site)))
   [post] = sheet.shapes("path", "boundary") else panic("there isn't one post")
   expect post.all(end => (end.x + 99.0).abs() <= sheet.precision())
 }
@@ -51,7 +56,7 @@ fn site_within(outline: [Point]) -> Site {
 
 test "a boundary is marked where a section passes right through one of its corners" {
   site = site_within(polygon([(-200, -90), (0, -90), (200, -90), (200, 200), (-200, 200)]))
-  sheet = Sheet(Section.b.draw(site, from_first_corner(site), heading))
+  sheet = Sheet(Section.b.drawing(site, from_first_corner(site)))
   expect sheet.shapes("path", "boundary").size == 1
 }
 
@@ -70,7 +75,7 @@ test "a section marks both sides of any property that it runs across" (
     (south.1, -south.0),
   ]))
 
-  sheet = Sheet(section.draw(site, from_first_corner(site), heading))
+  sheet = Sheet(section.drawing(site, from_first_corner(site)))
   posts = sheet.shapes("path", "boundary").map(post => section.direction * post[0].x)
   expect posts is [one, other] and one.dot(other) < 0.0
   for post in posts {
@@ -80,7 +85,7 @@ test "a section marks both sides of any property that it runs across" (
 
 test "a section that's all below the floor, in an older pit, still has a level to read by" {
   site = square_over(OlderPit { east: 0, north: 0, radius: 150, bottom: 50, slope: 45 })
-  expect Section.a.draw(site, from_first_corner(site), heading).contains(">70 m<")
+  expect Section.a.drawing(site, from_first_corner(site)).contains(">70 m<")
 }
 
 test "on any site, a section shows the land as it is and as it's dug" (
@@ -89,7 +94,7 @@ test "on any site, a section shows the land as it is and as it's dug" (
 ) {
   site = sketch.site()
   pit = Pit(site, sketch.place(), sketch.winding)
-  sheet = Sheet(section.draw(site, pit, heading))
+  sheet = Sheet(section.drawing(site, pit))
   (before, after) =
     (sheet.shapes("polyline", "old-ground")[0], sheet.shapes("polyline", "new-ground")[0])
   expect sheet.shows("polygon", "dug", before + after.reversed())
@@ -101,5 +106,85 @@ test "on any site, a section shows the land as it is and as it's dug" (
     undug = Point(along, site.ground.level_at(place))
     dug = Point(along, model.land_level(sketch, pit, place, site.ground))
     expect sheet.agrees([before[i], after[i]], [undug, dug])
+  }
+}
+
+fn section_of(site: Site) -> Sheet { Sheet(Section.a.drawing(site, from_first_corner(site))) }
+
+fn names_on(sheet: Sheet) -> List<Mark> { sheet.find("text", "layer-name halo") }
+
+test "the ruled levels follow the layers' steps, and a base is kept before a ledge that's close" {
+  sheet = section_of(layered_site([], [layer_text("clay", 80.5, 8, 40, 8)]))
+  expect sheet.find("text", "before").map(mark => mark.words)
+    == ["70 m", "80.5 m", "88.5 m", "96.5 m", "104.5 m"]
+}
+
+test "a layer that's only dug away from a section is still named inside its frame" {
+  site = layered_site(
+    [("[[100, 100], [100, 100]]", "[[190, 190], [10, 10]]")],
+    [layer_text("peat & <turf>", 130.0, 8, 40, 8)],
+  )
+
+  sheet = section_of(site)
+  expect sheet.shapes("polyline", "old-ground")[0].all(point => point.y < 101.0)
+  expect names_on(sheet).map(name => name.words) == ["bedrock", "peat &amp; &lt;turf&gt;"]
+  expect names_on(sheet)[1].number("y") > svg.top_edge + 35.0
+}
+
+test "the names of 20 thin layers are all on the sheet, and none covers another" {
+  layers = List.filled_by(20, i => layer_text("kaolinised granite", 85.0 + F64(i) / 10.0, 8, 60, 1))
+  names = names_on(section_of(layered_site([], layers)))[1..]
+  expect names.size == 20
+  for i, name in names {
+    (x, y) = (name.number("x"), name.number("y"))
+    expect svg.left_edge < x < svg.right_edge - 130.0
+    for other in names[..i] {
+      expect (x - other.number("x")).abs() >= 130.0 or (y - other.number("y")).abs() >= 12.0
+    }
+  }
+}
+
+test "on any site, a section names each layer that's dug, and shows the bases between them" (
+  sketch: Sketch,
+  section: Section,
+) {
+  site = sketch.site()
+  pit = Pit(site, sketch.place(), sketch.winding)
+  drawing = section.drawing(site, pit)
+  if sketch.strata.is_empty() {
+    expect not drawing.contains("layer")
+    return
+  }
+
+  sheet = Sheet(drawing)
+  count = digging.measure(pit, site).by_step.size
+  toes = model.levels(sketch, count)[..count]
+  layers = toes.chunks_by(toe => model.stratum_index(sketch, toe)).list()
+  (names, bases) = (names_on(sheet), sheet.shapes("path", "layer-base"))
+  expect names.size == layers.size and bases.size == layers.size - 1
+  for i, steps in layers {
+    (base, top) = (steps[0], model.next_ledge(sketch, steps[steps.size - 1]))
+    name: Text = if model.stratum_index(sketch, base) is some(at) { "clay{at}" } else { "bedrock" }
+    level = sheet.in_metres(Point(0.0, names[i].number("y") - 4.0)).y
+    expect names[i].words == name
+    expect base - sheet.precision() < level < top + sheet.precision()
+    expect i == 0 or bases[i - 1].all(end => is_near(end.y, base, sheet.precision()))
+  }
+}
+
+test "on any site, the ruled levels are steps' levels, and a step is only left out for room" (
+  sketch: Sketch,
+) {
+  site = sketch.site()
+  sheet = Sheet(Section.a.drawing(site, Pit(site, sketch.place(), sketch.winding)))
+  ruled = sheet.find("text", "before").map(mark => {
+    mark.words.trim_suffix(" m").to_float() else panic("a rule's label isn't a level")
+  })
+
+  levels = model.levels(sketch, 200)
+  expect ruled.all(level => levels.has(level))
+  for i in 1..ruled.size { expect (ruled[i] - ruled[i - 1]) * sheet.scale > 17.9 }
+  for level in levels.filter(each => each < sheet.in_metres(Point(0.0, svg.top_edge + 1.0)).y) {
+    expect ruled.any(near => (near - level).abs() * sheet.scale < 18.1)
   }
 }

@@ -83,6 +83,10 @@ pub fn View.corners(self) -> List<Point> {
   [low, Point(high.x, low.y), high, Point(low.x, high.y)]
 }
 
+pub fn View.level_line(self, y: F64) -> Segment {
+  Segment(Point(@world.low.x, y), Point(@world.high.x, y))
+}
+
 pub fn View.frame(self, class: Str) -> Html { @polygon(class, @corners()) }
 
 // Shows only the parts of the marks that are inside an outline.
