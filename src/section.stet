@@ -58,9 +58,9 @@ pub fn Section.draw(self, site: Site, pit: Pit, volumes: Volumes, heading: Headi
     view.rules_across(),
     view.polyline("old-ground", before),
     view.polyline("new-ground", after),
+    layer_marks.draw(view, site.wall.layers, layers, road_cuts.map(cut => road_room(view, cut))),
     road_marks(view, road_cuts),
     @boundary_marks(view, site, line),
-    layer_marks.draw(view, site.wall.layers, layers, road_cuts.map(cut => road_room(view, cut))),
     view.frame("frame"),
     label("strong", Point(svg.left_edge + 8.0, svg.top_edge + 20.0), @letter),
     label("strong before", Point(svg.right_edge - 8.0, svg.top_edge + 20.0), "{@letter}′"),
