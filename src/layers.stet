@@ -28,11 +28,38 @@ pub type Layers { pub readonly all: List<Layer> }
 
 pub data SharedBase { level: Millimetres }
 
+// The floor is in the highest layer whose base isn't above it, or else in the bedrock.
+spec fn is_on_floor(lowest: Layer, bedrock: Layer, given: [Layer]) -> Bool {
+  if every layer in given { layer.base > bedrock.base } { return identical(lowest, bedrock) }
+  any layer in given {
+    layer.base <= bedrock.base
+      and identical(lowest, Layer { ..layer, base: bedrock.base })
+      and every other in given { other.base <= layer.base or other.base > bedrock.base }
+  }
+}
+
 // The bedrock's base is the floor's level. The given layers may be in any order.
 pub fn Layers.new(bedrock: Layer, given: [Layer]) -> Layers {
+  // Above the floor, there are just the layers that were given.
+  claim if succeeds {
+    every layer in given {
+      layer.base <= bedrock.base or any kept in result.all { identical(kept, layer) }
+    }
+  }
+
+  claim if succeeds {
+    every kept in result.all[1..] {
+      any layer in given { identical(kept, layer) }
+    }
+  }
+
+  claim if succeeds { is_on_floor(result.all[0], bedrock, given) }
+
   sorted = given.sorted_by(layer => layer.base)
   var all: List<Layer> = [bedrock]
   for i, layer in sorted {
+    invariant is_on_floor(all[0], bedrock, sorted[..i])
+
     if i > 0 and sorted[i - 1].base == layer.base { fail SharedBase { level: layer.base } }
     if layer.base > bedrock.base {
       all.push(layer)
@@ -51,6 +78,11 @@ pub spec fn Layers.holds(self, index: Int, level: Int) -> Bool {
   0 <= index < @all.size
     and @all[index].base <= level
     and (index + 1 == @all.size or level < @all[index + 1].base)
+}
+
+// Some of the layer lies between two levels.
+pub spec fn Layers.is_crossed(self, index: Int, low: Int, high: Int) -> Bool {
+  any level in low..high { @holds(index, level) }
 }
 
 pub fn Layers.index_at(self, level: Millimetres) -> Int {

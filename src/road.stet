@@ -30,9 +30,7 @@ spec fn is_drivable(from: Station, to: Station, one_in: Gradient) -> Bool {
 // A stretch suits each layer that any part of it climbs through.
 spec fn suits_layers(from: Station, to: Station, layers: Layers) -> Bool {
   every i, layer in layers.all {
-    if max(from.level, layer.base) < layers.cut_short(i, to.level) {
-      is_drivable(from, to, layer.one_in)
-    }
+    if layers.is_crossed(i, from.level, to.level) { is_drivable(from, to, layer.one_in) }
   }
 }
 
@@ -55,8 +53,26 @@ pub fn Road.start(self) -> Station { @stations[0] }
 
 pub fn Road.end(self) -> Station { @stations[@stations.size - 1] }
 
+proof fn less_needs_less_room(rise: Int, run: Int, greater_rise: Int, greater_run: Int) {
+  require 0 <= rise <= greater_rise and 0 <= run <= greater_run
+
+  spec (less, more) = (rise * run, greater_rise * greater_run)
+  claim less * less <= more * more
+
+  prove 0 <= less <= more
+}
+
 pub fn greatest_rise(from: Peg, to: Peg, one_in: Gradient) -> Millimetres {
   claim result >= 0 and has_room_to_rise(from, to, result, one_in)
+
+  // There's room for any smaller rise too, and where a steeper road is allowed.
+  claim every rise in 0..=result {
+    every steeper: Gradient {
+      if steeper <= one_in { has_room_to_rise(from, to, rise, steeper) }
+    }
+  } by {
+    less_needs_less_room(rise, steeper.units, result, one_in.units)
+  }
 
   (east, north) = (to.x - from.x, to.y - from.y)
   (east * east + north * north).isqrt() * 100 / one_in.units

@@ -37,6 +37,8 @@ pub fn Volumes.by_layer(self, steps: [Step]) -> List<DugLayer> {
 
   var layers = List<DugLayer>()
   for i, volume in @by_step {
+    invariant layers.sum(dug => dug.volume) == @by_step[..i].sum()
+
     Step { layer, base, top, .. } = steps[i]
     if edit layers.last() is some(dug) and dug.layer == layer {
       dug.top = top

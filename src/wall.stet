@@ -11,8 +11,51 @@ pub fn Wall.floor_level(self) -> Millimetres { @layers.floor_level() }
 // A face, and the ledge on top of it. `layer` is an index into the wall's layers.
 pub data Step { layer: Int, base: Millimetres, top: Millimetres, lean: F64, ledge_width: F64 }
 
+// The step is all in one layer, and has its slope. It has that layer's height and ledge too, unless
+// it ends at the next base.
+spec fn Wall.has_step(self, step: Step) -> Bool {
+  if not (@layers.holds(step.layer, step.base) and @layers.holds(step.layer, step.top - 1)) {
+    return false
+  }
+
+  layer = @layers.all[step.layer]
+  identical(step.lean, layer.lean)
+    and if @layers.holds(step.layer, step.top) {
+      step.top - step.base == layer.step_height and identical(step.ledge_width, layer.ledge_width)
+    } else {
+      0 < step.top - step.base <= layer.step_height
+        and identical(
+          step.ledge_width,
+          max(layer.ledge_width, @layers.all[step.layer + 1].ledge_width),
+        )
+    }
+}
+
+// The face isn't too high or too steep for any layer that it passes through, and the ledge isn't
+// too narrow for any that it touches.
+spec fn Wall.would_stand(self, step: Step) -> Bool {
+  every i, layer in @layers.all {
+    (if @layers.is_crossed(i, step.base, step.top) {
+      step.top - step.base <= layer.step_height and not (step.lean < layer.lean)
+    })
+      and (if @layers.is_crossed(i, step.top - 1, step.top + 1) {
+        not (step.ledge_width < layer.ledge_width)
+      })
+  }
+}
+
+// The level is a whole number of steps above its layer's base.
+spec fn Wall.starts_step(self, level: Int) -> Bool {
+  every i, layer in @layers.all {
+    if @layers.holds(i, level) { (level - layer.base) % layer.step_height == 0 }
+  }
+}
+
 // Returns the step that a level is in. At a ledge's level, that's the one that stands on the ledge.
 pub fn Wall.step_at(self, level: Millimetres) -> Step {
+  claim @has_step(result) and @would_stand(result) and result.base <= level < result.top
+  claim @starts_step(result.top) and if @starts_step(level) { result.base == level }
+
   index = @layers.index_at(level)
   layer = @layers.all[index]
   base = level - (level - layer.base) % layer.step_height
@@ -26,8 +69,19 @@ pub fn Wall.step_at(self, level: Millimetres) -> Step {
 
 // Returns the steps that it takes to reach a level, from the floor up.
 pub fn Wall.steps_to(self, level: Millimetres) -> List<Step> {
+  claim every step in result { @has_step(step) and @would_stand(step) }
+
+  // Each stands on the one before, and there are just enough of them.
+  claim every i, step in result {
+    step.base == (if i == 0 { @floor_level() } else { result[i - 1].top }) and step.base < level
+  }
+
+  claim (result.last()?.top else @floor_level()) >= level
+
   var steps = List<Step>(), reached = @floor_level()
   while reached < level {
+    invariant @starts_step(reached) and reached == (steps.last()?.top else @floor_level())
+
     step = @step_at(reached)
     steps.push(step)
     reached = step.top
@@ -106,16 +160,24 @@ pub spec fn Wall.is_kept_by(self, profile: [Segment], steps: [Step]) -> Bool {
 // Builds the staircase until it's above `top`. The road passes at each of `road_levels`, which are
 // in rising order, and pushes all that's above it outward by its width.
 pub fn Wall.profile(self, road_levels: [Millimetres], top: Millimetres) -> List<Segment> {
+  require road_levels.is_sorted() and road_levels.all(level => level >= @floor_level())
+
   claim @is_kept_by(result, @steps_to(top + 1))
 
   var profile = List<Segment>(), end = Point(0.0, metres(@floor_level())), passes = 0
   steps = @steps_to(top + 1)
   for i, step in steps {
     invariant every below in steps[..i] { has_whole_ledge(profile, below) }
+    invariant @is_staircase(profile, steps) and identical(end, @start_of(profile, profile.size))
+    invariant if i < steps.size { identical(end.y, metres(steps[i].base)) }
+    invariant if i < steps.size and passes < road_levels.size {
+      road_levels[passes] >= steps[i].base
+    }
 
     while road_levels.get(passes) is some(road) and road <= step.top {
       invariant @is_staircase(profile, steps)
-      invariant identical(end, @start_of(profile, profile.size))
+      invariant identical(end, @start_of(profile, profile.size)) and step.spans(end)
+      invariant if passes < road_levels.size { road_levels[passes] >= step.base }
 
       end = step.add_shelf(edit profile, end, road, @road_width)
       passes += 1
