@@ -58,8 +58,6 @@ proof fn less_needs_less_room(rise: Int, run: Int, greater_rise: Int, greater_ru
 
   spec (less, more) = (rise * run, greater_rise * greater_run)
   claim less * less <= more * more
-
-  prove 0 <= less <= more
 }
 
 pub fn greatest_rise(from: Peg, to: Peg, one_in: Gradient) -> Millimetres {

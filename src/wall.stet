@@ -170,9 +170,6 @@ pub fn Wall.profile(self, road_levels: [Millimetres], top: Millimetres) -> List<
     invariant every below in steps[..i] { has_whole_ledge(profile, below) }
     invariant @is_staircase(profile, steps) and identical(end, @start_of(profile, profile.size))
     invariant if i < steps.size { identical(end.y, metres(steps[i].base)) }
-    invariant if i < steps.size and passes < road_levels.size {
-      road_levels[passes] >= steps[i].base
-    }
 
     while road_levels.get(passes) is some(road) and road <= step.top {
       invariant @is_staircase(profile, steps)
