@@ -1,5 +1,6 @@
 #!/bin/sh
 # Designs a pit as deep as any in the world, on a survey of a million levels, and checks its total.
+# Then it does the same with the most layers that a site may have.
 set -eu
 
 awk '
@@ -30,3 +31,21 @@ tr -d , < out | awk '
   $2 == "to" { levels++; sum += $4 }
   $1 == "Total" { total = $2 }
   END { if (levels < 70 || sum != total) { print levels, "levels:", sum, "of", total; exit 1 } }'
+
+awk '
+  /^"road"/ {
+    printf "\"layers\": ["
+    for (i = 0; i < 20; i++) {
+      printf "%s{\"name\": \"clay\", \"base\": %.3f, ", i ? ", " : "", 280 - 48.123 * i
+      printf "\"step_height\": %d, \"slope_degrees\": %d, ", 8 + i % 7, 55 + i
+      printf "\"ledge_width\": %d, \"one_in\": %d}", 4 + i % 5, 8 + i % 6
+    }
+    print "],"
+  }
+  { print }' large.json > layered.json
+
+"$PROGRAM" layered.json pit > out
+tr -d , < out | awk '
+  $3 == "to" { layers++; sum += $6 }
+  $1 == "Total" { total = $2 }
+  END { if (layers != 21 || sum != total) { print layers, "layers:", sum, "of", total; exit 1 } }'
