@@ -8,8 +8,9 @@ least while keeping the boundary margin, with a road that isn't a dead end.
     tmp/benchplan examples/wheal-morva.json tmp/pit
     tmp/benchplan examples/wheal-morva.json tmp/pit --starts 24
 
-It prints the comparison, the verdict and the volume dug at each level. The folder gets the same as
-`report.txt`, with `plan.svg`, `section-a.svg` (west to east) and `section-b.svg` (south to north).
+It prints the comparison, the verdict and the volume dug at each level and in each layer. The folder gets
+the same as `report.txt`, with `plan.svg`, `section-a.svg` (west to east) and `section-b.svg` (south to
+north).
 Each start is tried in both directions, and there are 8 unless `--starts` gives from 1 to 1,000.
 A start is left out if the floor's edge isn't below the ground there.
 
@@ -87,24 +88,64 @@ Lengths are in metres, and a point is `[easting, northing]`.
 - A ground level that's 9,000 m or more from zero, such as -9999, is refused as a missing reading,
   wherever it is in the grid. The message names the first in the file, by its row and column from 1.
 
+## Layers
+
+Ground that needs its own wall or road is given as up to 20 layers, in any order. Add them to the site
+file beside `wall`:
+
+```json
+"layers": [
+  {"name": "overburden", "base": 97.5, "step_height": 4, "slope_degrees": 30, "ledge_width": 3},
+  {"name": "clay", "base": 84, "step_height": 8, "slope_degrees": 40, "ledge_width": 8, "one_in": 15}
+],
+```
+
+A layer is level, and runs from its base up to the next base. **Dipping layers aren't modelled.** Below
+the lowest base is `bedrock`, which has the numbers in `wall` and `road`.
+- Only `one_in` may be left out. The numbers have the same ranges as in `wall` and `road`. Bases are
+  taken to the nearest millimetre, and no two may be equal. A name is one line, and isn't empty.
+- A layer may be wholly below the floor or above the ground. A base at the floor's level governs from
+  the floor.
+- A layer's steps are counted up from its base, or from the floor if that's higher, and the next base
+  cuts its last step short. Every base above the floor has a ledge, the wider of the two layers'.
+- In each layer, the road keeps to the gentler of that layer's `one_in` and its own. The report's "never
+  steeper than", and the 50 m rule for dead ends, use the road's own.
+
+The report then ends with a row for each layer that's dug. These layers push the square pit above over
+its margin, and give:
+
+    Layer       Level m        Overall deg   Dug m3
+    overburden  97.5 to 113.5         21.9  325,969
+    clay        84 to 97.5            24.5  388,938
+    bedrock     70 to 84              33.7  149,814
+
+The overall angle is that of one whole step with its own ledge, without the road. Each section names
+these layers, and shows the bases between them as dotted brown lines.
+
 ## What's proved, and what's only tested
 
 Proved, for every run that finishes:
 - **The survey** that a design is made from has no level that's 9,000 m or more from zero. That other
   surveys are read, and which level a refusal names, is only tested.
+- **The layers** above the floor are just those that were read, in order, and the floor is in the
+  highest one whose base isn't above it. Reading their numbers, and which lists are refused, is only
+  tested.
 - **The road** starts at the floor's level, never dips, and ends with its centre at or above the
-  ground. From each station to the next, neither of its edges is steeper than was asked. Where the
-  stations stand is only tested, and so is the ground between them. Nothing limits how far above the
+  ground. From each station to the next, neither of its edges is steeper than the road's own limit, or
+  that of any layer that it climbs through. Where the stations stand is only tested, and so are the
+  ground between them, the landings, and that it steepens again. Nothing limits how far above the
   ground it ends.
-- **The wall,** along each line out from the floor's edge, is an unbroken run of faces at the wall's
-  slope and shelves at their full width, with a whole ledge at every step. That's up to the rounding
-  of floats. Turning degrees into that slope is only tested. Nothing is proved between one line and
-  the next, and above a road's end the wall may be sheer there.
+- **The steps** stand one on another from the floor. Each is all in one layer, and has its slope, height
+  and ledge, except that one that ends at a base may be shorter, and has the wider of the two ledges.
+- **The wall,** along each line out from the floor's edge, is an unbroken run of faces at their own
+  steps' slopes and shelves at their full width, with a whole ledge at every step. That's up to the
+  rounding of floats. Turning degrees into a slope is only tested. Nothing is proved between one line
+  and the next, and above a road's end the wall may be sheer there.
 - **The rim** has just the ends of those lines and the corners that were found between them, in the
   lines' order. Laying the lines out round the pit, and finding the ends and corners, is only tested.
 - **The volumes** for the levels are whole, never negative, and add up exactly to the total. Rounding
-  moves no level by a cubic metre, nor the total by more than half of one. Measuring them is only
-  tested.
+  moves no level by a cubic metre, nor the total by more than half of one. The layers' volumes add up
+  exactly to the same total. Measuring the levels, and which layer each is added to, is only tested.
 - **The verdict** is acceptance just when the chosen pit's road starts with its centre no more than 1 m
   above the ground and is found to have a way on, and every stretch of its rim, all the way round, is
   measured to be inside the line by at least the margin. The stretches that aren't are listed, and no
@@ -119,7 +160,7 @@ Proved, for every run that finishes:
   verdict and the volumes that are handed to the report. A design's exit code is 0 or 1 just as that
   verdict says, and only if no write failed. Turning them into text and SVG is only tested.
 
-Tested on generated sites, many of which have an older pit in them:
+Tested on generated sites, many of which have layers or an older pit in them:
 - The wall leaves room for the road's full width, and faces and ledges keep their slope and width.
 - The road's centre line has ground under it up to its last stretch. Its edges may not.
 - All along the rim, the wall is out of the ground within 0.15 m.
@@ -131,13 +172,16 @@ Tested on generated sites, many of which have an older pit in them:
 - A road has a way on just when a slow model finds one, and always on level land. The best road that
   gets out is chosen, beside sumps and on old floors and hillsides too, and a dead end that's drawn is
   ringed.
-- The report gives each level the volume that the chosen pit digs there.
+- The report gives each level the volume that the chosen pit digs there, and each layer its own
+  levels, angle and sum.
+- A section names each layer that's dug at its height, and draws the bases between them. Its ruled
+  levels are those of steps, and are never crowded.
 - Near the origin and sea level, no report, message or label shows minus zero.
 
 The model works out the wall from the planner's numbers, but takes the road, the rim and the ground
 from the program. Which ground a pit undercuts, and which it leaves alone, is tested on a few examples.
-So are interpolating the ground, reading the file, and the other exit codes. The contours are compared
-with generated ground.
+So are interpolating the ground, reading the file, the slope ticks, keeping the plan's labels and the
+layers' names apart, and the other exit codes. The contours are compared with generated ground.
 
 Checked as it runs: that the site's numbers are in range, its floor is convex with its corners below
 the ground, its boundary doesn't cross itself, and the survey covers both. It isn't proved that the
