@@ -1,7 +1,10 @@
 # Notes
 
 ## Open questions
-None.
+- **Should rounded rows still add up to the total?** `--round` asks for each figure's nearest multiple,
+  but those don't always add up, as rules 4 and 13 say they must. With `--round 1000`, Wheal Morva's
+  levels would make 4,780,000 under a total of 4,781,000. The rules are kept, so in just such a table
+  the fewest rows are rounded the other way. Here 235,449 is shown as 236,000.
 
 ## Rules that must always hold
 1. The road runs unbroken from the floor to the surface, which may be inside an older pit.
@@ -20,9 +23,14 @@ None.
     in rule 6.
 12. Neither edge of the road is ever steeper than the layer that it's in allows.
 13. The layers' volumes add up exactly to the printed total.
+14. Rounding never changes the chosen start, the verdict or the exit code.
+15. With `--round N`, every volume shown is a multiple of N, and is less than N m3 from its unrounded
+    figure.
 
 ## Other rules
 - Among the starts that fit, the best digs least, and then has the shorter road.
+- Where rows are rounded the other way to make the total, and two are equally near a half, the one
+  that's lower in the pit is taken first.
 - The ground is a square grid, so scattered spot heights have to be gridded first.
 - A ground level of "NaN" or "Infinity" is a missing reading too. One that can't be read as a number,
   such as null or 1e999, is refused with the JSON reader's message.
