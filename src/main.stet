@@ -1,10 +1,11 @@
-// benchplan SITE OUT [--starts N]
+// benchplan SITE OUT [--starts N] [--round N]
 import cli
 import io
 import system
 import ./comparison { Comparison, StartCount, compare }
 import ./plan
 import ./report
+import ./rounding { RoundingUnit }
 import ./section { Section }
 import ./site { Site }
 import ./svg { Heading }
@@ -12,9 +13,10 @@ import ./svg { Heading }
 // Designs a stepped pit and its haul road. Exits with 1 if the rim crosses the boundary margin, or
 // the road is a dead end.
 data Options {
-  site_file: cli.File,     // the site, as JSON
-  folder: cli.File,        // the folder to write the results in
-  starts: StartCount = 8,  // compare N starting points for the road, each in both directions
+  site_file: cli.File,      // the site, as JSON
+  folder: cli.File,         // the folder to write the results in
+  starts: StartCount = 8,   // compare N starting points for the road, each in both directions
+  round: RoundingUnit = 1,  // show the report's volumes in multiples of N cubic metres
 }
 
 Options is cli.Cli { site_file as "SITE", folder as "OUT" }
@@ -76,7 +78,7 @@ fn save_all(outputs: [Output], options: Options) {
 fn publish(given: Site, found: Comparison, options: Options) {
   claim if succeeds { io.save never failed and io.write_stdout returned _ }
 
-  text = report.write(given, found)
+  text = report.write(given, found, options.round)
   save_all(drawings(given, found) + [Output { name: "report.txt", contents: text }], options)
   io.write_stdout(text)
 }
@@ -104,7 +106,7 @@ fn main() -> u8 {
   }
 
   // The report and the drawings are both made from it.
-  claim before report.write(_, shown) { last compare returned found and identical(shown, found) }
+  claim before report.write(_, shown, _) { last compare returned found and identical(shown, found) }
   claim before drawings(_, shown) { last compare returned found and identical(shown, found) }
 
   // Once the command line is read, 0 and 1 are its verdict, and mean that no write failed.

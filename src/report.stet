@@ -2,28 +2,29 @@
 import unicode
 import ./boundary { Approach }
 import ./comparison { Comparison, Trial }
+import ./rounding { RoundingUnit, nearest, round_rows }
 import ./site { Site }
 import ./units { Millimetres, fixed_text, metres, metres_text }
 import ./volumes { Volumes }
 import ./wall { Step }
 
-pub fn write(site: Site, comparison: Comparison) -> Text {
+pub fn write(site: Site, comparison: Comparison, unit: RoundingUnit) -> Text {
   // The road, the verdict and the volumes are the chosen trial's.
   claim before road_summary(_, trial) { identical(trial, comparison.chosen()) }
   claim before verdict(_, trial) { identical(trial, comparison.chosen()) }
-  claim before volumes_table(_, volumes) { volumes == comparison.chosen().volumes }
-  claim before layers_table(_, volumes) { volumes == comparison.chosen().volumes }
+  claim before volumes_table(_, volumes, _) { volumes == comparison.chosen().volumes }
+  claim before layers_table(_, volumes, _) { volumes == comparison.chosen().volumes }
 
   chosen = comparison.chosen()
-  layers: Text = if site.is_layered { "\n{layers_table(site, chosen.volumes)}" } else { "" }
+  layers: Text = if site.is_layered { "\n{layers_table(site, chosen.volumes, unit)}" } else { "" }
   """
     {site.name}
 
-    {starts_table(site, comparison)}{left_out_note(comparison.left_out)}
+    {starts_table(site, comparison, unit)}{left_out_note(comparison.left_out)}
     {road_summary(site, chosen)}
     {verdict(site, chosen)}
 
-    {volumes_table(site.steps(), chosen.volumes)}{layers}
+    {volumes_table(site.steps(), chosen.volumes, unit)}{layers}{rounding_note(unit)}
     """
 }
 
@@ -60,7 +61,7 @@ fn describe(approach: Approach) -> Text {
 
 fn whole_metres(length: Millimetres) -> Text { fixed_text(metres(length), 0).with_commas() }
 
-fn starts_table(site: Site, comparison: Comparison) -> Text {
+fn starts_table(site: Site, comparison: Comparison, unit: RoundingUnit) -> Text {
   var rows: List<List<Text>> = [["Start", "At", "Direction", "Road m", "Dug m3", "Clearance m"]]
   for i, trial in comparison.trials {
     rows.push([
@@ -68,7 +69,7 @@ fn starts_table(site: Site, comparison: Comparison) -> Text {
       site.floor.point_at(trial.start).label(),
       trial.winding.name,
       whole_metres(trial.road_length),
-      trial.volumes.total.with_commas(),
+      nearest(trial.volumes.total, unit).with_commas(),
       trial.fit.tightest.clearance_text(),
       outcome(trial.is_dead_end(), trial.fit.is_clear(), i == comparison.chosen_index),
     ])
@@ -97,27 +98,37 @@ fn levels_text(base: Millimetres, top: Millimetres) -> Text {
 }
 
 // Lists the levels from the top down, as they'll be dug.
-fn volumes_table(steps: [Step], volumes: Volumes) -> Text {
+fn volumes_table(steps: [Step], volumes: Volumes, unit: RoundingUnit) -> Text {
   var rows: List<List<Text>> = [["Level m", "Dug m3"]]
-  for i, volume in reverse volumes.by_step {
+  for i, volume in reverse round_rows(volumes.by_step, unit) {
     rows.push([levels_text(steps[i].base, steps[i].top), volume.with_commas()])
   }
 
-  rows.push(["Total", volumes.total.with_commas()])
+  rows.push(["Total", nearest(volumes.total, unit).with_commas()])
   unicode.format_table(rows, [:left, :right])
 }
 
-fn layers_table(site: Site, volumes: Volumes) -> Text {
+fn layers_table(site: Site, volumes: Volumes, unit: RoundingUnit) -> Text {
   var rows: List<List<Text>> = [["Layer", "Level m", "Overall deg", "Dug m3"]]
-  for dug in reverse volumes.by_layer(site.steps()) {
+  by_layer = volumes.by_layer(site.steps())
+  shown = round_rows(by_layer.map(dug => dug.volume), unit)
+  for i, dug in reverse by_layer {
     layer = site.wall.layers.all[dug.layer]
     rows.push([
       layer.name,
       levels_text(dug.base, dug.top),
       fixed_text(layer.overall_degrees(), 1),
-      dug.volume.with_commas(),
+      shown[i].with_commas(),
     ])
   }
 
   unicode.format_table(rows, [:left, :left, :right, :right])
+}
+
+fn rounding_note(unit: RoundingUnit) -> Text {
+  if unit == 1 {
+    ""
+  } else {
+    "\nVolumes are rounded to multiples of {unit.with_commas()} m3.\n"
+  }
 }

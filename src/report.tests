@@ -13,7 +13,7 @@ test "the whole report, where the first trial is rejected and another is chosen"
     (`"one_in": 10`, `"one_in": 7.5`),
   ])
 
-  expect write(site, compare(site, 3)) == """
+  expect write(site, compare(site, 3), 1) == """
     Square
 
     Start  At                Direction      Road m   Dug m3  Clearance m
@@ -53,7 +53,7 @@ test "on any site, each level is printed with what the drawn pit digs there" (sk
   }
 
   expected.push(["Total", "{dug.sum()}"])
-  report = write(site, found)
+  report = write(site, found, 1)
   expect rows_under(report, "Level m") == expected
 
   // The table of starts marks just one, and gives it the same total.
@@ -65,7 +65,7 @@ test "on any site, each layer has the sum of its own levels, and they make the t
   sketch: Sketch,
 ) {
   site = sketch.site()
-  report = write(site, compare(site, 1))
+  report = write(site, compare(site, 1), 1)
   expect report.contains("Layer") == not sketch.strata.is_empty()
   if sketch.strata.is_empty() { return }
 
@@ -95,7 +95,7 @@ fn row_stratum(sketch: Sketch, row: List<Text>) -> Int? {
 
 fn layers_listed(given: [(Str, F64)]) -> Text {
   site = layered_site([], given.map(((name, base)) => layer_text(name, base, 10, 45, 5)))
-  rows_under(write(site, compare(site, 1)), "Layer").map(row => row[..4].join(" ")).join(", ")
+  rows_under(write(site, compare(site, 1), 1), "Layer").map(row => row[..4].join(" ")).join(", ")
 }
 
 // The floor is at 70 m, and the ground is at 100 m.
@@ -119,6 +119,6 @@ test describe_clearance {
 
 test "the starts that were left out are named under the table" {
   site = site_with_sump()
-  expect write(site, compare(site, 8))
+  expect write(site, compare(site, 8), 1)
     .contains("fits\nStarts left out, where the floor's edge isn't below the ground: 2\n\nFrom")
 }
