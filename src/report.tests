@@ -93,6 +93,68 @@ fn row_stratum(sketch: Sketch, row: List<Text>) -> Int? {
   model.stratum_index(sketch, number(row[0]))
 }
 
+// Returns the figures under "Dug m3" in one table.
+fn dug_column(report: Str, title: Str, column: Int) -> List<Int> {
+  rows_under(report, title).map(row => {
+    row[if row[0] == "Total" { 1 } else { column }].to_int() else panic("a volume is missing")
+  })
+}
+
+fn half_up(volume: Int, unit: Int) -> Int {
+  over = volume % unit
+  if 2 * over >= unit { volume - over + unit } else { volume - over }
+}
+
+fn expect_rounded_rows(shown: [Int], unrounded: [Int], unit: Int, total: Int) {
+  expect shown.size == unrounded.size and shown.sum() == total
+  for i, figure in shown {
+    expect figure % unit == 0 and (figure - unrounded[i]).abs() < unit
+  }
+
+  one_by_one = unrounded.map(volume => half_up(volume, unit))
+  if one_by_one.sum() == total { expect shown == one_by_one }
+}
+
+test "on any site, rounded rows make the total, and are the nearest figures if those do" (
+  sketch: Sketch,
+  any_unit: RoundingUnit,
+) {
+  site = sketch.site()
+  found = compare(site, 1)
+  plain = write(site, found, 1)
+  for unit in [any_unit, 2, 7, 1000, 10_000] {
+    report = write(site, found, unit)
+    trials = dug_column(report, "Start", 7)
+    expect trials == dug_column(plain, "Start", 7).map(volume => half_up(volume, unit))
+
+    total = trials[found.chosen_index]
+    (levels, unrounded) = (dug_column(report, "Level m", 3), dug_column(plain, "Level m", 3))
+    expect levels.last() == total
+    expect_rounded_rows(levels[..levels.size - 1], unrounded[..unrounded.size - 1], unit, total)
+    if site.is_layered {
+      layers = dug_column(report, "Layer", 5)
+      expect_rounded_rows(layers, dug_column(plain, "Layer", 5), unit, total)
+    }
+  }
+}
+
+// Unrounded, the levels are 265,332, 169,063 and 89,610, and the clay is the top two, 434,395.
+test "a level or a layer is rounded the other way just when its own table would miss the total" {
+  site = layered_site([], [layer_text("clay", 80.0, 10, 45, 5)])
+  found = compare(site, 1)
+
+  // The nearest hundreds of the levels would make 524,000 too.
+  expect dug_column(write(site, found, 100), "Level m", 3) == [265_300, 169_100, 89_600, 524_000]
+
+  by_ten = write(site, found, 10)
+  expect dug_column(by_ten, "Level m", 3) == [265_330, 169_070, 89_610, 524_010]
+  expect dug_column(by_ten, "Layer", 5) == [434_400, 89_610]
+
+  by_twenty = write(site, found, 20)
+  expect dug_column(by_twenty, "Level m", 3) == [265_340, 169_060, 89_600, 524_000]
+  expect dug_column(by_twenty, "Layer", 5) == [434_400, 89_600]
+}
+
 fn layers_listed(given: [(Str, F64)]) -> Text {
   site = layered_site([], given.map(((name, base)) => layer_text(name, base, 10, 45, 5)))
   rows_under(write(site, compare(site, 1), 1), "Layer").map(row => row[..4].join(" ")).join(", ")

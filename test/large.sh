@@ -1,6 +1,6 @@
 #!/bin/sh
 # Designs a pit as deep as any in the world, on a survey of a million levels, and checks its total.
-# Then it does the same with the most layers that a site may have.
+# Then it does the same with the most layers that a site may have, and again in round figures.
 set -eu
 
 awk '
@@ -49,3 +49,15 @@ tr -d , < out | awk '
   $3 == "to" { layers++; sum += $6 }
   $1 == "Total" { total = $2 }
   END { if (layers != 21 || sum != total) { print layers, "layers:", sum, "of", total; exit 1 } }'
+
+"$PROGRAM" layered.json pit --starts 1 --round 10000 > out
+tr -d , < out | awk '
+  $2 == "to" { levels += $4 }
+  $3 == "to" { layers += $6 }
+  ($2 == "to" || $3 == "to") && $NF % 10000 { unrounded++ }
+  $1 == "Total" { total = $2 }
+  END {
+    if (!total || unrounded || levels != total || layers != total) {
+      print levels, "and", layers, "of", total, "with", unrounded + 0, "rows unrounded"; exit 1
+    }
+  }'

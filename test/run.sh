@@ -24,6 +24,12 @@ expect_exit 0 "$PROGRAM" "$example" pit
 expect_text out ACCEPTED
 diff out pit/report.txt
 
+# The levels' nearest thousands would be one short of the total, so 235,449 goes up.
+expect_exit 0 "$PROGRAM" "$example" pit --round 1000
+expect_text out '212 to 224    236,000'
+expect_text out 'Total       4,781,000'
+diff out pit/report.txt
+
 sed 's/"level": 140/"level": 110/' "$example" > deeper.json
 expect_exit 1 "$PROGRAM" deeper.json pit
 expect_text pit/report.txt REJECTED
