@@ -109,6 +109,11 @@ fn main() -> u8 {
   claim before report.write(_, shown, _) { last compare returned found and identical(shown, found) }
   claim before drawings(_, shown) { last compare returned found and identical(shown, found) }
 
+  // The report is rounded as was asked. The other claims here hold whatever that is.
+  claim before report.write(_, _, unit) {
+    last cli.read<Options> returned options and unit == options.round
+  }
+
   // Once the command line is read, 0 and 1 are its verdict, and mean that no write failed.
   claim if result <= 1 {
     after cli.read<Options>(_, _, _, _, _) returned _ {

@@ -15,6 +15,13 @@ pub fn write(site: Site, comparison: Comparison, unit: RoundingUnit) -> Text {
   claim before volumes_table(_, volumes, _) { volumes == comparison.chosen().volumes }
   claim before layers_table(_, volumes, _) { volumes == comparison.chosen().volumes }
 
+  // The levels and the layers are rounded alike, and from the same total, so they still make it.
+  claim before round_rows(rows, used) {
+    rows.sum() == comparison.chosen().volumes.total and used == unit
+  }
+
+  claim before nearest(_, used) { used == unit }
+
   chosen = comparison.chosen()
   layers: Text = if site.is_layered { "\n{layers_table(site, chosen.volumes, unit)}" } else { "" }
   """
