@@ -146,6 +146,7 @@ test "a level or a layer is rounded the other way just when its own table would 
   // The nearest hundreds of the levels would make 524,000 too.
   expect dug_column(write(site, found, 100), "Level m", 3) == [265_300, 169_100, 89_600, 524_000]
 
+  // Their nearest tens would be 10 short.
   by_ten = write(site, found, 10)
   expect dug_column(by_ten, "Level m", 3) == [265_330, 169_070, 89_610, 524_010]
   expect dug_column(by_ten, "Layer", 5) == [434_400, 89_610]
@@ -153,6 +154,11 @@ test "a level or a layer is rounded the other way just when its own table would 
   by_twenty = write(site, found, 20)
   expect dug_column(by_twenty, "Level m", 3) == [265_340, 169_060, 89_600, 524_000]
   expect dug_column(by_twenty, "Layer", 5) == [434_400, 89_600]
+
+  // The clay's nearest is 434,430, which would put the layers 90 over.
+  by_ninety = write(site, found, 90)
+  expect dug_column(by_ninety, "Level m", 3) == [265_320, 169_020, 89_640, 523_980]
+  expect dug_column(by_ninety, "Layer", 5) == [434_340, 89_640]
 }
 
 fn layers_listed(given: [(Str, F64)]) -> Text {
