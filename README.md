@@ -7,6 +7,7 @@ least while keeping the boundary margin, with a road that isn't a dead end.
     stet build -o tmp/benchplan
     tmp/benchplan examples/wheal-morva.json tmp/pit
     tmp/benchplan examples/wheal-morva.json tmp/pit --starts 24
+    tmp/benchplan examples/wheal-morva.json tmp/pit --round 1000
 
 It prints the comparison, the verdict and the volume dug at each level and in each layer. The folder gets
 the same as `report.txt`, with `plan.svg`, `section-a.svg` (west to east) and `section-b.svg` (south to
@@ -22,6 +23,22 @@ A start is left out if the floor's edge isn't below the ground there.
 | 3 | The results couldn't be written. |
 
 To see a rejection, lower the example's floor from 140 to 110.
+
+## Round figures
+
+`--round N` shows every figure under `Dug m3` as a multiple of N cubic metres, where N is a whole number
+from 1 to 10,000. Unless N is 1, the report's last line says so. The starts are still compared on their
+unrounded volumes, and the drawings don't change.
+
+Each figure is the nearest multiple to the whole number that's shown without the option, and a half goes
+up. A level or a layer that comes to nothing keeps its row, and shows `0`.
+
+**The levels still add up exactly to the total, and so do the layers.** Where a table's nearest multiples
+wouldn't, as few of its rows as possible are rounded the other way, starting with the closest to a half.
+So with `--round 1000`, the example's level of 235,449 is shown as 236,000, to make 4,781,000.
+- Such a row is still less than N m3 from its unrounded figure. The trials and the total are always the
+  nearest multiple.
+- The two tables are rounded separately, so a layer may not show exactly the sum of its own levels.
 
 ## Dead ends
 
@@ -143,9 +160,14 @@ Proved, for every run that finishes:
   and the next, and above a road's end the wall may be sheer there.
 - **The rim** has just the ends of those lines and the corners that were found between them, in the
   lines' order. Laying the lines out round the pit, and finding the ends and corners, is only tested.
-- **The volumes** for the levels are whole, never negative, and add up exactly to the total. Rounding
-  moves no level by a cubic metre, nor the total by more than half of one. The layers' volumes add up
-  exactly to the same total. Measuring the levels, and which layer each is added to, is only tested.
+- **The volumes** for the levels are whole, never negative, and add up exactly to the total. Making them
+  whole moves no level by a cubic metre, nor the total by more than half of one. The layers' volumes add
+  up exactly to the same total. Measuring the levels, and which layer each is added to, is only tested.
+- **Round figures** for the levels and the layers are multiples of the N that was asked for, less than N
+  from their unrounded figures, and add up in each table to the multiple that's nearest the total. They're
+  all the nearest multiples if those add up. What's proved below of the choice, the verdict and the exit
+  code is about the unrounded volumes, whatever N is. That the fewest rows are rounded the other way, and
+  which, is only tested. So is writing each round figure in its place, the trials' and the total's too.
 - **The verdict** is acceptance just when the chosen pit's road starts with its centre no more than 1 m
   above the ground and is found to have a way on, and every stretch of its rim, all the way round, is
   measured to be inside the line by at least the margin. The stretches that aren't are listed, and no
@@ -173,7 +195,7 @@ Tested on generated sites, many of which have layers or an older pit in them:
   gets out is chosen, beside sumps and on old floors and hillsides too, and a dead end that's drawn is
   ringed.
 - The report gives each level the volume that the chosen pit digs there, and each layer its own
-  levels, angle and sum.
+  levels, angle and sum. With `--round`, its figures are compared with those, and still make the total.
 - A section names each layer that's dug at its height, and draws the bases between them. Its ruled
   levels are those of steps, and are never crowded.
 - Near the origin and sea level, no report, message or label shows minus zero.
@@ -185,7 +207,7 @@ layers' names apart, and the other exit codes. The contours are compared with ge
 
 Checked as it runs: that the site's numbers are in range, its floor is convex with its corners below
 the ground, its boundary doesn't cross itself, and the survey covers both. It isn't proved that the
-road's loop ends, or that the program never panics.
+road's loop or the rounding's ends, or that the program never panics.
 
 The example takes a fifth of a second. A pit of 70 steps on a survey of a million levels takes about
 ten seconds, and the time grows with the square of the number of steps.
