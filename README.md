@@ -141,46 +141,55 @@ these layers, and shows the bases between them as dotted brown lines.
 
 ## What's proved, and what's only tested
 
-Proved, for every run that finishes:
-- **The survey** that a design is made from has no level that's 9,000 m or more from zero. That other
-  surveys are read, and which level a refusal names, is only tested.
-- **The layers** above the floor are just those that were read, in order, and the floor is in the
-  highest one whose base isn't above it. Reading their numbers, and which lists are refused, is only
-  tested.
-- **The road** starts at the floor's level, never dips, and ends with its centre at or above the
-  ground. From each station to the next, neither of its edges is steeper than the road's own limit, or
-  that of any layer that it climbs through. Where the stations stand is only tested, and so are the
-  ground between them, the landings, and that it steepens again. Nothing limits how far above the
-  ground it ends.
-- **The steps** stand one on another from the floor. Each is all in one layer, and has its slope, height
-  and ledge, except that one that ends at a base may be shorter, and has the wider of the two ledges.
-- **The wall,** along each line out from the floor's edge, is an unbroken run of faces at their own
-  steps' slopes and shelves at their full width, with a whole ledge at every step. That's up to the
-  rounding of floats. Turning degrees into a slope is only tested. Nothing is proved between one line
-  and the next, and above a road's end the wall may be sheer there.
-- **The rim** has just the ends of those lines and the corners that were found between them, in the
-  lines' order. Laying the lines out round the pit, and finding the ends and corners, is only tested.
+The rules below are proved for every run that makes a design. They all rest on three jobs that are only
+tested:
+- Reading the site file's numbers, and which files are refused.
+- The geometry: finding the ground's level at a point, placing the starts, the road and the rim, and
+  measuring volumes and distances to the boundary.
+- Turning the results into the report and the drawings. That includes the word ACCEPTED or REJECTED, the
+  red marks, and putting each figure in its row.
+
+Proved:
+- **The survey** has no level that's 9,000 m or more from zero.
+- **The layers** above the floor are just those that were read, in order of level. The floor is in the
+  highest one whose base isn't above it, or else in bedrock.
+- **The road** is a chain of stations, each a level line across it. It starts at the floor's level, never
+  dips, and ends with its centre at or above the ground, though nothing limits how far above. From each
+  station to the next, neither edge is steeper than the road's own limit, or that of any layer that it
+  climbs through. That it has ground under it, has its landings and steepens again after a gentle layer is
+  only tested.
+- **The steps** stand one on another from the floor. Each is all in one layer, and has that layer's slope,
+  height and ledge. One that ends at a base may be shorter, and has the wider of the two layers' ledges.
+  Turning degrees into a slope is only tested.
+- **The wall** is built on lines that run out from the floor's edge. Along each line it's unbroken, every
+  face has its step's slope, and every step has its whole ledge, up to the rounding of floats. Nothing is
+  proved between one line and the next, and above a road's end the wall may be sheer there. That the wall
+  is set back where the road passes is only tested.
+- **The rim** joins the ends of those lines and the corners that were found between them, in order, with
+  none left out or added.
 - **The volumes** for the levels are whole, never negative, and add up exactly to the total. Making them
-  whole moves no level by a cubic metre, nor the total by more than half of one. The layers' volumes add
-  up exactly to the same total. Measuring the levels, and which layer each is added to, is only tested.
-- **Round figures** for the levels and the layers are multiples of the N that was asked for, less than N
-  from their unrounded figures, and add up in each table to the multiple that's nearest the total. They're
-  all the nearest multiples if those add up. What's proved below of the choice, the verdict and the exit
-  code is about the unrounded volumes, whatever N is. That the fewest rows are rounded the other way, and
-  which, is only tested. So is writing each round figure in its place, the trials' and the total's too.
-- **The verdict** is acceptance just when the chosen pit's road starts with its centre no more than 1 m
-  above the ground and is found to have a way on, and every stretch of its rim, all the way round, is
-  measured to be inside the line by at least the margin. The stretches that aren't are listed, and no
-  others, and the worst is picked out. Finding the ground's level and the rim, measuring a stretch and
-  looking for a way on are only tested.
-- **The comparison** tries every start that's below the ground, in both directions, and each trial's
-  volumes, fit and dead end are those of its own pit. Spacing the starts is only tested.
-- **The choice** is a rejection only if every trial crosses the margin or is a dead end. It's a dead end
-  only if they all are. Of the trials that it's made among, none that keeps the margin digs less than
-  the chosen one, or the same with a shorter road. If none keeps the margin, it's the nearest miss.
-- **One pit is reported.** The pit that's handed to the drawings is the chosen trial's, as are the
-  verdict and the volumes that are handed to the report. A design's exit code is 0 or 1 just as that
-  verdict says, and only if no write failed. Turning them into text and SVG is only tested.
+  whole moves each level by less than a cubic metre, and the total by at most half of one. The layers'
+  volumes add up exactly to the same total. Which layer each level is added to is only tested.
+- **Round figures** for the levels and the layers are multiples of N, are less than N from their unrounded
+  figures, and add up in each table to the multiple that's nearest the total. They're all the nearest
+  multiples if those add up. Otherwise, which rows are rounded the other way, and that they're the fewest,
+  is only tested. So are the round figures that are shown for the trials and the total. The rules below
+  are about the unrounded volumes, whatever N is.
+- **A design is accepted** if all three of these hold, and not otherwise:
+  - Every stretch of its rim is measured to be inside the boundary by at least the margin, and doesn't
+    touch the boundary. Just the stretches that fail are picked out for marking, and so is the worst place.
+  - Its road starts with its centre no more than 1 m above the ground.
+  - A way on is found from the road's end. Looking for one is only tested, and finding one doesn't show
+    that a lorry can get out (see [Dead ends](#dead-ends)).
+- **The comparison** tries each of the starts that's below the ground, in both directions. Each trial's
+  volumes, clearance and dead end are those of its own pit. A start between those might do better.
+- **The choice** is rejected only if every trial crosses the margin or is a dead end. Dead ends are passed
+  over, unless every trial is one. Of the trials that are left, the chosen one digs least of those that
+  keep the margin, and a tie goes to the shorter road. If none keeps the margin, it's the nearest miss.
+- **One pit is reported.** The pit, the verdict and the volumes that are handed to the report and the
+  drawings are all the chosen trial's.
+- **The exit code** of a design is 0 only if it's accepted, and 1 only if it's rejected. Either means that
+  no write failed. That all four files are written is only tested.
 
 Tested on generated sites, many of which have layers or an older pit in them:
 - The wall leaves room for the road's full width, and faces and ledges keep their slope and width.
