@@ -78,3 +78,60 @@ README.md or NOTES.md allows each of these, but they could hurt.
 - **Should rounded rows be the nearest, or add up?** This is NOTES.md's open question, and it isn't rare.
   With `--round 1000`, 87 of 155 sites had a level that wasn't the nearest multiple, which the ticket asks
   for. With `--round 10000`, README.md's overburden of 325,969 is shown as 320,000.
+
+## 2027-01-08, at dcc60ca
+
+Two more bugs: one changes the volume and the verdict for a finely drawn floor, and the other is in the
+plan's labels. I found no panic. The code hasn't changed since the review above, so its bugs still stand.
+
+### What I tried
+- 2,000 random sites with numbers from across their whole ranges, and at their ends. Of those, 1,747 gave
+  a design, all with well-formed SVG. One, with 200 m ledges on 0.5 m steps, was stopped after 20 s.
+- 983 designs on level and rolling ground, checking both sections for sheer drops and tilted roads. One
+  showed that bug 2 above needs no older pit: the road's outer half is drawn 5 m down a hillside.
+- The same sites with a far-off peak, which changed no report, and with a corner added to the middle of
+  each side of the floor. On six, that changed a trial's road by over 100 m. Each of those roads only
+  grazes the ground, and the two agree once the ground is 0.2 m higher or lower. That may explain any
+  difference between a site and its mirror image too.
+- Round floors of 36 to 10,000 corners, long and sharp floors, `--starts 1000`, and noisy 0.5 m and 1 m
+  surveys with trees or a benched older pit. The slowest took 31 s, for 4 million levels and a boundary of
+  3,000 corners. I looked at ten of the plans in a browser.
+- A byte order mark, other encodings, repeated and misspelt keys, odd Unicode in names, odd ways to write
+  `one_in`, empty outlines, an empty folder name, and a full disk for the printed report.
+- A ridge narrower than the 0.1 m probes. Its tip is missed, but that was only 5 cm above a ledge.
+
+The inputs are changes to the site in the review above.
+
+### Bugs, worst first
+
+**1. A floor with thousands of corners gets a much longer road and a larger pit, and may be rejected.**
+- Input: `one_in` 20, a margin of 102, and a round floor of radius 20 m with a corner at every tenth of a
+  degree, as a drawing program might export it. Corner k of 3,600 is `[20 cos a, 20 sin a]`, where a is
+  k / 10 degrees, to nine decimals.
+- Right: about what the same circle gives with 360 corners, which is within a millimetre of it. That's a
+  road of 757 m and 373,237 m3, accepted with 104 m clear. NOTES.md lets the road be only "a little
+  gentler than the limit".
+- Seen: a road of 968 m and 444,618 m3, which is 19% more, and it's REJECTED with 101.382 m clear. With
+  10,000 corners it's 1,685 m and 721,529 m3. Nothing warns of it. At 1 in 12, the 3,600 corners dig 11%
+  more. Up to 720 corners, the difference was under 2%.
+
+**2. The plan prints levels over each other, and under the starts' marks.**
+- Input: a 10 m grid with an older pit at 70, in rows 7 to 11 of columns 6 to 10.
+- Right: levels that can be read. NOTES.md says that the plan "keeps the lower of two labels that would
+  overlap".
+- Seen: the 14 contour labels from 72 to 98 are heaped within 23 pixels, with the highest on top. So
+  nothing says how deep the older pit is. A bowl with 45 degree sides gives a smear of digits too.
+- Also: with the floor at 40, and steps of 5 m at 70 degrees with 3 m ledges, the mark for start 5 covers
+  part of the ledge's `45`. On a floor of 20 m by 600 m, a start's mark covers part of `floor 70 m`.
+
+### For the owner to decide
+
+README.md names both of these gaps, and the review above didn't try them.
+- **Should a pit be rejected where nothing is dug near the line?** Use a 10 m grid that's 160 wherever N is
+  at least 80 + E / 2, and 80 elsewhere. Add `[-100,-200], [-95,-10], [-90,-200]` after the boundary's
+  first corner. The design is rejected with 8.756 m clear, though that spur is 34 m from any digging, and
+  the margin is 20 m. About 110 m of the rim is drawn red, of which about 36 m is in the margin.
+- **Should a road be accepted when its whole end is in the air?** Use a 0.5 m grid that's 20 where E is at
+  least 0.5 and N is at most -42, and `--starts 1`. The chosen road is 41 m long, and ends at 72.8 m with
+  its centre 52.8 m above the ground, half a metre past the brink. It's accepted with no warning. A road
+  that *starts* more than 1 m above the ground is a dead end.
