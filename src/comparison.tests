@@ -1,7 +1,8 @@
+import ./floor { Floor }
 import ./ground { Ground }
 import ./model
-import ./shapes { square }
-import ./sites { Hollow, Sketch, site_with_ridge, site_with_sump, square_site }
+import ./shapes { ellipse, is_near, square }
+import ./sites { Hollow, Sketch, far_pit_text, site_with_ridge, site_with_sump, square_site }
 
 // With this gradient, the road climbs less than half way round the square. The wall alone reaches
 // 80 m from the centre, and the road adds 12 m.
@@ -136,4 +137,18 @@ test "on any hillside, the best road that doesn't start in the air is chosen" (
 
   hillside = Site { ..square_site([]), ground: Ground(Point(-300.0, -300.0), 600.0, rows) }
   expect_best_way_out(hillside, 10, starts: 1)
+}
+
+test "a round floor has the same road and volume to 2%, however many corners it's drawn with" {
+  given = site.parse(
+    far_pit_text("Round pit")
+      .replace(`"one_in": 10`, `"one_in": 20`)
+      .replace(`"margin": 20`, `"margin": 102`)
+  )
+
+  circle = Floor(ellipse(20, 20, each(36, 100, 101, 360, 700, 3600, 10_000)))
+  found = compare(Site { ..given, floor: circle }, 1)
+  expect found.is_accepted()
+  expect is_near(F64(found.chosen().road_length) / 757_000.0, 1.0, 0.02)
+  expect is_near(F64(found.chosen().volumes.total) / 373_237.0, 1.0, 0.02)
 }

@@ -10,6 +10,14 @@ pub fn square(half: Int) -> List<Point> {
   polygon([(-half, -half), (half, -half), (half, half), (-half, half)])
 }
 
+// An ellipse around the origin, to nine decimals, as a drawing program might export it.
+pub fn ellipse(east: Int, north: Int, corner_count: Size) -> List<Point> {
+  List.filled_by(corner_count, i => {
+    angle = (360.0 * F64(i) / F64(corner_count)).to_radians()
+    Point((F64(east) * angle.cos()).round_to(9), (F64(north) * angle.sin()).round_to(9))
+  })
+}
+
 pub fn is_near(a: F64, b: F64, tolerance: F64 = 1e-6) -> Bool { (a - b).abs() <= tolerance }
 
 pub type Hour = Int where 0 <= it < 24

@@ -72,6 +72,13 @@ pub fn sump_text(name: Str) -> Text {
   surveyed(name, 200, 25, (east, north) => if (east, north) == (0, -50) { 70.0 } else { 100.0 })
 }
 
+// Level land, with an older pit that's 30 m deep, well to the north-west of the floor.
+pub fn far_pit_text(name: Str) -> Text {
+  surveyed(name, 200, 10, (east, north) => {
+    if -150 <= east <= -110 and 100 <= north <= 140 { 70.0 } else { 100.0 }
+  })
+}
+
 // Level land, with no reading 35 m south of the floor.
 pub fn missing_reading_text(name: Str, mark: F64) -> Text {
   surveyed(name, 200, 25, (east, north) => if (east, north) == (0, -75) { mark } else { 100.0 })
