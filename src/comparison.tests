@@ -1,7 +1,7 @@
 import ./floor { Floor }
 import ./ground { Ground }
 import ./model
-import ./shapes { ellipse, is_near, square }
+import ./shapes { Oval, Radius, ellipse, is_near, square }
 import ./sites { Hollow, Sketch, far_pit_text, site_with_ridge, site_with_sump, square_site }
 
 // With this gradient, the road climbs less than half way round the square. The wall alone reaches
@@ -151,4 +151,45 @@ test "a round floor has the same road and volume to 2%, however many corners it'
   expect found.is_accepted()
   expect is_near(F64(found.chosen().road_length) / 757_000.0, 1.0, 0.02)
   expect is_near(F64(found.chosen().volumes.total) / 373_237.0, 1.0, 0.02)
+}
+
+// A recipe for a floor that can be drawn with any number of corners.
+type Shape = curved(Radius, Radius) | straight_sided(Oval) | rounded_box(Radius, Radius)
+
+fn Shape.drawn_with(self, corner_count: Size) -> List<Point> {
+  match self {
+    :curved(east, north) => ellipse(east, north, corner_count)
+    :straight_sided(oval) => {
+      sides = geometry.edges(oval.corners())
+      parts = corner_count / sides.size
+      sides.flat_map(side => List.filled_by(parts, i => side.part(i, parts).from))
+    }
+    :rounded_box(half, radius) => ellipse(radius, radius, corner_count).map(point => {
+      point + Point(F64(half).copysign(point.x), F64(half).copysign(point.y))
+    })
+  }
+}
+
+type Hundreds = Int where 100 <= it < 1000
+type Thousands = Int where 1000 <= it <= 10_000
+type HaulGradient = Int where 5 <= it <= 20
+
+test "any floor has about the same road and volume with thousands of corners as with hundreds" (
+  shape: Shape,
+  few: Hundreds,
+  many: Thousands,
+  one_in: HaulGradient,
+  winding: Winding,
+) {
+  level = square_site([(`"one_in": 10`, "\"one_in\": {one_in}")])
+  [coarse, fine] = [few, many].map(count => {
+    given = Site { ..level, floor: Floor(shape.drawn_with(count)) }
+    try_start(given, 1, Place { edge: 0, fraction: 0.0 }, winding)
+  }) else panic("there are two drawings")
+
+  // The entry, the three ramps and the two landings each run on to a station, on any outline.
+  station_gap = max(Floor(shape.drawn_with(few)).perimeter() / 360.0, 0.5)
+  overrun = millimetres(6.0 * station_gap)
+  expect (fine.road_length - coarse.road_length).abs() <= coarse.road_length / 50 + overrun
+  expect is_near(F64(fine.volumes.total) / F64(coarse.volumes.total), 1.0, 0.02)
 }
