@@ -26,6 +26,7 @@
 14. Rounding never changes the chosen start, the verdict or the exit code.
 15. With `--round N`, every volume shown is a multiple of N, and is less than N m3 from its unrounded
     figure.
+16. A floor drawn with thousands of corners gets about the same road and volume as with hundreds.
 
 ## Other rules
 - Among the starts that fit, the best digs least, and then has the shorter road.
@@ -65,7 +66,8 @@
 - The road is level for its first road's width, and round a corner of the floor itself. At each ledge
   it has a level landing, three times as long as that ledge is wide. It has no switchbacks.
 - The road's climb is set along its inner edge and rounded down to a millimetre at each station, so
-  it's a little gentler than the limit.
+  it's a little gentler than the limit. That tells more on a gentler road, so beyond 1 in 20, two
+  outlines of one shape may differ by several percent.
 - The rim takes in the road's whole width. The margin applies to the whole rim as it's drawn, even
   across land that isn't dug.
 - The ground is probed every 0.1 m along the rim and the road, so a narrower ridge or gap may be

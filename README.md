@@ -97,6 +97,8 @@ Lengths are in metres, and a point is `[easting, northing]`.
 - A dented floor is refused, even for a dent under a millimetre, as when a corner on a straight side
   is rounded to `[10, 6.667]`. The message names the corner, and you can leave that corner out. Only a
   bend of under a millionth of a radian is taken as straight.
+- A floor of more than 100 corners is built on just those that it needs to stay within 1 cm of its
+  outline. So a shape gets about the same road and volume however finely it's drawn.
 - `slope_degrees` is the angle of each step's face from the horizontal, from 5 to 90.
 - `step_height` and the road's `width` are from 0.5 to 200, and `ledge_width` is from 0 to 200.
 - `one_in` is the road's greatest steepness, from 1 to 100, with up to two decimals. 12.5 is 8%.
@@ -194,6 +196,8 @@ Proved:
 Tested on generated sites, many of which have layers or an older pit in them:
 - The wall leaves room for the road's full width, and faces and ledges keep their slope and width.
 - The road's centre line has ground under it up to its last stretch. Its edges may not.
+- On level land, at 1 in 5 to 1 in 20, a floor of thousands of corners has the same road and volume as one
+  of hundreds, to 2%. The road may differ by some metres more, since each landing runs on to a station.
 - All along the rim, the wall is out of the ground within 0.15 m.
 - The volumes agree with a slow model that slices the pit, to a quarter of a percent of the total, with
   some cubic metres more for rounding, an older pit's brink and the road's end.

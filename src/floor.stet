@@ -3,7 +3,10 @@ import math { pi, tau }
 import ./geometry { Point, Segment }
 
 // The corners run anticlockwise, from the first one that was given.
-pub type Floor { pub readonly corners: List<Point> }
+pub type Floor {
+  pub readonly given_corners: List<Point>,
+  pub readonly corners: List<Point>,  // those of them that the pit is built on
+}
 
 pub type FloorError = no_area | not_convex(Point) | crosses_itself
 
@@ -12,6 +15,10 @@ pub data Place { edge: Int, fraction: F64 }
 
 // Corners in a straight line may seem to turn by this many radians, through rounding alone.
 const straight = 1e-6
+
+// An outline with more corners than this is thinned, which moves it by no more than the tolerance.
+const most_corners_unthinned = 100
+const thinning_tolerance = 0.01
 
 pub fn Floor.new(outline: [Point]) -> Floor {
   var corners = geometry.distinct_corners(outline)
@@ -30,7 +37,18 @@ pub fn Floor.new(outline: [Point]) -> Floor {
 
   // A star turns the same way at every corner, but goes round more than once.
   if total_turn > tau + pi { fail FloorError.crosses_itself }
-  Floor { corners }
+  Floor { corners: thinned(corners), given_corners: corners }
+}
+
+// The road has stations at every corner, and loses up to a millimetre of its climb at each. So a
+// finely drawn outline keeps only the corners that it needs.
+fn thinned(corners: [Point]) -> List<Point> {
+  if corners.size <= most_corners_unthinned { return corners }
+
+  // A sliver could be thinned to a line, so no floor may lose more than a hundredth of its area.
+  perimeter = geometry.edges(corners).sum(edge => edge.length())
+  tolerance = min(thinning_tolerance, geometry.signed_area(corners) / 100.0 / perimeter)
+  [corners[0]] + geometry.bends(corners + [corners[0]], tolerance)
 }
 
 pub fn Floor.edges(self) -> List<Segment> { geometry.edges(@corners) }

@@ -1,4 +1,4 @@
-import ./shapes { Oval, is_near, polygon, square }
+import ./shapes { Oval, Radius, ellipse, is_near, polygon, square }
 
 test "an outline may run either way, and have corners in a straight line" {
   expect Floor(polygon([(-5, -5), (-5, 5), (5, 5), (5, -5)])).corners == square(5)
@@ -38,4 +38,25 @@ test "on any floor, places start at the first corner and are evenly spaced" (
     walked = to_corner + floor.corners[place.edge].distance_to(floor.point_at(place))
     expect is_near(walked, floor.perimeter() * F64(i) / F64(count), 0.001)
   }
+}
+
+type CornerCount = Int where 3 <= it <= 2000
+
+test "any floor is built on its own corners, within a centimetre of its outline" (
+  east: Radius,
+  north: Radius,
+  count: CornerCount,
+) {
+  outline = ellipse(east, north, count)
+  floor = Floor(outline)
+  edges = floor.edges()
+  expect floor.corners[0] == outline[0] and (count > 100 or floor.corners == outline)
+  expect floor.corners == outline.filter(corner => floor.corners.has(corner))
+  expect outline.all(corner => edges.any(edge => edge.distance_to(corner) <= 0.01))
+}
+
+test "a finely drawn floor that's under a centimetre wide keeps its area" {
+  sliver = ellipse(50, 4, 1000).map(point => Point(point.x, point.y / 1000.0))
+  kept = geometry.signed_area(Floor(sliver).corners)
+  expect is_near(kept / geometry.signed_area(sliver), 1.0, 0.01)
 }

@@ -101,6 +101,14 @@ pub fn distinct_corners(polygon: [Point]) -> List<Point> {
   corners
 }
 
+// Returns the points that a line needs between its two ends, to keep its shape within a tolerance.
+pub fn bends(line: [Point], tolerance: F64) -> List<Point> {
+  straight = Segment(line[0], line[line.size - 1])
+  at = line.find_max_by(point => straight.distance_to(point)) else panic("a line has points")
+  if straight.distance_to(line[at]) <= tolerance { return [] }
+  bends(line[..at + 1], tolerance) + [line[at]] + bends(line[at..], tolerance)
+}
+
 // Returns how many equal pieces a length must be cut into, for none to be longer than `longest`.
 pub fn piece_count(length: F64, longest: F64) -> Int {
   (length / longest).ceil().to_int() else panic("a length is finite, and a piece isn't empty")

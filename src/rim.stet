@@ -1,6 +1,6 @@
 // Follows the rim from each rib to the next. A ridge or the end of a ledge can carry it metres past
 // the straight line between them, so the ground is probed along many more spokes.
-import ./geometry { Point, Segment, probe_count, probe_gap }
+import ./geometry { Point, Segment, bends, probe_count, probe_gap }
 import ./ground { Ground }
 import ./rib { Rib }
 import ./spokes { Spoke }
@@ -23,7 +23,7 @@ pub fn follow_rim(edit ribs: [Rib], ground: Ground) {
   for run in probes.chunks_by(probe => probe.rib) {
     own = run[run.size - 1]
     ribs[own.rib].rim = own.rim
-    ribs[own.rib].corners_before = bends([last_end] + run.map(probe => probe.end()))
+    ribs[own.rib].corners_before = bends([last_end] + run.map(probe => probe.end()), tolerance)
     last_end = own.end()
   }
 }
@@ -84,12 +84,4 @@ fn Probe.further_rim(self, dug_to: F64, rib: Rib, ground: Ground) -> F64? {
   }
 
   distance
-}
-
-// Returns the points that a line needs between its two ends, to keep its shape.
-fn bends(line: [Point]) -> List<Point> {
-  straight = Segment(line[0], line[line.size - 1])
-  at = line.find_max_by(point => straight.distance_to(point)) else panic("a line has points")
-  if straight.distance_to(line[at]) <= tolerance { return [] }
-  bends(line[..at + 1]) + [line[at]] + bends(line[at..])
 }

@@ -90,13 +90,13 @@ pub fn Site.is_floor_buried_at(self, point: Point) -> Bool {
 
 // A rim that's inside the property is then on surveyed ground, and never on a guess.
 fn Site.check_ground(self) {
-  for corner in @floor.corners + @boundary.corners() {
+  for corner in @floor.given_corners + @boundary.corners() {
     if not @ground.covers(corner) {
       fail InvalidSite { message: "the ground levels don't reach the corner at {corner.label()}" }
     }
   }
 
-  for corner in @floor.corners {
+  for corner in @floor.given_corners {
     if not @is_floor_buried_at(corner) {
       fail InvalidSite { message: "the floor isn't below the ground at {corner.label()}" }
     }

@@ -1,5 +1,7 @@
 import ./shapes { is_near, square }
-import ./sites { layer_text, layered_site, square_pit, square_site, square_text, with_layers }
+import ./sites {
+  layer_text, layered_site, square_pit, square_site, square_text, sump_text, with_layers,
+}
 
 fn refusal(from: Str, to: Str) -> Text {
   _ = square_site([(from, to)]) catch e { return e.message }
@@ -53,6 +55,13 @@ test "a floor that's dented by under a millimetre is refused, until that corner 
   expect refusal(outline, "[[0, 0], [10, 6.667], [30, 20], [0, 40]]")
     == "the floor outline isn't convex at E 10.0, N 6.7"
   expect refusal(outline, "[[0, 0], [30, 20], [0, 40]]") == "accepted"
+}
+
+test "a corner that a finely drawn floor doesn't need still has to be below the ground" {
+  south_side = List.filled_by(160, i => "[{F64(i - 80) / 2.0}, -50]").join(", ")
+  text = sump_text("Sump").replace("[-40, -40], [40, -40]", "{south_side}, [40, -50]")
+  expect parse(text) fails InvalidSite { message }
+    and message == "the floor isn't below the ground at E 0.0, N -50.0"
 }
 
 test "layers are read in any order, with their bases to the nearest millimetre" {
