@@ -706,12 +706,12 @@ fn sloping_square() -> Text { hillside_text("Square pit", "[[115, 105], [100, 95
 const clay = layer_text("clay", 84.0, 8, 40, 8, one_in: 15)
 
 // The exit code and the drawings have to be those of a run without the option.
-fn expect_rounded(site_text: Str, unit: Int, exit_code: u8, report: Str) {
+fn expect_rounded(site_text: Str, starts: Int, unit: Int, exit_code: u8, report: Str) {
   scenarios.run(main, autostart: false, files: [("site.json", site_text)], () => {
-    expect run_command("site.json out --starts 2 --round {unit}")
+    expect run_command("site.json out --starts {starts} --round {unit}")
       == CommandResult { exit_code, stdout: report }
     expect read_file("out/report.txt") == report
-    expect run_command("site.json plain --starts 2").exit_code == exit_code
+    expect run_command("site.json plain --starts {starts}").exit_code == exit_code
     for name in ["plan.svg", "section-a.svg", "section-b.svg"] {
       expect read_file("out/{name}") is some(drawing) and read_file("plain/{name}") == drawing
     }
@@ -719,7 +719,7 @@ fn expect_rounded(site_text: Str, unit: Int, exit_code: u8, report: Str) {
 }
 
 test "volumes are shown in round figures, and the report says so" with scenarios {
-  expect_rounded(level_square(), 1000, 0, """
+  expect_rounded(level_square(), 2, 1000, 0, """
     Square pit
 
     Start  At                Direction      Road m   Dug m3  Clearance m
@@ -743,7 +743,7 @@ test "volumes are shown in round figures, and the report says so" with scenarios
 }
 
 test "a volume that's halfway between two figures goes up" with scenarios {
-  expect_rounded(sloping_square(), 10, 0, """
+  expect_rounded(sloping_square(), 2, 10, 0, """
     Square pit
 
     Start  At                Direction      Road m   Dug m3  Clearance m
@@ -768,7 +768,7 @@ test "a volume that's halfway between two figures goes up" with scenarios {
 }
 
 test "starts that show the same figure are still compared unrounded" with scenarios {
-  expect_rounded(sloping_square(), 10000, 0, """
+  expect_rounded(sloping_square(), 2, 10000, 0, """
     Square pit
 
     Start  At                Direction      Road m   Dug m3  Clearance m
@@ -793,7 +793,7 @@ test "starts that show the same figure are still compared unrounded" with scenar
 }
 
 test "the layers' volumes are rounded too" with scenarios {
-  expect_rounded(with_layers(level_square(), [clay]), 50, 0, """
+  expect_rounded(with_layers(level_square(), [clay]), 2, 50, 0, """
     Square pit
 
     Start  At                Direction      Road m   Dug m3  Clearance m
@@ -825,7 +825,7 @@ test "a rejected design is rounded, and a level that comes to nothing keeps its 
     with scenarios {
   site_text = with_layers(sloping_square(), [layer_text("overburden", 97.5, 4, 30, 3), clay])
     .replace(`"margin": 20`, `"margin": 80`)
-  expect_rounded(site_text, 250, 1, """
+  expect_rounded(site_text, 2, 250, 1, """
     Square pit
 
     Start  At                Direction      Road m   Dug m3  Clearance m
@@ -858,8 +858,76 @@ test "a rejected design is rounded, and a level that comes to nothing keeps its 
     """)
 }
 
+test "a layer of one level has that level's round figure" with scenarios {
+  layers = [layer_text("overburden", 80.0, 10, 45, 5), layer_text("clay", 70.0, 10, 45, 5)]
+  site_text = with_layers(sloping_square(), layers).replace(`"level": 70`, `"level": 60`)
+  expect_rounded(site_text, 1, 1000, 0, """
+    Square pit
+
+    Start  At                Direction      Road m     Dug m3  Clearance m
+        1  E -40.0, N -40.0  anticlockwise     533  1,084,000         79.5  fits, chosen
+        1  E -40.0, N -40.0  clockwise         571  1,085,000         71.1  fits
+
+    From start 1, the road climbs anticlockwise from 60 m to 101.4 m in 533 m, never steeper than 1 in 10.
+    ACCEPTED: the rim keeps the 20 m margin. It's closest at E -41.4, N 120.4, 79.567 m inside the boundary.
+
+    Level m        Dug m3
+    100 to 110    183,000
+    90 to 100     378,000
+    80 to 90      265,000
+    70 to 80      169,000
+    60 to 70       89,000
+    Total       1,084,000
+
+    Layer       Level m    Overall deg   Dug m3
+    overburden  80 to 110         33.7  826,000
+    clay        70 to 80          33.7  169,000
+    bedrock     60 to 70          33.7   89,000
+
+    Volumes are rounded to multiples of 1,000 m3.
+
+    """)
+}
+
+test "each layer's levels are rounded to make its own figure" with scenarios {
+  site_text = with_layers(sloping_square(), [layer_text("overburden", 97.5, 4, 30, 3), clay])
+    .replace(
+      "[[-200, -200], [200, -200], [200, 200], [-200, 200]]",
+      "[[-150, -150], [150, -150], [150, 150], [-150, 150]]",
+    )
+  expect_rounded(site_text, 1, 1000, 1, """
+    Square pit
+
+    Start  At                Direction      Road m   Dug m3  Clearance m
+        1  E -40.0, N -40.0  anticlockwise     540  865,000         11.5  rejected
+        1  E -40.0, N -40.0  clockwise         562  865,000         11.5  rejected, drawn
+
+    From start 1, the road climbs clockwise from 70 m to 103.7 m in 562 m, never steeper than 1 in 10.
+    REJECTED: the rim crosses the 20 m margin. It's worst at E -61.8, N 138.5, 11.51 m inside the boundary.
+
+    Level m          Dug m3
+    109.5 to 113.5        0
+    105.5 to 109.5   28,000
+    101.5 to 105.5  116,000
+    97.5 to 101.5   182,000
+    92 to 97.5      197,000
+    84 to 92        192,000
+    80 to 84         60,000
+    70 to 80         90,000
+    Total           865,000
+
+    Layer       Level m        Overall deg   Dug m3
+    overburden  97.5 to 113.5         21.9  326,000
+    clay        84 to 97.5            24.5  389,000
+    bedrock     70 to 84              33.7  150,000
+
+    Volumes are rounded to multiples of 1,000 m3.
+
+    """)
+}
+
 test "rounding to 1 m3 changes nothing" with scenarios {
-  expect_rounded(with_layers(level_square(), [clay]), 1, 0, """
+  expect_rounded(with_layers(level_square(), [clay]), 2, 1, 0, """
     Square pit
 
     Start  At                Direction      Road m   Dug m3  Clearance m
