@@ -63,9 +63,16 @@ test "on any site, each level is printed with what the drawn pit digs there" (sk
 
 test "on any site, each layer has the sum of its own levels, and they make the total" (
   sketch: Sketch,
+  any_unit: RoundingUnit,
 ) {
   site = sketch.site()
-  report = write(site, compare(site, 1), 1)
+  found = compare(site, 1)
+  for unit in [1, any_unit, 2, 7, 1000, 10_000] {
+    expect_layers_match_levels(write(site, found, unit), sketch)
+  }
+}
+
+fn expect_layers_match_levels(report: Str, sketch: Sketch) {
   expect report.contains("Layer") == not sketch.strata.is_empty()
   if sketch.strata.is_empty() { return }
 
