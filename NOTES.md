@@ -1,11 +1,5 @@
 # Notes
 
-## Open questions
-- **Should rounded rows still add up to the total?** `--round` asks for each figure's nearest multiple,
-  but those don't always add up, as rules 4 and 13 say they must. With `--round 1000`, Wheal Morva's
-  levels would make 4,780,000 under a total of 4,781,000. The rules are kept, so in just such a table
-  the fewest rows are rounded the other way. Here 235,449 is shown as 236,000.
-
 ## Rules that must always hold
 1. The road runs unbroken from the floor to the surface, which may be inside an older pit.
 2. The road is never steeper than I asked, even on the inside of a bend.
@@ -27,10 +21,11 @@
 15. With `--round N`, every volume shown is a multiple of N, and is less than N m3 from its unrounded
     figure.
 16. A floor drawn with thousands of corners gets about the same road and volume as with hundreds.
+17. Each layer's volume is exactly the sum of its own levels as shown, rounded or not.
 
 ## Other rules
 - Among the starts that fit, the best digs least, and then has the shorter road.
-- Where rows are rounded the other way to make the total, and two are equally near a half, the one
+- Where rows are rounded the other way to make their sum, and two are equally near a half, the one
   that's lower in the pit is taken first.
 - The ground is a square grid, so scattered spot heights have to be gridded first.
 - A ground level of "NaN" or "Infinity" is a missing reading too. One that can't be read as a number,

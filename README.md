@@ -38,7 +38,8 @@ wouldn't, as few of its rows as possible are rounded the other way, starting wit
 So with `--round 1000`, the example's level of 235,449 is shown as 236,000, to make 4,781,000.
 - Such a row is still less than N m3 from its unrounded figure. The trials and the total are always the
   nearest multiple.
-- The two tables are rounded separately, so a layer may not show exactly the sum of its own levels.
+- With layers, those are rounded first, to make the total. Then each layer's levels are rounded in the
+  same way to make its figure, so **a layer is always exactly the sum of its own levels.**
 
 ## Dead ends
 
@@ -173,10 +174,11 @@ Proved:
   whole moves each level by less than a cubic metre, and the total by at most half of one. The layers'
   volumes add up exactly to the same total. Which layer each level is added to is only tested.
 - **Round figures** for the levels and the layers are multiples of N, are less than N from their unrounded
-  figures, and add up in each table to the multiple that's nearest the total. They're all the nearest
-  multiples if those add up. Otherwise, which rows are rounded the other way, and that they're the fewest,
-  is only tested. So are the round figures that are shown for the trials and the total. The rules below
-  are about the unrounded volumes, whatever N is.
+  figures, and add up in each table to the multiple that's nearest the total. Each layer's figure is the
+  sum of its levels' figures, whatever N is. The layers are all the nearest multiples if those make the
+  total, and so are a layer's levels if those make its figure. Otherwise, which rows are rounded the other
+  way, and that they're the fewest, is only tested. So are the round figures that are shown for the trials
+  and the total. The rules below are about the unrounded volumes, whatever N is.
 - **A design is accepted** if all three of these hold, and not otherwise:
   - Every stretch of its rim is measured to be inside the boundary by at least the margin, and doesn't
     touch the boundary. Just the stretches that fail are picked out for marking, and so is the worst place.
@@ -208,7 +210,8 @@ Tested on generated sites, many of which have layers or an older pit in them:
   gets out is chosen, beside sumps and on old floors and hillsides too, and a dead end that's drawn is
   ringed.
 - The report gives each level the volume that the chosen pit digs there, and each layer its own
-  levels, angle and sum. With `--round`, its figures are compared with those, and still make the total.
+  levels, angle and sum. With `--round`, its figures are compared with those, and still make each
+  layer and the total.
 - A section names each layer that's dug at its height, and draws the bases between them. Its ruled
   levels are those of steps, and are never crowded.
 - Near the origin and sea level, no report, message or label shows minus zero.

@@ -2,28 +2,47 @@
 import unicode
 import ./boundary { Approach }
 import ./comparison { Comparison, Trial }
-import ./rounding { RoundingUnit, nearest, round_rows }
+import ./rounding { RoundingUnit, is_nearest, nearest, round_levels, sums }
 import ./site { Site }
 import ./units { Millimetres, fixed_text, metres, metres_text }
-import ./volumes { Volumes }
+import ./volumes { DugLayer }
 import ./wall { Step }
 
 pub fn write(site: Site, comparison: Comparison, unit: RoundingUnit) -> Text {
   // The road, the verdict and the volumes are the chosen trial's.
   claim before road_summary(_, trial) { identical(trial, comparison.chosen()) }
   claim before verdict(_, trial) { identical(trial, comparison.chosen()) }
-  claim before volumes_table(_, volumes, _) { volumes == comparison.chosen().volumes }
-  claim before layers_table(_, volumes, _) { volumes == comparison.chosen().volumes }
+  claim before round_levels(layers, used) {
+    layers.flat_map(levels => levels) == comparison.chosen().volumes.by_step and used == unit
+  }
 
-  // The levels and the layers are rounded alike, and from the same total, so they still make it.
-  claim before round_rows(rows, used) {
-    rows.sum() == comparison.chosen().volumes.total and used == unit
+  // Both tables come from one rounding, so each layer is the sum of its own levels as they're
+  // shown.
+  claim round_levels.calls.size <= 1
+  claim before volumes_table(_, figures) {
+    last round_levels returned shown
+      and figures == shown.flat_map(levels => levels)
+      and is_nearest(figures.sum(), comparison.chosen().volumes.total, unit)
+  }
+
+  claim before layers_table(_, _, figures) {
+    last round_levels returned shown
+      and figures == sums(shown)
+      and is_nearest(figures.sum(), comparison.chosen().volumes.total, unit)
   }
 
   claim before nearest(_, used) { used == unit }
 
   chosen = comparison.chosen()
-  layers: Text = if site.is_layered { "\n{layers_table(site, chosen.volumes, unit)}" } else { "" }
+  by_layer = chosen.volumes.by_layer(site.steps())
+  rounded = round_levels(by_layer.map(dug => dug.by_step), unit)
+  proof sum_by_pieces(rounded.flat_map(levels => levels), rounded, figure => figure)
+  prove rounded.flat_map(levels => levels).sum() == sums(rounded).sum()
+  var tables = volumes_table(site.steps(), rounded.flat_map(levels => levels))
+  if site.is_layered {
+    tables.add("\n{layers_table(site, by_layer, rounded.map(levels => levels.sum()))}")
+  }
+
   """
     {site.name}
 
@@ -31,7 +50,7 @@ pub fn write(site: Site, comparison: Comparison, unit: RoundingUnit) -> Text {
     {road_summary(site, chosen)}
     {verdict(site, chosen)}
 
-    {volumes_table(site.steps(), chosen.volumes, unit)}{layers}{rounding_note(unit)}
+    {tables}{rounding_note(unit)}
     """
 }
 
@@ -105,27 +124,25 @@ fn levels_text(base: Millimetres, top: Millimetres) -> Text {
 }
 
 // Lists the levels from the top down, as they'll be dug.
-fn volumes_table(steps: [Step], volumes: Volumes, unit: RoundingUnit) -> Text {
+fn volumes_table(steps: [Step], figures: [Int]) -> Text {
   var rows: List<List<Text>> = [["Level m", "Dug m3"]]
-  for i, volume in reverse round_rows(volumes.by_step, unit) {
+  for i, volume in reverse figures {
     rows.push([levels_text(steps[i].base, steps[i].top), volume.with_commas()])
   }
 
-  rows.push(["Total", nearest(volumes.total, unit).with_commas()])
+  rows.push(["Total", figures.sum().with_commas()])
   unicode.format_table(rows, [:left, :right])
 }
 
-fn layers_table(site: Site, volumes: Volumes, unit: RoundingUnit) -> Text {
+fn layers_table(site: Site, by_layer: [DugLayer], figures: [Int]) -> Text {
   var rows: List<List<Text>> = [["Layer", "Level m", "Overall deg", "Dug m3"]]
-  by_layer = volumes.by_layer(site.steps())
-  shown = round_rows(by_layer.map(dug => dug.volume), unit)
   for i, dug in reverse by_layer {
     layer = site.wall.layers.all[dug.layer]
     rows.push([
       layer.name,
       levels_text(dug.base, dug.top),
       fixed_text(layer.overall_degrees(), 1),
-      shown[i].with_commas(),
+      figures[i].with_commas(),
     ])
   }
 

@@ -137,16 +137,27 @@ test "on any site, rounded rows make the total, and are the nearest figures if t
     total = trials[found.chosen_index]
     (levels, unrounded) = (dug_column(report, "Level m", 3), dug_column(plain, "Level m", 3))
     expect levels.last() == total
-    expect_rounded_rows(levels[..levels.size - 1], unrounded[..unrounded.size - 1], unit, total)
-    if site.is_layered {
-      layers = dug_column(report, "Layer", 5)
-      expect_rounded_rows(layers, dug_column(plain, "Layer", 5), unit, total)
+    if not site.is_layered {
+      expect_rounded_rows(levels[..levels.size - 1], unrounded[..unrounded.size - 1], unit, total)
+      continue
     }
+
+    layers = dug_column(report, "Layer", 5)
+    expect_rounded_rows(layers, dug_column(plain, "Layer", 5), unit, total)
+    strata = rows_under(plain, "Level m")[..levels.size - 1].map(row => row_stratum(sketch, row))
+    var first = 0
+    for i, count in strata.chunks_by(stratum => stratum).map(run => run.size) {
+      end = first + count
+      expect_rounded_rows(levels[first..end], unrounded[first..end], unit, layers[i])
+      first = end
+    }
+
+    expect first == unrounded.size - 1
   }
 }
 
 // Unrounded, the levels are 265,332, 169,063 and 89,610, and the clay is the top two, 434,395.
-test "a level or a layer is rounded the other way just when its own table would miss the total" {
+test "a level or a layer is rounded the other way just when their sum calls for it" {
   site = layered_site([], [layer_text("clay", 80.0, 10, 45, 5)])
   found = compare(site, 1)
 

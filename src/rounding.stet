@@ -18,19 +18,45 @@ pub fn nearest(volume: Int, unit: RoundingUnit) -> Int {
   (volume + unit / 2).floor_div(unit) * unit
 }
 
+// Takes the levels' volumes, layer by layer. The layers are rounded to make the total, and then
+// each layer's levels are rounded to make its figure.
+pub fn round_levels(layers: [List<Int>], unit: RoundingUnit) -> List<List<Int>> {
+  claim result.size == layers.size
+  claim is_nearest(sums(result).sum(), sums(layers).sum(), unit)
+  claim is_rounded_from(sums(result), sums(layers), unit)
+  claim every i, shown in result { is_rounded_from(shown, layers[i], unit) }
+
+  volumes = layers.map(levels => levels.sum())
+  figures = round_rows(volumes, nearest(volumes.sum(), unit), unit)
+  rounded = List.filled_by(layers.size, i => round_rows(layers[i], figures[i], unit))
+  prove sums(rounded) == figures and sums(layers) == volumes
+  prove sums(rounded).sum() == figures.sum() and sums(layers).sum() == volumes.sum()
+  rounded
+}
+
+pub spec fn sums(layers: [List<Int>]) -> [Int] { layers.map(levels => levels.sum()) }
+
+spec fn sum_of_nearest(volumes: [Int], unit: RoundingUnit) -> Int {
+  volumes.sum(volume => (volume + unit / 2).floor_div(unit) * unit)
+}
+
+// Each row is near its volume, and none is moved from its nearest multiple if those add up.
+spec fn is_rounded_from(shown: [Int], volumes: [Int], unit: RoundingUnit) -> Bool {
+  shown.size == volumes.size
+    and (every i, figure in shown { is_near(figure, volumes[i], unit) })
+    and if sum_of_nearest(volumes, unit) == shown.sum() {
+      every i, figure in shown { is_nearest(figure, volumes[i], unit) }
+    }
+}
+
 data Row { volume: Int, shown: Int }
 
-// Rounds a table's rows so that they still add up to its rounded total. Their nearest multiples may
-// not, and then those that are closest to a half are rounded the other way, the earliest first.
-pub fn round_rows(volumes: [Int], unit: RoundingUnit) -> List<Int> {
-  claim is_nearest(result.sum(), volumes.sum(), unit)
-  claim result.size == volumes.size
-  claim every i, shown in result { is_near(shown, volumes[i], unit) }
+// Rounds rows so that they add up to their rounded total. Their nearest multiples may not, and then
+// those that are closest to a half are rounded the other way, the earliest first.
+fn round_rows(volumes: [Int], total: Int, unit: RoundingUnit) -> List<Int> {
+  require total.floor_mod(unit) == 0 and (total - volumes.sum()).abs() < unit
 
-  // No row is moved from its nearest multiple if those add up.
-  claim if is_nearest(volumes.map(volume => nearest(volume, unit)).sum(), volumes.sum(), unit) {
-    every i, shown in result { is_nearest(shown, volumes[i], unit) }
-  }
+  claim result.sum() == total and is_rounded_from(result, volumes, unit)
 
   // Making up the total never shows a negative volume, or digging where there's none.
   claim every i, shown in result {
@@ -42,12 +68,8 @@ pub fn round_rows(volumes: [Int], unit: RoundingUnit) -> List<Int> {
   }
 
   var rows = volumes.map(volume => Row { volume, shown: nearest(volume, unit) })
-  total = nearest(volumes.sum(), unit)
   spec nearest_rows = rows
-  prove rows.sum(row => row.shown) == volumes.map(volume => nearest(volume, unit)).sum()
-  prove if is_nearest(rows.sum(row => row.shown), volumes.sum(), unit) {
-    rows.sum(row => row.shown) == total
-  }
+  prove rows.sum(row => row.shown) == sum_of_nearest(volumes, unit)
 
   while rows.sum(row => row.shown) != total {
     invariant rows.size == volumes.size and rows.sum(row => row.volume) == volumes.sum()

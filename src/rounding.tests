@@ -9,14 +9,21 @@ test nearest {
 }
 
 test round_rows {
-  [], 10                  => []
-  [14, 0, 27], 1          => [14, 0, 27]
-  [14, 0, 27], 10         => [10, 0, 30]
-  [14, 14, 16, 16], 10    => [10, 10, 20, 20]
-  [13, 24, 32], 10        => [10, 30, 30]
-  [17, 26, 38], 10        => [20, 20, 40]
-  [0, 4, 4, 4, 4], 10     => [0, 10, 10, 0, 0]
-  [0, 20, 5, 5, 5, 5], 10 => [0, 20, 0, 0, 10, 10]
+  [], 0, 10                   => []
+  [14, 0, 27], 41, 1          => [14, 0, 27]
+  [14, 0, 27], 40, 10         => [10, 0, 30]
+  [14, 14, 16, 16], 60, 10    => [10, 10, 20, 20]
+  [13, 24, 32], 70, 10        => [10, 30, 30]
+  [17, 26, 38], 80, 10        => [20, 20, 40]
+  [0, 4, 4, 4, 4], 20, 10     => [0, 10, 10, 0, 0]
+  [0, 20, 5, 5, 5, 5], 40, 10 => [0, 20, 0, 0, 10, 10]
+}
+
+test round_levels {
+  [], 10                   => []
+  [[13, 24, 32]], 10       => [[10, 30, 30]]
+  [[14, 14], [16, 16]], 10 => [[20, 10], [10, 20]]
+  [[11, 13], [23]], 10     => [[10, 20], [20]]
 }
 
 type FewVolumes = List<u16> where it.size <= 6
@@ -40,11 +47,17 @@ fn departure(shown: [Int], volumes: [Int], unit: Int) -> (Int, Int) {
 test "no rounding that makes the total moves fewer rows, or is closer" (
   drawn: FewVolumes,
   unit: RoundingUnit,
+  is_total_rounded_up: Bool,
 ) {
   volumes = drawn.map(volume => Int(volume))
-  total = (2 * volumes.sum() + unit) / (2 * unit) * unit
+  total = if is_total_rounded_up {
+    volumes.sum().round_up(unit)
+  } else {
+    volumes.sum() / unit * unit
+  }
+
   ways = roundings(volumes, unit).filter(way => way.sum() == total)
-  shown = round_rows(volumes, unit)
+  shown = round_rows(volumes, total, unit)
   expect ways.has(shown)
   (moved, distance) = departure(shown, volumes, unit)
   for way in ways {

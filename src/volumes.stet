@@ -26,25 +26,28 @@ pub fn Volumes.new(measured: [Litres]) -> Volumes {
   Volumes { by_step, total }
 }
 
-// The levels that one layer's steps span, and their volume. `layer` is as in a Step.
-pub data DugLayer { layer: Int, base: Millimetres, top: Millimetres, volume: Int }
+// The levels that one layer's steps span, and their volumes. `layer` is as in a Step.
+pub data DugLayer { layer: Int, base: Millimetres, top: Millimetres, by_step: List<Int> }
 
 // Lists each layer that has a step in the volumes, from the floor up.
 pub fn Volumes.by_layer(self, steps: [Step]) -> List<DugLayer> {
   require @by_step.size <= steps.size
 
-  claim result.sum(dug => dug.volume) == @total
+  // Each step is in just one layer, and they stay in order.
+  claim result.flat_map(dug => dug.by_step) == @by_step
+  claim result.sum(dug => dug.by_step.sum()) == @total
 
   var layers = List<DugLayer>()
   for i, volume in @by_step {
-    invariant layers.sum(dug => dug.volume) == @by_step[..i].sum()
+    invariant layers.flat_map(dug => dug.by_step) == @by_step[..i]
+    invariant layers.sum(dug => dug.by_step.sum()) == @by_step[..i].sum()
 
     Step { layer, base, top, .. } = steps[i]
     if edit layers.last() is some(dug) and dug.layer == layer {
       dug.top = top
-      dug.volume += volume
+      dug.by_step.push(volume)
     } else {
-      layers.push(DugLayer { layer, base, top, volume })
+      layers.push(DugLayer { layer, base, top, by_step: [volume] })
     }
   }
 

@@ -52,8 +52,13 @@ tr -d , < out | awk '
 
 "$PROGRAM" layered.json pit --starts 1 --round 10000 > out
 tr -d , < out | awk '
-  $2 == "to" { levels += $4 }
-  $3 == "to" { layers += $6 }
+  $2 == "to" { levels += $4; dug_from[$1] = $4 }
+  $3 == "to" {
+    layers += $6
+    own = 0
+    for (base in dug_from) if ($2 <= base + 0 && base + 0 < $4) own += dug_from[base]
+    if (own != $6) { print "the levels make", own, "for", $0; exit 1 }
+  }
   ($2 == "to" || $3 == "to") && $NF % 10000 { unrounded++ }
   $1 == "Total" { total = $2 }
   END {
