@@ -4,7 +4,7 @@ import ./floor { Floor, Place }
 import ./model
 import ./shapes { is_near, polygon, square }
 import ./sheets { Mark, Sheet }
-import ./sites { OlderPit, Sketch, layer_text, layered_site, square_over, square_site }
+import ./sites { OlderPit, Sketch, layer_text, layered_site, shafts_text, square_over, square_site }
 
 const heading = Heading { title: "Clay & <Co>", subtitle: "", verdict: "", is_accepted: true }
 
@@ -187,4 +187,42 @@ test "on any site, the ruled levels are steps' levels, and a step is only left o
   for level in levels.filter(each => each < sheet.in_metres(Point(0.0, svg.top_edge + 1.0)).y) {
     expect ruled.any(near => (near - level).abs() * sheet.scale < 18.1)
   }
+}
+
+// Returns the level that's written under each "road". It follows that word's closing tag.
+fn road_levels_on(sheet: Sheet) -> List<F64> {
+  var levels = List<F64>()
+  for i, mark in sheet.marks {
+    if mark.words != "road" { continue }
+    levels.push(sheet.marks[i + 2].words.to_float() else panic("a road's label isn't a level"))
+  }
+
+  levels
+}
+
+test "on a sheer wall, each lap is a level mark with its own level" (section: Section) {
+  sheer = square_site([
+    (`"level": 70`, `"level": 50`),
+    ("40", "15"),
+    (`"step_height": 10`, `"step_height": 25`),
+    (": 45", ": 90"),
+    (`"width": 12`, `"width": 8`),
+  ])
+
+  sheet = Sheet(section.drawing(sheer, from_first_corner(sheer)))
+  (marks, levels) = (sheet.shapes("polyline", "road-cut"), road_levels_on(sheet))
+  expect marks.size == 6 and levels.size == 6
+  expect section is :b or (levels.has(53.7) and levels.has(67.7))
+  for i, mark in marks {
+    expect mark.all(point => point.y == mark[0].y and is_near(point.y, levels[i], 0.1))
+    expect is_near(Bounds.around(mark).span().x, 8.0, 0.3)
+  }
+}
+
+test "a road that hangs over an older pit is marked level, across its whole width" {
+  given = site.parse(shafts_text("Shafts"))
+  sheet = Sheet(Section.b.drawing(given, from_first_corner(given)))
+  Bounds { low, high } = Bounds.around(sheet.shapes("polyline", "road-cut")[0])
+  expect sheet.agrees([low, high], [Point(-54.728, 72.728), Point(-42.728, 72.728)])
+  expect road_levels_on(sheet)[0] == 72.7
 }

@@ -79,6 +79,13 @@ pub fn far_pit_text(name: Str) -> Text {
   })
 }
 
+// Level land, with deep, narrow holes at the middles of the floor's south and west sides.
+pub fn shafts_text(name: Str) -> Text {
+  surveyed(name, 200, 10, (east, north) => {
+    if (east, north) == (0, -40) or (east, north) == (-40, 0) { 40.0 } else { 100.0 }
+  })
+}
+
 // Level land, with no reading 35 m south of the floor.
 pub fn missing_reading_text(name: Str, mark: F64) -> Text {
   surveyed(name, 200, 25, (east, north) => if (east, north) == (0, -75) { mark } else { 100.0 })
