@@ -226,3 +226,55 @@ test "a road that hangs over an older pit is marked level, across its whole widt
   expect sheet.agrees([low, high], [Point(-54.728, 72.728), Point(-42.728, 72.728)])
   expect road_levels_on(sheet)[0] == 72.7
 }
+
+// A stretch of the road, and the levels that it climbs between.
+data Stretch { outline: List<Segment>, low: F64, high: F64 }
+
+fn Stretch.is_within(self, distance: F64, place: Point) -> Bool {
+  geometry.encloses(@outline, place) or @outline.any(edge => edge.distance_to(place) <= distance)
+}
+
+fn stretches_near(road: Road, line: Segment) -> List<Stretch> {
+  stretches = List.filled_by(road.stations.size - 1, i => Stretch {
+    outline: geometry.edges(road.outline(i, i + 1)),
+    low: metres(road.stations[i].level),
+    high: metres(road.stations[i + 1].level),
+  })
+
+  stretches.filter(each => each.outline.any(edge => line.distance_to(edge.from) <= edge.length()))
+}
+
+test "on any site, a section marks all the road that it cuts, at its level, and nothing else" (
+  sketch: Sketch,
+  section: Section,
+) {
+  site = sketch.site()
+  pit = Pit(site, sketch.place(), sketch.winding)
+  sheet = Sheet(section.drawing(site, pit))
+  (line, slack) = (section.line(site, pit), sheet.precision())
+  stretches = stretches_near(pit.road, line)
+  (marks, levels) = (sheet.shapes("polyline", "road-cut"), road_levels_on(sheet))
+  frame = Bounds.around(sheet.shapes("polygon", "frame")[0])
+  extents = marks.map(mark => Bounds.around(mark).grown(Point(slack, slack)))
+  expect levels.size == marks.size
+  for i, mark in marks {
+    expect extents[i].low.y - 0.05 <= levels[i] <= extents[i].high.y + 0.05
+    middles = List.filled_by(mark.size - 1, at => Segment(mark[at], mark[at + 1]).at(0.5))
+    for point in mark + middles {
+      place = line.from + section.direction * (point.x - line.from.dot(section.direction))
+      expect frame.holds(point)
+      expect stretches.any(stretch => {
+        stretch.is_within(slack, place) and stretch.low - slack <= point.y <= stretch.high + slack
+      })
+    }
+  }
+
+  for i in 0..500 {
+    place = line.at(F64(i) / 500.0)
+    along = place.dot(section.direction)
+    for stretch in stretches.filter(each => geometry.encloses(each.outline, place)) {
+      passing = Bounds { low: Point(along, stretch.low), high: Point(along, stretch.high) }
+      expect extents.any(extent => extent.overlaps(passing))
+    }
+  }
+}
