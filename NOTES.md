@@ -22,6 +22,7 @@
     figure.
 16. A floor drawn with thousands of corners gets about the same road and volume as with hundreds.
 17. Each layer's volume is exactly the sum of its own levels as shown, rounded or not.
+18. Whatever a section marks as road is at the road's level there.
 
 ## Other rules
 - Among the starts that fit, the best digs least, and then has the shorter road.
@@ -50,6 +51,8 @@
 - A section is tall enough to show every layer in the table, even one that it doesn't cut. A name is
   written just above its layer's base, or the floor. It moves right to clear other words, and only
   moves up if the sheet's width is used up.
+- A section marks each pass of the road separately, across all that it cuts, even where that hangs over
+  the ground. Where it cuts at a slant, the mark climbs as the road does, and has its middle's level.
 - Where a section's levels are crowded, some aren't ruled or labelled. The floor's is kept first, then
   the bases', and then the other steps'. The plan keeps the lower of two labels that would overlap.
 - Walls are rounded at the floor's corners. The widths of the road and the ledges are measured square

@@ -212,6 +212,7 @@ Tested on generated sites, many of which have layers or an older pit in them:
 - The report gives each level the volume that the chosen pit digs there, and each layer its own
   levels, angle and sum. With `--round`, its figures are compared with those, and still make each
   layer and the total.
+- A section marks all the road that it cuts, at the road's own level, and marks nothing else as road.
 - A section names each layer that's dug at its height, and draws the bases between them. Its ruled
   levels are those of steps, and are never crowded.
 - Near the origin and sea level, no report, message or label shows minus zero.

@@ -3,7 +3,7 @@ import markup
 import ./geometry { Point, Segment }
 import ./layer_marks
 import ./pit { Pit }
-import ./road { Road }
+import ./road { Peg, Road }
 import ./site { Site }
 import ./svg { Bounds, Heading, View, label }
 import ./units { Millimetres, fixed_text, metres, metres_text, millimetres }
@@ -40,13 +40,15 @@ pub fn Section.draw(self, site: Site, pit: Pit, volumes: Volumes, heading: Headi
   levels = pit.levels_at(places, site.ground)
   before = places.map(place => @project(place, site.ground.level_at(place)))
   after = List.filled_by(places.size, i => @project(places[i], levels[i]))
-  road_cuts = road_crossings(pit.road, line, places).map(run => run.map(i => after[i]))
+  road_cuts = @road_cuts(pit.road, line)
   layers: List<DugLayer> = if site.is_layered { volumes.by_layer(site.steps()) } else { [] }
 
   // The levels are ruled from the floor's, so that stays in view even over a deeper, older pit. So
-  // does a layer that's only dug in higher ground, away from this section.
+  // does a layer that's only dug in higher ground, away from this section, and a road that's in the
+  // air.
   in_view = layers.map(dug => dug.base) + [site.wall.floor_level()]
-  land = Bounds.around(before + after + in_view.map(level => @project(line.from, metres(level))))
+  level_ends = in_view.map(level => @project(line.from, metres(level)))
+  land = Bounds.around(before + after + level_ends + road_cuts.join([]))
   headroom = max(land.span().x * 0.04, land.span().y * 0.08)
   view = View(land.grown(Point(0.0, headroom)), 700.0)
   bedrock = [Point(land.high.x, view.world.low.y), Point(land.low.x, view.world.low.y)]
@@ -92,31 +94,59 @@ fn level_scale(view: View, site: Site) -> Html {
   marks
 }
 
-// Returns each run of places that lies on the road, as a list of their indexes.
-fn road_crossings(road: Road, line: Segment, places: [Point]) -> List<List<Int>> {
-  var stretches = List<List<Segment>>()
+// A peg as it's projected on a section, and how far it is to the left of the section's line.
+data Sighting { point: Point, aside: Millimetres }
+
+fn Section.sight(self, line: Segment, peg: Peg, level: Millimetres) -> Sighting {
+  Sighting {
+    point: @project(peg.point(), metres(level)),
+    aside: millimetres(@direction.cross(peg.point() - line.from)),
+  }
+}
+
+// Returns where the section meets the straight line between two pegs.
+fn meetings(one: Sighting, other: Sighting) -> List<Point> {
+  if one.aside.sign() * other.aside.sign() < 0 {
+    [Segment(one.point, other.point).at(F64(one.aside) / F64(one.aside - other.aside))]
+  } else {
+    [one, other].filter(end => end.aside == 0).map(end => end.point)
+  }
+}
+
+// Returns the road's surface for each time that it passes the line, all from left to right. A pass
+// goes on until a station is clear of the line, so laps that lie side by side are kept apart.
+fn Section.road_cuts(self, road: Road, line: Segment) -> List<List<Point>> {
+  inner = road.stations.map(station => @sight(line, station.inner, station.level))
+  outer = road.stations.map(station => @sight(line, station.outer, station.level))
+  var passes = List<List<Point>>(), pass = meetings(inner[0], outer[0])
   for i in 1..road.stations.size {
-    corners = road.outline(i - 1, i)
-    on_left = corners.count(corner => line.side_of(corner) > 0.0)
-    on_right = corners.count(corner => line.side_of(corner) < 0.0)
-    if max(on_left, on_right) < corners.size { stretches.push(geometry.edges(corners)) }
+    across = meetings(inner[i], outer[i])
+    pass += meetings(inner[i - 1], inner[i]) + meetings(outer[i - 1], outer[i]) + across
+    if across.is_empty() { passes.push(replace(edit pass, [])) }
   }
 
-  var runs = List<List<Int>>(), was_on_road = false
-  for i, place in places {
-    is_on_road = stretches.any(stretch => geometry.encloses(stretch, place))
-    if is_on_road and not was_on_road { runs.push([]) }
-    if is_on_road { runs[runs.size - 1].push(i) }
-    was_on_road = is_on_road
+  passes.push(pass)
+  for edit points in passes {
+    points.sort_by(point => point.x)
+    points.dedup()
   }
 
-  runs
+  // Where the line only touches a corner of the road, there's nothing to mark.
+  passes.retain(points => points.any(point => point.x - points[0].x >= 0.001))
+  passes.sorted_by(points => points[0].x)
+}
+
+fn middle_of(cut: [Point]) -> Point {
+  x = (cut[0].x + cut[cut.size - 1].x) / 2.0
+  next = cut.partition_point(point => point.x < x)
+  piece = Segment(cut[next - 1], cut[next])
+  piece.at((x - piece.from.x) / piece.direction().x)
 }
 
 fn road_marks(view: View, cuts: [List<Point>]) -> Html {
   var marks: Html = ""
   for cut in cuts {
-    middle = cut[cut.size / 2]
+    middle = middle_of(cut)
     marks.add(view.polyline("road-cut", cut))
     marks.add(label("centred halo", view.place(middle) + Point(0.0, -8.0), "road"))
     marks.add(label("centred", view.place(middle) + Point(0.0, 17.0), fixed_text(middle.y, 1)))
@@ -127,7 +157,7 @@ fn road_marks(view: View, cuts: [List<Point>]) -> Html {
 
 // Returns the room that's taken by the words above and below a cut through the road.
 fn road_room(view: View, cut: [Point]) -> Bounds {
-  Bounds.centred(view.place(cut[cut.size / 2]), Point(46.0, 40.0))
+  Bounds.centred(view.place(middle_of(cut)), Point(46.0, 40.0))
 }
 
 fn Section.boundary_marks(self, view: View, site: Site, line: Segment) -> Html {

@@ -5,6 +5,7 @@ import ./model
 import ./shapes { is_near, polygon, square }
 import ./sheets { Mark, Sheet }
 import ./sites { OlderPit, Sketch, layer_text, layered_site, shafts_text, square_over, square_site }
+import ./spokes { Winding }
 
 const heading = Heading { title: "Clay & <Co>", subtitle: "", verdict: "", is_accepted: true }
 
@@ -26,10 +27,22 @@ test "each section passes through the floor's centre, and clears the rim" (secti
 
 test "the road is marked once for each lap that a section cuts, at its width" {
   site = square_site([(`"one_in": 10`, `"one_in": 25`)])
-  line = Segment(Point(0.0, 0.05), Point(0.0, -199.95))
-  places = List.filled_by(2000, i => line.at(F64(i) / 2000.0))
-  expect road_crossings(from_first_corner(site).road, line, places).map(run => run.size)
-    == [120, 120]
+  pit = from_first_corner(site)
+  southern = Section.b.road_cuts(pit.road, Section.b.line(site, pit)).filter(cut => cut[0].x < 0.0)
+  expect southern.map(cut => millimetres(Bounds.around(cut).span().x)) == [12_000, 12_000]
+}
+
+test "a road that starts right on a section is marked there, either way round" (winding: Winding) {
+  site = square_site([(`"one_in": 10`, `"one_in": 4`)])
+  pit = Pit(site, Place { edge: 0, fraction: 0.5 }, winding)
+  expect Section.b.road_cuts(pit.road, Section.b.line(site, pit))
+    == [[Point(-52.0, 70.0), Point(-40.0, 70.0)]]
+}
+
+test "a section that only touches the corner of the road's start doesn't mark it" {
+  diamond = Floor(polygon([(40, 0), (0, 40), (-40, 0), (0, -40)]))
+  site = Site { ..square_site([(`"one_in": 10`, `"one_in": 1`)]), floor: diamond }
+  expect road_levels_on(section_of(site)) == []
 }
 
 test "a section shows the levels, the road and a boundary that it crosses" {
@@ -273,6 +286,8 @@ test "on any site, a section marks all the road that it cuts, at its level, and 
     place = line.at(F64(i) / 500.0)
     along = place.dot(section.direction)
     for stretch in stretches.filter(each => geometry.encloses(each.outline, place)) {
+      // The road is only pegged to a millimetre.
+      if stretch.outline.any(edge => edge.distance_to(place) < 0.001) { continue }
       passing = Bounds { low: Point(along, stretch.low), high: Point(along, stretch.high) }
       expect extents.any(extent => extent.overlaps(passing))
     }
