@@ -963,3 +963,32 @@ test "any other rounding is refused by name, and writes nothing" with scenarios 
     }
   })
 }
+
+// The property has a notch from the east, whose tip is by the middle of its northern side.
+fn notched_square(tip: F64) -> Text {
+  level_square().replace("[200, 200]", "[200, 150], [0, {tip}], [200, 160], [200, 199.6]")
+}
+
+test "a corner of the boundary may be on another side" with scenarios {
+  expect_design(notched_square(199.8), 1, 0, """
+    Square pit
+
+    Start  At                Direction      Road m   Dug m3  Clearance m
+        1  E -40.0, N -40.0  anticlockwise     379  524,005         93.4  fits, chosen
+        1  E -40.0, N -40.0  clockwise         379  524,005         93.4  fits
+
+    From start 1, the road climbs anticlockwise from 70 m to 100.0 m in 379 m, never steeper than 1 in 10.
+    ACCEPTED: the rim keeps the 20 m margin. It's closest at E 52.6, N 90.5, 93.4 m inside the boundary.
+
+    Level m     Dug m3
+    90 to 100  265,332
+    80 to 90   169,063
+    70 to 80    89,610
+    Total      524,005
+
+    """)
+}
+
+test "a corner of the boundary that's 2 mm across another side is refused" with scenarios {
+  expect_refusal(notched_square(199.802), "the boundary crosses itself at E 0.0, N 199.8")
+}
