@@ -75,6 +75,47 @@ test "a line is accepted just if it goes once round all its land, the same way" 
   }
 }
 
+type Origin = Millimetres where -9_000_000_000 <= it <= 9_000_000_000
+type Pace = Millimetres where 1_000 <= it <= 300_000
+
+// Moves, turns and enlarges a grid, so that all its points are still written exactly in decimals.
+data Survey { east: Origin, north: Origin, along: Pace, aside: Pace }
+
+fn Survey.place(self, x: Int, y: Int) -> Point {
+  Point(metres(@east + x * @along - y * @aside), metres(@north + x * @aside + y * @along))
+}
+
+fn verdict_on(outline: [Point]) -> Str {
+  _ = Boundary(outline, 0) catch e {
+    return if e is :no_area { "no area" } else { "crosses" }
+  }
+
+  "accepted"
+}
+
+test "a line gets the same verdict in any decimals as it does in whole numbers" (
+  corners: [(GridLine, GridLine); 6],
+  survey: Survey,
+) {
+  expect verdict_on(corners.map(((x, y)) => survey.place(x, y)))
+    == verdict_on(corners.map(((x, y)) => Point(F64(x), F64(y))))
+}
+
+type Tip = Int where 1 <= it <= 9
+
+test "anywhere on the map, a corner may be on a side, but not over a millimetre across it" (
+  tip: Tip,
+  survey: Survey,
+) {
+  notched = [(0, 0), (10, 0), (10, 3), (Int(tip), 10), (10, 6), (10, 10), (0, 10)]
+  var outline = notched.map(((x, y)) => survey.place(x, y))
+  expect verdict_on(outline) == "accepted" and verdict_on(outline.reversed()) == "accepted"
+
+  outward = survey.place(0, 1) - survey.place(0, 0)
+  outline[3] += outward / outward.length() * 0.00101
+  expect verdict_on(outline) == "crosses" and verdict_on(outline.reversed()) == "crosses"
+}
+
 test "a clearance is never written as more than it is" {
   expect Approach { point: Point(0.0, 0.0), clearance: 29_999 }.clearance_text() == "29.9"
   expect Approach { point: Point(0.0, 0.0), clearance: -1 }.clearance_text() == "-0.1"
