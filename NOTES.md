@@ -58,6 +58,7 @@
 - Walls are rounded at the floor's corners. The widths of the road and the ledges are measured square
   to the wall, even where the road doesn't run along it.
 - A dented floor is refused, even for a dent under a millimetre.
+- In either outline, a corner that's within a millimetre of the one before is dropped.
 - Starts are evenly spaced round the floor, numbered anticlockwise from the first corner given. One
   where the floor's edge isn't below the ground is left out of the comparison, and the report names it.
 - A triangular apron behind the road's start is dug to the floor's level, and counts in the volumes.

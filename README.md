@@ -95,6 +95,8 @@ Lengths are in metres, and a point is `[easting, northing]`.
 
 - `floor.outline` is convex, and its corners are below the ground. `boundary.outline` is any shape
   that doesn't cross itself, though it may touch itself. Either may run in either direction.
+- A corner of the boundary may be on another side, to within a thousandth of a millimetre, so long as
+  the line doesn't pass through there. One that's further across is refused.
 - A dented floor is refused, even for a dent under a millimetre, as when a corner on a straight side
   is rounded to `[10, 6.667]`. The message names the corner, and you can leave that corner out. Only a
   bend of under a millionth of a radian is taken as straight.

@@ -20,17 +20,28 @@ pub data Fit { tightest: Approach, breaches: List<Segment> }
 
 pub fn Fit.is_clear(self) -> Bool { @breaches.is_empty() }
 
+// A corner that's this near a side is on it. Reading its decimals as floats moves it by far less,
+// even at the largest coordinates.
+const touching = 1e-6
+
+fn has_end_on(edge: Segment, line: Segment) -> Bool {
+  [edge.from, edge.to].any(end => line.side_of(end).abs() <= touching * line.length())
+}
+
 pub fn Boundary.new(outline: [Point], margin: Millimetres) -> Boundary {
   corners = geometry.distinct_corners(outline)
   edges = geometry.edges(corners)
   for i, edge in edges {
     for earlier in edges[..i] {
-      if edge.crossing(earlier) is some(point) { fail BoundaryError.crosses_itself(point) }
+      point = edge.crossing(earlier) else continue
+      is_at_corner = has_end_on(edge, earlier) or has_end_on(earlier, edge)
+      if not is_at_corner { fail BoundaryError.crosses_itself(point) }
     }
   }
 
   if crossing_corner(edges) is some(corner) { fail BoundaryError.crosses_itself(corner) }
-  if geometry.signed_area(corners) == 0.0 { fail BoundaryError.no_area }
+  least_area = touching * edges.sum(edge => edge.length())
+  if geometry.signed_area(corners).abs() <= least_area { fail BoundaryError.no_area }
   Boundary { edges, margin }
 }
 
