@@ -1,11 +1,11 @@
-import ./comparison { compare }
+import ./comparison { StartCount, compare }
 import ./ground { Ground }
 import ./model
 import ./shapes { is_near, square }
-import ./sheets { Sheet }
+import ./sheets { Mark, Sheet }
 import ./sites {
-  Hollow, Sketch, deepening_text, layer_text, layered_site, site_with_sump, spur_text, square_site,
-  sump_text,
+  Hollow, Sketch, deepening_text, far_pit_text, layer_text, layered_site, site_with_sump, spur_text,
+  square_site, sump_text,
 }
 
 const heading = Heading { title: "", subtitle: "", verdict: "", is_accepted: true }
@@ -292,3 +292,73 @@ test "on any site, nothing solid is painted over the property line or a ring" (s
 }
 
 fn to_stretch(ends: [Point]) -> Segment { Segment(ends[0], ends[1]) }
+
+const contour_class = "small centred halo contour-level"
+
+fn floor_labels(sheet: Sheet) -> List<Mark> {
+  sheet.find("text", "centred halo").filter(mark => mark.words.starts_with("floor "))
+}
+
+// These are the proportions of Helvetica's digits.
+fn ink_of(text: Mark, font_size: F64) -> Bounds {
+  (at, half) = (Point(text.number("x"), text.number("y")), F64(text.words.size) * 0.556 / 2.0)
+  Bounds { low: at - Point(half, 0.9) * font_size, high: at + Point(half, 0.2) * font_size }
+}
+
+// The floor's level is on the map, and no level overlaps another, or a start's ring or number.
+fn expect_legible_levels(sheet: Sheet) {
+  [floor] =
+    floor_labels(sheet).map(mark => ink_of(mark, 12.0)) else panic("the floor hasn't one label")
+  expect svg.left_edge < floor.low.x and floor.high.x < svg.right_edge
+
+  var taken = sheet.find("text", "small centred").map(number => ink_of(number, 10.0))
+  for ring in sheet.find("circle", "start") + sheet.find("circle", "chosen") {
+    centre = Point(ring.number("cx"), ring.number("cy"))
+    taken.push(Bounds.centred(centre, Point(2.0, 2.0) * (ring.number("r") + 1.0)))
+  }
+
+  others = sheet.find("text", "small centred halo") + sheet.find("text", contour_class)
+  for ink in [floor] + others.map(mark => ink_of(mark, 10.0)) {
+    expect not taken.any(other => other.overlaps(ink))
+    taken.push(ink)
+  }
+}
+
+fn plan_of(site: Site, starts: StartCount = 8) -> Sheet {
+  Sheet(draw(site, compare(site, starts), heading))
+}
+
+test "an older pit's crowded contours keep their lowest level, and no line is drawn over it" {
+  sheet = plan_of(site.parse(far_pit_text("Far pit")))
+  expect_legible_levels(sheet)
+  lowest = sheet.find("text", contour_class)[0]
+  expect lowest.words == "72"
+
+  at = sheet.marks.find(lowest) else panic("the label is on the sheet")
+  expect not sheet.marks[at..].any(mark => mark.tag.starts_with("path class='contour'"))
+}
+
+test "a ledge's level is left out where a start's mark would cover it" {
+  sheet = plan_of(square_site([
+    (`"level": 70`, `"level": 40`),
+    (`"step_height": 10`, `"step_height": 5`),
+    (": 45", ": 70"),
+    (`"ledge_width": 5`, `"ledge_width": 3`),
+  ]))
+
+  expect_legible_levels(sheet)
+  expect sheet.find("text", "small centred halo")[0].words == "50"
+}
+
+test "a narrow floor's level is moved clear of the starts" {
+  outline = each(
+    "[[-10, -300], [10, -300], [10, 300], [-10, 300]]",
+    "[[-300, -10], [300, -10], [300, 10], [-300, 10]]",
+  )
+
+  sheet = plan_of(square_site([("[[-40, -40], [40, -40], [40, 40], [-40, 40]]", outline)]))
+  expect_legible_levels(sheet)
+  label = floor_labels(sheet)[0]
+  expect label.words == "floor 70 m"
+  expect sheet.in_metres(Point(label.number("x"), label.number("y"))).length() * sheet.scale < 60.0
+}
