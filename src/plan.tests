@@ -362,3 +362,19 @@ test "a narrow floor's level is moved clear of the starts" {
   expect label.words == "floor 70 m"
   expect sheet.in_metres(Point(label.number("x"), label.number("y"))).length() * sheet.scale < 60.0
 }
+
+type FewStarts = Int where 1 <= it <= 4
+
+test "on any site, the floor's level is shown, and every level can be read" (
+  sketch: Sketch,
+  starts: FewStarts,
+) {
+  sheet = plan_of(sketch.site(), starts)
+  expect_legible_levels(sheet)
+
+  // The pit is painted over the contours, so their levels have to be outside it.
+  rim = geometry.edges(sheet.shapes("polygon", "rim")[0])
+  for ink in sheet.find("text", contour_class).map(mark => ink_of(mark, 10.0)) {
+    expect not geometry.encloses(rim, sheet.in_metres((ink.low + ink.high) / 2.0))
+  }
+}
