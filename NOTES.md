@@ -54,7 +54,11 @@
 - A section marks each pass of the road separately, across all that it cuts, even where that hangs over
   the ground. Where it cuts at a slant, the mark climbs as the road does, and has its middle's level.
 - Where a section's levels are crowded, some aren't ruled or labelled. The floor's is kept first, then
-  the bases', and then the other steps'. The plan keeps the lower of two labels that would overlap.
+  the bases', and then the other steps'.
+- On the plan, no contour's, ledge's or floor's level overlaps another, or a start's mark. The floor's is
+  always shown, and moves just clear of the starts, even if that's off a narrow floor. Any other is left
+  out if it clashes with a start, the floor's or a lower one that's shown. At one level, the ledge's is kept.
+- A contour's level is written at its westernmost place that's clear of the pit, if it has one.
 - Walls are rounded at the floor's corners. The widths of the road and the ledges are measured square
   to the wall, even where the road doesn't run along it.
 - A dented floor is refused, even for a dent under a millimetre.

@@ -208,6 +208,7 @@ Tested on generated sites, many of which have layers or an older pit in them:
 - The plan is read back from its SVG by its own grid, and has the whole road, the rim, each crest and
   toe, the margin and the marks of a breach in the right places. So are the sections' ground lines.
   The pit is painted just where it's dug, and never over the property line.
+- The plan shows the floor's level, and no level on it overlaps another, or a start's mark.
 - A road has a way on just when a slow model finds one, and always on level land. The best road that
   gets out is chosen, beside sumps and on old floors and hillsides too, and a dead end that's drawn is
   ringed.
@@ -221,8 +222,8 @@ Tested on generated sites, many of which have layers or an older pit in them:
 
 The model works out the wall from the planner's numbers, but takes the road, the rim and the ground
 from the program. Which ground a pit undercuts, and which it leaves alone, is tested on a few examples.
-So are interpolating the ground, reading the file, the slope ticks, keeping the plan's labels and the
-layers' names apart, and the other exit codes. The contours are compared with generated ground.
+So are interpolating the ground, reading the file, the slope ticks, keeping the layers' names apart, and
+the other exit codes. The contours are compared with generated ground.
 
 Checked as it runs: that the site's numbers are in range, its floor is convex with its corners below
 the ground, its boundary doesn't cross itself, and the survey covers both. It isn't proved that the

@@ -1,26 +1,29 @@
 // What makes the plan a map: contours, a grid, a north arrow, a scale bar and a key.
 import markup
-import ./contours
+import ./contours { Contour }
 import ./geometry { Point, Segment }
-import ./ground { Ground }
+import ./level_labels { LevelLabel }
 import ./svg { View, label }
-import ./units { fixed_text }
+import ./units { fixed_text, millimetres }
 
-// Each contour is labelled at its western end, which the pit is unlikely to cover.
-pub fn contour_lines(view: View, ground: Ground) -> Html {
+pub fn contour_lines(view: View, traced: [Contour]) -> List<Html> {
+  traced
+    .filter(contour => not contour.pieces.is_empty())
+    .map(contour => view.lines("contour", contour.pieces))
+}
+
+// Each contour is labelled at its westernmost place that's clear of the pit, if it has one.
+pub fn contour_labels(view: View, traced: [Contour], rim: [Point]) -> List<LevelLabel> {
   legible = view.world.grown(Point(-18.0, -12.0) / view.scale)
-  var marks: Html = ""
-  for contour in contours.within(ground, view.world) {
-    if contour.pieces.is_empty() { continue }
-    marks.add(view.lines("contour", contour.pieces))
+  pit = geometry.edges(rim.map(corner => view.place(corner)))
+  traced.filter_map(contour => {
+    level = millimetres(contour.level)
     places = contour.pieces.map(piece => piece.at(0.5)).filter(place => legible.holds(place))
-    if places.min_by(place => place.x) is some(west) {
-      at = view.place(west) + Point(0.0, 3.5)
-      marks.add(label("small centred halo contour-level", at, fixed_text(contour.level, 0)))
-    }
-  }
-
-  marks
+    labels = places
+      .sorted_by(place => place.x)
+      .map(place => LevelLabel { feature: :contour, level, centre: view.place(place) })
+    copy labels.first_where(each => not each.room().corners().any(at => geometry.encloses(pit, at)))
+  })
 }
 
 pub fn grid(view: View) -> Html {

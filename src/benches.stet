@@ -2,15 +2,15 @@
 import markup
 import ./geometry { Point, Segment, piece_count }
 import ./ground { Ground }
+import ./level_labels { LevelLabel }
 import ./pit { Pit }
 import ./rib { Rib }
 import ./site { Site }
-import ./svg { Bounds, View, label }
-import ./units { Millimetres, fixed_text, metres, metres_text, millimetres }
+import ./svg { View }
+import ./units { Millimetres, fixed_text, metres, millimetres }
 import ./wall { Step, Wall }
 
 const pixels_between_ticks = 5.0
-const pixels_between_labels = 22.0
 const pixels_between_soundings = 2.0
 
 // The steps are painted from the top down, each over the middle of the one above.
@@ -105,23 +105,13 @@ fn Strip.undug_patches(self, view: View, ground: Ground, level_at: fn(F64) -> F6
   marks
 }
 
-// Writes the levels up the wall that has most ledges, leaving out any that would overlap. A layer's
-// short step can also bring a label up against the floor's marks, whose room is `reserved`.
-pub fn level_labels(view: View, pit: Pit, site: Site, reserved: [Bounds]) -> Html {
+// Returns a label for each ledge, up the wall that has most of them.
+pub fn ledge_labels(view: View, pit: Pit, site: Site) -> List<LevelLabel> {
   rib = pit.ribs.max_by(each => (dug_ledges(each, site.wall, site.ground).size, each.rim_level()))
     else panic("a pit has ribs")
-  var marks: Html = "", last: Point? = none, taken = copy reserved
-  for (middle, level) in dug_ledges(rib, site.wall, site.ground) {
-    at = view.place(middle)
-    if last is some(other) and other.distance_to(at) < pixels_between_labels { continue }
-    room = Bounds.centred(at, svg.text_span(metres_text(level), 10.0))
-    if site.is_layered and taken.any(other => other.overlaps(room)) { continue }
-    marks.add(label("small centred halo", at + Point(0.0, 3.5), metres_text(level)))
-    last = at
-    taken.push(room)
-  }
-
-  marks
+  dug_ledges(rib, site.wall, site.ground).map(((middle, level)) => {
+    LevelLabel { feature: :ledge, level, centre: view.place(middle) }
+  })
 }
 
 // Returns the middle and the level of each ledge on a rib that's cut in the ground.

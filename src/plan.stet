@@ -4,14 +4,16 @@ import markup
 import ./base_map
 import ./benches
 import ./boundary { Boundary, Fit }
-import ./comparison { Comparison }
+import ./comparison { Comparison, Trial }
+import ./contours { Contour }
 import ./geometry { Point, Segment }
+import ./level_labels { LevelLabel }
 import ./pit { Pit }
 import ./road { Road }
 import ./section { Section }
 import ./site { Site }
 import ./svg { Bounds, Heading, View, circle, label }
-import ./units { fixed_text, metres, metres_text }
+import ./units { fixed_text, metres }
 
 const pixels_between_arrows = 70.0
 const start_radius = 8.0
@@ -19,16 +21,10 @@ const start_radius = 8.0
 pub fn draw(site: Site, found: Comparison, heading: Heading) -> Text {
   pit = found.pit
   view = View(area_to_show(site, pit), 1000.0)
-  floor_label = view.place(site.floor.centre()) + Point(0.0, -6.0)
-  floor_words = "floor {metres_text(site.wall.floor_level())} m"
-  floor_room = Bounds.centred(floor_label + Point(0.0, -4.0), svg.text_span(floor_words, 12.0))
-  start_rooms = found.trials.map(trial => {
-    Bounds.centred(view.place(site.floor.point_at(trial.start)), Point(2.0, 2.0) * start_radius)
-  })
-
+  traced = contours.within(site.ground, view.world)
   svg.sheet(heading, view.bottom_edge() + 80.0, [
     view.frame("land"),
-    view.clipped("frame", view.corners(), [base_map.contour_lines(view, site.ground)]),
+    view.clipped("frame", view.corners(), base_map.contour_lines(view, traced)),
     base_map.grid(view),
     benches.draw(view, pit, site.wall),
     benches.undug_land(view, pit, site.ground),
@@ -36,8 +32,7 @@ pub fn draw(site: Site, found: Comparison, heading: Heading) -> Text {
     haul_road(view, pit.road),
     view.clipped("map", view.corners(), [property(view, site.boundary)]),
     Html.join(Section.all.map(cut => section_line(view, cut.letter, cut.line(site, pit)))),
-    benches.level_labels(view, pit, site, start_rooms + [floor_room]),
-    label("centred halo", floor_label, floor_words),
+    levels(view, site, found, traced),
     starts(view, site, found),
     tightest_place(view, found.chosen().fit, site.floor.centre()),
     dead_end_mark(view, found.chosen().dead_end, site.floor.centre()),
@@ -94,6 +89,23 @@ fn section_line(view: View, letter: Str, line: Segment) -> Html {
     label("strong centred halo", view.place(line.from - beyond) + Point(0.0, 5.0), letter),
     label("strong centred halo", view.place(line.to + beyond) + Point(0.0, 5.0), "{letter}′"),
   ])
+}
+
+fn levels(view: View, site: Site, found: Comparison, traced: [Contour]) -> Html {
+  centre = view.place(site.floor.centre()) + Point(0.0, -10.0)
+  level_labels.draw(
+    LevelLabel { feature: :floor, level: site.wall.floor_level(), centre },
+    benches.ledge_labels(view, found.pit, site)
+      + base_map.contour_labels(view, traced, found.pit.rim()),
+    found.trials.map(trial => start_room(view, site, trial)),
+  )
+}
+
+// This takes in the ring's stroke, and a number that's too long to fit inside it.
+fn start_room(view: View, site: Site, trial: Trial) -> Bounds {
+  across = 2.0 * (start_radius + 1.0)
+  width = max(across, svg.text_span("{trial.start_number}", 10.0).x)
+  Bounds.centred(view.place(site.floor.point_at(trial.start)), Point(width, across))
 }
 
 // Numbers the starts as the report does. The chosen one is drawn last, to be on top in a crowd.

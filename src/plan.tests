@@ -347,7 +347,8 @@ test "a ledge's level is left out where a start's mark would cover it" {
   ]))
 
   expect_legible_levels(sheet)
-  expect sheet.find("text", "small centred halo")[0].words == "50"
+  expect sheet.find("text", "small centred halo").map(label => label.words)
+    == ["55", "65", "75", "85", "95"]
 }
 
 test "a narrow floor's level is moved clear of the starts" {
