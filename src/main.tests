@@ -2,8 +2,8 @@
 import server/scenarios { CommandResult, read_file, run_command, write_file }
 import ./sheets { Sheet }
 import ./sites {
-  brink_text, deepening_text, dip_text, layer_text, missing_reading_text, spur_text, square_pit,
-  square_site, square_text, sump_text, wide_floor_text, with_layers,
+  brink_text, deepening_text, dip_text, far_pit_text, layer_text, missing_reading_text, shafts_text,
+  spur_text, square_pit, square_site, square_text, sump_text, wide_floor_text, with_layers,
 }
 import ./units { Millimetres, metres }
 
@@ -991,4 +991,132 @@ test "a corner of the boundary may be on another side" with scenarios {
 
 test "a corner of the boundary that's 2 mm across another side is refused" with scenarios {
   expect_refusal(notched_square(199.802), "the boundary crosses itself at E 0.0, N 199.8")
+}
+
+test "a road may make several laps of a sheer wall" with scenarios {
+  site_text = level_square()
+    .replace(`"level": 70`, `"level": 50`)
+    .replace(
+      "[[-40, -40], [40, -40], [40, 40], [-40, 40]]",
+      "[[-15, -15], [15, -15], [15, 15], [-15, 15]]",
+    )
+    .replace(`"step_height": 10, "slope_degrees": 45`, `"step_height": 25, "slope_degrees": 90`)
+    .replace(`"width": 12`, `"width": 8`)
+  expect_design(site_text, 1, 0, """
+    Square pit
+
+    Start  At                Direction      Road m   Dug m3  Clearance m
+        1  E -15.0, N -15.0  anticlockwise     598  196,819        156.0  fits, chosen
+        1  E -15.0, N -15.0  clockwise         598  196,819        156.0  fits
+
+    From start 1, the road climbs anticlockwise from 50 m to 100.0 m in 598 m, never steeper than 1 in 10.
+    ACCEPTED: the rim keeps the 20 m margin. It's closest at E -15.0, N -44.0, 156 m inside the boundary.
+
+    Level m     Dug m3
+    75 to 100  143,219
+    50 to 75    53,600
+    Total      196,819
+
+    """)
+}
+
+test "a road's edge may hang over an older pit" with scenarios {
+  expect_design(shafts_text("Square pit"), 1, 0, """
+    Square pit
+
+    Start  At                Direction      Road m   Dug m3  Clearance m
+        1  E -40.0, N -40.0  anticlockwise     379  513,290        108.0  fits, chosen
+        1  E -40.0, N -40.0  clockwise         379  513,290        108.0  fits
+
+    From start 1, the road climbs anticlockwise from 70 m to 100.0 m in 379 m, never steeper than 1 in 10.
+    ACCEPTED: the rim keeps the 20 m margin. It's closest at E -40.0, N -92.0, 108 m inside the boundary.
+
+    Level m     Dug m3
+    90 to 100  259,537
+    80 to 90   165,804
+    70 to 80    87,949
+    Total      513,290
+
+    """)
+}
+
+test "an older pit that's beyond the rim changes no figure" with scenarios {
+  expect_design(far_pit_text("Square pit"), 8, 0, """
+    Square pit
+
+    Start  At                Direction      Road m   Dug m3  Clearance m
+        1  E -40.0, N -40.0  anticlockwise     379  524,005        108.0  fits, chosen
+        1  E -40.0, N -40.0  clockwise         379  524,005        108.0  fits
+        2  E 0.0, N -40.0    anticlockwise     378  531,091        108.0  fits
+        2  E 0.0, N -40.0    clockwise         378  531,091        108.0  fits
+        3  E 40.0, N -40.0   anticlockwise     379  524,005        108.0  fits
+        3  E 40.0, N -40.0   clockwise         379  524,005        108.0  fits
+        4  E 40.0, N 0.0     anticlockwise     378  531,091        108.0  fits
+        4  E 40.0, N 0.0     clockwise         378  531,091        108.0  fits
+        5  E 40.0, N 40.0    anticlockwise     379  524,005        108.0  fits
+        5  E 40.0, N 40.0    clockwise         379  524,005        108.0  fits
+        6  E 0.0, N 40.0     anticlockwise     378  531,091        108.0  fits
+        6  E 0.0, N 40.0     clockwise         378  531,091        108.0  fits
+        7  E -40.0, N 40.0   anticlockwise     379  524,005        108.0  fits
+        7  E -40.0, N 40.0   clockwise         379  524,005        108.0  fits
+        8  E -40.0, N 0.0    anticlockwise     378  531,091        108.0  fits
+        8  E -40.0, N 0.0    clockwise         378  531,091        108.0  fits
+
+    From start 1, the road climbs anticlockwise from 70 m to 100.0 m in 379 m, never steeper than 1 in 10.
+    ACCEPTED: the rim keeps the 20 m margin. It's closest at E -40.0, N -92.0, 108 m inside the boundary.
+
+    Level m     Dug m3
+    90 to 100  265,332
+    80 to 90   169,063
+    70 to 80    89,610
+    Total      524,005
+
+    """)
+}
+
+test "a deep pit of short steps has a row for each" with scenarios {
+  site_text = level_square()
+    .replace(`"level": 70`, `"level": 40`)
+    .replace(`"step_height": 10, "slope_degrees": 45`, `"step_height": 5, "slope_degrees": 70`)
+    .replace(`"ledge_width": 5`, `"ledge_width": 3`)
+  expect_design(site_text, 8, 0, """
+    Square pit
+
+    Start  At                Direction      Road m     Dug m3  Clearance m
+        1  E -40.0, N -40.0  anticlockwise     785  1,477,575         81.1  fits, chosen
+        1  E -40.0, N -40.0  clockwise         785  1,477,575         81.1  fits
+        2  E 0.0, N -40.0    anticlockwise     792  1,495,903         81.1  fits
+        2  E 0.0, N -40.0    clockwise         792  1,495,903         81.1  fits
+        3  E 40.0, N -40.0   anticlockwise     785  1,477,575         81.1  fits
+        3  E 40.0, N -40.0   clockwise         785  1,477,575         81.1  fits
+        4  E 40.0, N 0.0     anticlockwise     792  1,495,903         81.1  fits
+        4  E 40.0, N 0.0     clockwise         792  1,495,903         81.1  fits
+        5  E 40.0, N 40.0    anticlockwise     785  1,477,575         81.1  fits
+        5  E 40.0, N 40.0    clockwise         785  1,477,575         81.1  fits
+        6  E 0.0, N 40.0     anticlockwise     792  1,495,903         81.1  fits
+        6  E 0.0, N 40.0     clockwise         792  1,495,903         81.1  fits
+        7  E -40.0, N 40.0   anticlockwise     785  1,477,575         81.1  fits
+        7  E -40.0, N 40.0   clockwise         785  1,477,575         81.1  fits
+        8  E -40.0, N 0.0    anticlockwise     792  1,495,903         81.1  fits
+        8  E -40.0, N 0.0    clockwise         792  1,495,903         81.1  fits
+
+    From start 1, the road climbs anticlockwise from 40 m to 100.0 m in 785 m, never steeper than 1 in 10.
+    ACCEPTED: the rim keeps the 20 m margin. It's closest at E -40.0, N -118.8, 81.162 m inside the boundary.
+
+    Level m       Dug m3
+    95 to 100    227,409
+    90 to 95     205,595
+    85 to 90     184,503
+    80 to 85     164,149
+    75 to 80     145,032
+    70 to 75     126,409
+    65 to 70     109,094
+    60 to 65      92,366
+    55 to 60      76,852
+    50 to 55      61,945
+    45 to 50      48,431
+    40 to 45      35,790
+    Total      1,477,575
+
+    """)
 }
