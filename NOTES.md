@@ -83,5 +83,4 @@
 - Beyond the grid, the levels on its edge are carried outward. Only a rejected pit can reach there,
   but any road's way on may.
 - A number that's shown as zero has no minus sign, in the report, the messages and the labels.
-- Each run replaces the four files in its folder, one by one. A run that fails or is killed partway
-  may leave new drawings beside an old report.
+- Each run replaces the four files in its folder, one by one.

@@ -22,6 +22,9 @@ A start is left out if the floor's edge isn't below the ground there.
 | 2 | The command line or the site file is wrong, and no file is written. |
 | 3 | The results couldn't be written. |
 
+**A failed run, or two at once, can leave mixed files in a folder,** such as a rejected plan beside an
+accepted report. Run it again after a failure, and give each run its own folder if they may overlap.
+
 To see a rejection, lower the example's floor from 140 to 110.
 
 ## Round figures
@@ -109,6 +112,8 @@ Lengths are in metres, and a point is `[easting, northing]`.
   the floor and the boundary.
 - A ground level that's 9,000 m or more from zero, such as -9999, is refused as a missing reading,
   wherever it is in the grid. The message names the first in the file, by its row and column from 1.
+- **A gap in the survey that's written as 0 or -999 is taken for ground** at that level, with no warning.
+  That can change the road, the volumes and the verdict, so fill such gaps first.
 
 ## Layers
 
