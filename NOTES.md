@@ -58,7 +58,8 @@
 - On the plan, no contour's, ledge's or floor's level overlaps another, or a start's mark. The floor's is
   always shown, and moves just clear of the starts, even if that's off a narrow floor. Any other is left
   out if it clashes with a start, the floor's or a lower one that's shown. At one level, the ledge's is kept.
-- A contour's level is written at its westernmost place that's clear of the pit, if it has one.
+- A contour's level is written at its western end, or further east if the pit is in the way. It's left
+  out if no place is found that's clear of the pit.
 - Walls are rounded at the floor's corners. The widths of the road and the ledges are measured square
   to the wall, even where the road doesn't run along it.
 - A dented floor is refused, even for a dent under a millimetre.

@@ -12,18 +12,29 @@ pub fn contour_lines(view: View, traced: [Contour]) -> List<Html> {
     .map(contour => view.lines("contour", contour.pieces))
 }
 
-// Each contour is labelled at its westernmost place that's clear of the pit, if it has one.
+// On a fine survey, a contour that's all under the pit has too many pieces to try each one.
+const most_places_tried = 200
+
+// Each contour is labelled at its western end, or further east if the pit is in the way.
 pub fn contour_labels(view: View, traced: [Contour], rim: [Point]) -> List<LevelLabel> {
   legible = view.world.grown(Point(-18.0, -12.0) / view.scale)
   pit = geometry.edges(rim.map(corner => view.place(corner)))
   traced.filter_map(contour => {
     level = millimetres(contour.level)
     places = contour.pieces.map(piece => piece.at(0.5)).filter(place => legible.holds(place))
+    if places.is_empty() { return none }
     labels = places
       .sorted_by(place => place.x)
-      .map(place => LevelLabel { feature: :contour, level, centre: view.place(place) })
-    copy labels.first_where(each => not each.room().corners().any(at => geometry.encloses(pit, at)))
+      .chunks(places.size.ceil_div(most_places_tried))
+      .map(run => LevelLabel { feature: :contour, level, centre: view.place(run[0]) })
+    copy labels.first_where(each => is_outside(each, pit))
   })
+}
+
+fn is_outside(level: LevelLabel, outline: [Segment]) -> Bool {
+  reach = level.room().span().length() / 2.0
+  not geometry.encloses(outline, level.centre)
+    and outline.all(edge => edge.distance_to(level.centre) > reach)
 }
 
 pub fn grid(view: View) -> Html {

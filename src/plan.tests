@@ -1,11 +1,11 @@
 import ./comparison { StartCount, compare }
 import ./ground { Ground }
 import ./model
-import ./shapes { is_near, square }
+import ./shapes { Oval, is_near, square }
 import ./sheets { Mark, Sheet }
 import ./sites {
-  Hollow, Sketch, deepening_text, far_pit_text, layer_text, layered_site, site_with_sump, spur_text,
-  square_site, sump_text,
+  Hollow, OlderPit, Sketch, deepening_text, far_pit_text, layer_text, layered_site, site_with_sump,
+  spur_text, square_site, sump_text,
 }
 
 const heading = Heading { title: "", subtitle: "", verdict: "", is_accepted: true }
@@ -372,8 +372,28 @@ test "on any site, the floor's level is shown, and every level can be read" (
 ) {
   sheet = plan_of(sketch.site(), starts)
   expect_legible_levels(sheet)
+  expect_contour_levels_outside_rim(sheet)
+}
 
-  // The pit is painted over the contours, so their levels have to be outside it.
+test "a contour's level isn't written across a narrow spur of the pit" {
+  sketch = Sketch {
+    oval: Oval { hours: [], east: 47, north: 2 },
+    step_height: 3,
+    slope: 30,
+    ledge_width: 0,
+    road_width: 3,
+    one_in: 3,
+    depths: [[1; 3]; 3],
+    older: OlderPit { east: 0, north: 0, radius: 15, bottom: 50, slope: 20 },
+    start: 0,
+    winding: :clockwise,
+  }
+
+  expect_contour_levels_outside_rim(plan_of(sketch.site(), 1))
+}
+
+// The pit is painted over the contours, so their levels have to be outside it.
+fn expect_contour_levels_outside_rim(sheet: Sheet) {
   rim = geometry.edges(sheet.shapes("polygon", "rim")[0])
   for ink in sheet.find("text", contour_class).map(mark => ink_of(mark, 10.0)) {
     expect not geometry.encloses(rim, sheet.in_metres((ink.low + ink.high) / 2.0))

@@ -25,10 +25,6 @@ pub fn Bounds.around(points: [Point]) -> Bounds {
 
 pub fn Bounds.span(self) -> Point { @high - @low }
 
-pub fn Bounds.corners(self) -> List<Point> {
-  [@low, Point(@high.x, @low.y), @high, Point(@low.x, @high.y)]
-}
-
 pub fn Bounds.grown(self, by: Point) -> Bounds { Bounds { low: @low - by, high: @high + by } }
 
 pub fn Bounds.nearest_to(self, point: Point) -> Point {
@@ -82,7 +78,10 @@ pub fn View.lines(self, class: Str, lines: [Segment]) -> Html {
   "<path class='{class}' d='{path}'/>\n"
 }
 
-pub fn View.corners(self) -> List<Point> { @world.corners() }
+pub fn View.corners(self) -> List<Point> {
+  Bounds { low, high } = @world
+  [low, Point(high.x, low.y), high, Point(low.x, high.y)]
+}
 
 pub fn View.level_line(self, y: F64) -> Segment {
   Segment(Point(@world.low.x, y), Point(@world.high.x, y))
