@@ -1,5 +1,11 @@
 # Notes
 
+## Open questions
+- **Is rule 16 close enough on a very gentle road?** The climb is rounded down to a millimetre at each
+  station, which costs more the gentler the road is. A circle's road with thousands of corners has
+  differed from its road with hundreds by about 2% at 1 in 20, 4% at 1 in 50 and 7% at 1 in 100. Finer
+  rounding would change every existing report, so it's kept.
+
 ## Rules that must always hold
 1. The road runs unbroken from the floor to the surface, which may be inside an older pit.
 2. The road is never steeper than I asked, even on the inside of a bend.
@@ -70,8 +76,7 @@
 - The road is level for its first road's width, and round a corner of the floor itself. At each ledge
   it has a level landing, three times as long as that ledge is wide. It has no switchbacks.
 - The road's climb is set along its inner edge and rounded down to a millimetre at each station, so
-  it's a little gentler than the limit. That tells more on a gentler road, so beyond 1 in 20, two
-  outlines of one shape may differ by several percent.
+  it's a little gentler than the limit.
 - The rim takes in the road's whole width. The margin applies to the whole rim as it's drawn, even
   across land that isn't dug.
 - The ground is probed every 0.1 m along the rim and the road, so a narrower ridge or gap may be
