@@ -104,12 +104,16 @@ Lengths are in metres, and a point is `[easting, northing]`.
   is rounded to `[10, 6.667]`. The message names the corner, and you can leave that corner out. Only a
   bend of under a millionth of a radian is taken as straight.
 - A floor of more than 100 corners is built on just those that it needs to stay within 1 cm of its
-  outline. So a shape gets about the same road and volume however finely it's drawn.
+  outline. So a shape gets about the same road and volume however finely it's drawn. The agreement is
+  looser on roads gentler than 1 in 20: a circle's road has differed by about 2% at 1 in 20, 4% at 1 in
+  50 and 7% at 1 in 100.
+- Rounding a finely drawn floor's corners to millimetres can dent it, so that it's refused. Export it
+  with more decimals, or with fewer corners.
 - `slope_degrees` is the angle of each step's face from the horizontal, from 5 to 90.
 - `step_height` and the road's `width` are from 0.5 to 200, and `ledge_width` is from 0 to 200.
 - `one_in` is the road's greatest steepness, from 1 to 100, with up to two decimals. 12.5 is 8%.
 - `ground.levels` is a square grid, laid out like a map with the northern row first. It has to cover
-  the floor and the boundary.
+  the floor and the boundary. Scattered spot heights have to be gridded first.
 - A ground level that's 9,000 m or more from zero, such as -9999, is refused as a missing reading,
   wherever it is in the grid. The message names the first in the file, by its row and column from 1.
 - **A gap in the survey that's written as 0 or -999 is taken for ground** at that level, with no warning.
