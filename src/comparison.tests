@@ -1,15 +1,15 @@
+import ./drafts { Draft, surveyed }
 import ./floor { Floor }
-import ./ground { Ground }
 import ./model
-import ./shapes { Oval, Radius, ellipse, is_near, square }
-import ./sites { Hollow, Sketch, far_pit_text, site_with_ridge, site_with_sump, square_site }
+import ./shapes { Oval, Radius, ellipse, is_near, rectangle, square }
+import ./sites { Hollow, Sketch, site_with_ridge, site_with_sump }
 
 // With this gradient, the road climbs less than half way round the square. The wall alone reaches
 // 80 m from the centre, and the road adds 12 m.
-const short_road = (`"one_in": 10`, `"one_in": 4`)
+const short_road = Draft { one_in: 4 }
 
 test "the four corners of a square are as good as each other, in both directions" {
-  found = compare(square_site([]), 4)
+  found = compare(Draft {}.site(), 4)
   expect found.trials.size == 8 and found.is_accepted()
   for trial in found.trials {
     expect (trial.volumes.total - found.chosen().volumes.total).abs() <= 1
@@ -17,7 +17,7 @@ test "the four corners of a square are as good as each other, in both directions
 }
 
 test "the road is kept off the side where there's no room for it" {
-  site = square_site([short_road, ("[-200, -200], [200, -200]", "[-200, -101], [200, -101]")])
+  site = Draft { ..short_road, boundary: rectangle((-200, -101), (200, 200)) }.site()
   found = compare(site, 4)
   expect not found.trials[0].fit.is_clear() and found.trials[0].fit.tightest.clearance == 9_000
   expect found.is_accepted() and found.chosen().fit.tightest.clearance == 21_000
@@ -25,14 +25,14 @@ test "the road is kept off the side where there's no room for it" {
 }
 
 test "if no start fits, the nearest miss is chosen and rejected" {
-  site = square_site([short_road, ("[-200, -200], [200, -200]", "[-200, -99], [200, -99]")])
+  site = Draft { ..short_road, boundary: rectangle((-200, -99), (200, 200)) }.site()
   found = compare(site, 4)
   expect not found.is_accepted() and found.chosen().fit.tightest.clearance == 19_000
   expect millimetres(found.chosen().fit.tightest.point.y) == -80_000
 }
 
 test "a corner of the property is noticed wherever round the rim it points" {
-  site = square_site([])
+  site = Draft {}.site()
   start = Place { edge: 0, fraction: 0.0 }
   ribs = Pit(site, start, :anticlockwise).ribs
   rib = ribs[each(0, 1, ribs.size / 2, ribs.size - 20, ribs.size - 2)]
@@ -55,7 +55,7 @@ test "a rim that a ridge carries into the margin between two spokes is rejected"
 }
 
 test "the starts are numbered round the floor, and each is tried in both directions" {
-  site = square_site([])
+  site = Draft {}.site()
   tried = compare(site, 2).trials.map(trial => {
     "{trial.start_number} at {site.floor.point_at(trial.start).label()} {trial.winding.name}"
   })
@@ -76,14 +76,13 @@ test "a start that's in the air over an older pit is left out, and isn't chosen 
 }
 
 test "a road that comes out partway up an older pit's wall is accepted" {
-  row = List.filled_by(61, i => if i * 10 - 300 > 40 { 40.0 } else { 100.0 })
-  ground = Ground(Point(-300.0, -300.0), 10.0, List.filled(61, row))
-  found = compare(Site { ..square_site([]), ground }, 1)
+  site = surveyed(reach: 300, spacing: 10, (east, _) => if east > 40 { 40 } else { 100 }).site()
+  found = compare(site, 1)
   end = found.pit.road.end()
   expect found.is_accepted() and 75_000 < end.level < 80_000
 
   // Its outer edge hangs over the older pit.
-  expect millimetres(ground.level_at(end.outer.point())) < end.level - 5_000
+  expect millimetres(site.ground.level_at(end.outer.point())) < end.level - 5_000
 }
 
 // The model says which roads get out. The best of those is drawn, and accepted if it keeps the
@@ -135,19 +134,12 @@ test "on any hillside, the best road that doesn't start in the air is chosen" (
     F64(70_000 + over_corner) / 1000.0 + rise.dot(Point(east, north) - Point(-40.0, -40.0))
   }))
 
-  hillside = Site { ..square_site([]), ground: Ground(Point(-300.0, -300.0), 600.0, rows) }
-  expect_best_way_out(hillside, 10, starts: 1)
+  expect_best_way_out(Draft { ground_levels: rows }.site(), 10, starts: 1)
 }
 
 test "a round floor has the same road and volume to 2%, however many corners it's drawn with" {
-  given = site.parse(
-    far_pit_text("Round pit")
-      .replace(`"one_in": 10`, `"one_in": 20`)
-      .replace(`"margin": 20`, `"margin": 102`)
-  )
-
-  circle = Floor(ellipse(20, 20, each(36, 100, 101, 360, 700, 3600, 10_000)))
-  found = compare(Site { ..given, floor: circle }, 1)
+  circle = ellipse(20, 20, each(36, 100, 101, 360, 700, 3600, 10_000))
+  found = compare(Draft { floor: circle, one_in: 20, margin: 102 }.site(), 1)
   expect found.is_accepted()
   expect is_near(F64(found.chosen().road_length) / 757_000.0, 1.0, 0.02)
   expect is_near(F64(found.chosen().volumes.total) / 373_237.0, 1.0, 0.02)
@@ -181,7 +173,7 @@ test "any floor has about the same road and volume with thousands of corners as 
   one_in: HaulGradient,
   winding: Winding,
 ) {
-  level = square_site([(`"one_in": 10`, "\"one_in\": {one_in}")])
+  level = Draft { one_in: F64(one_in) }.site()
   [coarse, fine] = [few, many].map(count => {
     given = Site { ..level, floor: Floor(shape.drawn_with(count)) }
     try_start(given, 1, Place { edge: 0, fraction: 0.0 }, winding)

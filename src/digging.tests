@@ -1,13 +1,14 @@
 import math { pi }
+import ./drafts { Draft }
 import ./floor { Place }
 import ./ground
 import ./model
-import ./shapes { is_near }
-import ./sites { OlderPit, Sketch, square_over, square_site }
+import ./shapes { is_near, rectangle, square }
+import ./sites { OlderPit, Sketch, square_over }
 import ./spokes { Winding }
 
 test "with a mere footpath, the levels match the formula for a square that's grown outward" {
-  site = square_site([(`"width": 12, "one_in": 10`, `"width": 0.5, "one_in": 1`)])
+  site = Draft { road_width: 0.5, one_in: 1 }.site()
   pit = Pit(site, Place { edge: 0, fraction: 0.0 }, :anticlockwise)
   found = measure(pit, site).by_step
   expect found.size == 3
@@ -43,10 +44,7 @@ fn sounded(pit: Pit, site: Site, steps: Int) -> List<F64> {
 
 test "on a hillside, the levels match soundings of the pit" {
   set_time_limit(120s)
-  site = square_site([
-    ("[[100, 100], [100, 100]]", "[[150, 105], [100, 75]]"),
-    (`"one_in": 10`, `"one_in": 20`),
-  ])
+  site = Draft { one_in: 20, ground_levels: [[150, 105], [100, 75]] }.site()
 
   pit = Pit(site, Place { edge: 1, fraction: 0.4 }, each(Winding.all))
   found = measure(pit, site)
@@ -73,14 +71,7 @@ test "where an older pit is deepened or cut into, the levels match soundings of 
 }
 
 fn dug_under(rows: [List<F64>]) -> Int {
-  wide = square_site([
-    (
-      "[[-40, -40], [40, -40], [40, 40], [-40, 40]]",
-      "[[-150, -150], [150, -150], [150, 150], [-150, 150]]",
-    ),
-  ])
-
-  site = Site { ..wide, ground: ground.Ground(Point(-300.0, -300.0), 5.0, copy rows) }
+  site = Draft { floor: square(150), ground_spacing: 5, ground_levels: rows }.site()
   measure(Pit(site, Place { edge: 0, fraction: 0.0 }, :anticlockwise), site).total
 }
 
@@ -146,12 +137,11 @@ test "on any site, a mirror image digs the same" (sketch: Sketch) {
 }
 
 test "a pit that's too large to count is refused" {
-  continent = "[[0, 0], [9e6, 0], [9e6, 9e6], [0, 9e6]]"
-  site = square_site([
-    ("[[-40, -40], [40, -40], [40, 40], [-40, 40]]", continent),
-    (`"spacing": 600`, `"spacing": 100000`),
-    ("[[100, 100], [100, 100]]", "{List.filled(92, List.filled(92, 200))}"),
-  ])
+  site = Draft {
+    floor: rectangle((0, 0), (9_000_000, 9_000_000)),
+    ground_spacing: 100_000,
+    ground_levels: List.filled(92, List.filled(92, 200.0)),
+  }.site()
 
   pit = Pit(site, Place { edge: 0, fraction: 0.0 }, :anticlockwise)
   expect measure(pit, site) fails InvalidSite { message: "the pit is too large to measure" }

@@ -1,9 +1,11 @@
 // These tests run the real main on a simulated machine.
 import server/scenarios { CommandResult, read_file, run_command, write_file }
+import ./drafts { Draft }
+import ./shapes { rectangle }
 import ./sheets { Sheet }
 import ./sites {
   brink_text, deepening_text, dip_text, far_pit_text, layer_text, missing_reading_text, shafts_text,
-  spur_text, square_pit, square_site, square_text, sump_text, wide_floor_text, with_layers,
+  spur_text, square_pit, square_site, square_text, sump, wide_floor_text, with_layers,
 }
 import ./units { Millimetres, metres }
 
@@ -125,7 +127,7 @@ fn expect_design(site_text: Str, starts: Int, exit_code: u8, report: Str) {
 }
 
 test "a road that stops in a sump is passed over for the best that gets out" with scenarios {
-  expect_design(sump_text("Sump"), 2, 0, """
+  expect_design(Draft { ..sump, name: "Sump" }.text(), 2, 0, """
     Sump
 
     Start  At                Direction      Road m   Dug m3  Clearance m
@@ -171,9 +173,13 @@ test "a deepening whose roads all stop under the new wall is rejected" with scen
 }
 
 test "a near miss with a way on is drawn before a dead end that keeps the margin" with scenarios {
-  near_line =
-    sump_text("Sump near the line").replace("[200, -200], [200, 200]", "[105, -200], [105, 200]")
-  expect_design(near_line, 1, 1, """
+  near_line = Draft {
+    ..sump,
+    name: "Sump near the line",
+    boundary: rectangle((-200, -200), (105, 200)),
+  }
+
+  expect_design(near_line.text(), 1, 1, """
     Sump near the line
 
     Start  At                Direction      Road m   Dug m3  Clearance m

@@ -1,7 +1,8 @@
+import ./drafts { Draft, surveyed }
 import ./geometry { Segment }
 import ./model
 import ./shapes { is_near }
-import ./sites { Sketch, large_floor, site_with_ridge, square_site }
+import ./sites { Sketch, large_floor, site_with_ridge }
 import ./units { metres }
 
 fn from_first_corner(site: Site) -> Pit {
@@ -17,7 +18,7 @@ fn Pit.west_edge(self) -> F64 {
 }
 
 test "a wall is a road's width further out only where the road climbs it" {
-  site = square_site([(`"one_in": 10`, `"one_in": 4`)])
+  site = Draft { one_in: 4 }.site()
   pit = from_first_corner(site)
   expect is_near(pit.west_edge(), -40.0 - 3.0 * 10.0 - 2.0 * 5.0, 0.001)
   expect is_near(pit.rim()[0].y, -40.0 - 3.0 * 10.0 - 2.0 * 5.0 - 12.0, 0.001)
@@ -28,14 +29,9 @@ test "a wall is a road's width further out only where the road climbs it" {
 }
 
 // The ground is an older pit with a floor at 100 m, and a cliff on its west side.
-fn below_cliff(cliff_x: Int, ledge_width: Int = 5) -> Site {
-  row = List.filled_by(121, i => if i * 5 - 300 < cliff_x { 200.0 } else { 100.0 })
-  ground = Ground(Point(-300.0, -300.0), 5.0, List.filled(121, row))
-  square = square_site([
-    (`"one_in": 10`, `"one_in": 4`),
-    (`"ledge_width": 5`, "\"ledge_width\": {ledge_width}"),
-  ])
-  Site { ..square, ground }
+fn below_cliff(cliff_x: Int, ledge_width: F64 = 5) -> Site {
+  cliff = surveyed(reach: 300, spacing: 5, (east, _) => if east < cliff_x { 200 } else { 100 })
+  Draft { ..cliff, one_in: 4, ledge_width }.site()
 }
 
 test "a cliff that the pit doesn't reach is left alone" {
@@ -180,12 +176,7 @@ test "on any site the rim bulges between two ribs only as far as the wall is dug
 }
 
 test "beside a narrow floor, the wall is the one on that side" {
-  site = square_site([
-    (
-      "[[-40, -40], [40, -40], [40, 40], [-40, 40]]",
-      "[[-280, 0], [280, 0], [278, 0.5], [-279, 0.5]]",
-    ),
-  ])
+  site = Draft { floor: [Point(-280, 0), Point(280, 0), Point(278, 0.5), Point(-279, 0.5)] }.site()
   pit = from_first_corner(site)
   for level in pit.levels_at(List.filled_by(200, i => Point(F64(i), 1.0)), site.ground) {
     expect is_near(level, 70.5)
@@ -205,7 +196,7 @@ test "on any site, the land just outside the floor is at the model's level" (ske
 }
 
 test "a sheer wall with no ledges has a level just past its top" {
-  site = square_site([(": 45", ": 90"), (`"ledge_width": 5`, `"ledge_width": 0`)])
+  site = Draft { slope_degrees: 90, ledge_width: 0 }.site()
   rib = from_first_corner(site).ribs[0]
   expect rib.level_at(rib.rim + 0.001) == 110.0
 }

@@ -5,7 +5,7 @@ import ./shapes { Oval, is_near, square }
 import ./sheets { Mark, Sheet }
 import ./sites {
   Hollow, OlderPit, Sketch, deepening_text, far_pit_text, layer_text, layered_site, site_with_sump,
-  spur_text, square_site, sump_text,
+  spur_text, square_site, sump,
 }
 
 const heading = Heading { title: "", subtitle: "", verdict: "", is_accepted: true }
@@ -104,7 +104,7 @@ test "a road that starts in the air is ringed like any other dead end" {
 }
 
 test "a dead end that isn't drawn isn't marked" {
-  given = site.parse(sump_text("Sump"))
+  given = sump.site()
   found = compare(given, 1)
   expect found.trials[0].is_dead_end() and not draw(given, found, heading).contains("dead")
 }

@@ -1,16 +1,17 @@
+import ./drafts { Draft, LayerDraft }
 import ./floor { Place }
 import ./geometry { Point, Segment }
 import ./model
 import ./pit { Pit }
-import ./shapes { Oval, is_near }
-import ./sites { OlderPit, Sketch, large_floor, layer_text, layered_site, square_site }
+import ./shapes { Oval, is_near, rectangle }
+import ./sites { OlderPit, Sketch, large_floor }
 import ./spokes { lay_out }
 import ./units { metres }
 
 fn across(station: Station) -> Segment { Segment(station.inner.point(), station.outer.point()) }
 
 test "on a straight wall the road enters level, climbs at its gradient and lands on the ledge" {
-  site = square_site([("[40, -40], [40, 40]", "[160, -40], [160, 40]")])
+  site = Draft { floor: rectangle((-40, -40), (160, 40)) }.site()
   start = Place { edge: 0, fraction: 0.0 }
   road = wind(site, lay_out(site.floor, start, :anticlockwise, 12.0, 1.0))
   (along, out, level) =
@@ -22,10 +23,13 @@ test "on a straight wall the road enters level, climbs at its gradient and lands
 }
 
 test "the road eases through wet clay and steepens again, with a landing to suit each ledge" {
-  site = layered_site(
-    [("[40, -40], [40, 40]", "[280, -40], [280, 40]")],
-    [layer_text("wet clay", 74.0, 10, 45, 8, 20), layer_text("stent", 76.0, 3, 45, 2, 5)],
-  )
+  site = Draft {
+    floor: rectangle((-40, -40), (280, 40)),
+    layers: [
+      LayerDraft { name: "wet clay", base: 74, ledge_width: 8, one_in: 20 },
+      LayerDraft { name: "stent", base: 76, step_height: 3, ledge_width: 2, one_in: 5 },
+    ],
+  }.site()
 
   start = Place { edge: 0, fraction: 0.0 }
   road = wind(site, lay_out(site.floor, start, :anticlockwise, 12.0, 1.0))

@@ -5,10 +5,14 @@ pub fn polygon(corners: [(Int, Int)]) -> List<Point> {
   corners.map(((x, y)) => Point(F64(x), F64(y)))
 }
 
-// A square around the origin, anticlockwise from its south-west corner.
-pub fn square(half: Int) -> List<Point> {
-  polygon([(-half, -half), (half, -half), (half, half), (-half, half)])
+// The corners run anticlockwise from the south-west one.
+pub fn rectangle(south_west: (Int, Int), north_east: (Int, Int)) -> List<Point> {
+  ((west, south), (east, north)) = (south_west, north_east)
+  polygon([(west, south), (east, south), (east, north), (west, north)])
 }
+
+// A square around the origin.
+pub fn square(half: Int) -> List<Point> { rectangle((-half, -half), (half, half)) }
 
 // An ellipse around the origin, to nine decimals, as a drawing program might export it.
 pub fn ellipse(east: Int, north: Int, corner_count: Size) -> List<Point> {

@@ -1,7 +1,6 @@
-import ./shapes { is_near, square }
-import ./sites {
-  layer_text, layered_site, square_pit, square_site, square_text, sump_text, with_layers,
-}
+import ./drafts { Draft }
+import ./shapes { is_near, polygon, square }
+import ./sites { layer_text, layered_site, square_pit, square_site, square_text, sump, with_layers }
 
 fn refusal(from: Str, to: Str) -> Text {
   _ = square_site([(from, to)]) catch e { return e.message }
@@ -58,9 +57,9 @@ test "a floor that's dented by under a millimetre is refused, until that corner 
 }
 
 test "a corner that a finely drawn floor doesn't need still has to be below the ground" {
-  south_side = List.filled_by(160, i => "[{F64(i - 80) / 2.0}, -50]").join(", ")
-  text = sump_text("Sump").replace("[-40, -40], [40, -40]", "{south_side}, [40, -50]")
-  expect parse(text) fails InvalidSite { message }
+  south_side = List.filled_by(160, i => Point(F64(i - 80) / 2.0, -50))
+  floor = south_side + polygon([(40, -50), (40, 40), (-40, 40)])
+  expect Draft { ..sump, floor }.site() fails InvalidSite { message }
     and message == "the floor isn't below the ground at E 0.0, N -50.0"
 }
 

@@ -1,8 +1,9 @@
 // Sites that the tests share.
+import ./drafts { Draft, LayerDraft, surveyed }
 import ./floor { Floor, Place }
 import ./geometry { Point }
 import ./ground { Ground }
-import ./shapes { Hour, Oval }
+import ./shapes { Hour, Oval, rectangle }
 import ./site { Site }
 import ./spokes { Winding }
 
@@ -54,61 +55,56 @@ pub fn layered_site(changes: [(Str, Str)], layers: [Text]) -> Site {
 }
 
 // Returns the file of the square pit, on ground that's surveyed out to `reach` from its centre.
-fn surveyed(name: Str, reach: Int, spacing: Int, level_at: fn(Int, Int) -> F64) -> Text {
-  size = 2 * reach / spacing + 1
-  levels = List.filled_by(size, row => {
-    List.filled_by(size, column => level_at(column * spacing - reach, reach - row * spacing))
-  })
-
-  square_text([
-    ("Square", name),
-    (`[-300, -300], "spacing": 600`, "[{-reach}, {-reach}], \"spacing\": {spacing}"),
-    ("[[100, 100], [100, 100]]", "{levels}"),
-  ])
+fn surveyed_text(name: Str, reach: Int, spacing: Int, level_at: fn(Int, Int) -> F64) -> Text {
+  Draft { ..surveyed(reach, spacing, level_at), name }.text()
 }
 
 // Level land, with one hole 50 m across by the floor's south side.
-pub fn sump_text(name: Str) -> Text {
-  surveyed(name, 200, 25, (east, north) => if (east, north) == (0, -50) { 70.0 } else { 100.0 })
-}
+pub const sump = surveyed(reach: 200, spacing: 25, (east, north) => {
+  if (east, north) == (0, -50) { 70 } else { 100 }
+})
 
 // Level land, with an older pit that's 30 m deep, well to the north-west of the floor.
 pub fn far_pit_text(name: Str) -> Text {
-  surveyed(name, 200, 10, (east, north) => {
+  surveyed_text(name, 200, 10, (east, north) => {
     if -150 <= east <= -110 and 100 <= north <= 140 { 70.0 } else { 100.0 }
   })
 }
 
 // Level land, with deep, narrow holes at the middles of the floor's south and west sides.
 pub fn shafts_text(name: Str) -> Text {
-  surveyed(name, 200, 10, (east, north) => {
+  surveyed_text(name, 200, 10, (east, north) => {
     if (east, north) == (0, -40) or (east, north) == (-40, 0) { 40.0 } else { 100.0 }
   })
 }
 
 // Level land, with no reading 35 m south of the floor.
 pub fn missing_reading_text(name: Str, mark: F64) -> Text {
-  surveyed(name, 200, 25, (east, north) => if (east, north) == (0, -75) { mark } else { 100.0 })
+  surveyed_text(name, 200, 25, (east, north) => if (east, north) == (0, -75) {
+    mark
+  } else {
+    100.0
+  })
 }
 
 // The land is at 140 m, and the new wall digs away all the wall of an older pit that's 40 m deep.
 pub fn deepening_text(name: Str) -> Text {
-  surveyed(name, 210, 30, (east, north) => old_floor(east, north, 90))
+  surveyed_text(name, 210, 30, (east, north) => old_floor(east, north, 90))
 }
 
 // The older pit's floor is so wide that the new pit doesn't reach its wall.
 pub fn wide_floor_text(name: Str) -> Text {
-  surveyed(name, 200, 50, (east, north) => old_floor(east, north, 150))
+  surveyed_text(name, 200, 50, (east, north) => old_floor(east, north, 150))
 }
 
 // Level land, with a dip north of the floor in which the anticlockwise road comes out at 90 m.
 pub fn dip_text(name: Str, land: F64) -> Text {
-  surveyed(name, 200, 25, (east, north) => if (east, north) == (0, 75) { 85.0 } else { land })
+  surveyed_text(name, 200, 25, (east, north) => if (east, north) == (0, 75) { 85.0 } else { land })
 }
 
 // Level land, with an older pit whose brink is along the west half of the floor's south side.
 pub fn brink_text(name: Str) -> Text {
-  surveyed(name, 200, 20, (east, north) => {
+  surveyed_text(name, 200, 20, (east, north) => {
     if east >= 0 or north > -40 { 100.0 } else if north == -40 { 75.0 } else { 40.0 }
   })
 }
@@ -127,17 +123,11 @@ pub fn spur_text(name: Str) -> Text {
 
 // A floor that's 600 m by 400 m, so its spokes are 5.6 m apart. None is nearer to E 25 than 2.7 m.
 pub fn large_floor(level_at: fn(Int, Int) -> F64) -> Site {
-  site.parse(
-    surveyed("Large floor", 500, 25, level_at)
-      .replace(
-        "[[-200, -200], [200, -200], [200, 200], [-200, 200]]",
-        "[[-450, -450], [450, -450], [450, 290], [-450, 290]]",
-      )
-      .replace(
-        "[[-40, -40], [40, -40], [40, 40], [-40, 40]]",
-        "[[-300, -200], [300, -200], [300, 200], [-300, 200]]",
-      )
-  )
+  Draft {
+    ..surveyed(reach: 500, spacing: 25, level_at),
+    floor: rectangle((-300, -200), (300, 200)),
+    boundary: rectangle((-450, -450), (450, 290)),
+  }.site()
 }
 
 // Level land, with a ridge that runs north along E 25.
@@ -150,7 +140,7 @@ fn old_floor(east: Int, north: Int, reach: Int) -> F64 {
 }
 
 pub fn square_over(older: OlderPit) -> Site {
-  square = square_site([])
+  square = Draft {}.site()
   Site { ..square, ground: older.dug_in(square.ground, square.floor) }
 }
 
@@ -244,31 +234,34 @@ pub data Sketch {
   winding: Winding,
 }
 
-fn Sketch.layer_texts(self) -> List<Text> {
-  var texts = List<Text>()
-  for i, each in @strata {
-    if @strata[..i].any(earlier => earlier.height == each.height) { continue }
-    Stratum { step_height, slope, ledge_width, one_in, .. } = each
-    texts.push(layer_text("clay{i}", each.base(), step_height, slope, ledge_width, one_in))
+fn Sketch.layers(self) -> List<LayerDraft> {
+  var layers = List<LayerDraft>()
+  for i, stratum in @strata {
+    if @strata[..i].any(earlier => earlier.height == stratum.height) { continue }
+    layers.push(LayerDraft {
+      name: "clay{i}",
+      base: stratum.base(),
+      step_height: F64(stratum.step_height),
+      slope_degrees: F64(stratum.slope),
+      ledge_width: F64(stratum.ledge_width),
+      one_in: stratum.one_in.map(number => F64(number)),
+    })
   }
 
-  texts
+  layers
 }
 
 pub fn Sketch.site(self) -> Site {
-  levels = @depths.map(row => row.map(depth => 70 + depth))
-  square = layered_site(
-    [
-      (`"step_height": 10`, "\"step_height\": {@step_height}"),
-      (`"slope_degrees": 45`, "\"slope_degrees\": {@slope}"),
-      (`"ledge_width": 5`, "\"ledge_width\": {@ledge_width}"),
-      (`"width": 12`, "\"width\": {@road_width}"),
-      (`"one_in": 10`, "\"one_in\": {@one_in}"),
-      (`"spacing": 600`, `"spacing": 300`),
-      ("[[100, 100], [100, 100]]", "{levels}"),
-    ],
-    @layer_texts(),
-  )
+  square = Draft {
+    step_height: F64(@step_height),
+    slope_degrees: F64(@slope),
+    ledge_width: F64(@ledge_width),
+    layers: @layers(),
+    road_width: F64(@road_width),
+    one_in: F64(@one_in),
+    ground_spacing: 300,
+    ground_levels: @depths.map(row => row.map(depth => F64(70 + depth))),
+  }.site()
 
   floor = Floor(@oval.corners())
   ground = if @older is some(older) { older.dug_in(square.ground, floor) } else { square.ground }
