@@ -1,20 +1,15 @@
 import ./comparison { compare }
 import ./digging
+import ./drafts { Draft, LayerDraft }
 import ./geometry { Point }
 import ./model
-import ./sites { Sketch, layer_text, layered_site, site_with_sump, square_site }
+import ./sites { Sketch, site_with_sump, tilted }
 
 // These figures are the program's own, kept so that a change in any column is noticed.
 test "the whole report, where the first trial is rejected and another is chosen" {
-  site = square_site([
-    ("[[100, 100], [100, 100]]", "[[80, 90], [110, 120]]"),
-    (`"margin": 20`, `"margin": 103`),
-    (`"step_height": 10`, `"step_height": 12.5`),
-    (`"one_in": 10`, `"one_in": 7.5`),
-  ])
-
+  site = Draft { ..tilted, margin: 103 }.site()
   expect write(site, compare(site, 3), 1) == """
-    Square
+    Square pit
 
     Start  At                Direction      Road m   Dug m3  Clearance m
         1  E -40.0, N -40.0  anticlockwise     264  496,349        102.4  rejected
@@ -158,7 +153,7 @@ test "on any site, rounded rows make the total, and are the nearest figures if t
 
 // Unrounded, the levels are 265,332, 169,063 and 89,610, and the clay is the top two, 434,395.
 test "a level or a layer is rounded the other way just when their sum calls for it" {
-  site = layered_site([], [layer_text("clay", 80.0, 10, 45, 5)])
+  site = Draft { layers: [LayerDraft { base: 80 }] }.site()
   found = compare(site, 1)
 
   // The nearest hundreds of the levels would make 524,000 too.
@@ -180,7 +175,7 @@ test "a level or a layer is rounded the other way just when their sum calls for 
 }
 
 fn layers_listed(given: [(Str, F64)]) -> Text {
-  site = layered_site([], given.map(((name, base)) => layer_text(name, base, 10, 45, 5)))
+  site = Draft { layers: given.map(((name, base)) => LayerDraft { name, base }) }.site()
   rows_under(write(site, compare(site, 1), 1), "Layer").map(row => row[..4].join(" ")).join(", ")
 }
 

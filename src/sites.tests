@@ -59,6 +59,12 @@ fn surveyed_text(name: Str, reach: Int, spacing: Int, level_at: fn(Int, Int) -> 
   Draft { ..surveyed(reach, spacing, level_at), name }.text()
 }
 
+pub const clay = LayerDraft { base: 84, step_height: 8, slope_degrees: 40, ledge_width: 8 }
+
+// The land falls to the north and rises to the east, and the steps and the road aren't whole
+// numbers.
+pub const tilted = Draft { step_height: 12.5, one_in: 7.5, ground_levels: [[80, 90], [110, 120]] }
+
 // Level land, with one hole 50 m across by the floor's south side.
 pub const sump = surveyed(reach: 200, spacing: 25, (east, north) => {
   if (east, north) == (0, -50) { 70 } else { 100 }
