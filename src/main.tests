@@ -4,8 +4,8 @@ import ./drafts { Draft }
 import ./shapes { rectangle }
 import ./sheets { Sheet }
 import ./sites {
-  brink_text, deepening_text, dip_text, far_pit_text, layer_text, missing_reading_text, shafts_text,
-  spur_text, square_pit, square_site, square_text, sump, wide_floor_text, with_layers,
+  brink, deep_short_steps, deepening, dip, far_pit, layer_text, missing_reading, shafts, sheer_wall,
+  spur, square_pit, square_site, square_text, sump, wide_floor, with_layers,
 }
 import ./units { Millimetres, metres }
 
@@ -149,7 +149,7 @@ test "a road that stops in a sump is passed over for the best that gets out" wit
 }
 
 test "a deepening whose roads all stop under the new wall is rejected" with scenarios {
-  expect_design(deepening_text("Old floor"), 1, 1, """
+  expect_design(Draft { ..deepening, name: "Old floor" }.text(), 1, 1, """
     Old floor
 
     Start  At                Direction      Road m   Dug m3  Clearance m
@@ -199,7 +199,7 @@ test "a near miss with a way on is drawn before a dead end that keeps the margin
 }
 
 test "a dead end that also crosses the margin has the margin's verdict" with scenarios {
-  too_wide = deepening_text("Old floor, wide margin").replace(`"margin": 20`, `"margin": 60`)
+  too_wide = Draft { ..deepening, name: "Old floor, wide margin", margin: 60 }.text()
   expect_design(too_wide, 1, 1, """
     Old floor, wide margin
 
@@ -224,7 +224,7 @@ test "a dead end that also crosses the margin has the margin's verdict" with sce
 }
 
 test "a road may end in a dip that's just as deep as it can climb in 50 m" with scenarios {
-  expect_design(dip_text("Shallow hollow", 95.0), 1, 0, """
+  expect_design(Draft { ..dip(land: 95.0), name: "Shallow hollow" }.text(), 1, 0, """
     Shallow hollow
 
     Start  At                Direction      Road m   Dug m3  Clearance m
@@ -244,7 +244,7 @@ test "a road may end in a dip that's just as deep as it can climb in 50 m" with 
 }
 
 test "a dip that's a millimetre deeper is a dead end" with scenarios {
-  expect_design(dip_text("Deeper hollow", 95.001), 1, 0, """
+  expect_design(Draft { ..dip(land: 95.001), name: "Deeper hollow" }.text(), 1, 0, """
     Deeper hollow
 
     Start  At                Direction      Road m   Dug m3  Clearance m
@@ -264,7 +264,7 @@ test "a dip that's a millimetre deeper is a dead end" with scenarios {
 }
 
 test "a road may end on the floor of a wide older pit" with scenarios {
-  expect_design(wide_floor_text("Wide old floor"), 1, 0, """
+  expect_design(Draft { ..wide_floor, name: "Wide old floor" }.text(), 1, 0, """
     Wide old floor
 
     Start  At                Direction      Road m   Dug m3  Clearance m
@@ -295,7 +295,7 @@ fn expect_refusal(site_text: Str, message: Str) {
 
 test "a missing reading is refused, and isn't taken for a sump" with scenarios {
   expect_refusal(
-    missing_reading_text("Missing reading", each(-9999.0, -32768.0)),
+    missing_reading(each(-9999.0, -32768.0)).text(),
     "the ground level in row 12, column 9 looks like a missing reading",
   )
 }
@@ -341,7 +341,7 @@ test "land that's just under 9,000 m is real" with scenarios {
 }
 
 test "a road that starts in the air is passed over for one that reaches the land" with scenarios {
-  expect_design(brink_text("Brink"), 1, 0, """
+  expect_design(Draft { ..brink, name: "Brink" }.text(), 1, 0, """
     Brink
 
     Start  At                Direction      Road m   Dug m3  Clearance m
@@ -408,7 +408,7 @@ test "a hillside that's a millimetre lower makes a dead end" with scenarios {
 }
 
 test "a design whose roads all start in the air is rejected" with scenarios {
-  expect_design(spur_text("Spur"), 1, 1, """
+  expect_design(Draft { ..spur, name: "Spur" }.text(), 1, 1, """
     Spur
 
     Start  At                Direction      Road m   Dug m3  Clearance m
@@ -1000,15 +1000,7 @@ test "a corner of the boundary that's 2 mm across another side is refused" with 
 }
 
 test "a road may make several laps of a sheer wall" with scenarios {
-  site_text = level_square()
-    .replace(`"level": 70`, `"level": 50`)
-    .replace(
-      "[[-40, -40], [40, -40], [40, 40], [-40, 40]]",
-      "[[-15, -15], [15, -15], [15, 15], [-15, 15]]",
-    )
-    .replace(`"step_height": 10, "slope_degrees": 45`, `"step_height": 25, "slope_degrees": 90`)
-    .replace(`"width": 12`, `"width": 8`)
-  expect_design(site_text, 1, 0, """
+  expect_design(sheer_wall.text(), 1, 0, """
     Square pit
 
     Start  At                Direction      Road m   Dug m3  Clearance m
@@ -1027,7 +1019,7 @@ test "a road may make several laps of a sheer wall" with scenarios {
 }
 
 test "a road's edge may hang over an older pit" with scenarios {
-  expect_design(shafts_text("Square pit"), 1, 0, """
+  expect_design(shafts.text(), 1, 0, """
     Square pit
 
     Start  At                Direction      Road m   Dug m3  Clearance m
@@ -1047,7 +1039,7 @@ test "a road's edge may hang over an older pit" with scenarios {
 }
 
 test "an older pit that's beyond the rim changes no figure" with scenarios {
-  expect_design(far_pit_text("Square pit"), 8, 0, """
+  expect_design(far_pit.text(), 8, 0, """
     Square pit
 
     Start  At                Direction      Road m   Dug m3  Clearance m
@@ -1081,11 +1073,7 @@ test "an older pit that's beyond the rim changes no figure" with scenarios {
 }
 
 test "a deep pit of short steps has a row for each" with scenarios {
-  site_text = level_square()
-    .replace(`"level": 70`, `"level": 40`)
-    .replace(`"step_height": 10, "slope_degrees": 45`, `"step_height": 5, "slope_degrees": 70`)
-    .replace(`"ledge_width": 5`, `"ledge_width": 3`)
-  expect_design(site_text, 8, 0, """
+  expect_design(deep_short_steps.text(), 8, 0, """
     Square pit
 
     Start  At                Direction      Road m     Dug m3  Clearance m

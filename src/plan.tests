@@ -1,17 +1,16 @@
 import ./comparison { StartCount, compare }
-import ./ground { Ground }
+import ./drafts { Draft, LayerDraft, surveyed }
 import ./model
-import ./shapes { Oval, is_near, square }
+import ./shapes { Oval, is_near, polygon, rectangle, square }
 import ./sheets { Mark, Sheet }
 import ./sites {
-  Hollow, OlderPit, Sketch, deepening_text, far_pit_text, layer_text, layered_site, site_with_sump,
-  spur_text, square_site, sump,
+  Hollow, OlderPit, Sketch, deep_short_steps, deepening, far_pit, site_with_sump, spur, sump,
 }
 
 const heading = Heading { title: "", subtitle: "", verdict: "", is_accepted: true }
 
 test "a plan that fits shows its levels, its road and each start, and no breach" {
-  site = square_site([])
+  site = Draft {}.site()
   drawing = draw(site, compare(site, 3), heading)
   for words in [">floor 70 m<", ">80<", ">90<", "class='road'", ">108.0 m clear<"] {
     expect drawing.contains(words)
@@ -20,13 +19,11 @@ test "a plan that fits shows its levels, its road and each start, and no breach"
   expect drawing.count("<circle class='start'") == 2 and not drawing.contains("class='breach'")
 }
 
+const rising_east = Draft { ground_levels: [[80, 120], [80, 120]] }
+
 // On the uphill side, the rim is between 100 m and 110 m.
 test "every ledge has its level, however steep the faces are" {
-  site = square_site([
-    (": 45", each(": 60", ": 89", ": 90")),
-    (`"ledge_width": 5`, `"ledge_width": 10`),
-    ("[[100, 100], [100, 100]]", "[[80, 120], [80, 120]]"),
-  ])
+  site = Draft { ..rising_east, slope_degrees: each(60.0, 89.0, 90.0), ledge_width: 10 }.site()
 
   labels = Sheet(draw(site, compare(site, 1), heading)).find("text", "small centred halo")
   expect labels.map(label => label.words) == ["80", "90", "100"]
@@ -34,11 +31,8 @@ test "every ledge has its level, however steep the faces are" {
 
 // The ground rises to the east, so the labels are side by side.
 fn labels_with_bases(bases: [F64]) -> Text {
-  site = layered_site(
-    [("[[100, 100], [100, 100]]", "[[80, 120], [80, 120]]")],
-    bases.map(base => layer_text("clay", base, 10, 45, 10)),
-  )
-
+  layers = bases.map(base => LayerDraft { base, ledge_width: 10 })
+  site = Draft { ..rising_east, layers }.site()
   labels = Sheet(draw(site, compare(site, 1), heading)).find("text", "small centred halo")
   labels.map(label => label.words).join(" ")
 }
@@ -51,18 +45,15 @@ test labels_with_bases {
 }
 
 test "a short first step isn't labelled under a start's number" {
-  site = layered_site([], [layer_text("clay", 70.5, 10, 45, 5)])
+  site = Draft { layers: [LayerDraft { base: 70.5 }] }.site()
   labels = Sheet(draw(site, compare(site, 40), heading)).find("text", "small centred halo")
   expect labels.map(label => label.words) == ["80.5", "90.5"]
 }
 
 test "a breach is ringed where the neighbour's corner points at the rim" {
   // The road is steep, so that it ends well before this side of the pit.
-  site = square_site([
-    ("[-200, -200], [200, -200]", "[-200, -200], [10, -99], [200, -200]"),
-    (`"one_in": 10`, `"one_in": 4`),
-  ])
-
+  boundary = polygon([(-200, -200), (10, -99), (200, -200), (200, 200), (-200, 200)])
+  site = Draft { boundary, one_in: 4 }.site()
   found = compare(site, 1)
   place = found.chosen().fit.tightest.point
   expect is_near(place.x, 10.0, 0.1)
@@ -74,7 +65,9 @@ test "a breach is ringed where the neighbour's corner points at the rim" {
 }
 
 test "a neighbour's land that runs into the pit is drawn over the benches" {
-  site = square_site([("[200, -200], ", "[200, -200], [200, -20], [55, 0], [200, 20], ")])
+  boundary =
+    polygon([(-200, -200), (200, -200), (200, -20), (55, 0), (200, 20), (200, 200), (-200, 200)])
+  site = Draft { boundary }.site()
   (_, some(later)) = draw(site, compare(site, 1), heading).cut_text("<polygon class='boundary'")
     else panic("the boundary isn't drawn")
   expect later.count("class='bench'") == 0
@@ -82,7 +75,7 @@ test "a neighbour's land that runs into the pit is drawn over the benches" {
 
 test "a dead end is ringed and labelled in red, and so is any breach" {
   margin = each(20, 60)
-  given = site.parse(deepening_text("Old floor").replace(`"margin": 20`, "\"margin\": {margin}"))
+  given = Draft { ..deepening, margin: F64(margin) }.site()
   sheet = Sheet(draw(given, compare(given, 1), heading))
   expect sheet.agrees(sheet.circles("breach dead-end"), [Point(-86.0, 32.9)])
 
@@ -97,7 +90,7 @@ test "a dead end is ringed and labelled in red, and so is any breach" {
 }
 
 test "a road that starts in the air is ringed like any other dead end" {
-  given = site.parse(spur_text("Spur"))
+  given = spur.site()
   sheet = Sheet(draw(given, compare(given, 1), heading))
   expect sheet.agrees(sheet.circles("breach dead-end"), [Point(-40.0, -46.0)])
   expect sheet.marks.count(mark => mark.words == "dead end") == 1
@@ -126,9 +119,8 @@ test "no floor is drawn over a deeper, older pit" {
 }
 
 test "no bench is drawn in the air, in front of a cliff that's stepped back" {
-  row = List.filled_by(61, i => if i * 10 - 300 < -70 { 200.0 } else { 100.0 })
-  ground = Ground(Point(-300.0, -300.0), 10.0, List.filled(61, row))
-  site = Site { ..square_site([(`"one_in": 10`, `"one_in": 4`)]), ground }
+  cliff = surveyed(reach: 300, spacing: 10, (east, _) => if east < -70 { 200 } else { 100 })
+  site = Draft { ..cliff, one_in: 4 }.site()
   sheet = Sheet(draw(site, compare(site, 1), heading))
 
   // The wall would be at about 140 m at both places, but at the first the land is at 100 m.
@@ -154,7 +146,7 @@ test "on any site, both edges of the road are drawn from its start to its end" (
 }
 
 test "the road's arrows point uphill" {
-  site = square_site([])
+  site = Draft {}.site()
   found = compare(site, 1)
   barbs = Sheet(draw(site, found, heading)).shapes("path", "arrows")[0].chunks(2).map(to_stretch)
   expect barbs.size >= 10
@@ -164,7 +156,7 @@ test "the road's arrows point uphill" {
 }
 
 test "each section's line is drawn where that section is cut" {
-  site = square_site([("[40, -40], [40, 40]", "[90, -40], [40, 40]")])
+  site = Draft { floor: polygon([(-40, -40), (90, -40), (40, 40), (-40, 40)]) }.site()
   found = compare(site, 1)
   sheet = Sheet(draw(site, found, heading))
   for i, cut in Section.all {
@@ -202,7 +194,8 @@ test "on any site, the rim and each toe and crest are drawn where they're dug" (
 }
 
 test "slope ticks run down all or half of each face, however short its step is" {
-  site = layered_site([(`"one_in": 10`, `"one_in": 2`)], [layer_text("clay", 84.0, 8, 30, 8)])
+  gentle = LayerDraft { base: 84, step_height: 8, slope_degrees: 30, ledge_width: 8 }
+  site = Draft { layers: [gentle], one_in: 2 }.site()
   sheet = Sheet(draw(site, compare(site, 1), heading))
   steps = sheet.shapes("path", "ticks").reversed()
   for i, face in [10.0, 4.0, 13.856, 13.856] {
@@ -329,7 +322,7 @@ fn plan_of(site: Site, starts: StartCount = 8) -> Sheet {
 }
 
 test "an older pit's crowded contours keep their lowest level, and no line is drawn over it" {
-  sheet = plan_of(site.parse(far_pit_text("Far pit")))
+  sheet = plan_of(far_pit.site())
   expect_legible_levels(sheet)
   lowest = sheet.find("text", contour_class)[0]
   expect lowest.words == "72"
@@ -339,25 +332,15 @@ test "an older pit's crowded contours keep their lowest level, and no line is dr
 }
 
 test "a ledge's level is left out where a start's mark would cover it" {
-  sheet = plan_of(square_site([
-    (`"level": 70`, `"level": 40`),
-    (`"step_height": 10`, `"step_height": 5`),
-    (": 45", ": 70"),
-    (`"ledge_width": 5`, `"ledge_width": 3`),
-  ]))
-
+  sheet = plan_of(deep_short_steps.site())
   expect_legible_levels(sheet)
   expect sheet.find("text", "small centred halo").map(label => label.words)
     == ["55", "65", "75", "85", "95"]
 }
 
 test "a narrow floor's level is moved clear of the starts" {
-  outline = each(
-    "[[-10, -300], [10, -300], [10, 300], [-10, 300]]",
-    "[[-300, -10], [300, -10], [300, 10], [-300, 10]]",
-  )
-
-  sheet = plan_of(square_site([("[[-40, -40], [40, -40], [40, 40], [-40, 40]]", outline)]))
+  floor = each(rectangle((-10, -300), (10, 300)), rectangle((-300, -10), (300, 10)))
+  sheet = plan_of(Draft { floor }.site())
   expect_legible_levels(sheet)
   label = floor_labels(sheet)[0]
   expect label.words == "floor 70 m"

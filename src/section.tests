@@ -1,10 +1,10 @@
-import ./boundary { Boundary }
 import ./digging
-import ./floor { Floor, Place }
+import ./drafts { Draft, LayerDraft }
+import ./floor { Place }
 import ./model
-import ./shapes { is_near, polygon, square }
+import ./shapes { is_near, polygon, rectangle, square }
 import ./sheets { Mark, Sheet }
-import ./sites { OlderPit, Sketch, layer_text, layered_site, shafts_text, square_over, square_site }
+import ./sites { OlderPit, Sketch, clay, shafts, sheer_wall, square_over }
 import ./spokes { Winding }
 
 const heading = Heading { title: "Clay & <Co>", subtitle: "", verdict: "", is_accepted: true }
@@ -18,7 +18,7 @@ fn Section.drawing(self, site: Site, pit: Pit) -> Text {
 }
 
 test "each section passes through the floor's centre, and clears the rim" (section: Section) {
-  site = square_site([])
+  site = Draft {}.site()
   pit = from_first_corner(site)
   line = section.line(site, pit)
   expect line.distance_to(Point(0.0, 0.0)) < 1e-9
@@ -26,27 +26,29 @@ test "each section passes through the floor's centre, and clears the rim" (secti
 }
 
 test "the road is marked once for each lap that a section cuts, at its width" {
-  site = square_site([(`"one_in": 10`, `"one_in": 25`)])
+  site = Draft { one_in: 25 }.site()
   pit = from_first_corner(site)
   southern = Section.b.road_cuts(pit.road, Section.b.line(site, pit)).filter(cut => cut[0].x < 0.0)
   expect southern.map(cut => millimetres(Bounds.around(cut).span().x)) == [12_000, 12_000]
 }
 
 test "a road that starts right on a section is marked there, either way round" (winding: Winding) {
-  site = square_site([(`"one_in": 10`, `"one_in": 4`)])
+  site = Draft { one_in: 4 }.site()
   pit = Pit(site, Place { edge: 0, fraction: 0.5 }, winding)
   expect Section.b.road_cuts(pit.road, Section.b.line(site, pit))
     == [[Point(-52.0, 70.0), Point(-40.0, 70.0)]]
 }
 
 test "a section that only touches the corner of the road's start doesn't mark it" {
-  diamond = Floor(polygon([(40, 0), (0, 40), (-40, 0), (0, -40)]))
-  site = Site { ..square_site([(`"one_in": 10`, `"one_in": 1`)]), floor: diamond }
+  diamond = polygon([(40, 0), (0, 40), (-40, 0), (0, -40)])
+  site = Draft { floor: diamond, one_in: 1 }.site()
   expect road_levels_on(section_of(site)) == []
 }
 
+const close_to_south = Draft { boundary: rectangle((-200, -99), (200, 200)) }
+
 test "a section shows the levels, the road and a boundary that it crosses" {
-  site = square_site([("[-200, -200], [200, -200]", "[-200, -99], [200, -99]")])
+  site = close_to_south.site()
   drawing = Section.b.drawing(site, from_first_corner(site))
 
   // After its level entry, the road climbs 31 stations of 88 mm to reach the section.
@@ -56,7 +58,7 @@ test "a section shows the levels, the road and a boundary that it crosses" {
 }
 
 test "a boundary that a section crosses is marked at its northing" {
-  site = square_site([("[-200, -200], [200, -200]", "[-200, -99], [200, -99]")])
+  site = close_to_south.site()
   sheet = Sheet(Section.b.drawing(site, from_first_corner(site)))
   [post] = sheet.shapes("path", "boundary") else panic("there isn't one post")
   expect post.all(end => (end.x + 99.0).abs() <= sheet.precision())
@@ -64,7 +66,7 @@ test "a boundary that a section crosses is marked at its northing" {
 
 // This floor's centre comes out as exactly the origin.
 fn site_within(outline: [Point]) -> Site {
-  Site { ..square_site([]), floor: Floor(square(30)), boundary: Boundary(outline, 0) }
+  Draft { floor: square(30), boundary: outline, margin: 0 }.site()
 }
 
 test "a boundary is marked where a section passes right through one of its corners" {
@@ -127,16 +129,16 @@ fn section_of(site: Site) -> Sheet { Sheet(Section.a.drawing(site, from_first_co
 fn names_on(sheet: Sheet) -> List<Mark> { sheet.find("text", "layer-name halo") }
 
 test "the ruled levels follow the layers' steps, and a base is kept before a ledge that's close" {
-  sheet = section_of(layered_site([], [layer_text("clay", 80.5, 8, 40, 8)]))
+  sheet = section_of(Draft { layers: [LayerDraft { ..clay, base: 80.5 }] }.site())
   expect sheet.find("text", "before").map(mark => mark.words)
     == ["70 m", "80.5 m", "88.5 m", "96.5 m", "104.5 m"]
 }
 
 test "a layer that's only dug away from a section is still named inside its frame" {
-  site = layered_site(
-    [("[[100, 100], [100, 100]]", "[[190, 190], [10, 10]]")],
-    [layer_text("peat & <turf>", 130.0, 8, 40, 8)],
-  )
+  site = Draft {
+    layers: [LayerDraft { ..clay, name: "peat & <turf>", base: 130 }],
+    ground_levels: [[190, 190], [10, 10]],
+  }.site()
 
   sheet = section_of(site)
   expect sheet.shapes("polyline", "old-ground")[0].all(point => point.y < 101.0)
@@ -145,8 +147,15 @@ test "a layer that's only dug away from a section is still named inside its fram
 }
 
 test "the names of 20 thin layers are all on the sheet, and none covers another" {
-  layers = List.filled_by(20, i => layer_text("kaolinised granite", 85.0 + F64(i) / 10.0, 8, 60, 1))
-  names = names_on(section_of(layered_site([], layers)))[1..]
+  layers = List.filled_by(20, i => LayerDraft {
+    name: "kaolinised granite",
+    base: 85.0 + F64(i) / 10.0,
+    step_height: 8,
+    slope_degrees: 60,
+    ledge_width: 1,
+  })
+
+  names = names_on(section_of(Draft { layers }.site()))[1..]
   expect names.size == 20
   for i, name in names {
     (x, y) = (name.number("x"), name.number("y"))
@@ -214,14 +223,7 @@ fn road_levels_on(sheet: Sheet) -> List<F64> {
 }
 
 test "on a sheer wall, each lap is a level mark with its own level" (section: Section) {
-  sheer = square_site([
-    (`"level": 70`, `"level": 50`),
-    ("40", "15"),
-    (`"step_height": 10`, `"step_height": 25`),
-    (": 45", ": 90"),
-    (`"width": 12`, `"width": 8`),
-  ])
-
+  sheer = sheer_wall.site()
   sheet = Sheet(section.drawing(sheer, from_first_corner(sheer)))
   (marks, levels) = (sheet.shapes("polyline", "road-cut"), road_levels_on(sheet))
   expect marks.size == 6 and levels.size == 6
@@ -233,7 +235,7 @@ test "on a sheer wall, each lap is a level mark with its own level" (section: Se
 }
 
 test "a road that hangs over an older pit is marked level, across its whole width" {
-  given = site.parse(shafts_text("Shafts"))
+  given = shafts.site()
   sheet = Sheet(Section.b.drawing(given, from_first_corner(given)))
   Bounds { low, high } = Bounds.around(sheet.shapes("polyline", "road-cut")[0])
   expect sheet.agrees([low, high], [Point(-54.728, 72.728), Point(-42.728, 72.728)])

@@ -3,7 +3,7 @@ import ./drafts { Draft, LayerDraft, surveyed }
 import ./floor { Floor, Place }
 import ./geometry { Point }
 import ./ground { Ground }
-import ./shapes { Hour, Oval, rectangle }
+import ./shapes { Hour, Oval, rectangle, square }
 import ./site { Site }
 import ./spokes { Winding }
 
@@ -50,20 +50,32 @@ pub fn with_layers(site_text: Str, layers: [Text]) -> Text {
   site_text.replace(`"road":`, "\"layers\": [{layers.join(", ")}], \"road\":")
 }
 
-pub fn layered_site(changes: [(Str, Str)], layers: [Text]) -> Site {
-  site.parse(with_layers(square_text(changes), layers))
-}
-
-// Returns the file of the square pit, on ground that's surveyed out to `reach` from its centre.
-fn surveyed_text(name: Str, reach: Int, spacing: Int, level_at: fn(Int, Int) -> F64) -> Text {
-  Draft { ..surveyed(reach, spacing, level_at), name }.text()
-}
-
 pub const clay = LayerDraft { base: 84, step_height: 8, slope_degrees: 40, ledge_width: 8 }
 
 // The land falls to the north and rises to the east, and the steps and the road aren't whole
 // numbers.
 pub const tilted = Draft { step_height: 12.5, one_in: 7.5, ground_levels: [[80, 90], [110, 120]] }
+
+// This survey reaches just as far as the property.
+pub const close_survey = Draft { ground_south_west: Point(-200, -200), ground_spacing: 400 }
+
+// The road makes three laps of a small floor.
+pub const sheer_wall = Draft {
+  ..close_survey,
+  floor_level: 50,
+  floor: square(15),
+  step_height: 25,
+  slope_degrees: 90,
+  road_width: 8,
+}
+
+pub const deep_short_steps = Draft {
+  ..close_survey,
+  floor_level: 40,
+  step_height: 5,
+  slope_degrees: 70,
+  ledge_width: 3,
+}
 
 // Level land, with one hole 50 m across by the floor's south side.
 pub const sump = surveyed(reach: 200, spacing: 25, (east, north) => {
@@ -71,61 +83,43 @@ pub const sump = surveyed(reach: 200, spacing: 25, (east, north) => {
 })
 
 // Level land, with an older pit that's 30 m deep, well to the north-west of the floor.
-pub fn far_pit_text(name: Str) -> Text {
-  surveyed_text(name, 200, 10, (east, north) => {
-    if -150 <= east <= -110 and 100 <= north <= 140 { 70.0 } else { 100.0 }
-  })
-}
+pub const far_pit = surveyed(reach: 200, spacing: 10, (east, north) => {
+  if -150 <= east <= -110 and 100 <= north <= 140 { 70 } else { 100 }
+})
 
 // Level land, with deep, narrow holes at the middles of the floor's south and west sides.
-pub fn shafts_text(name: Str) -> Text {
-  surveyed_text(name, 200, 10, (east, north) => {
-    if (east, north) == (0, -40) or (east, north) == (-40, 0) { 40.0 } else { 100.0 }
-  })
-}
+pub const shafts = surveyed(reach: 200, spacing: 10, (east, north) => {
+  if (east, north) == (0, -40) or (east, north) == (-40, 0) { 40 } else { 100 }
+})
 
 // Level land, with no reading 35 m south of the floor.
-pub fn missing_reading_text(name: Str, mark: F64) -> Text {
-  surveyed_text(name, 200, 25, (east, north) => if (east, north) == (0, -75) {
-    mark
-  } else {
-    100.0
+pub fn missing_reading(mark: F64) -> Draft {
+  surveyed(reach: 200, spacing: 25, (east, north) => {
+    if (east, north) == (0, -75) { mark } else { 100 }
   })
 }
 
 // The land is at 140 m, and the new wall digs away all the wall of an older pit that's 40 m deep.
-pub fn deepening_text(name: Str) -> Text {
-  surveyed_text(name, 210, 30, (east, north) => old_floor(east, north, 90))
-}
+pub const deepening = surveyed(reach: 210, spacing: 30, (east, north) => old_floor(east, north, 90))
 
 // The older pit's floor is so wide that the new pit doesn't reach its wall.
-pub fn wide_floor_text(name: Str) -> Text {
-  surveyed_text(name, 200, 50, (east, north) => old_floor(east, north, 150))
-}
+pub const wide_floor =
+  surveyed(reach: 200, spacing: 50, (east, north) => { old_floor(east, north, 150) })
 
 // Level land, with a dip north of the floor in which the anticlockwise road comes out at 90 m.
-pub fn dip_text(name: Str, land: F64) -> Text {
-  surveyed_text(name, 200, 25, (east, north) => if (east, north) == (0, 75) { 85.0 } else { land })
-}
-
-// Level land, with an older pit whose brink is along the west half of the floor's south side.
-pub fn brink_text(name: Str) -> Text {
-  surveyed_text(name, 200, 20, (east, north) => {
-    if east >= 0 or north > -40 { 100.0 } else if north == -40 { 75.0 } else { 40.0 }
+pub fn dip(land: F64) -> Draft {
+  surveyed(reach: 200, spacing: 25, (east, north) => {
+    if (east, north) == (0, 75) { 85 } else { land }
   })
 }
 
+// Level land, with an older pit whose brink is along the west half of the floor's south side.
+pub const brink = surveyed(reach: 200, spacing: 20, (east, north) => {
+  if east >= 0 or north > -40 { 100 } else if north == -40 { 75 } else { 40 }
+})
+
 // The land falls so steeply to the south-west that both roads from that corner start in the air.
-pub fn spur_text(name: Str) -> Text {
-  square_text([
-    ("Square", name),
-    (
-      "[[-200, -200], [200, -200], [200, 200], [-200, 200]]",
-      "[[-300, -300], [300, -300], [300, 300], [-300, 300]]",
-    ),
-    ("[[100, 100], [100, 100]]", "[[98.1, 254.1], [-69.9, 86.1]]"),
-  ])
-}
+pub const spur = Draft { boundary: square(300), ground_levels: [[98.1, 254.1], [-69.9, 86.1]] }
 
 // A floor that's 600 m by 400 m, so its spokes are 5.6 m apart. None is nearer to E 25 than 2.7 m.
 pub fn large_floor(level_at: fn(Int, Int) -> F64) -> Site {
@@ -146,8 +140,8 @@ fn old_floor(east: Int, north: Int, reach: Int) -> F64 {
 }
 
 pub fn square_over(older: OlderPit) -> Site {
-  square = Draft {}.site()
-  Site { ..square, ground: older.dug_in(square.ground, square.floor) }
+  plain = Draft {}.site()
+  Site { ..plain, ground: older.dug_in(plain.ground, plain.floor) }
 }
 
 // The square pit, where an older pit is already 20 m deeper than the middle of its southern edge.
@@ -258,7 +252,7 @@ fn Sketch.layers(self) -> List<LayerDraft> {
 }
 
 pub fn Sketch.site(self) -> Site {
-  square = Draft {
+  hills = Draft {
     step_height: F64(@step_height),
     slope_degrees: F64(@slope),
     ledge_width: F64(@ledge_width),
@@ -270,8 +264,8 @@ pub fn Sketch.site(self) -> Site {
   }.site()
 
   floor = Floor(@oval.corners())
-  ground = if @older is some(older) { older.dug_in(square.ground, floor) } else { square.ground }
-  Site { ..square, floor, ground }
+  ground = if @older is some(older) { older.dug_in(hills.ground, floor) } else { hills.ground }
+  Site { ..hills, floor, ground }
 }
 
 pub fn Sketch.place(self) -> Place { Floor(@oval.corners()).spaced_places(24)[@start] }
