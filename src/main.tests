@@ -1,22 +1,21 @@
 // These tests run the real main on a simulated machine.
 import server/scenarios { CommandResult, read_file, run_command, write_file }
-import ./drafts { Draft }
-import ./shapes { rectangle }
+import ./drafts { Draft, LayerDraft }
+import ./geometry { Point }
+import ./shapes { polygon, rectangle, square }
 import ./sheets { Sheet }
 import ./sites {
-  brink, deep_short_steps, deepening, dip, far_pit, layer_text, missing_reading, shafts, sheer_wall,
-  spur, square_pit, square_site, square_text, sump, wide_floor, with_layers,
+  brink, clay, close_survey, deep_short_steps, deepening, dip, far_pit, missing_reading, overburden,
+  shafts, sheer_wall, spur, sump, tilted, wide_floor,
 }
 import ./units { Millimetres, metres }
 
-fn with_site(changes: [(Str, Str)], scene: fn()) {
-  scenarios.run(main, autostart: false, files: [("site.json", square_text(changes))], scene)
+fn with_site(draft: Draft, scene: fn()) {
+  scenarios.run(main, autostart: false, files: [("site.json", draft.text())], scene)
 }
 
-const wide_margin = (`"margin": 20`, `"margin": 115`)
-
 test "a design that fits is printed and saved" with scenarios {
-  with_site([], () => {
+  with_site(Draft {}, () => {
     ran = run_command("site.json out --starts 1")
     expect ran.exit_code == 0 and ran.stderr == ""
     expect ran.stdout.count("fits") == 2 and ran.stdout.count("chosen") == 1
@@ -29,16 +28,10 @@ test "a design that fits is printed and saved" with scenarios {
 }
 
 test "the saved drawings are those of the design that's printed" with scenarios {
-  changes = [
-    ("[[100, 100], [100, 100]]", "[[80, 90], [110, 120]]"),
-    (`"step_height": 10`, `"step_height": 12.5`),
-    (`"one_in": 10`, `"one_in": 7.5`),
-  ]
-
-  given = square_site(changes)
+  given = tilted.site()
   found = compare(given, 3)
   expect report.verdict(given, found.chosen()) != report.verdict(given, found.trials[0])
-  with_site(changes, () => {
+  with_site(tilted, () => {
     expect run_command("site.json out --starts 3").stdout == report.write(given, found, 1)
     plan_sheet = Sheet(read_file("out/plan.svg") else "")
     expect plan_sheet.shows("polygon", "rim", found.pit.rim())
@@ -57,7 +50,7 @@ test "the saved drawings are those of the design that's printed" with scenarios 
 }
 
 test "a design that crosses the margin is rejected, with the place" with scenarios {
-  with_site([wide_margin], () => {
+  with_site(Draft { margin: 115 }, () => {
     ran = run_command("site.json out --starts 1")
     expect ran.exit_code == 1 and ran.stdout.count("rejected") == 2
     expect ran.stdout.contains("REJECTED: the rim crosses the 115 m margin.")
@@ -67,9 +60,12 @@ test "a design that crosses the margin is rejected, with the place" with scenari
 }
 
 test "the printed levels add up to the printed total" with scenarios {
-  ground = each("[[100, 100], [100, 100]]", "[[131.7, 99.3], [104.1, 88.8]]")
-  step = each(`"step_height": 10`, `"step_height": 3.333`)
-  with_site([("[[100, 100], [100, 100]]", ground), (`"step_height": 10`, step)], () => {
+  draft = Draft {
+    step_height: each(10.0, 3.333),
+    ground_levels: each([[100.0, 100.0], [100.0, 100.0]], [[131.7, 99.3], [104.1, 88.8]]),
+  }
+
+  with_site(draft, () => {
     (_, some(listed)) = run_command("site.json out --starts 1").stdout.cut_text("Level m")
       else panic("there's no table of levels")
 
@@ -82,7 +78,7 @@ test "the printed levels add up to the printed total" with scenarios {
 }
 
 test "bad input exits with 2, and writes nothing" with scenarios {
-  with_site([("[40, 40]", "[-9, -9]")], () => {
+  with_site(Draft { floor: polygon([(-40, -40), (40, -40), (-9, -9), (-40, 40)]) }, () => {
     expect run_command("site.json out") == CommandResult {
       exit_code: 2,
       stderr: "benchplan: the floor outline isn't convex at E -9.0, N -9.0\n",
@@ -96,15 +92,15 @@ test "bad input exits with 2, and writes nothing" with scenarios {
 }
 
 test "the site file is never written over" with scenarios {
-  with_site([], () => {
-    write_file("report.txt", square_pit)
+  with_site(Draft {}, () => {
+    write_file("report.txt", Draft {}.text())
     expect run_command("report.txt . --starts 1").exit_code == 2
-    expect read_file("report.txt") == square_pit
+    expect read_file("report.txt") == Draft {}.text()
   })
 }
 
 test "results that can't be saved exit with 3" with scenarios {
-  with_site([], () => {
+  with_site(Draft {}, () => {
     write_file("out", "a file, and not a folder")
     ran = run_command("site.json out --starts 1")
     expect ran.exit_code == 3 and ran.stderr.contains("the results are incomplete")
@@ -112,8 +108,8 @@ test "results that can't be saved exit with 3" with scenarios {
 }
 
 // The verdict that's printed has to be in all four files too.
-fn expect_design(site_text: Str, starts: Int, exit_code: u8, report: Str) {
-  scenarios.run(main, autostart: false, files: [("site.json", site_text)], () => {
+fn expect_design(draft: Draft, starts: Int, exit_code: u8, report: Str) {
+  with_site(draft, () => {
     expect run_command("site.json out --starts {starts}")
       == CommandResult { exit_code, stdout: report }
     expect read_file("out/report.txt") == report
@@ -127,7 +123,7 @@ fn expect_design(site_text: Str, starts: Int, exit_code: u8, report: Str) {
 }
 
 test "a road that stops in a sump is passed over for the best that gets out" with scenarios {
-  expect_design(Draft { ..sump, name: "Sump" }.text(), 2, 0, """
+  expect_design(Draft { ..sump, name: "Sump" }, 2, 0, """
     Sump
 
     Start  At                Direction      Road m   Dug m3  Clearance m
@@ -149,7 +145,7 @@ test "a road that stops in a sump is passed over for the best that gets out" wit
 }
 
 test "a deepening whose roads all stop under the new wall is rejected" with scenarios {
-  expect_design(Draft { ..deepening, name: "Old floor" }.text(), 1, 1, """
+  expect_design(Draft { ..deepening, name: "Old floor" }, 1, 1, """
     Old floor
 
     Start  At                Direction      Road m   Dug m3  Clearance m
@@ -179,7 +175,7 @@ test "a near miss with a way on is drawn before a dead end that keeps the margin
     boundary: rectangle((-200, -200), (105, 200)),
   }
 
-  expect_design(near_line.text(), 1, 1, """
+  expect_design(near_line, 1, 1, """
     Sump near the line
 
     Start  At                Direction      Road m   Dug m3  Clearance m
@@ -199,7 +195,7 @@ test "a near miss with a way on is drawn before a dead end that keeps the margin
 }
 
 test "a dead end that also crosses the margin has the margin's verdict" with scenarios {
-  too_wide = Draft { ..deepening, name: "Old floor, wide margin", margin: 60 }.text()
+  too_wide = Draft { ..deepening, name: "Old floor, wide margin", margin: 60 }
   expect_design(too_wide, 1, 1, """
     Old floor, wide margin
 
@@ -224,7 +220,7 @@ test "a dead end that also crosses the margin has the margin's verdict" with sce
 }
 
 test "a road may end in a dip that's just as deep as it can climb in 50 m" with scenarios {
-  expect_design(Draft { ..dip(land: 95.0), name: "Shallow hollow" }.text(), 1, 0, """
+  expect_design(Draft { ..dip(land: 95.0), name: "Shallow hollow" }, 1, 0, """
     Shallow hollow
 
     Start  At                Direction      Road m   Dug m3  Clearance m
@@ -244,7 +240,7 @@ test "a road may end in a dip that's just as deep as it can climb in 50 m" with 
 }
 
 test "a dip that's a millimetre deeper is a dead end" with scenarios {
-  expect_design(Draft { ..dip(land: 95.001), name: "Deeper hollow" }.text(), 1, 0, """
+  expect_design(Draft { ..dip(land: 95.001), name: "Deeper hollow" }, 1, 0, """
     Deeper hollow
 
     Start  At                Direction      Road m   Dug m3  Clearance m
@@ -264,7 +260,7 @@ test "a dip that's a millimetre deeper is a dead end" with scenarios {
 }
 
 test "a road may end on the floor of a wide older pit" with scenarios {
-  expect_design(Draft { ..wide_floor, name: "Wide old floor" }.text(), 1, 0, """
+  expect_design(Draft { ..wide_floor, name: "Wide old floor" }, 1, 0, """
     Wide old floor
 
     Start  At                Direction      Road m   Dug m3  Clearance m
@@ -283,8 +279,8 @@ test "a road may end on the floor of a wide older pit" with scenarios {
     """)
 }
 
-fn expect_refusal(site_text: Str, message: Str) {
-  scenarios.run(main, autostart: false, files: [("site.json", site_text)], () => {
+fn expect_refusal(draft: Draft, message: Str) {
+  with_site(draft, () => {
     expect run_command("site.json out --starts 1")
       == CommandResult { exit_code: 2, stderr: "benchplan: {message}\n" }
     for name in ["report.txt", "plan.svg", "section-a.svg", "section-b.svg"] {
@@ -295,33 +291,30 @@ fn expect_refusal(site_text: Str, message: Str) {
 
 test "a missing reading is refused, and isn't taken for a sump" with scenarios {
   expect_refusal(
-    missing_reading(each(-9999.0, -32768.0)).text(),
+    missing_reading(each(-9999.0, -32768.0)),
     "the ground level in row 12, column 9 looks like a missing reading",
   )
 }
 
-// The survey reaches just as far as the property.
-const close_survey = (`[-300, -300], "spacing": 600`, `[-200, -200], "spacing": 400`)
-
 test "of two missing readings, the first in the file is named" with scenarios {
-  site_text = square_text([
-    close_survey,
-    (`"spacing": 400`, `"spacing": 200`),
-    ("[[100, 100], [100, 100]]", "[[100, 100, 9000], [9999, 100, 100], [100, 100, 100]]"),
-  ])
+  draft = Draft {
+    ..close_survey,
+    ground_spacing: 200,
+    ground_levels: [[100, 100, 9000], [9999, 100, 100], [100, 100, 100]],
+  }
 
-  expect_refusal(site_text, "the ground level in row 1, column 3 looks like a missing reading")
+  expect_refusal(draft, "the ground level in row 1, column 3 looks like a missing reading")
 }
 
 test "land that's just under 9,000 m is real" with scenarios {
-  site_text = square_text([
-    ("Square", "High land"),
-    close_survey,
-    (`"level": 70`, `"level": 8969.9`),
-    ("100", "8999.9"),
-  ])
+  draft = Draft {
+    ..close_survey,
+    name: "High land",
+    floor_level: 8969.9,
+    ground_levels: [[8999.9, 8999.9], [8999.9, 8999.9]],
+  }
 
-  expect_design(site_text, 1, 0, """
+  expect_design(draft, 1, 0, """
     High land
 
     Start  At                Direction      Road m   Dug m3  Clearance m
@@ -341,7 +334,7 @@ test "land that's just under 9,000 m is real" with scenarios {
 }
 
 test "a road that starts in the air is passed over for one that reaches the land" with scenarios {
-  expect_design(Draft { ..brink, name: "Brink" }.text(), 1, 0, """
+  expect_design(Draft { ..brink, name: "Brink" }, 1, 0, """
     Brink
 
     Start  At                Direction      Road m   Dug m3  Clearance m
@@ -360,12 +353,13 @@ test "a road that starts in the air is passed over for one that reaches the land
     """)
 }
 
-fn hillside_text(name: Str, levels: Str) -> Text {
-  square_text([("Square", name), close_survey, ("[[100, 100], [100, 100]]", levels)])
+// The land falls evenly from the north side of the property to the south side.
+fn hillside(north: F64, south: F64) -> Draft {
+  Draft { ..close_survey, ground_levels: [[north, north], [south, south]] }
 }
 
 test "a floor may open onto a hillside that's just 1 m below the road's start" with scenarios {
-  expect_design(hillside_text("Hillside", "[[130.5, 130.5], [30.5, 30.5]]"), 1, 0, """
+  expect_design(Draft { ..hillside(north: 130.5, south: 30.5), name: "Hillside" }, 1, 0, """
     Hillside
 
     Start  At                Direction      Road m   Dug m3  Clearance m
@@ -386,7 +380,7 @@ test "a floor may open onto a hillside that's just 1 m below the road's start" w
 }
 
 test "a hillside that's a millimetre lower makes a dead end" with scenarios {
-  lower = hillside_text("Lower hillside", "[[130.499, 130.499], [30.499, 30.499]]")
+  lower = Draft { ..hillside(north: 130.499, south: 30.499), name: "Lower hillside" }
   expect_design(lower, 1, 0, """
     Lower hillside
 
@@ -408,7 +402,7 @@ test "a hillside that's a millimetre lower makes a dead end" with scenarios {
 }
 
 test "a design whose roads all start in the air is rejected" with scenarios {
-  expect_design(Draft { ..spur, name: "Spur" }.text(), 1, 1, """
+  expect_design(Draft { ..spur, name: "Spur" }, 1, 1, """
     Spur
 
     Start  At                Direction      Road m   Dug m3  Clearance m
@@ -435,18 +429,15 @@ test "a design whose roads all start in the air is rejected" with scenarios {
 }
 
 test "places and levels that are just under zero are shown with no minus sign" with scenarios {
-  site_text = square_text([
-    ("Square", "Near zero"),
-    close_survey,
-    (`"level": 70`, `"level": -30`),
-    (
-      "[[-40, -40], [40, -40], [40, 40], [-40, 40]]",
-      "[[-0.02, -0.04], [80, -0.04], [80, 70], [-0.02, 70]]",
-    ),
-    ("100", "-0.03"),
-  ])
+  draft = Draft {
+    ..close_survey,
+    name: "Near zero",
+    floor_level: -30,
+    floor: [Point(-0.02, -0.04), Point(80, -0.04), Point(80, 70), Point(-0.02, 70)],
+    ground_levels: [[-0.03, -0.03], [-0.03, -0.03]],
+  }
 
-  expect_design(site_text, 1, 0, """
+  expect_design(draft, 1, 0, """
     Near zero
 
     Start  At            Direction      Road m   Dug m3  Clearance m
@@ -480,15 +471,15 @@ test "on any site near zero, no report, message or label shows minus zero" (
   level: NearZero,
   is_buried: Bool,
 ) with scenarios {
-  (x, y, ledge) = (metres(east), metres(north), metres(level))
-  site_text = square_text([
-    (`"level": 70`, "\"level\": {ledge - 2.0}"),
-    (`"step_height": 10`, `"step_height": 2`),
-    ("100", if is_buried { "1" } else { "-5" }),
-    ("[[-40, -40], [40, -40], [40, 40], [-40, 40]]", "[[{x}, {y}], [80, 0], [80, 80], [0, 80]]"),
-  ])
+  land = if is_buried { 1.0 } else { -5.0 }
+  draft = Draft {
+    floor_level: metres(level) - 2.0,
+    floor: [Point(metres(east), metres(north)), Point(80, 0), Point(80, 80), Point(0, 80)],
+    step_height: 2,
+    ground_levels: [[land, land], [land, land]],
+  }
 
-  scenarios.run(main, autostart: false, files: [("site.json", site_text)], () => {
+  with_site(draft, () => {
     ran = run_command("site.json out --starts 1")
     expect ran.exit_code == if is_buried { 0 } else { 2 }
     var shown: List<Text> = [ran.stdout, ran.stderr]
@@ -502,24 +493,20 @@ test "on any site near zero, no report, message or label shows minus zero" (
   })
 }
 
-const wide_property = "[[-200, -190], [210, -230], [240, 220], [-230, 200]]"
-
 // An uneven floor, with 60 degree faces in the bedrock.
-fn granite_text(name: Str, layers: [Text]) -> Text {
-  site_text = square_text([
-    ("Square", name),
-    (`"slope_degrees": 45`, `"slope_degrees": 60`),
-    ("[40, -40], [40, 40]", "[50, -40], [45, 35]"),
-    ("[[-200, -200], [200, -200], [200, 200], [-200, 200]]", wide_property),
-    (`[-300, -300], "spacing": 600`, `[-400, -400], "spacing": 800`),
-  ])
-
-  with_layers(site_text, layers)
+const granite = Draft {
+  floor: polygon([(-40, -40), (50, -40), (45, 35), (-40, 40)]),
+  slope_degrees: 60,
+  boundary: polygon([(-200, -190), (210, -230), (240, 220), (-230, 200)]),
+  ground_south_west: Point(-400, -400),
+  ground_spacing: 800,
 }
 
+const weak_top = LayerDraft { ..overburden, base: 90, step_height: 5, ledge_width: 4 }
+
 test "weak ground at the top has its own steps, and its own row" with scenarios {
-  site_text = granite_text("Weak top", [layer_text("overburden", 90.0, 5, 30, 4)])
-  expect_design(site_text, 1, 0, """
+  draft = Draft { ..granite, name: "Weak top", layers: [weak_top] }
+  expect_design(draft, 1, 0, """
     Weak top
 
     Start  At                Direction      Road m   Dug m3  Clearance m
@@ -544,9 +531,14 @@ test "weak ground at the top has its own steps, and its own row" with scenarios 
 }
 
 test "a pit is judged on its layered rim" with scenarios {
-  site_text = granite_text("Weak top, tight line", [layer_text("overburden", 90.0, 5, 30, 4)])
-    .replace(wide_property, "[[-112, -104], [118, -112], [124, 108], [-104, 114]]")
-  expect_design(site_text, 2, 1, """
+  draft = Draft {
+    ..granite,
+    name: "Weak top, tight line",
+    layers: [weak_top],
+    boundary: polygon([(-112, -104), (118, -112), (124, 108), (-104, 114)]),
+  }
+
+  expect_design(draft, 2, 1, """
     Weak top, tight line
 
     Start  At                Direction      Road m   Dug m3  Clearance m
@@ -573,12 +565,14 @@ test "a pit is judged on its layered rim" with scenarios {
 }
 
 test "each base cuts the step below it short" with scenarios {
-  site_text = granite_text("Three layers on a slope", [
-    layer_text("overburden", 97.5, 4, 30, 3),
-    layer_text("clay", 84.0, 8, 40, 8),
-  ]).replace("[[100, 100], [100, 100]]", "[[135, 115], [90, 72]]")
+  draft = Draft {
+    ..granite,
+    name: "Three layers on a slope",
+    layers: [overburden, clay],
+    ground_levels: [[135, 115], [90, 72]],
+  }
 
-  expect_design(site_text, 2, 0, """
+  expect_design(draft, 2, 0, """
     Three layers on a slope
 
     Start  At                Direction      Road m   Dug m3  Clearance m
@@ -610,12 +604,16 @@ test "each base cuts the step below it short" with scenarios {
 }
 
 test "the road eases in wet clay, and is never steeper than its own limit" with scenarios {
-  site_text = granite_text("Wet clay", [
-    layer_text("wet clay", 80.0, 10, 60, 5, one_in: 15),
-    layer_text("stent", 90.0, 10, 60, 5, one_in: 6),
-  ])
+  draft = Draft {
+    ..granite,
+    name: "Wet clay",
+    layers: [
+      LayerDraft { name: "wet clay", base: 80, slope_degrees: 60, one_in: 15 },
+      LayerDraft { name: "stent", base: 90, slope_degrees: 60, one_in: 6 },
+    ],
+  }
 
-  expect_design(site_text, 1, 0, """
+  expect_design(draft, 1, 0, """
     Wet clay
 
     Start  At                Direction      Road m   Dug m3  Clearance m
@@ -640,13 +638,24 @@ test "the road eases in wet clay, and is never steeper than its own limit" with 
 }
 
 test "layers below the floor or above the ground change nothing" with scenarios {
-  site_text = granite_text("Floor in the clay", [
-    layer_text("stent", 40.0, 15, 70, 9, one_in: 20),
-    layer_text("clay", 65.0, 8, 40, 6),
-    layer_text("overburden", 120.0, 4, 30, 12, one_in: 20),
-  ])
+  draft = Draft {
+    ..granite,
+    name: "Floor in the clay",
+    layers: [
+      LayerDraft {
+        name: "stent",
+        base: 40,
+        step_height: 15,
+        slope_degrees: 70,
+        ledge_width: 9,
+        one_in: 20,
+      },
+      LayerDraft { ..clay, base: 65, ledge_width: 6 },
+      LayerDraft { ..overburden, base: 120, ledge_width: 12, one_in: 20 },
+    ],
+  }
 
-  expect_design(site_text, 1, 0, """
+  expect_design(draft, 1, 0, """
     Floor in the clay
 
     Start  At                Direction      Road m   Dug m3  Clearance m
@@ -670,8 +679,8 @@ test "layers below the floor or above the ground change nothing" with scenarios 
 }
 
 test "an empty list of layers has no table" with scenarios {
-  site_text = granite_text("No layers", [])
-  expect_design(site_text, 1, 0, """
+  draft = Draft { ..granite, name: "No layers", layers: [] }
+  expect_design(draft, 1, 0, """
     No layers
 
     Start  At                Direction      Road m   Dug m3  Clearance m
@@ -691,29 +700,32 @@ test "an empty list of layers has no table" with scenarios {
 }
 
 test "two bases in the same millimetre are refused" with scenarios {
-  site_text = granite_text("Same base", [
-    layer_text("clay", 84.5, 8, 40, 8),
-    layer_text("overburden", 95.0, 4, 30, 3),
-    layer_text("stent", 84.5004, 10, 50, 5),
-  ])
+  draft = Draft {
+    ..granite,
+    name: "Same base",
+    layers: [
+      LayerDraft { ..clay, base: 84.5 },
+      LayerDraft { ..overburden, base: 95 },
+      LayerDraft { name: "stent", base: 84.5004, slope_degrees: 50 },
+    ],
+  }
 
-  expect_refusal(site_text, "two layers have their base at 84.5 m")
+  expect_refusal(draft, "two layers have their base at 84.5 m")
 }
 
 test "a layer's slope has the wall's range" with scenarios {
-  site_text = granite_text("Too gentle", [layer_text("peat", 95.0, 2, 4, 3)])
-  expect_refusal(site_text, `"layers[0].slope_degrees": must be from 5 to 90 degrees`)
+  peat = LayerDraft { name: "peat", base: 95, step_height: 2, slope_degrees: 4, ledge_width: 3 }
+  draft = Draft { ..granite, layers: [peat] }
+  expect_refusal(draft, `"layers[0].slope_degrees": must be from 5 to 90 degrees`)
 }
 
-fn level_square() -> Text { hillside_text("Square pit", "[[100, 100], [100, 100]]") }
+const sloping = Draft { ..close_survey, ground_levels: [[115, 105], [100, 95]] }
 
-fn sloping_square() -> Text { hillside_text("Square pit", "[[115, 105], [100, 95]]") }
-
-const clay = layer_text("clay", 84.0, 8, 40, 8, one_in: 15)
+const wet_clay = LayerDraft { ..clay, one_in: 15 }
 
 // The exit code and the drawings have to be those of a run without the option.
-fn expect_rounded(site_text: Str, starts: Int, unit: Int, exit_code: u8, report: Str) {
-  scenarios.run(main, autostart: false, files: [("site.json", site_text)], () => {
+fn expect_rounded(draft: Draft, starts: Int, unit: Int, exit_code: u8, report: Str) {
+  with_site(draft, () => {
     expect run_command("site.json out --starts {starts} --round {unit}")
       == CommandResult { exit_code, stdout: report }
     expect read_file("out/report.txt") == report
@@ -725,7 +737,7 @@ fn expect_rounded(site_text: Str, starts: Int, unit: Int, exit_code: u8, report:
 }
 
 test "volumes are shown in round figures, and the report says so" with scenarios {
-  expect_rounded(level_square(), 2, 1000, 0, """
+  expect_rounded(close_survey, 2, 1000, 0, """
     Square pit
 
     Start  At                Direction      Road m   Dug m3  Clearance m
@@ -749,7 +761,7 @@ test "volumes are shown in round figures, and the report says so" with scenarios
 }
 
 test "a volume that's halfway between two figures goes up" with scenarios {
-  expect_rounded(sloping_square(), 2, 10, 0, """
+  expect_rounded(sloping, 2, 10, 0, """
     Square pit
 
     Start  At                Direction      Road m   Dug m3  Clearance m
@@ -774,7 +786,7 @@ test "a volume that's halfway between two figures goes up" with scenarios {
 }
 
 test "starts that show the same figure are still compared unrounded" with scenarios {
-  expect_rounded(sloping_square(), 2, 10000, 0, """
+  expect_rounded(sloping, 2, 10000, 0, """
     Square pit
 
     Start  At                Direction      Road m   Dug m3  Clearance m
@@ -799,7 +811,7 @@ test "starts that show the same figure are still compared unrounded" with scenar
 }
 
 test "the layers' volumes are rounded too" with scenarios {
-  expect_rounded(with_layers(level_square(), [clay]), 2, 50, 0, """
+  expect_rounded(Draft { ..close_survey, layers: [wet_clay] }, 2, 50, 0, """
     Square pit
 
     Start  At                Direction      Road m   Dug m3  Clearance m
@@ -829,9 +841,8 @@ test "the layers' volumes are rounded too" with scenarios {
 
 test "a rejected design is rounded, and a level that comes to nothing keeps its row"
     with scenarios {
-  site_text = with_layers(sloping_square(), [layer_text("overburden", 97.5, 4, 30, 3), clay])
-    .replace(`"margin": 20`, `"margin": 80`)
-  expect_rounded(site_text, 2, 250, 1, """
+  draft = Draft { ..sloping, layers: [overburden, wet_clay], margin: 80 }
+  expect_rounded(draft, 2, 250, 1, """
     Square pit
 
     Start  At                Direction      Road m   Dug m3  Clearance m
@@ -865,9 +876,9 @@ test "a rejected design is rounded, and a level that comes to nothing keeps its 
 }
 
 test "a layer of one level has that level's round figure" with scenarios {
-  layers = [layer_text("overburden", 80.0, 10, 45, 5), layer_text("clay", 70.0, 10, 45, 5)]
-  site_text = with_layers(sloping_square(), layers).replace(`"level": 70`, `"level": 60`)
-  expect_rounded(site_text, 1, 1000, 0, """
+  layers = [LayerDraft { name: "overburden", base: 80 }, LayerDraft { name: "clay", base: 70 }]
+  draft = Draft { ..sloping, floor_level: 60, layers }
+  expect_rounded(draft, 1, 1000, 0, """
     Square pit
 
     Start  At                Direction      Road m     Dug m3  Clearance m
@@ -896,12 +907,8 @@ test "a layer of one level has that level's round figure" with scenarios {
 }
 
 test "each layer's levels are rounded to make its own figure" with scenarios {
-  site_text = with_layers(sloping_square(), [layer_text("overburden", 97.5, 4, 30, 3), clay])
-    .replace(
-      "[[-200, -200], [200, -200], [200, 200], [-200, 200]]",
-      "[[-150, -150], [150, -150], [150, 150], [-150, 150]]",
-    )
-  expect_rounded(site_text, 1, 1000, 1, """
+  draft = Draft { ..sloping, layers: [overburden, wet_clay], boundary: square(150) }
+  expect_rounded(draft, 1, 1000, 1, """
     Square pit
 
     Start  At                Direction      Road m   Dug m3  Clearance m
@@ -933,7 +940,7 @@ test "each layer's levels are rounded to make its own figure" with scenarios {
 }
 
 test "rounding to 1 m3 changes nothing" with scenarios {
-  expect_rounded(with_layers(level_square(), [clay]), 2, 1, 0, """
+  expect_rounded(Draft { ..close_survey, layers: [wet_clay] }, 2, 1, 0, """
     Square pit
 
     Start  At                Direction      Road m   Dug m3  Clearance m
@@ -961,7 +968,7 @@ test "rounding to 1 m3 changes nothing" with scenarios {
 
 test "any other rounding is refused by name, and writes nothing" with scenarios {
   unit = each("0", "10001", "2.5", "-10", "1,000", "1e3", "ten", "99999999999999999999", "")
-  with_site([], () => {
+  with_site(Draft {}, () => {
     ran = run_command("site.json out --starts 2 --round {unit}")
     expect ran.exit_code == 2 and ran.stdout == "" and ran.stderr.contains("--round")
     for name in ["report.txt", "plan.svg", "section-a.svg", "section-b.svg"] {
@@ -971,8 +978,12 @@ test "any other rounding is refused by name, and writes nothing" with scenarios 
 }
 
 // The property has a notch from the east, whose tip is by the middle of its northern side.
-fn notched_square(tip: F64) -> Text {
-  level_square().replace("[200, 200]", "[200, 150], [0, {tip}], [200, 160], [200, 199.6]")
+fn notched_square(tip: F64) -> Draft {
+  Draft {
+    ..close_survey,
+    boundary: polygon([(-200, -200), (200, -200), (200, 150)])
+      + [Point(0, tip), Point(200, 160), Point(200, 199.6), Point(-200, 200)],
+  }
 }
 
 test "a corner of the boundary may be on another side" with scenarios {
@@ -1000,7 +1011,7 @@ test "a corner of the boundary that's 2 mm across another side is refused" with 
 }
 
 test "a road may make several laps of a sheer wall" with scenarios {
-  expect_design(sheer_wall.text(), 1, 0, """
+  expect_design(sheer_wall, 1, 0, """
     Square pit
 
     Start  At                Direction      Road m   Dug m3  Clearance m
@@ -1019,7 +1030,7 @@ test "a road may make several laps of a sheer wall" with scenarios {
 }
 
 test "a road's edge may hang over an older pit" with scenarios {
-  expect_design(shafts.text(), 1, 0, """
+  expect_design(shafts, 1, 0, """
     Square pit
 
     Start  At                Direction      Road m   Dug m3  Clearance m
@@ -1039,7 +1050,7 @@ test "a road's edge may hang over an older pit" with scenarios {
 }
 
 test "an older pit that's beyond the rim changes no figure" with scenarios {
-  expect_design(far_pit.text(), 8, 0, """
+  expect_design(far_pit, 8, 0, """
     Square pit
 
     Start  At                Direction      Road m   Dug m3  Clearance m
@@ -1073,7 +1084,7 @@ test "an older pit that's beyond the rim changes no figure" with scenarios {
 }
 
 test "a deep pit of short steps has a row for each" with scenarios {
-  expect_design(deep_short_steps.text(), 8, 0, """
+  expect_design(deep_short_steps, 8, 0, """
     Square pit
 
     Start  At                Direction      Road m     Dug m3  Clearance m

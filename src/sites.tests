@@ -7,53 +7,17 @@ import ./shapes { Hour, Oval, rectangle, square }
 import ./site { Site }
 import ./spokes { Winding }
 
-// A floor 80 m square, which is 30 m below flat ground.
-pub const square_pit = `
-  {
-    "name": "Square",
-    "floor": {"level": 70, "outline": [[-40, -40], [40, -40], [40, 40], [-40, 40]]},
-    "wall": {"step_height": 10, "slope_degrees": 45, "ledge_width": 5},
-    "road": {"width": 12, "one_in": 10},
-    "boundary": {"margin": 20, "outline": [[-200, -200], [200, -200], [200, 200], [-200, 200]]},
-    "ground": {"south_west": [-300, -300], "spacing": 600, "levels": [[100, 100], [100, 100]]}
-  }
-  `
-
-// Returns the square pit's file, with some of its text replaced.
-pub fn square_text(changes: [(Str, Str)]) -> Text {
-  var text: Text = square_pit
-  for (from, to) in changes {
-    if not text.contains(from) { panic("the text to replace is missing") }
-    text = text.replace(from, to)
-  }
-
-  text
-}
-
-pub fn square_site(changes: [(Str, Str)]) -> Site { site.parse(square_text(changes)) }
-
-// Returns a layer as it's written in a site file.
-pub fn layer_text(
-  name: Str,
-  base: F64,
-  step: Int,
-  slope: Int,
-  ledge: Int,
-  one_in: Int? = none,
-) -> Text {
-  gradient: Text = if one_in is some(number) { ", \"one_in\": {number}" } else { "" }
-  "\{\"name\": \"{name}\", \"base\": {base}, \"step_height\": {step}, "
-    + "\"slope_degrees\": {slope}, \"ledge_width\": {ledge}{gradient}}"
-}
-
-pub fn with_layers(site_text: Str, layers: [Text]) -> Text {
-  site_text.replace(`"road":`, "\"layers\": [{layers.join(", ")}], \"road\":")
+pub const overburden = LayerDraft {
+  name: "overburden",
+  base: 97.5,
+  step_height: 4,
+  slope_degrees: 30,
+  ledge_width: 3,
 }
 
 pub const clay = LayerDraft { base: 84, step_height: 8, slope_degrees: 40, ledge_width: 8 }
 
-// The land falls to the north and rises to the east, and the steps and the road aren't whole
-// numbers.
+// The land falls to the north and rises to the east. The steps and the gradient have decimals.
 pub const tilted = Draft { step_height: 12.5, one_in: 7.5, ground_levels: [[80, 90], [110, 120]] }
 
 // This survey reaches just as far as the property.
