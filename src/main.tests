@@ -10,8 +10,45 @@ import ./sites {
 }
 import ./units { Millimetres, metres }
 
-fn with_site(draft: Draft, scene: fn()) {
+const drawing_names: [Str] = ["plan.svg", "section-a.svg", "section-b.svg"]
+
+// Runs a scene on a machine that has the draft as site.json.
+pub fn with_site(draft: Draft, scene: fn()) {
   scenarios.run(main, autostart: false, files: [("site.json", draft.text())], scene)
+}
+
+// Returns the plan and the two sections that were saved in a folder.
+pub fn saved_drawings(folder: Str) -> List<Text> {
+  drawing_names.map(name => read_file("{folder}/{name}") else panic("a drawing wasn't saved"))
+}
+
+pub fn expect_nothing_saved() {
+  expect read_file("out/report.txt") is none
+  for name in drawing_names { expect read_file("out/{name}") is none }
+}
+
+// The report has to be printed and saved, and its verdict has to be on each drawing.
+pub fn expect_report(options: Str, exit_code: u8, report: Str) {
+  expect run_command("site.json out {options}") == CommandResult { exit_code, stdout: report }
+  expect read_file("out/report.txt") == report
+  for drawing in saved_drawings("out") {
+    [verdict, ..] = Sheet(drawing)
+        .find("text", if exit_code == 0 { "accepted" } else { "rejected" })
+      else panic("the sheet has no verdict")
+    expect report.lines().has(verdict.words)
+  }
+}
+
+pub fn expect_design(draft: Draft, starts: Int, exit_code: u8, report: Str) {
+  with_site(draft, () => expect_report("--starts {starts}", exit_code, report))
+}
+
+pub fn expect_refusal(draft: Draft, message: Str) {
+  with_site(draft, () => {
+    expect run_command("site.json out --starts 1")
+      == CommandResult { exit_code: 2, stderr: "benchplan: {message}\n" }
+    expect_nothing_saved()
+  })
 }
 
 test "a design that fits is printed and saved" with scenarios {
@@ -21,9 +58,7 @@ test "a design that fits is printed and saved" with scenarios {
     expect ran.stdout.count("fits") == 2 and ran.stdout.count("chosen") == 1
     expect ran.stdout.contains("ACCEPTED: the rim keeps the 20 m margin.")
     expect read_file("out/report.txt") == ran.stdout
-    for name in ["plan", "section-a", "section-b"] {
-      expect read_file("out/{name}.svg") is some(drawing) and drawing.contains("ACCEPTED")
-    }
+    expect saved_drawings("out").all(drawing => drawing.contains("ACCEPTED"))
   })
 }
 
@@ -87,7 +122,7 @@ test "bad input exits with 2, and writes nothing" with scenarios {
     expect run_command("x out")
       == CommandResult { exit_code: 2, stderr: "benchplan: \"x\": no such file or folder\n" }
     expect run_command("site.json out --starts 0").exit_code == 2
-    expect read_file("out/report.txt") is none
+    expect_nothing_saved()
   })
 }
 
@@ -107,23 +142,9 @@ test "results that can't be saved exit with 3" with scenarios {
   })
 }
 
-// The verdict that's printed has to be in all four files too.
-fn expect_design(draft: Draft, starts: Int, exit_code: u8, report: Str) {
-  with_site(draft, () => {
-    expect run_command("site.json out --starts {starts}")
-      == CommandResult { exit_code, stdout: report }
-    expect read_file("out/report.txt") == report
-    for name in ["plan", "section-a", "section-b"] {
-      sheet = Sheet(read_file("out/{name}.svg") else "")
-      [verdict, ..] = sheet.find("text", if exit_code == 0 { "accepted" } else { "rejected" })
-        else panic("the sheet has no verdict")
-      expect report.lines().has(verdict.words)
-    }
-  })
-}
-
 test "a road that stops in a sump is passed over for the best that gets out" with scenarios {
-  expect_design(Draft { ..sump, name: "Sump" }, 2, 0, """
+  draft = Draft { ..sump, name: "Sump" }
+  expect_design(draft, starts: 2, exit_code: 0, """
     Sump
 
     Start  At                Direction      Road m   Dug m3  Clearance m
@@ -145,7 +166,8 @@ test "a road that stops in a sump is passed over for the best that gets out" wit
 }
 
 test "a deepening whose roads all stop under the new wall is rejected" with scenarios {
-  expect_design(Draft { ..deepening, name: "Old floor" }, 1, 1, """
+  draft = Draft { ..deepening, name: "Old floor" }
+  expect_design(draft, starts: 1, exit_code: 1, """
     Old floor
 
     Start  At                Direction      Road m   Dug m3  Clearance m
@@ -175,7 +197,7 @@ test "a near miss with a way on is drawn before a dead end that keeps the margin
     boundary: rectangle((-200, -200), (105, 200)),
   }
 
-  expect_design(near_line, 1, 1, """
+  expect_design(near_line, starts: 1, exit_code: 1, """
     Sump near the line
 
     Start  At                Direction      Road m   Dug m3  Clearance m
@@ -196,7 +218,7 @@ test "a near miss with a way on is drawn before a dead end that keeps the margin
 
 test "a dead end that also crosses the margin has the margin's verdict" with scenarios {
   too_wide = Draft { ..deepening, name: "Old floor, wide margin", margin: 60 }
-  expect_design(too_wide, 1, 1, """
+  expect_design(too_wide, starts: 1, exit_code: 1, """
     Old floor, wide margin
 
     Start  At                Direction      Road m   Dug m3  Clearance m
@@ -220,7 +242,8 @@ test "a dead end that also crosses the margin has the margin's verdict" with sce
 }
 
 test "a road may end in a dip that's just as deep as it can climb in 50 m" with scenarios {
-  expect_design(Draft { ..dip(land: 95.0), name: "Shallow hollow" }, 1, 0, """
+  draft = Draft { ..dip(land: 95.0), name: "Shallow hollow" }
+  expect_design(draft, starts: 1, exit_code: 0, """
     Shallow hollow
 
     Start  At                Direction      Road m   Dug m3  Clearance m
@@ -240,7 +263,8 @@ test "a road may end in a dip that's just as deep as it can climb in 50 m" with 
 }
 
 test "a dip that's a millimetre deeper is a dead end" with scenarios {
-  expect_design(Draft { ..dip(land: 95.001), name: "Deeper hollow" }, 1, 0, """
+  draft = Draft { ..dip(land: 95.001), name: "Deeper hollow" }
+  expect_design(draft, starts: 1, exit_code: 0, """
     Deeper hollow
 
     Start  At                Direction      Road m   Dug m3  Clearance m
@@ -260,7 +284,8 @@ test "a dip that's a millimetre deeper is a dead end" with scenarios {
 }
 
 test "a road may end on the floor of a wide older pit" with scenarios {
-  expect_design(Draft { ..wide_floor, name: "Wide old floor" }, 1, 0, """
+  draft = Draft { ..wide_floor, name: "Wide old floor" }
+  expect_design(draft, starts: 1, exit_code: 0, """
     Wide old floor
 
     Start  At                Direction      Road m   Dug m3  Clearance m
@@ -277,16 +302,6 @@ test "a road may end on the floor of a wide older pit" with scenarios {
     Total      524,005
 
     """)
-}
-
-fn expect_refusal(draft: Draft, message: Str) {
-  with_site(draft, () => {
-    expect run_command("site.json out --starts 1")
-      == CommandResult { exit_code: 2, stderr: "benchplan: {message}\n" }
-    for name in ["report.txt", "plan.svg", "section-a.svg", "section-b.svg"] {
-      expect read_file("out/{name}") is none
-    }
-  })
 }
 
 test "a missing reading is refused, and isn't taken for a sump" with scenarios {
@@ -314,7 +329,7 @@ test "land that's just under 9,000 m is real" with scenarios {
     ground_levels: [[8999.9, 8999.9], [8999.9, 8999.9]],
   }
 
-  expect_design(draft, 1, 0, """
+  expect_design(draft, starts: 1, exit_code: 0, """
     High land
 
     Start  At                Direction      Road m   Dug m3  Clearance m
@@ -334,7 +349,8 @@ test "land that's just under 9,000 m is real" with scenarios {
 }
 
 test "a road that starts in the air is passed over for one that reaches the land" with scenarios {
-  expect_design(Draft { ..brink, name: "Brink" }, 1, 0, """
+  draft = Draft { ..brink, name: "Brink" }
+  expect_design(draft, starts: 1, exit_code: 0, """
     Brink
 
     Start  At                Direction      Road m   Dug m3  Clearance m
@@ -359,7 +375,8 @@ fn hillside(north: F64, south: F64) -> Draft {
 }
 
 test "a floor may open onto a hillside that's just 1 m below the road's start" with scenarios {
-  expect_design(Draft { ..hillside(north: 130.5, south: 30.5), name: "Hillside" }, 1, 0, """
+  draft = Draft { ..hillside(north: 130.5, south: 30.5), name: "Hillside" }
+  expect_design(draft, starts: 1, exit_code: 0, """
     Hillside
 
     Start  At                Direction      Road m   Dug m3  Clearance m
@@ -381,7 +398,7 @@ test "a floor may open onto a hillside that's just 1 m below the road's start" w
 
 test "a hillside that's a millimetre lower makes a dead end" with scenarios {
   lower = Draft { ..hillside(north: 130.499, south: 30.499), name: "Lower hillside" }
-  expect_design(lower, 1, 0, """
+  expect_design(lower, starts: 1, exit_code: 0, """
     Lower hillside
 
     Start  At                Direction      Road m   Dug m3  Clearance m
@@ -402,7 +419,8 @@ test "a hillside that's a millimetre lower makes a dead end" with scenarios {
 }
 
 test "a design whose roads all start in the air is rejected" with scenarios {
-  expect_design(Draft { ..spur, name: "Spur" }, 1, 1, """
+  draft = Draft { ..spur, name: "Spur" }
+  expect_design(draft, starts: 1, exit_code: 1, """
     Spur
 
     Start  At                Direction      Road m   Dug m3  Clearance m
@@ -437,7 +455,7 @@ test "places and levels that are just under zero are shown with no minus sign" w
     ground_levels: [[-0.03, -0.03], [-0.03, -0.03]],
   }
 
-  expect_design(draft, 1, 0, """
+  expect_design(draft, starts: 1, exit_code: 0, """
     Near zero
 
     Start  At            Direction      Road m   Dug m3  Clearance m
@@ -484,9 +502,7 @@ test "on any site near zero, no report, message or label shows minus zero" (
     expect ran.exit_code == if is_buried { 0 } else { 2 }
     var shown: List<Text> = [ran.stdout, ran.stderr]
     if is_buried {
-      for name in ["plan", "section-a", "section-b"] {
-        shown += Sheet(read_file("out/{name}.svg") else "").marks.map(mark => mark.words)
-      }
+      for drawing in saved_drawings("out") { shown += Sheet(drawing).marks.map(mark => mark.words) }
     }
 
     expect minus_zeros(shown.join(" ")) == []
@@ -506,7 +522,7 @@ const weak_top = LayerDraft { ..overburden, base: 90, step_height: 5, ledge_widt
 
 test "weak ground at the top has its own steps, and its own row" with scenarios {
   draft = Draft { ..granite, name: "Weak top", layers: [weak_top] }
-  expect_design(draft, 1, 0, """
+  expect_design(draft, starts: 1, exit_code: 0, """
     Weak top
 
     Start  At                Direction      Road m   Dug m3  Clearance m
@@ -538,7 +554,7 @@ test "a pit is judged on its layered rim" with scenarios {
     boundary: polygon([(-112, -104), (118, -112), (124, 108), (-104, 114)]),
   }
 
-  expect_design(draft, 2, 1, """
+  expect_design(draft, starts: 2, exit_code: 1, """
     Weak top, tight line
 
     Start  At                Direction      Road m   Dug m3  Clearance m
@@ -572,7 +588,7 @@ test "each base cuts the step below it short" with scenarios {
     ground_levels: [[135, 115], [90, 72]],
   }
 
-  expect_design(draft, 2, 0, """
+  expect_design(draft, starts: 2, exit_code: 0, """
     Three layers on a slope
 
     Start  At                Direction      Road m   Dug m3  Clearance m
@@ -613,7 +629,7 @@ test "the road eases in wet clay, and is never steeper than its own limit" with 
     ],
   }
 
-  expect_design(draft, 1, 0, """
+  expect_design(draft, starts: 1, exit_code: 0, """
     Wet clay
 
     Start  At                Direction      Road m   Dug m3  Clearance m
@@ -655,7 +671,7 @@ test "layers below the floor or above the ground change nothing" with scenarios 
     ],
   }
 
-  expect_design(draft, 1, 0, """
+  expect_design(draft, starts: 1, exit_code: 0, """
     Floor in the clay
 
     Start  At                Direction      Road m   Dug m3  Clearance m
@@ -680,7 +696,7 @@ test "layers below the floor or above the ground change nothing" with scenarios 
 
 test "an empty list of layers has no table" with scenarios {
   draft = Draft { ..granite, name: "No layers", layers: [] }
-  expect_design(draft, 1, 0, """
+  expect_design(draft, starts: 1, exit_code: 0, """
     No layers
 
     Start  At                Direction      Road m   Dug m3  Clearance m
@@ -726,18 +742,14 @@ const wet_clay = LayerDraft { ..clay, one_in: 15 }
 // The exit code and the drawings have to be those of a run without the option.
 fn expect_rounded(draft: Draft, starts: Int, unit: Int, exit_code: u8, report: Str) {
   with_site(draft, () => {
-    expect run_command("site.json out --starts {starts} --round {unit}")
-      == CommandResult { exit_code, stdout: report }
-    expect read_file("out/report.txt") == report
+    expect_report("--starts {starts} --round {unit}", exit_code, report)
     expect run_command("site.json plain --starts {starts}").exit_code == exit_code
-    for name in ["plan.svg", "section-a.svg", "section-b.svg"] {
-      expect read_file("out/{name}") is some(drawing) and read_file("plain/{name}") == drawing
-    }
+    expect saved_drawings("out") == saved_drawings("plain")
   })
 }
 
 test "volumes are shown in round figures, and the report says so" with scenarios {
-  expect_rounded(close_survey, 2, 1000, 0, """
+  expect_rounded(close_survey, starts: 2, unit: 1000, exit_code: 0, """
     Square pit
 
     Start  At                Direction      Road m   Dug m3  Clearance m
@@ -761,7 +773,7 @@ test "volumes are shown in round figures, and the report says so" with scenarios
 }
 
 test "a volume that's halfway between two figures goes up" with scenarios {
-  expect_rounded(sloping, 2, 10, 0, """
+  expect_rounded(sloping, starts: 2, unit: 10, exit_code: 0, """
     Square pit
 
     Start  At                Direction      Road m   Dug m3  Clearance m
@@ -786,7 +798,7 @@ test "a volume that's halfway between two figures goes up" with scenarios {
 }
 
 test "starts that show the same figure are still compared unrounded" with scenarios {
-  expect_rounded(sloping, 2, 10000, 0, """
+  expect_rounded(sloping, starts: 2, unit: 10000, exit_code: 0, """
     Square pit
 
     Start  At                Direction      Road m   Dug m3  Clearance m
@@ -811,7 +823,8 @@ test "starts that show the same figure are still compared unrounded" with scenar
 }
 
 test "the layers' volumes are rounded too" with scenarios {
-  expect_rounded(Draft { ..close_survey, layers: [wet_clay] }, 2, 50, 0, """
+  draft = Draft { ..close_survey, layers: [wet_clay] }
+  expect_rounded(draft, starts: 2, unit: 50, exit_code: 0, """
     Square pit
 
     Start  At                Direction      Road m   Dug m3  Clearance m
@@ -842,7 +855,7 @@ test "the layers' volumes are rounded too" with scenarios {
 test "a rejected design is rounded, and a level that comes to nothing keeps its row"
     with scenarios {
   draft = Draft { ..sloping, layers: [overburden, wet_clay], margin: 80 }
-  expect_rounded(draft, 2, 250, 1, """
+  expect_rounded(draft, starts: 2, unit: 250, exit_code: 1, """
     Square pit
 
     Start  At                Direction      Road m   Dug m3  Clearance m
@@ -878,7 +891,7 @@ test "a rejected design is rounded, and a level that comes to nothing keeps its 
 test "a layer of one level has that level's round figure" with scenarios {
   layers = [LayerDraft { name: "overburden", base: 80 }, LayerDraft { name: "clay", base: 70 }]
   draft = Draft { ..sloping, floor_level: 60, layers }
-  expect_rounded(draft, 1, 1000, 0, """
+  expect_rounded(draft, starts: 1, unit: 1000, exit_code: 0, """
     Square pit
 
     Start  At                Direction      Road m     Dug m3  Clearance m
@@ -908,7 +921,7 @@ test "a layer of one level has that level's round figure" with scenarios {
 
 test "each layer's levels are rounded to make its own figure" with scenarios {
   draft = Draft { ..sloping, layers: [overburden, wet_clay], boundary: square(150) }
-  expect_rounded(draft, 1, 1000, 1, """
+  expect_rounded(draft, starts: 1, unit: 1000, exit_code: 1, """
     Square pit
 
     Start  At                Direction      Road m   Dug m3  Clearance m
@@ -940,7 +953,8 @@ test "each layer's levels are rounded to make its own figure" with scenarios {
 }
 
 test "rounding to 1 m3 changes nothing" with scenarios {
-  expect_rounded(Draft { ..close_survey, layers: [wet_clay] }, 2, 1, 0, """
+  draft = Draft { ..close_survey, layers: [wet_clay] }
+  expect_rounded(draft, starts: 2, unit: 1, exit_code: 0, """
     Square pit
 
     Start  At                Direction      Road m   Dug m3  Clearance m
@@ -971,9 +985,7 @@ test "any other rounding is refused by name, and writes nothing" with scenarios 
   with_site(Draft {}, () => {
     ran = run_command("site.json out --starts 2 --round {unit}")
     expect ran.exit_code == 2 and ran.stdout == "" and ran.stderr.contains("--round")
-    for name in ["report.txt", "plan.svg", "section-a.svg", "section-b.svg"] {
-      expect read_file("out/{name}") is none
-    }
+    expect_nothing_saved()
   })
 }
 
@@ -987,7 +999,7 @@ fn notched_square(tip: F64) -> Draft {
 }
 
 test "a corner of the boundary may be on another side" with scenarios {
-  expect_design(notched_square(199.8), 1, 0, """
+  expect_design(notched_square(199.8), starts: 1, exit_code: 0, """
     Square pit
 
     Start  At                Direction      Road m   Dug m3  Clearance m
@@ -1011,7 +1023,7 @@ test "a corner of the boundary that's 2 mm across another side is refused" with 
 }
 
 test "a road may make several laps of a sheer wall" with scenarios {
-  expect_design(sheer_wall, 1, 0, """
+  expect_design(sheer_wall, starts: 1, exit_code: 0, """
     Square pit
 
     Start  At                Direction      Road m   Dug m3  Clearance m
@@ -1030,7 +1042,7 @@ test "a road may make several laps of a sheer wall" with scenarios {
 }
 
 test "a road's edge may hang over an older pit" with scenarios {
-  expect_design(shafts, 1, 0, """
+  expect_design(shafts, starts: 1, exit_code: 0, """
     Square pit
 
     Start  At                Direction      Road m   Dug m3  Clearance m
@@ -1050,7 +1062,7 @@ test "a road's edge may hang over an older pit" with scenarios {
 }
 
 test "an older pit that's beyond the rim changes no figure" with scenarios {
-  expect_design(far_pit, 8, 0, """
+  expect_design(far_pit, starts: 8, exit_code: 0, """
     Square pit
 
     Start  At                Direction      Road m   Dug m3  Clearance m
@@ -1084,7 +1096,7 @@ test "an older pit that's beyond the rim changes no figure" with scenarios {
 }
 
 test "a deep pit of short steps has a row for each" with scenarios {
-  expect_design(deep_short_steps, 8, 0, """
+  expect_design(deep_short_steps, starts: 8, exit_code: 0, """
     Square pit
 
     Start  At                Direction      Road m     Dug m3  Clearance m
