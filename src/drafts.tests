@@ -5,9 +5,10 @@ import ./geometry { Point }
 import ./shapes { square }
 import ./site { Site }
 
-// With no changes, this is a floor 80 m square, which is 30 m below level ground.
+// With no changes, this is a floor 80 m square, which is 30 m below level ground. A field that's
+// none is left out of the file.
 pub data Draft {
-  name: Text = "Square pit",
+  name: Text? = "Square pit",
   floor_level: F64 = 70,
   floor: List<Point> = square(40),
   step_height: F64 = 10,
@@ -37,10 +38,11 @@ LayerDraft is Json
 
 // Returns the site file.
 pub fn Draft.text(self) -> Text {
+  name: Text = if @name is some(given) { "\"name\": {json.encode(given)}," } else { "" }
   layers: Text = if @layers is some(given) { "\"layers\": {json.encode(given)}," } else { "" }
   """
     \{
-      "name": {json.encode(@name)},
+      {name}
       "floor": \{"level": {@floor_level}, "outline": {outline_text(@floor)}},
       "wall": \{
         "step_height": {@step_height},

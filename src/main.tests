@@ -27,10 +27,9 @@ pub fn expect_nothing_saved() {
 pub fn expect_report(options: Str, exit_code: u8, report: Str) {
   expect run_command("site.json out {options}") == CommandResult { exit_code, stdout: report }
   expect read_file("out/report.txt") == report
+  class = if exit_code == 0 { "accepted" } else { "rejected" }
   for drawing in saved_drawings("out") {
-    [verdict, ..] = Sheet(drawing)
-        .find("text", if exit_code == 0 { "accepted" } else { "rejected" })
-      else panic("the sheet has no verdict")
+    [verdict, ..] = Sheet(drawing).find("text", class) else panic("the sheet has no verdict")
     expect report.lines().has(verdict.words)
   }
 }
@@ -97,7 +96,11 @@ test "bad input exits with 2, and writes nothing" with scenarios {
 test "the site file is never written over" with scenarios {
   with_site(Draft {}, () => {
     write_file("report.txt", Draft {}.text())
-    expect run_command("report.txt . --starts 1").exit_code == 2
+    expect run_command("report.txt . --starts 1") == CommandResult {
+      exit_code: 2,
+      stderr: "benchplan: writing report.txt would replace the site file\n",
+    }
+
     expect read_file("report.txt") == Draft {}.text()
   })
 }
@@ -106,6 +109,7 @@ test "results that can't be saved exit with 3" with scenarios {
   with_site(Draft {}, () => {
     write_file("out", "a file, and not a folder")
     ran = run_command("site.json out --starts 1")
-    expect ran.exit_code == 3 and ran.stderr.contains("the results are incomplete")
+    expect ran.exit_code == 3 and ran.stdout == ""
+    expect ran.stderr.contains("the results are incomplete")
   })
 }

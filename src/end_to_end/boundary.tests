@@ -3,7 +3,7 @@ import server/scenarios { read_file, run_command }
 import /src/drafts { Draft }
 import /src/geometry { Point }
 import /src/main { expect_design, expect_refusal, with_site }
-import /src/shapes { polygon }
+import /src/shapes { polygon, rectangle }
 import /src/sites { close_survey }
 
 test "a design that crosses the margin is rejected, with the place" with scenarios {
@@ -14,6 +14,49 @@ test "a design that crosses the margin is rejected, with the place" with scenari
     expect ran.stdout.contains("It's worst at E -40.0, N -92.0, 108 m inside the boundary.")
     expect read_file("out/plan.svg") is some(drawing) and drawing.contains("<circle class='breach'")
   })
+}
+
+test "a rim that just meets the margin is accepted" with scenarios {
+  draft = Draft { ..close_survey, name: "Margin just met", margin: 108 }
+  expect_design(draft, starts: 1, exit_code: 0, """
+    Margin just met
+
+    Start  At                Direction      Road m   Dug m3  Clearance m
+        1  E -40.0, N -40.0  anticlockwise     379  524,005        108.0  fits, chosen
+        1  E -40.0, N -40.0  clockwise         379  524,005        108.0  fits
+
+    From start 1, the road climbs anticlockwise from 70 m to 100.0 m in 379 m, never steeper than 1 in 10.
+    ACCEPTED: the rim keeps the 108 m margin. It's closest at E -40.0, N -92.0, 108 m inside the boundary.
+
+    Level m     Dug m3
+    90 to 100  265,332
+    80 to 90   169,063
+    70 to 80    89,610
+    Total      524,005
+
+    """)
+}
+
+test "a rim that's over the line has a negative clearance" with scenarios {
+  boundary = rectangle((-200, -75), (200, 200))
+  draft = Draft { ..close_survey, name: "Over the line", boundary }
+  expect_design(draft, starts: 1, exit_code: 1, """
+    Over the line
+
+    Start  At                Direction      Road m   Dug m3  Clearance m
+        1  E -40.0, N -40.0  anticlockwise     379  524,005        -17.0  rejected, drawn
+        1  E -40.0, N -40.0  clockwise         379  524,005        -17.0  rejected
+
+    From start 1, the road climbs anticlockwise from 70 m to 100.0 m in 379 m, never steeper than 1 in 10.
+    REJECTED: the rim crosses the 20 m margin. It's worst at E -40.0, N -92.0, 17 m outside the boundary.
+
+    Level m     Dug m3
+    90 to 100  265,332
+    80 to 90   169,063
+    70 to 80    89,610
+    Total      524,005
+
+    """)
 }
 
 // The property has a notch from the east, whose tip is by the middle of its northern side.

@@ -1,6 +1,6 @@
 // What the survey may hold: missing readings, high land and older pits.
 import server/scenarios
-import /src/drafts { Draft }
+import /src/drafts { Draft, surveyed }
 import /src/main { expect_design, expect_refusal }
 import /src/sites { close_survey, far_pit, missing_reading, shafts }
 
@@ -98,6 +98,44 @@ test "an older pit that's beyond the rim changes no figure" with scenarios {
     80 to 90   169,063
     70 to 80    89,610
     Total      524,005
+
+    """)
+}
+
+test "a start that's over a shaft is left out, and named" with scenarios {
+  shaft = surveyed(reach: 200, spacing: 20, (east, north) => {
+    if (east, north) == (40, 0) { 50 } else { 100 }
+  })
+
+  draft = Draft { ..shaft, name: "Start over a shaft" }
+  expect_design(draft, starts: 8, exit_code: 0, """
+    Start over a shaft
+
+    Start  At                Direction      Road m   Dug m3  Clearance m
+        1  E -40.0, N -40.0  anticlockwise     379  505,345        108.0  fits
+        1  E -40.0, N -40.0  clockwise         379  505,341        108.0  fits, chosen
+        2  E 0.0, N -40.0    anticlockwise     378  512,385        108.0  fits
+        2  E 0.0, N -40.0    clockwise         378  512,433        108.0  fits
+        3  E 40.0, N -40.0   anticlockwise      40  439,148        108.0  dead end
+        3  E 40.0, N -40.0   clockwise         379  505,341        108.0  fits
+        5  E 40.0, N 40.0    anticlockwise     379  505,341        108.0  fits
+        5  E 40.0, N 40.0    clockwise          40  439,148        108.0  dead end
+        6  E 0.0, N 40.0     anticlockwise     378  512,433        108.0  fits
+        6  E 0.0, N 40.0     clockwise         378  512,385        108.0  fits
+        7  E -40.0, N 40.0   anticlockwise     379  505,341        108.0  fits
+        7  E -40.0, N 40.0   clockwise         379  505,345        108.0  fits
+        8  E -40.0, N 0.0    anticlockwise     378  512,430        108.0  fits
+        8  E -40.0, N 0.0    clockwise         378  512,430        108.0  fits
+    Starts left out, where the floor's edge isn't below the ground: 4
+
+    From start 1, the road climbs clockwise from 70 m to 100.0 m in 379 m, never steeper than 1 in 10.
+    ACCEPTED: the rim keeps the 20 m margin. It's closest at E -92.0, N -40.0, 108 m inside the boundary.
+
+    Level m     Dug m3
+    90 to 100  254,292
+    80 to 90   163,551
+    70 to 80    87,498
+    Total      505,341
 
     """)
 }
