@@ -2,7 +2,7 @@ import ./drafts { Draft, surveyed }
 import ./floor { Floor }
 import ./model
 import ./shapes { Oval, Radius, ellipse, is_near, rectangle, square }
-import ./sites { Hollow, Sketch, site_with_ridge, site_with_sump }
+import ./sites { Hollow, Sketch, first_corner, from_first_corner, site_with_ridge, site_with_sump }
 
 // With this gradient, the road climbs less than half way round the square. The wall alone reaches
 // 80 m from the centre, and the road adds 12 m.
@@ -33,15 +33,14 @@ test "if no start fits, the nearest miss is chosen and rejected" {
 
 test "a corner of the property is noticed wherever round the rim it points" {
   site = Draft {}.site()
-  start = Place { edge: 0, fraction: 0.0 }
-  ribs = Pit(site, start, :anticlockwise).ribs
+  ribs = from_first_corner(site).ribs
   rib = ribs[each(0, 1, ribs.size / 2, ribs.size - 20, ribs.size - 2)]
 
   // The property is a triangle with a thin wedge cut out, whose tip is 19.9 m from this rib's rim.
   (tip, outward) = (rib.spoke.at(rib.rim + 19.9), rib.spoke.outward)
   far = [0.001, 2.0, -2.0, -0.001].map(angle => tip + outward.turned(angle) * 2000.0)
   wedged = Site { ..site, boundary: boundary.Boundary([tip] + far, 20_000) }
-  fit = try_start(wedged, 1, start, :anticlockwise).fit
+  fit = try_start(wedged, 1, first_corner, :anticlockwise).fit
   expect not fit.is_clear() and fit.tightest.clearance <= 19_900
   expect fit.tightest.point.distance_to(tip) <= 19.901
 }
@@ -176,7 +175,7 @@ test "any floor has about the same road and volume with thousands of corners as 
   level = Draft { one_in: F64(one_in) }.site()
   [coarse, fine] = [few, many].map(count => {
     given = Site { ..level, floor: Floor(shape.drawn_with(count)) }
-    try_start(given, 1, Place { edge: 0, fraction: 0.0 }, winding)
+    try_start(given, 1, first_corner, winding)
   }) else panic("there are two drawings")
 
   // The entry, the three ramps and the two landings each run on to a station, on any outline.

@@ -4,12 +4,12 @@ import ./floor { Place }
 import ./ground
 import ./model
 import ./shapes { is_near, rectangle, square }
-import ./sites { OlderPit, Sketch, square_over }
+import ./sites { OlderPit, Sketch, from_first_corner, square_over }
 import ./spokes { Winding }
 
 test "with a mere footpath, the levels match the formula for a square that's grown outward" {
   site = Draft { road_width: 0.5, one_in: 1 }.site()
-  pit = Pit(site, Place { edge: 0, fraction: 0.0 }, :anticlockwise)
+  pit = from_first_corner(site)
   found = measure(pit, site).by_step
   expect found.size == 3
   for step, volume in found {
@@ -72,7 +72,7 @@ test "where an older pit is deepened or cut into, the levels match soundings of 
 
 fn dug_under(rows: [List<F64>]) -> Int {
   site = Draft { floor: square(150), ground_spacing: 5, ground_levels: rows }.site()
-  measure(Pit(site, Place { edge: 0, fraction: 0.0 }, :anticlockwise), site).total
+  measure(from_first_corner(site), site).total
 }
 
 test "a heap that shows in just one level of the survey is counted" {
@@ -86,7 +86,7 @@ test "a heap that shows in just one level of the survey is counted" {
 test "on any site, each level matches slices through the pit" (sketch: Sketch) {
   set_time_limit(120s)
   site = sketch.site()
-  pit = Pit(site, sketch.place(), sketch.winding)
+  pit = sketch.pit_on(site)
   found = measure(pit, site)
 
   // The program sounds the ground four times across a cell of the survey, so it misplaces the brink
@@ -143,6 +143,6 @@ test "a pit that's too large to count is refused" {
     ground_levels: List.filled(92, List.filled(92, 200.0)),
   }.site()
 
-  pit = Pit(site, Place { edge: 0, fraction: 0.0 }, :anticlockwise)
+  pit = from_first_corner(site)
   expect measure(pit, site) fails InvalidSite { message: "the pit is too large to measure" }
 }

@@ -2,12 +2,8 @@ import ./drafts { Draft, surveyed }
 import ./geometry { Segment }
 import ./model
 import ./shapes { is_near }
-import ./sites { Sketch, large_floor, site_with_ridge }
+import ./sites { Sketch, from_first_corner, large_floor, site_with_ridge }
 import ./units { metres }
-
-fn from_first_corner(site: Site) -> Pit {
-  Pit(site, Place { edge: 0, fraction: 0.0 }, :anticlockwise)
-}
 
 fn Pit.level_at(self, x: F64, y: F64, site: Site) -> F64 {
   @levels_at([Point(x, y)], site.ground)[0]
@@ -79,7 +75,7 @@ test "the rim takes in a road that ends between two spokes, with its outer edge 
 
 test "on any site the whole road is dug out, and lies inside the rim" (sketch: Sketch) {
   site = sketch.site()
-  expect_road_dug_out(Pit(site, sketch.place(), sketch.winding))
+  expect_road_dug_out(sketch.pit_on(site))
 }
 
 fn expect_road_dug_out(pit: Pit) {
@@ -109,7 +105,7 @@ test "on any site no face is steeper, step higher or ledge narrower than its lay
   sketch: Sketch,
 ) {
   site = sketch.site()
-  for rib in Pit(site, sketch.place(), sketch.winding).ribs {
+  for rib in sketch.pit_on(site).ribs {
     for piece in rib.profile {
       along = piece.direction()
       expect along.x >= 0.0 and along.y >= 0.0
@@ -130,7 +126,7 @@ test "on any site no face is steeper, step higher or ledge narrower than its lay
 
 test "on any site the wall meets itself behind the start, and reaches the ground" (sketch: Sketch) {
   site = sketch.site()
-  pit = Pit(site, sketch.place(), sketch.winding)
+  pit = sketch.pit_on(site)
   (first, last) = (pit.ribs[0], pit.ribs[pit.ribs.size - 1])
   expect is_near(first.rim, last.rim + site.wall.road_width, 0.001)
   for i in 0..20 {
@@ -147,7 +143,7 @@ test "on any site the wall meets itself behind the start, and reaches the ground
 // If the ground were above the wall all round a point of the rim, the pit couldn't end there.
 test "on any site the wall is out of the ground within 0.15 m, all along the rim" (sketch: Sketch) {
   site = sketch.site()
-  pit = Pit(site, sketch.place(), sketch.winding)
+  pit = sketch.pit_on(site)
 
   // These spiral inward, since a crest may be out of the ground for only a few millimetres.
   around =
@@ -161,7 +157,7 @@ test "on any site the wall is out of the ground within 0.15 m, all along the rim
 
 test "on any site the rim bulges between two ribs only as far as the wall is dug" (sketch: Sketch) {
   site = sketch.site()
-  pit = Pit(site, sketch.place(), sketch.winding)
+  pit = sketch.pit_on(site)
   straight = geometry.edges(pit.ribs.map(rib => rib.end()))
   for i, rib in pit.ribs {
     for corner in rib.corners_before {
@@ -185,7 +181,7 @@ test "beside a narrow floor, the wall is the one on that side" {
 
 test "on any site, the land just outside the floor is at the model's level" (sketch: Sketch) {
   site = sketch.site()
-  pit = Pit(site, sketch.place(), sketch.winding)
+  pit = sketch.pit_on(site)
   points = List.filled_by(pit.ribs.size - 1, i => {
     Segment(pit.ribs[i].spoke.at(0.3), pit.ribs[i + 1].spoke.at(0.3)).at(0.41)
   })

@@ -1,10 +1,8 @@
 import ./drafts { Draft, LayerDraft }
-import ./floor { Place }
 import ./geometry { Point, Segment }
 import ./model
-import ./pit { Pit }
 import ./shapes { Oval, is_near, rectangle }
-import ./sites { OlderPit, Sketch, large_floor }
+import ./sites { OlderPit, Sketch, first_corner, from_first_corner, large_floor }
 import ./spokes { lay_out }
 import ./units { metres }
 
@@ -12,8 +10,7 @@ fn across(station: Station) -> Segment { Segment(station.inner.point(), station.
 
 test "on a straight wall the road enters level, climbs at its gradient and lands on the ledge" {
   site = Draft { floor: rectangle((-40, -40), (160, 40)) }.site()
-  start = Place { edge: 0, fraction: 0.0 }
-  road = wind(site, lay_out(site.floor, start, :anticlockwise, 12.0, 1.0))
+  road = wind(site, lay_out(site.floor, first_corner, :anticlockwise, 12.0, 1.0))
   (along, out, level) =
     each((12, 0.0, 70_000), (62, 5.0, 75_000), (112, 10.0, 80_000), (127, 15.0, 80_000))
 
@@ -31,8 +28,7 @@ test "the road eases through wet clay and steepens again, with a landing to suit
     ],
   }.site()
 
-  start = Place { edge: 0, fraction: 0.0 }
-  road = wind(site, lay_out(site.floor, start, :anticlockwise, 12.0, 1.0))
+  road = wind(site, lay_out(site.floor, first_corner, :anticlockwise, 12.0, 1.0))
 
   // The stations are a metre apart, and a landing may run on to the next one.
   rises = List.filled_by(200, i => road.stations[i + 1].level - road.stations[i].level)
@@ -103,7 +99,7 @@ fn rise_within(distance: F64, point: Point, ground: Ground) -> F64 {
 // The road sets off east from E -300, toward a gully that runs across its way.
 fn road_by_gully(east: Int, bottom: F64) -> (Road, Ground) {
   site = large_floor((at, _) => if at == east { bottom } else { 100.0 })
-  (Pit(site, Place { edge: 0, fraction: 0.0 }, :anticlockwise).road, site.ground)
+  (from_first_corner(site).road, site.ground)
 }
 
 test "a road ends at a gully that it meets between two spokes" {
@@ -137,5 +133,5 @@ test "across any gully, the road is never in the air" (line: GridLine, depth: De
 
 test "on any site, the road is never in the air" (sketch: Sketch) {
   site = sketch.site()
-  expect_no_break(Pit(site, sketch.place(), sketch.winding).road, site.ground)
+  expect_no_break(sketch.pit_on(site).road, site.ground)
 }

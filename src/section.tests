@@ -4,14 +4,10 @@ import ./floor { Place }
 import ./model
 import ./shapes { is_near, polygon, rectangle, square }
 import ./sheets { Mark, Sheet }
-import ./sites { OlderPit, Sketch, clay, shafts, sheer_wall, square_over }
+import ./sites { OlderPit, Sketch, clay, from_first_corner, shafts, sheer_wall, square_over }
 import ./spokes { Winding }
 
 const heading = Heading { title: "Clay & <Co>", subtitle: "", verdict: "", is_accepted: true }
-
-fn from_first_corner(site: Site) -> Pit {
-  Pit(site, Place { edge: 0, fraction: 0.0 }, :anticlockwise)
-}
 
 fn Section.drawing(self, site: Site, pit: Pit) -> Text {
   @draw(site, pit, digging.measure(pit, site), heading)
@@ -108,7 +104,7 @@ test "on any site, a section shows the land as it is and as it's dug" (
   section: Section,
 ) {
   site = sketch.site()
-  pit = Pit(site, sketch.place(), sketch.winding)
+  pit = sketch.pit_on(site)
   sheet = Sheet(section.drawing(site, pit))
   (before, after) =
     (sheet.shapes("polyline", "old-ground")[0], sheet.shapes("polyline", "new-ground")[0])
@@ -171,7 +167,7 @@ test "on any site, a section names each layer that's dug, and shows the bases be
   section: Section,
 ) {
   site = sketch.site()
-  pit = Pit(site, sketch.place(), sketch.winding)
+  pit = sketch.pit_on(site)
   drawing = section.drawing(site, pit)
   if sketch.strata.is_empty() {
     expect not drawing.contains("layer")
@@ -198,7 +194,7 @@ test "on any site, the ruled levels are steps' levels, and a step is only left o
   sketch: Sketch,
 ) {
   site = sketch.site()
-  sheet = Sheet(Section.a.drawing(site, Pit(site, sketch.place(), sketch.winding)))
+  sheet = Sheet(Section.a.drawing(site, sketch.pit_on(site)))
   ruled = sheet.find("text", "before").map(mark => {
     mark.words.trim_suffix(" m").to_float() else panic("a rule's label isn't a level")
   })
@@ -264,7 +260,7 @@ test "on any site, a section marks all the road that it cuts, at its level, and 
   section: Section,
 ) {
   site = sketch.site()
-  pit = Pit(site, sketch.place(), sketch.winding)
+  pit = sketch.pit_on(site)
   sheet = Sheet(section.drawing(site, pit))
   (line, slack) = (section.line(site, pit), sheet.precision())
   stretches = stretches_near(pit.road, line)

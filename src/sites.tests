@@ -3,9 +3,14 @@ import ./drafts { Draft, LayerDraft, surveyed }
 import ./floor { Floor, Place }
 import ./geometry { Point }
 import ./ground { Ground }
+import ./pit { Pit }
 import ./shapes { Hour, Oval, rectangle, square }
 import ./site { Site }
 import ./spokes { Winding }
+
+pub const first_corner = Place { edge: 0, fraction: 0.0 }
+
+pub fn from_first_corner(site: Site) -> Pit { Pit(site, first_corner, :anticlockwise) }
 
 pub const overburden = LayerDraft {
   name: "overburden",
@@ -233,3 +238,6 @@ pub fn Sketch.site(self) -> Site {
 }
 
 pub fn Sketch.place(self) -> Place { Floor(@oval.corners()).spaced_places(24)[@start] }
+
+// Takes the sketch's own site, or one that's made from it.
+pub fn Sketch.pit_on(self, site: Site) -> Pit { Pit(site, @place(), @winding) }

@@ -1,13 +1,10 @@
 import ./drafts { Draft }
-import ./floor { Place }
 import ./model
 import ./site { Site }
-import ./sites { Sketch }
+import ./sites { Sketch, from_first_corner }
 
 // The road comes out at 100 m.
-fn level_pit(one_in: F64 = 10) -> Pit {
-  Pit(Draft { one_in }.site(), Place { edge: 0, fraction: 0.0 }, :anticlockwise)
-}
+fn level_pit(one_in: F64 = 10) -> Pit { from_first_corner(Draft { one_in }.site()) }
 
 fn level_land(level: F64) -> Ground {
   Ground(Point(-300.0, -300.0), 600.0, [[level, level], [level, level]])
@@ -61,11 +58,11 @@ test "a way on may be beyond the survey" {
 
 test "on any site, a road has a way on just when the model finds one" (sketch: Sketch) {
   site = sketch.site()
-  pit = Pit(site, sketch.place(), sketch.winding)
+  pit = sketch.pit_on(site)
   expect has_way_on(pit, site.ground) == model.finds_way_on(pit, site.ground, sketch.one_in)
 }
 
 test "a road that comes out on level land is never a dead end" (sketch: Sketch) {
   site = Site { ..sketch.site(), ground: level_land(70.0 + F64(sketch.depths[0][0])) }
-  expect has_way_on(Pit(site, sketch.place(), sketch.winding), site.ground)
+  expect has_way_on(sketch.pit_on(site), site.ground)
 }
