@@ -9,9 +9,17 @@ import ./sites {
 
 const heading = Heading { title: "", subtitle: "", verdict: "", is_accepted: true }
 
+// A site's plan, both as it's written and as it's read back, with the design that it shows.
+pub data Drawn { site: Site, found: Comparison, drawing: Text, sheet: Sheet }
+
+pub fn Drawn.new(site: Site, starts: StartCount = 1) -> Drawn {
+  found = compare(site, starts)
+  drawing = draw(site, found, heading)
+  Drawn { sheet: Sheet(drawing), site, found, drawing }
+}
+
 test "a plan that fits shows its levels, its road and each start, and no breach" {
-  site = Draft {}.site()
-  drawing = draw(site, compare(site, 3), heading)
+  drawing = Drawn(Draft {}.site(), starts: 3).drawing
   for words in [">floor 70 m<", ">80<", ">90<", "class='road'", ">108.0 m clear<"] {
     expect drawing.contains(words)
   }
@@ -24,8 +32,7 @@ const rising_east = Draft { ground_levels: [[80, 120], [80, 120]] }
 // On the uphill side, the rim is between 100 m and 110 m.
 test "every ledge has its level, however steep the faces are" {
   site = Draft { ..rising_east, slope_degrees: each(60.0, 89.0, 90.0), ledge_width: 10 }.site()
-
-  labels = Sheet(draw(site, compare(site, 1), heading)).find("text", "small centred halo")
+  labels = Drawn(site).sheet.ledge_labels()
   expect labels.map(label => label.words) == ["80", "90", "100"]
 }
 
@@ -33,7 +40,7 @@ test "every ledge has its level, however steep the faces are" {
 fn labels_with_bases(bases: [F64]) -> Text {
   layers = bases.map(base => LayerDraft { base, ledge_width: 10 })
   site = Draft { ..rising_east, layers }.site()
-  labels = Sheet(draw(site, compare(site, 1), heading)).find("text", "small centred halo")
+  labels = Drawn(site).sheet.ledge_labels()
   labels.map(label => label.words).join(" ")
 }
 
@@ -46,20 +53,18 @@ test labels_with_bases {
 
 test "a short first step isn't labelled under a start's number" {
   site = Draft { layers: [LayerDraft { base: 70.5 }] }.site()
-  labels = Sheet(draw(site, compare(site, 40), heading)).find("text", "small centred halo")
+  labels = Drawn(site, starts: 40).sheet.ledge_labels()
   expect labels.map(label => label.words) == ["80.5", "90.5"]
 }
 
 test "a breach is ringed where the neighbour's corner points at the rim" {
   // The road is steep, so that it ends well before this side of the pit.
   boundary = polygon([(-200, -200), (10, -99), (200, -200), (200, 200), (-200, 200)])
-  site = Draft { boundary, one_in: 4 }.site()
-  found = compare(site, 1)
+  Drawn { site, found, drawing, .. } = Drawn(Draft { boundary, one_in: 4 }.site())
   place = found.chosen().fit.tightest.point
   expect is_near(place.x, 10.0, 0.1)
 
   at = View(area_to_show(site, found.pit), 1000.0).place(place)
-  drawing = draw(site, found, heading)
   expect drawing.contains(circle("breach", at, 16.0).text())
   expect drawing.contains("<path class='breach' d='M")
 }
@@ -68,15 +73,14 @@ test "a neighbour's land that runs into the pit is drawn over the benches" {
   boundary =
     polygon([(-200, -200), (200, -200), (200, -20), (55, 0), (200, 20), (200, 200), (-200, 200)])
   site = Draft { boundary }.site()
-  (_, some(later)) = draw(site, compare(site, 1), heading).cut_text("<polygon class='boundary'")
-    else panic("the boundary isn't drawn")
+  (_, some(later)) =
+    Drawn(site).drawing.cut_text("<polygon class='boundary'") else panic("the boundary isn't drawn")
   expect later.count("class='bench'") == 0
 }
 
 test "a dead end is ringed and labelled in red, and so is any breach" {
   margin = each(20, 60)
-  given = Draft { ..deepening, margin: F64(margin) }.site()
-  sheet = Sheet(draw(given, compare(given, 1), heading))
+  sheet = Drawn(Draft { ..deepening, margin: F64(margin) }.site()).sheet
   expect sheet.agrees(sheet.circles("breach dead-end"), [Point(-86.0, 32.9)])
 
   [words] = sheet.find("text", "rejected halo").filter(mark => mark.words == "dead end")
@@ -90,22 +94,18 @@ test "a dead end is ringed and labelled in red, and so is any breach" {
 }
 
 test "a road that starts in the air is ringed like any other dead end" {
-  given = spur.site()
-  sheet = Sheet(draw(given, compare(given, 1), heading))
+  sheet = Drawn(spur.site()).sheet
   expect sheet.agrees(sheet.circles("breach dead-end"), [Point(-40.0, -46.0)])
   expect sheet.marks.count(mark => mark.words == "dead end") == 1
 }
 
 test "a dead end that isn't drawn isn't marked" {
-  given = sump.site()
-  found = compare(given, 1)
-  expect found.trials[0].is_dead_end() and not draw(given, found, heading).contains("dead")
+  Drawn { found, drawing, .. } = Drawn(sump.site())
+  expect found.trials[0].is_dead_end() and not drawing.contains("dead")
 }
 
 test "by any hollow, the road's end is ringed just if it's a dead end" (hollow: Hollow) {
-  site = hollow.site()
-  found = compare(site, 1)
-  sheet = Sheet(draw(site, found, heading))
+  Drawn { site, found, sheet, .. } = Drawn(hollow.site())
   gets_out = model.gets_out(found.pit, site.ground, 10)
   ends: List<Point> = if gets_out { [] } else { [found.pit.road.end().centre()] }
   expect sheet.agrees(sheet.circles("breach dead-end"), ends)
@@ -113,31 +113,21 @@ test "by any hollow, the road's end is ringed just if it's a dead end" (hollow: 
 }
 
 test "no floor is drawn over a deeper, older pit" {
-  site = site_with_sump()
-  sheet = Sheet(draw(site, compare(site, 1), heading))
+  sheet = Drawn(site_with_sump()).sheet
   expect sheet.paint_at(Point(1.0, -35.0)) == "undug" and sheet.paint_at(Point(1.0, 0.0)) == "bench"
 }
 
 test "no bench is drawn in the air, in front of a cliff that's stepped back" {
   cliff = surveyed(reach: 300, spacing: 10, (east, _) => if east < -70 { 200 } else { 100 })
-  site = Draft { ..cliff, one_in: 4 }.site()
-  sheet = Sheet(draw(site, compare(site, 1), heading))
+  sheet = Drawn(Draft { ..cliff, one_in: 4 }.site()).sheet
 
   // The wall would be at about 140 m at both places, but at the first the land is at 100 m.
   expect sheet.paint_at(Point(-68.0, 140.0)) == "undug"
   expect sheet.paint_at(Point(-85.0, 135.0)) == "bench"
 }
 
-data Drawn { site: Site, found: Comparison, sheet: Sheet }
-
-fn Drawn.new(sketch: Sketch) -> Drawn {
-  site = sketch.site()
-  found = compare(site, 2)
-  Drawn { site, found, sheet: Sheet(draw(site, found, heading)) }
-}
-
 test "on any site, both edges of the road are drawn from its start to its end" (sketch: Sketch) {
-  Drawn { found, sheet, .. } = Drawn(sketch)
+  Drawn { found, sheet, .. } = Drawn(sketch.site(), starts: 2)
   stations = found.pit.road.stations
   inner = stations.map(station => Point(F64(station.inner.x), F64(station.inner.y)) / 1000.0)
   outer = stations.map(station => Point(F64(station.outer.x), F64(station.outer.y)) / 1000.0)
@@ -146,9 +136,8 @@ test "on any site, both edges of the road are drawn from its start to its end" (
 }
 
 test "the road's arrows point uphill" {
-  site = Draft {}.site()
-  found = compare(site, 1)
-  barbs = Sheet(draw(site, found, heading)).shapes("path", "arrows")[0].chunks(2).map(to_stretch)
+  Drawn { found, sheet, .. } = Drawn(Draft {}.site())
+  barbs = sheet.shapes("path", "arrows")[0].chunks(2).map(to_stretch)
   expect barbs.size >= 10
 
   // The pit is round the origin, and each barb trails from its arrow's tip.
@@ -156,9 +145,8 @@ test "the road's arrows point uphill" {
 }
 
 test "each section's line is drawn where that section is cut" {
-  site = Draft { floor: polygon([(-40, -40), (90, -40), (40, 40), (-40, 40)]) }.site()
-  found = compare(site, 1)
-  sheet = Sheet(draw(site, found, heading))
+  floor = polygon([(-40, -40), (90, -40), (40, 40), (-40, 40)])
+  Drawn { site, found, sheet, .. } = Drawn(Draft { floor }.site())
   for i, cut in Section.all {
     line = cut.line(site, found.pit)
     expect sheet.agrees(sheet.shapes("path", "section")[i], [line.from, line.to])
@@ -166,7 +154,7 @@ test "each section's line is drawn where that section is cut" {
 }
 
 test "on any site, the rim and each toe and crest are drawn where they're dug" (sketch: Sketch) {
-  Drawn { site, found, sheet } = Drawn(sketch)
+  Drawn { site, found, sheet, .. } = Drawn(sketch.site(), starts: 2)
   outline_at = model.outline_at(sketch, found.pit, _)
   rim = outline_at(site.ground.highest + 100.0)
   with_bends = List.filled_by(rim.size, i => found.pit.ribs[i].corners_before + [rim[i]])
@@ -184,7 +172,7 @@ test "on any site, the rim and each toe and crest are drawn where they're dug" (
     expect sheet.agrees(benches[2 * step], outline_at(ledge + 1e-6))
   }
 
-  for label in sheet.find("text", "small centred halo") {
+  for label in sheet.ledge_labels() {
     ledge = label.words.to_float() else panic("a ledge's label isn't a level")
     at = sheet.in_metres(Point(label.number("x"), label.number("y") - 3.5))
     half_ledge = model.width_of(sketch, ledge) / 2.0
@@ -195,8 +183,7 @@ test "on any site, the rim and each toe and crest are drawn where they're dug" (
 
 test "slope ticks run down all or half of each face, however short its step is" {
   gentle = LayerDraft { base: 84, step_height: 8, slope_degrees: 30, ledge_width: 8 }
-  site = Draft { layers: [gentle], one_in: 2 }.site()
-  sheet = Sheet(draw(site, compare(site, 1), heading))
+  sheet = Drawn(Draft { layers: [gentle], one_in: 2 }.site()).sheet
   steps = sheet.shapes("path", "ticks").reversed()
   for i, face in [10.0, 4.0, 13.856, 13.856] {
     // The last ticks are far from the road.
@@ -209,8 +196,8 @@ test "slope ticks run down all or half of each face, however short its step is" 
 
 test "on any site, the pit is painted and labelled just where it's dug" (sketch: Sketch) {
   set_time_limit(120s)
-  Drawn { site, found, sheet } = Drawn(sketch)
-  var shown = sheet.find("text", "small centred halo").map(label => {
+  Drawn { site, found, sheet, .. } = Drawn(sketch.site(), starts: 2)
+  var shown = sheet.ledge_labels().map(label => {
     (sheet.in_metres(Point(label.number("x"), label.number("y") - 3.5)), true)
   })
 
@@ -245,7 +232,7 @@ fn clearance_of(point: Point) -> F64 {
 }
 
 test "on any site, the verdict and the marks are those of the rim that's drawn" (sketch: Sketch) {
-  Drawn { site, found, sheet } = Drawn(sketch)
+  Drawn { site, found, sheet, .. } = Drawn(sketch.site(), starts: 2)
   expect sheet.shows("polygon", "boundary", square(200))
   expect sheet.shows("polygon", "margin", square(200))
   band = sheet.marks.first_where(mark => mark.tag.starts_with("g stroke-width"))
@@ -274,7 +261,7 @@ test "on any site, the verdict and the marks are those of the rim that's drawn" 
 }
 
 test "on any site, nothing solid is painted over the property line or a ring" (sketch: Sketch) {
-  sheet = Drawn(sketch).sheet
+  sheet = Drawn(sketch.site(), starts: 2).sheet
   vital = ["margin", "boundary"].flat_map(class => sheet.find("polygon", class))
     + ["closest", "breach", "breach dead-end"].flat_map(class => sheet.find("circle", class))
   see_through = vital + sheet.find("polygon", "frame") + sheet.find("polygon", "rim")
@@ -310,19 +297,15 @@ fn expect_legible_levels(sheet: Sheet) {
     taken.push(Bounds.centred(centre, Point(2.0, 2.0) * (ring.number("r") + 1.0)))
   }
 
-  others = sheet.find("text", "small centred halo") + sheet.find("text", contour_class)
+  others = sheet.ledge_labels() + sheet.find("text", contour_class)
   for ink in [floor] + others.map(mark => ink_of(mark, 10.0)) {
     expect not taken.any(other => other.overlaps(ink))
     taken.push(ink)
   }
 }
 
-fn plan_of(site: Site, starts: StartCount = 8) -> Sheet {
-  Sheet(draw(site, compare(site, starts), heading))
-}
-
 test "an older pit's crowded contours keep their lowest level, and no line is drawn over it" {
-  sheet = plan_of(far_pit.site())
+  sheet = Drawn(far_pit.site(), starts: 8).sheet
   expect_legible_levels(sheet)
   lowest = sheet.find("text", contour_class)[0]
   expect lowest.words == "72"
@@ -332,15 +315,14 @@ test "an older pit's crowded contours keep their lowest level, and no line is dr
 }
 
 test "a ledge's level is left out where a start's mark would cover it" {
-  sheet = plan_of(deep_short_steps.site())
+  sheet = Drawn(deep_short_steps.site(), starts: 8).sheet
   expect_legible_levels(sheet)
-  expect sheet.find("text", "small centred halo").map(label => label.words)
-    == ["55", "65", "75", "85", "95"]
+  expect sheet.ledge_labels().map(label => label.words) == ["55", "65", "75", "85", "95"]
 }
 
 test "a narrow floor's level is moved clear of the starts" {
   floor = each(rectangle((-10, -300), (10, 300)), rectangle((-300, -10), (300, 10)))
-  sheet = plan_of(Draft { floor }.site())
+  sheet = Drawn(Draft { floor }.site(), starts: 8).sheet
   expect_legible_levels(sheet)
   label = floor_labels(sheet)[0]
   expect label.words == "floor 70 m"
@@ -353,7 +335,7 @@ test "on any site, the floor's level is shown, and every level can be read" (
   sketch: Sketch,
   starts: FewStarts,
 ) {
-  sheet = plan_of(sketch.site(), starts)
+  sheet = Drawn(sketch.site(), starts).sheet
   expect_legible_levels(sheet)
   expect_contour_levels_outside_rim(sheet)
 }
@@ -372,7 +354,7 @@ test "a contour's level isn't written across a narrow spur of the pit" {
     winding: :clockwise,
   }
 
-  expect_contour_levels_outside_rim(plan_of(sketch.site(), 1))
+  expect_contour_levels_outside_rim(Drawn(sketch.site()).sheet)
 }
 
 // The pit is painted over the contours, so their levels have to be outside it.

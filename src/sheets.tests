@@ -67,6 +67,8 @@ pub fn Sheet.find(self, element: Str, class: Str) -> List<Mark> {
   @marks.filter(mark => mark.tag.starts_with("{element} ") and mark.attribute("class") == class)
 }
 
+pub fn Sheet.ledge_labels(self) -> List<Mark> { @find("text", "small centred halo") }
+
 // Returns the corners of each polygon, polyline or path of a class, in the order they're painted.
 pub fn Sheet.shapes(self, element: Str, class: Str) -> List<List<Point>> {
   @find(element, class).map(mark => mark.pixels().map(pixel => @in_metres(pixel)))
