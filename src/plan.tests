@@ -1,11 +1,10 @@
+// The tests of the levels that are written on the plan are in level_labels.tests.
 import ./comparison { StartCount, compare }
 import ./drafts { Draft, LayerDraft, surveyed }
 import ./model
-import ./shapes { Oval, is_near, polygon, rectangle, square }
-import ./sheets { Mark, Sheet }
-import ./sites {
-  Hollow, OlderPit, Sketch, deep_short_steps, deepening, far_pit, site_with_sump, spur, sump,
-}
+import ./shapes { is_near, polygon, square }
+import ./sheets { Sheet }
+import ./sites { Hollow, Sketch, deepening, site_with_sump, spur, sump }
 
 const heading = Heading { title: "", subtitle: "", verdict: "", is_accepted: true }
 
@@ -18,6 +17,8 @@ pub fn Drawn.new(site: Site, starts: StartCount = 1) -> Drawn {
   Drawn { sheet: Sheet(drawing), site, found, drawing }
 }
 
+fn to_stretch(ends: [Point]) -> Segment { Segment(ends[0], ends[1]) }
+
 test "a plan that fits shows its levels, its road and each start, and no breach" {
   drawing = Drawn(Draft {}.site(), starts: 3).drawing
   for words in [">floor 70 m<", ">80<", ">90<", "class='road'", ">108.0 m clear<"] {
@@ -27,104 +28,16 @@ test "a plan that fits shows its levels, its road and each start, and no breach"
   expect drawing.count("<circle class='start'") == 2 and not drawing.contains("class='breach'")
 }
 
-const rising_east = Draft { ground_levels: [[80, 120], [80, 120]] }
-
-// On the uphill side, the rim is between 100 m and 110 m.
-test "every ledge has its level, however steep the faces are" {
-  site = Draft { ..rising_east, slope_degrees: each(60.0, 89.0, 90.0), ledge_width: 10 }.site()
-  labels = Drawn(site).sheet.ledge_labels()
-  expect labels.map(label => label.words) == ["80", "90", "100"]
+test "each section's line is drawn where that section is cut" {
+  floor = polygon([(-40, -40), (90, -40), (40, 40), (-40, 40)])
+  Drawn { site, found, sheet, .. } = Drawn(Draft { floor }.site())
+  for i, cut in Section.all {
+    line = cut.line(site, found.pit)
+    expect sheet.agrees(sheet.shapes("path", "section")[i], [line.from, line.to])
+  }
 }
 
-// The ground rises to the east, so the labels are side by side.
-fn labels_with_bases(bases: [F64]) -> Text {
-  layers = bases.map(base => LayerDraft { base, ledge_width: 10 })
-  site = Draft { ..rising_east, layers }.site()
-  labels = Drawn(site).sheet.ledge_labels()
-  labels.map(label => label.words).join(" ")
-}
-
-// The ledges above and below a short step have room for two short labels, but not for long ones.
-test labels_with_bases {
-  [80.0, 81.0]     => "80 81 91 101"
-  [80.125, 81.125] => "80 81.125 91.125 101.125"
-  [79.125, 80.125] => "79.125 90.125 100.125"
-}
-
-test "a short first step isn't labelled under a start's number" {
-  site = Draft { layers: [LayerDraft { base: 70.5 }] }.site()
-  labels = Drawn(site, starts: 40).sheet.ledge_labels()
-  expect labels.map(label => label.words) == ["80.5", "90.5"]
-}
-
-test "a breach is ringed where the neighbour's corner points at the rim" {
-  // The road is steep, so that it ends well before this side of the pit.
-  boundary = polygon([(-200, -200), (10, -99), (200, -200), (200, 200), (-200, 200)])
-  Drawn { site, found, drawing, .. } = Drawn(Draft { boundary, one_in: 4 }.site())
-  place = found.chosen().fit.tightest.point
-  expect is_near(place.x, 10.0, 0.1)
-
-  at = View(area_to_show(site, found.pit), 1000.0).place(place)
-  expect drawing.contains(circle("breach", at, 16.0).text())
-  expect drawing.contains("<path class='breach' d='M")
-}
-
-test "a neighbour's land that runs into the pit is drawn over the benches" {
-  boundary =
-    polygon([(-200, -200), (200, -200), (200, -20), (55, 0), (200, 20), (200, 200), (-200, 200)])
-  site = Draft { boundary }.site()
-  (_, some(later)) =
-    Drawn(site).drawing.cut_text("<polygon class='boundary'") else panic("the boundary isn't drawn")
-  expect later.count("class='bench'") == 0
-}
-
-test "a dead end is ringed and labelled in red, and so is any breach" {
-  margin = each(20, 60)
-  sheet = Drawn(Draft { ..deepening, margin: F64(margin) }.site()).sheet
-  expect sheet.agrees(sheet.circles("breach dead-end"), [Point(-86.0, 32.9)])
-
-  [words] = sheet.find("text", "rejected halo").filter(mark => mark.words == "dead end")
-    else panic("the ring hasn't one label")
-  at = sheet.in_metres(Point(words.number("x"), words.number("y")))
-  expect at.distance_to(Point(-86.0, 32.9)) * sheet.scale < 35.0
-
-  worst: List<Point> = if margin == 60 { [Point(-40.0, -152.0)] } else { [] }
-  expect sheet.agrees(sheet.circles("breach"), worst)
-  expect sheet.shapes("path", "breach").size == worst.size
-}
-
-test "a road that starts in the air is ringed like any other dead end" {
-  sheet = Drawn(spur.site()).sheet
-  expect sheet.agrees(sheet.circles("breach dead-end"), [Point(-40.0, -46.0)])
-  expect sheet.marks.count(mark => mark.words == "dead end") == 1
-}
-
-test "a dead end that isn't drawn isn't marked" {
-  Drawn { found, drawing, .. } = Drawn(sump.site())
-  expect found.trials[0].is_dead_end() and not drawing.contains("dead")
-}
-
-test "by any hollow, the road's end is ringed just if it's a dead end" (hollow: Hollow) {
-  Drawn { site, found, sheet, .. } = Drawn(hollow.site())
-  gets_out = model.gets_out(found.pit, site.ground, 10)
-  ends: List<Point> = if gets_out { [] } else { [found.pit.road.end().centre()] }
-  expect sheet.agrees(sheet.circles("breach dead-end"), ends)
-  expect sheet.marks.count(mark => mark.words == "dead end") == ends.size
-}
-
-test "no floor is drawn over a deeper, older pit" {
-  sheet = Drawn(site_with_sump()).sheet
-  expect sheet.paint_at(Point(1.0, -35.0)) == "undug" and sheet.paint_at(Point(1.0, 0.0)) == "bench"
-}
-
-test "no bench is drawn in the air, in front of a cliff that's stepped back" {
-  cliff = surveyed(reach: 300, spacing: 10, (east, _) => if east < -70 { 200 } else { 100 })
-  sheet = Drawn(Draft { ..cliff, one_in: 4 }.site()).sheet
-
-  // The wall would be at about 140 m at both places, but at the first the land is at 100 m.
-  expect sheet.paint_at(Point(-68.0, 140.0)) == "undug"
-  expect sheet.paint_at(Point(-85.0, 135.0)) == "bench"
-}
+// The road
 
 test "on any site, both edges of the road are drawn from its start to its end" (sketch: Sketch) {
   Drawn { found, sheet, .. } = Drawn(sketch.site(), starts: 2)
@@ -144,14 +57,7 @@ test "the road's arrows point uphill" {
   expect barbs.all(barb => barb.to.cross(barb.from) * found.chosen().winding.sign > 0.0)
 }
 
-test "each section's line is drawn where that section is cut" {
-  floor = polygon([(-40, -40), (90, -40), (40, 40), (-40, 40)])
-  Drawn { site, found, sheet, .. } = Drawn(Draft { floor }.site())
-  for i, cut in Section.all {
-    line = cut.line(site, found.pit)
-    expect sheet.agrees(sheet.shapes("path", "section")[i], [line.from, line.to])
-  }
-}
+// The benches
 
 test "on any site, the rim and each toe and crest are drawn where they're dug" (sketch: Sketch) {
   Drawn { site, found, sheet, .. } = Drawn(sketch.site(), starts: 2)
@@ -194,6 +100,20 @@ test "slope ticks run down all or half of each face, however short its step is" 
   }
 }
 
+test "no floor is drawn over a deeper, older pit" {
+  sheet = Drawn(site_with_sump()).sheet
+  expect sheet.paint_at(Point(1.0, -35.0)) == "undug" and sheet.paint_at(Point(1.0, 0.0)) == "bench"
+}
+
+test "no bench is drawn in the air, in front of a cliff that's stepped back" {
+  cliff = surveyed(reach: 300, spacing: 10, (east, _) => if east < -70 { 200 } else { 100 })
+  sheet = Drawn(Draft { ..cliff, one_in: 4 }.site()).sheet
+
+  // The wall would be at about 140 m at both places, but at the first the land is at 100 m.
+  expect sheet.paint_at(Point(-68.0, 140.0)) == "undug"
+  expect sheet.paint_at(Point(-85.0, 135.0)) == "bench"
+}
+
 test "on any site, the pit is painted and labelled just where it's dug" (sketch: Sketch) {
   set_time_limit(120s)
   Drawn { site, found, sheet, .. } = Drawn(sketch.site(), starts: 2)
@@ -223,6 +143,29 @@ test "on any site, the pit is painted and labelled just where it's dug" (sketch:
       (dug > 1e-6) == is_shown_dug
     })
   }
+}
+
+// The property line
+
+test "a breach is ringed where the neighbour's corner points at the rim" {
+  // The road is steep, so that it ends well before this side of the pit.
+  boundary = polygon([(-200, -200), (10, -99), (200, -200), (200, 200), (-200, 200)])
+  Drawn { site, found, drawing, .. } = Drawn(Draft { boundary, one_in: 4 }.site())
+  place = found.chosen().fit.tightest.point
+  expect is_near(place.x, 10.0, 0.1)
+
+  at = View(area_to_show(site, found.pit), 1000.0).place(place)
+  expect drawing.contains(circle("breach", at, 16.0).text())
+  expect drawing.contains("<path class='breach' d='M")
+}
+
+test "a neighbour's land that runs into the pit is drawn over the benches" {
+  boundary =
+    polygon([(-200, -200), (200, -200), (200, -20), (55, 0), (200, 20), (200, 200), (-200, 200)])
+  site = Draft { boundary }.site()
+  (_, some(later)) =
+    Drawn(site).drawing.cut_text("<polygon class='boundary'") else panic("the boundary isn't drawn")
+  expect later.count("class='bench'") == 0
 }
 
 // The generated sites' property is a square, which reaches 200 m from the origin.
@@ -271,96 +214,38 @@ test "on any site, nothing solid is painted over the property line or a ring" (s
   }
 }
 
-fn to_stretch(ends: [Point]) -> Segment { Segment(ends[0], ends[1]) }
+// Dead ends
 
-const contour_class = "small centred halo contour-level"
+test "a dead end is ringed and labelled in red, and so is any breach" {
+  margin = each(20, 60)
+  sheet = Drawn(Draft { ..deepening, margin: F64(margin) }.site()).sheet
+  expect sheet.agrees(sheet.circles("breach dead-end"), [Point(-86.0, 32.9)])
 
-fn floor_labels(sheet: Sheet) -> List<Mark> {
-  sheet.find("text", "centred halo").filter(mark => mark.words.starts_with("floor "))
+  [words] = sheet.find("text", "rejected halo").filter(mark => mark.words == "dead end")
+    else panic("the ring hasn't one label")
+  at = sheet.in_metres(Point(words.number("x"), words.number("y")))
+  expect at.distance_to(Point(-86.0, 32.9)) * sheet.scale < 35.0
+
+  worst: List<Point> = if margin == 60 { [Point(-40.0, -152.0)] } else { [] }
+  expect sheet.agrees(sheet.circles("breach"), worst)
+  expect sheet.shapes("path", "breach").size == worst.size
 }
 
-// These are the proportions of Helvetica's digits.
-fn ink_of(text: Mark, font_size: F64) -> Bounds {
-  (at, half) = (Point(text.number("x"), text.number("y")), F64(text.words.size) * 0.556 / 2.0)
-  Bounds { low: at - Point(half, 0.9) * font_size, high: at + Point(half, 0.2) * font_size }
+test "a road that starts in the air is ringed like any other dead end" {
+  sheet = Drawn(spur.site()).sheet
+  expect sheet.agrees(sheet.circles("breach dead-end"), [Point(-40.0, -46.0)])
+  expect sheet.marks.count(mark => mark.words == "dead end") == 1
 }
 
-// The floor's level is on the map, and no level overlaps another, or a start's ring or number.
-fn expect_legible_levels(sheet: Sheet) {
-  [floor] =
-    floor_labels(sheet).map(mark => ink_of(mark, 12.0)) else panic("the floor hasn't one label")
-  expect svg.left_edge < floor.low.x and floor.high.x < svg.right_edge
-
-  var taken = sheet.find("text", "small centred").map(number => ink_of(number, 10.0))
-  for ring in sheet.find("circle", "start") + sheet.find("circle", "chosen") {
-    centre = Point(ring.number("cx"), ring.number("cy"))
-    taken.push(Bounds.centred(centre, Point(2.0, 2.0) * (ring.number("r") + 1.0)))
-  }
-
-  others = sheet.ledge_labels() + sheet.find("text", contour_class)
-  for ink in [floor] + others.map(mark => ink_of(mark, 10.0)) {
-    expect not taken.any(other => other.overlaps(ink))
-    taken.push(ink)
-  }
+test "a dead end that isn't drawn isn't marked" {
+  Drawn { found, drawing, .. } = Drawn(sump.site())
+  expect found.trials[0].is_dead_end() and not drawing.contains("dead")
 }
 
-test "an older pit's crowded contours keep their lowest level, and no line is drawn over it" {
-  sheet = Drawn(far_pit.site(), starts: 8).sheet
-  expect_legible_levels(sheet)
-  lowest = sheet.find("text", contour_class)[0]
-  expect lowest.words == "72"
-
-  at = sheet.marks.find(lowest) else panic("the label is on the sheet")
-  expect not sheet.marks[at..].any(mark => mark.tag.starts_with("path class='contour'"))
-}
-
-test "a ledge's level is left out where a start's mark would cover it" {
-  sheet = Drawn(deep_short_steps.site(), starts: 8).sheet
-  expect_legible_levels(sheet)
-  expect sheet.ledge_labels().map(label => label.words) == ["55", "65", "75", "85", "95"]
-}
-
-test "a narrow floor's level is moved clear of the starts" {
-  floor = each(rectangle((-10, -300), (10, 300)), rectangle((-300, -10), (300, 10)))
-  sheet = Drawn(Draft { floor }.site(), starts: 8).sheet
-  expect_legible_levels(sheet)
-  label = floor_labels(sheet)[0]
-  expect label.words == "floor 70 m"
-  expect sheet.in_metres(Point(label.number("x"), label.number("y"))).length() * sheet.scale < 60.0
-}
-
-type FewStarts = Int where 1 <= it <= 4
-
-test "on any site, the floor's level is shown, and every level can be read" (
-  sketch: Sketch,
-  starts: FewStarts,
-) {
-  sheet = Drawn(sketch.site(), starts).sheet
-  expect_legible_levels(sheet)
-  expect_contour_levels_outside_rim(sheet)
-}
-
-test "a contour's level isn't written across a narrow spur of the pit" {
-  sketch = Sketch {
-    oval: Oval { hours: [], east: 47, north: 2 },
-    step_height: 3,
-    slope: 30,
-    ledge_width: 0,
-    road_width: 3,
-    one_in: 3,
-    depths: [[1; 3]; 3],
-    older: OlderPit { east: 0, north: 0, radius: 15, bottom: 50, slope: 20 },
-    start: 0,
-    winding: :clockwise,
-  }
-
-  expect_contour_levels_outside_rim(Drawn(sketch.site()).sheet)
-}
-
-// The pit is painted over the contours, so their levels have to be outside it.
-fn expect_contour_levels_outside_rim(sheet: Sheet) {
-  rim = geometry.edges(sheet.shapes("polygon", "rim")[0])
-  for ink in sheet.find("text", contour_class).map(mark => ink_of(mark, 10.0)) {
-    expect not geometry.encloses(rim, sheet.in_metres((ink.low + ink.high) / 2.0))
-  }
+test "by any hollow, the road's end is ringed just if it's a dead end" (hollow: Hollow) {
+  Drawn { site, found, sheet, .. } = Drawn(hollow.site())
+  gets_out = model.gets_out(found.pit, site.ground, 10)
+  ends: List<Point> = if gets_out { [] } else { [found.pit.road.end().centre()] }
+  expect sheet.agrees(sheet.circles("breach dead-end"), ends)
+  expect sheet.marks.count(mark => mark.words == "dead end") == ends.size
 }
