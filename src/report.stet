@@ -2,7 +2,7 @@
 import unicode
 import ./boundary { Approach }
 import ./comparison { Comparison, Trial }
-import ./rounding { RoundingUnit, is_nearest, nearest, round_levels, sums }
+import ./rounding { RoundingUnit, is_nearest, layer_volumes, nearest, round_layers, step_volumes }
 import ./site { Site }
 import ./units { Millimetres, fixed_text, metres, metres_text }
 import ./volumes { DugLayer }
@@ -12,36 +12,31 @@ pub fn write(site: Site, comparison: Comparison, unit: RoundingUnit) -> Text {
   // The road, the verdict and the volumes are the chosen trial's.
   claim before road_summary(_, trial) { identical(trial, comparison.chosen()) }
   claim before verdict(_, trial) { identical(trial, comparison.chosen()) }
-  claim before round_levels(layers, used) {
-    layers.flat_map(levels => levels) == comparison.chosen().volumes.by_step and used == unit
+  claim before round_layers(layers, used) {
+    step_volumes(layers) == comparison.chosen().volumes.by_step and used == unit
   }
 
   // Both tables come from one rounding, so each layer is the sum of its own levels as they're
   // shown.
-  claim round_levels.calls.size <= 1
+  claim round_layers.calls.size <= 1
   claim before volumes_table(_, figures) {
-    last round_levels returned shown
-      and figures == shown.flat_map(levels => levels)
+    last round_layers returned rounded
+      and figures == step_volumes(rounded)
       and is_nearest(figures.sum(), comparison.chosen().volumes.total, unit)
   }
 
-  claim before layers_table(_, _, figures) {
-    last round_levels returned shown
-      and figures == sums(shown)
-      and is_nearest(figures.sum(), comparison.chosen().volumes.total, unit)
+  claim before layers_table(_, layers) {
+    last round_layers returned rounded
+      and layers == rounded
+      and is_nearest(layer_volumes(layers).sum(), comparison.chosen().volumes.total, unit)
   }
 
   claim before nearest(_, used) { used == unit }
 
-  chosen = comparison.chosen()
-  by_layer = chosen.volumes.by_layer(site.steps())
-  rounded = round_levels(by_layer.map(dug => dug.by_step), unit)
-  proof sum_by_pieces(rounded.flat_map(levels => levels), rounded, figure => figure)
-  prove rounded.flat_map(levels => levels).sum() == sums(rounded).sum()
-  var tables = volumes_table(site.steps(), rounded.flat_map(levels => levels))
-  if site.is_layered {
-    tables.add("\n{layers_table(site, by_layer, rounded.map(levels => levels.sum()))}")
-  }
+  (chosen, steps) = (comparison.chosen(), site.steps())
+  shown = round_layers(chosen.volumes.by_layer(steps), unit)
+  var tables = volumes_table(steps, shown.flat_map(dug => dug.by_step))
+  if site.is_layered { tables.add("\n{layers_table(site, shown)}") }
 
   """
     {site.name}
@@ -134,15 +129,15 @@ fn volumes_table(steps: [Step], figures: [Int]) -> Text {
   unicode.format_table(rows, [:left, :right])
 }
 
-fn layers_table(site: Site, by_layer: [DugLayer], figures: [Int]) -> Text {
+fn layers_table(site: Site, layers: [DugLayer]) -> Text {
   var rows: List<List<Text>> = [["Layer", "Level m", "Overall deg", "Dug m3"]]
-  for i, dug in reverse by_layer {
+  for dug in reverse layers {
     layer = site.wall.layers.all[dug.layer]
     rows.push([
       layer.name,
       levels_text(dug.base, dug.top),
       fixed_text(layer.overall_degrees(), 1),
-      figures[i].with_commas(),
+      dug.by_step.sum().with_commas(),
     ])
   }
 

@@ -1,4 +1,5 @@
 // Rounds whole cubic metres for the report. Nothing is decided on a rounded figure.
+import ./volumes { DugLayer }
 
 // The N of "to the nearest N cubic metres".
 pub type RoundingUnit = Int where 1 <= it <= 10_000
@@ -18,23 +19,42 @@ pub fn nearest(volume: Int, unit: RoundingUnit) -> Int {
   (volume + unit / 2).floor_div(unit) * unit
 }
 
-// Takes the levels' volumes, layer by layer. The layers are rounded to make the total, and then
-// each layer's levels are rounded to make its figure.
-pub fn round_levels(layers: [List<Int>], unit: RoundingUnit) -> List<List<Int>> {
-  claim result.size == layers.size
-  claim is_nearest(sums(result).sum(), sums(layers).sum(), unit)
-  claim is_rounded_from(sums(result), sums(layers), unit)
-  claim every i, shown in result { is_rounded_from(shown, layers[i], unit) }
+pub spec fn layer_volumes(layers: [DugLayer]) -> [Int] { layers.map(dug => dug.by_step.sum()) }
 
-  volumes = layers.map(levels => levels.sum())
-  figures = round_rows(volumes, nearest(volumes.sum(), unit), unit)
-  rounded = List.filled_by(layers.size, i => round_rows(layers[i], figures[i], unit))
-  prove sums(rounded) == figures and sums(layers) == volumes
-  prove sums(rounded).sum() == figures.sum() and sums(layers).sum() == volumes.sum()
-  rounded
+pub spec fn step_volumes(layers: [DugLayer]) -> [Int] { layers.flat_map(dug => dug.by_step) }
+
+proof fn layers_make_their_steps(layers: [DugLayer]) {
+  claim layer_volumes(layers).sum() == step_volumes(layers).sum()
+
+  if not layers.is_empty() { layers_make_their_steps(layers[..layers.size - 1]) }
 }
 
-pub spec fn sums(layers: [List<Int>]) -> [Int] { layers.map(levels => levels.sum()) }
+// Returns the same layers in round figures. They're rounded to make the total, and then each
+// layer's steps are rounded to make its figure.
+pub fn round_layers(layers: [DugLayer], unit: RoundingUnit) -> List<DugLayer> {
+  // By layers or by steps, the figures make the multiple that's nearest the total.
+  claim is_nearest(layer_volumes(result).sum(), step_volumes(layers).sum(), unit)
+  claim is_nearest(step_volumes(result).sum(), step_volumes(layers).sum(), unit)
+
+  claim is_rounded_from(layer_volumes(result), layer_volumes(layers), unit)
+  claim result.size == layers.size and every i, shown in result {
+    is_rounded_from(shown.by_step, layers[i].by_step, unit)
+      and shown == DugLayer { ..layers[i], by_step: shown.by_step }
+  }
+
+  unrounded = layers.map(dug => dug.by_step.sum())
+  figures = round_rows(unrounded, nearest(unrounded.sum(), unit), unit)
+  rounded = List.filled_by(layers.size, i => {
+    DugLayer { ..layers[i], by_step: round_rows(layers[i].by_step, figures[i], unit) }
+  })
+
+  prove layer_volumes(rounded) == figures and layer_volumes(layers) == unrounded
+  prove layer_volumes(rounded).sum() == figures.sum()
+    and layer_volumes(layers).sum() == unrounded.sum()
+  proof layers_make_their_steps(layers)
+  proof layers_make_their_steps(rounded)
+  rounded
+}
 
 spec fn sum_of_nearest(volumes: [Int], unit: RoundingUnit) -> Int {
   volumes.sum(volume => (volume + unit / 2).floor_div(unit) * unit)

@@ -19,7 +19,13 @@ test round_rows {
   [0, 20, 5, 5, 5, 5], 40, 10 => [0, 20, 0, 0, 10, 10]
 }
 
-test round_levels {
+// Takes and returns the volumes of each layer's steps.
+fn rounded_steps(by_layer: [List<Int>], unit: RoundingUnit) -> List<List<Int>> {
+  layers = by_layer.map(by_step => DugLayer { layer: 0, base: 0, top: 0, by_step })
+  round_layers(layers, unit).map(dug => dug.by_step)
+}
+
+test rounded_steps {
   [], 10                   => []
   [[13, 24, 32]], 10       => [[10, 30, 30]]
   [[14, 14], [16, 16]], 10 => [[20, 10], [10, 20]]

@@ -35,12 +35,10 @@ pub fn Volumes.by_layer(self, steps: [Step]) -> List<DugLayer> {
 
   // Each step is in just one layer, and they stay in order.
   claim result.flat_map(dug => dug.by_step) == @by_step
-  claim result.sum(dug => dug.by_step.sum()) == @total
 
   var layers = List<DugLayer>()
   for i, volume in @by_step {
     invariant layers.flat_map(dug => dug.by_step) == @by_step[..i]
-    invariant layers.sum(dug => dug.by_step.sum()) == @by_step[..i].sum()
 
     Step { layer, base, top, .. } = steps[i]
     if edit layers.last() is some(dug) and dug.layer == layer {
