@@ -14,11 +14,13 @@ import ./way_on { gets_out, has_way_on }
 pub type StartCount = Int where 1 <= it <= 1000
 
 // The starts are numbered round the floor from 1.
-data Start { number: Int, place: Place }
+pub data Start { number: Int, place: Place }
+
+// Those that are left out can't have a road. Both lists are in order of number.
+pub data Starts { tried: List<Start>, left_out: List<Start> }
 
 pub data Trial {
-  start_number: Int,
-  start: Place,
+  start: Start,
   winding: Winding,
   road_length: Millimetres,
   exit_level: Millimetres,
@@ -34,10 +36,10 @@ fn Trial.fits(self) -> Bool { @fit.is_clear() and not @is_dead_end() }
 // The pit is the chosen trial's. No other module can make or change a Comparison, so what `compare`
 // claims is still true when it's printed or drawn.
 pub type Comparison {
+  pub readonly starts: Starts,
   pub readonly trials: List<Trial>,
   pub readonly chosen_index: Int,
   pub readonly pit: Pit,
-  pub readonly left_out: List<Int>,  // the numbers of the starts that can't have a road
 }
 
 pub fn Comparison.chosen(self) -> read Trial { @trials[@chosen_index] }
@@ -66,8 +68,7 @@ spec fn describes(trial: Trial, pit: Pit, site: Site) -> Bool {
 // Each start has two trials, one in each direction.
 spec fn covers(trials: [Trial], starts: [Start]) -> Bool {
   trials.size == 2 * starts.size and every i, trial in trials {
-    trial.start_number == starts[i / 2].number
-      and identical(trial.start, starts[i / 2].place)
+    identical(trial.start, starts[i / 2])
       and trial.winding == if i % 2 == 0 { Winding.anticlockwise } else { Winding.clockwise }
   }
 }
@@ -78,31 +79,36 @@ fn can_start_at(place: Place, site: Site) -> Bool {
   site.is_floor_buried_at(site.floor.point_at(place))
 }
 
-// The first start is always usable, since it's a corner and the site's corners are buried.
-fn usable_starts(site: Site, places: [Place]) -> List<Start> {
+// The first start is always tried, since it's a corner and the site's corners are buried.
+fn starts_at(places: [Place], site: Site) -> Starts {
   claim every i, place in places {
     if can_start_at(place, site) {
-      any start in result { start.number == i + 1 and identical(start.place, place) }
+      any start in result.tried { start.number == i + 1 and identical(start.place, place) }
     }
   }
 
-  claim every start in result { can_start_at(start.place, site) }
+  claim every start in result.tried { can_start_at(start.place, site) }
 
-  List
-    .filled_by(places.size, i => Start { number: i + 1, place: places[i] })
-    .filter(start => can_start_at(start.place, site))
+  var tried = List<Start>(), left_out = List<Start>()
+  for i, place in places {
+    start = Start { number: i + 1, place }
+    if can_start_at(place, site) { tried.push(start) } else { left_out.push(start) }
+  }
+
+  Starts { tried, left_out }
 }
 
 pub fn compare(site: Site, start_count: StartCount) -> Comparison {
   // Every start that's below the ground is tried in both directions, and no other.
   claim if succeeds {
-    covers(result.trials, usable_starts(site, site.floor.spaced_places(start_count)))
+    identical(result.starts, starts_at(site.floor.spaced_places(start_count), site))
+      and covers(result.trials, result.starts.tried)
   }
 
   // Each trial's figures are those of its own pit.
   claim if succeeds {
     every trial in result.trials {
-      if Pit(site, trial.start, trial.winding) returns pit { describes(trial, pit, site) }
+      if Pit(site, trial.start.place, trial.winding) returns pit { describes(trial, pit, site) }
     }
   }
 
@@ -116,7 +122,7 @@ pub fn compare(site: Site, start_count: StartCount) -> Comparison {
 
   // The pit that's drawn is the chosen trial's, so it has the volumes and the fit that are printed.
   claim if succeeds {
-    identical(result.pit, Pit(site, result.chosen().start, result.chosen().winding))
+    identical(result.pit, Pit(site, result.chosen().start.place, result.chosen().winding))
       and describes(result.chosen(), result.pit, site)
   }
 
@@ -142,31 +148,27 @@ pub fn compare(site: Site, start_count: StartCount) -> Comparison {
   // The design is never rejected when some trial keeps the margin and isn't a dead end.
   claim if succeeds {
     every trial in result.trials {
-      if Pit(site, trial.start, trial.winding) returns pit {
+      if Pit(site, trial.start.place, trial.winding) returns pit {
         if keeps_margin(pit, site) and gets_out(pit, site.ground) { result.is_accepted() }
       }
     }
   }
 
-  places = site.floor.spaced_places(start_count)
-  trials = try_each(site, usable_starts(site, places))
-  var left_out = List<Int>()
-  for i, place in places {
-    if not can_start_at(place, site) { left_out.push(i + 1) }
-  }
+  starts = starts_at(site.floor.spaced_places(start_count), site)
+  trials = try_each(site, starts.tried)
 
   // Pits are large, so the chosen one is built again in place of keeping them all.
   chosen_index = choose(trials)
-  pit = Pit(site, trials[chosen_index].start, trials[chosen_index].winding)
+  pit = Pit(site, trials[chosen_index].start.place, trials[chosen_index].winding)
   prove describes(trials[chosen_index], pit, site)
-  Comparison { trials, chosen_index, pit, left_out }
+  Comparison { starts, trials, chosen_index, pit }
 }
 
 fn try_each(site: Site, starts: [Start]) -> List<Trial> {
   claim if succeeds { covers(result, starts) }
   claim if succeeds {
     every trial in result {
-      if Pit(site, trial.start, trial.winding) returns pit { describes(trial, pit, site) }
+      if Pit(site, trial.start.place, trial.winding) returns pit { describes(trial, pit, site) }
     }
   }
 
@@ -174,28 +176,22 @@ fn try_each(site: Site, starts: [Start]) -> List<Trial> {
   for i, start in starts {
     invariant covers(trials, starts[..i])
     invariant every trial in trials {
-      if Pit(site, trial.start, trial.winding) returns pit { describes(trial, pit, site) }
+      if Pit(site, trial.start.place, trial.winding) returns pit { describes(trial, pit, site) }
     }
 
-    trials.push(try_start(site, start.number, start.place, :anticlockwise))
-    trials.push(try_start(site, start.number, start.place, :clockwise))
+    trials.push(try_start(site, start, :anticlockwise))
+    trials.push(try_start(site, start, :clockwise))
   }
 
   trials
 }
 
-fn try_start(site: Site, start_number: Int, start: Place, winding: Winding) -> Trial {
-  claim if succeeds {
-    result.start_number == start_number
-      and identical(result.start, start)
-      and result.winding == winding
-  }
+fn try_start(site: Site, start: Start, winding: Winding) -> Trial {
+  claim if succeeds { identical(result.start, start) and result.winding == winding }
+  claim if succeeds { describes(result, Pit(site, start.place, winding), site) }
 
-  claim if succeeds { describes(result, Pit(site, start, winding), site) }
-
-  pit = Pit(site, start, winding)
+  pit = Pit(site, start.place, winding)
   Trial {
-    start_number,
     start,
     winding,
     road_length: millimetres(pit.road.length()),

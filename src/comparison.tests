@@ -8,6 +8,8 @@ import ./sites { Hollow, Sketch, first_corner, from_first_corner, site_with_ridg
 // 80 m from the centre, and the road adds 12 m.
 const short_road = Draft { one_in: 4 }
 
+const first_start = Start { number: 1, place: first_corner }
+
 test "the four corners of a square are as good as each other, in both directions" {
   found = compare(Draft {}.site(), 4)
   expect found.trials.size == 8 and found.is_accepted()
@@ -40,7 +42,7 @@ test "a corner of the property is noticed wherever round the rim it points" {
   (tip, outward) = (rib.spoke.at(rib.rim + 19.9), rib.spoke.outward)
   far = [0.001, 2.0, -2.0, -0.001].map(angle => tip + outward.turned(angle) * 2000.0)
   wedged = Site { ..site, boundary: boundary.Boundary([tip] + far, 20_000) }
-  fit = try_start(wedged, 1, first_corner, :anticlockwise).fit
+  fit = try_start(wedged, first_start, :anticlockwise).fit
   expect not fit.is_clear() and fit.tightest.clearance <= 19_900
   expect fit.tightest.point.distance_to(tip) <= 19.901
 }
@@ -56,7 +58,7 @@ test "a rim that a ridge carries into the margin between two spokes is rejected"
 test "the starts are numbered round the floor, and each is tried in both directions" {
   site = Draft {}.site()
   tried = compare(site, 2).trials.map(trial => {
-    "{trial.start_number} at {site.floor.point_at(trial.start).label()} {trial.winding.name}"
+    "{trial.start.number} at {site.floor.point_at(trial.start.place).label()} {trial.winding.name}"
   })
 
   expect tried == [
@@ -69,8 +71,8 @@ test "the starts are numbered round the floor, and each is tried in both directi
 
 test "a start that's in the air over an older pit is left out, and isn't chosen for having no road" {
   found = compare(site_with_sump(), 8)
-  expect found.left_out == [2]
-  expect found.trials.map(trial => trial.start_number) == [1, 1, 3, 3, 4, 4, 5, 5, 6, 6, 7, 7, 8, 8]
+  expect found.starts.left_out.map(start => start.number) == [2]
+  expect found.trials.map(trial => trial.start.number) == [1, 1, 3, 3, 4, 4, 5, 5, 6, 6, 7, 7, 8, 8]
   expect found.chosen().road_length > 0
 }
 
@@ -89,7 +91,7 @@ test "a road that comes out partway up an older pit's wall is accepted" {
 fn expect_best_way_out(site: Site, one_in: Int, starts: StartCount = 2) {
   found = compare(site, starts)
   ways_out = found.trials.filter(trial => {
-    model.gets_out(Pit(site, trial.start, trial.winding), site.ground, one_in)
+    model.gets_out(Pit(site, trial.start.place, trial.winding), site.ground, one_in)
   })
 
   expect found.trials.filter(trial => not trial.is_dead_end()) == ways_out
@@ -175,7 +177,7 @@ test "any floor has about the same road and volume with thousands of corners as 
   level = Draft { one_in: F64(one_in) }.site()
   [coarse, fine] = [few, many].map(count => {
     given = Site { ..level, floor: Floor(shape.drawn_with(count)) }
-    try_start(given, 1, first_corner, winding)
+    try_start(given, first_start, winding)
   }) else panic("there are two drawings")
 
   // The entry, the three ramps and the two landings each run on to a station, on any outline.

@@ -4,7 +4,7 @@ import markup
 import ./base_map
 import ./benches
 import ./boundary { Boundary, Fit }
-import ./comparison { Comparison, Trial }
+import ./comparison { Comparison, Start }
 import ./contours { Contour }
 import ./geometry { Point, Segment }
 import ./level_labels { LevelLabel }
@@ -97,35 +97,25 @@ fn levels(view: View, site: Site, found: Comparison, traced: [Contour]) -> Html 
     LevelLabel { feature: :floor, level: site.wall.floor_level(), centre },
     benches.ledge_labels(view, found.pit, site)
       + base_map.contour_labels(view, traced, found.pit.rim()),
-    found.trials.map(trial => start_room(view, site, trial)),
+    found.starts.tried.map(start => start_room(view, site, start)),
   )
 }
 
 // This takes in the ring's stroke, and a number that's too long to fit inside it.
-fn start_room(view: View, site: Site, trial: Trial) -> Bounds {
+fn start_room(view: View, site: Site, start: Start) -> Bounds {
   across = 2.0 * (start_radius + 1.0)
-  width = max(across, svg.text_span("{trial.start_number}", 10.0).x)
-  Bounds.centred(view.place(site.floor.point_at(trial.start)), Point(width, across))
+  width = max(across, svg.text_span("{start.number}", 10.0).x)
+  Bounds.centred(view.place(site.floor.point_at(start.place)), Point(width, across))
 }
 
 // Numbers the starts as the report does. The chosen one is drawn last, to be on top in a crowd.
 fn starts(view: View, site: Site, found: Comparison) -> Html {
-  chosen = found.chosen()
-  others = found.trials.filter(trial => {
-    trial.winding == chosen.winding and trial.start_number != chosen.start_number
-  })
-
+  chosen = found.chosen().start
   var marks: Html = ""
-  for trial in others + [chosen] {
-    at = view.place(site.floor.point_at(trial.start))
-    marks.add(
-      circle(
-        if trial.start_number == chosen.start_number { "chosen" } else { "start" },
-        at,
-        start_radius,
-      )
-    )
-    marks.add(label("small centred", at + Point(0.0, 3.5), "{trial.start_number}"))
+  for start in found.starts.tried.filter(other => other != chosen) + [chosen] {
+    at = view.place(site.floor.point_at(start.place))
+    marks.add(circle(if start == chosen { "chosen" } else { "start" }, at, start_radius))
+    marks.add(label("small centred", at + Point(0.0, 3.5), "{start.number}"))
   }
 
   marks

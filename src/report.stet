@@ -1,7 +1,7 @@
 // The written report: the starts that were compared, the verdict and the volumes.
 import unicode
 import ./boundary { Approach }
-import ./comparison { Comparison, Trial }
+import ./comparison { Comparison, Start, Trial }
 import ./rounding { RoundingUnit, is_nearest, layer_volumes, nearest, round_layers, step_volumes }
 import ./site { Site }
 import ./units { Millimetres, fixed_text, metres, metres_text }
@@ -41,7 +41,7 @@ pub fn write(site: Site, comparison: Comparison, unit: RoundingUnit) -> Text {
   """
     {site.name}
 
-    {starts_table(site, comparison, unit)}{left_out_note(comparison.left_out)}
+    {starts_table(site, comparison, unit)}{left_out_note(comparison.starts.left_out)}
     {road_summary(site, chosen)}
     {verdict(site, chosen)}
 
@@ -50,7 +50,7 @@ pub fn write(site: Site, comparison: Comparison, unit: RoundingUnit) -> Text {
 }
 
 pub fn road_summary(site: Site, trial: Trial) -> Text {
-  "From start {trial.start_number}, the road climbs {trial.winding.name} "
+  "From start {trial.start.number}, the road climbs {trial.winding.name} "
     + "from {metres_text(site.wall.floor_level())} m to {fixed_text(metres(trial.exit_level), 1)} m "
     + "in {whole_metres(trial.road_length)} m, never steeper than "
     + "1 in {site.one_in.text().without_trailing_zeros()}."
@@ -86,8 +86,8 @@ fn starts_table(site: Site, comparison: Comparison, unit: RoundingUnit) -> Text 
   var rows: List<List<Text>> = [["Start", "At", "Direction", "Road m", "Dug m3", "Clearance m"]]
   for i, trial in comparison.trials {
     rows.push([
-      "{trial.start_number}",
-      site.floor.point_at(trial.start).label(),
+      "{trial.start.number}",
+      site.floor.point_at(trial.start.place).label(),
       trial.winding.name,
       whole_metres(trial.road_length),
       nearest(trial.volumes.total, unit).with_commas(),
@@ -99,9 +99,9 @@ fn starts_table(site: Site, comparison: Comparison, unit: RoundingUnit) -> Text 
   unicode.format_table(rows, [:right, :left, :left, :right, :right, :right])
 }
 
-fn left_out_note(numbers: [Int]) -> Text {
-  if numbers.is_empty() { return "" }
-  listed = numbers.map(number => "{number}").join(", ")
+fn left_out_note(left_out: [Start]) -> Text {
+  if left_out.is_empty() { return "" }
+  listed = left_out.map(start => "{start.number}").join(", ")
   "Starts left out, where the floor's edge isn't below the ground: {listed}\n"
 }
 
