@@ -2,6 +2,7 @@ import ./digging
 import ./drafts { Draft, LayerDraft }
 import ./floor { Place }
 import ./model
+import ./road { Road }
 import ./shapes { is_near, polygon, rectangle, square }
 import ./sheets { Mark, Sheet }
 import ./sites { OlderPit, Sketch, clay, from_first_corner, shafts, sheer_wall, square_over }
@@ -24,15 +25,15 @@ test "each section passes through the floor's centre, and clears the rim" (secti
 test "the road is marked once for each lap that a section cuts, at its width" {
   site = Draft { one_in: 25 }.site()
   pit = from_first_corner(site)
-  southern = Section.b.road_cuts(pit.road, Section.b.line(site, pit)).filter(cut => cut[0].x < 0.0)
-  expect southern.map(cut => millimetres(Bounds.around(cut).span().x)) == [12_000, 12_000]
+  southern = Section.b.plane(site, pit).road_cuts(pit.road).filter(cut => cut.points[0].x < 0.0)
+  expect southern.map(cut => millimetres(Bounds.around(cut.points).span().x)) == [12_000, 12_000]
 }
 
 test "a road that starts right on a section is marked there, either way round" (winding: Winding) {
   site = Draft { one_in: 4 }.site()
   pit = Pit(site, Place { edge: 0, fraction: 0.5 }, winding)
-  expect Section.b.road_cuts(pit.road, Section.b.line(site, pit))
-    == [[Point(-52.0, 70.0), Point(-40.0, 70.0)]]
+  expect Section.b.plane(site, pit).road_cuts(pit.road)
+    == [RoadCut { points: [Point(-52.0, 70.0), Point(-40.0, 70.0)] }]
 }
 
 test "a section that only touches the corner of the road's start doesn't mark it" {
