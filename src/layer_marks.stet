@@ -1,8 +1,9 @@
 // Shows the layers on a section: their names, and the bases between them.
 import markup
 import ./geometry { Point }
+import ./labels { Label, Lettering }
 import ./layers { Layers }
-import ./svg { Bounds, View, label }
+import ./svg { Bounds, View }
 import ./units { metres }
 import ./volumes { DugLayer }
 
@@ -10,6 +11,7 @@ import ./volumes { DugLayer }
 const style: Html = embed "layer_style.html"
 
 const pixels_beside_name = 8.0
+const name_height = Lettering.layer_name.height()
 
 // The names keep clear of each other, and of the room that's `reserved` for other words.
 pub fn draw(view: View, layers: Layers, shown: [DugLayer], reserved: [Bounds]) -> Html {
@@ -20,29 +22,30 @@ pub fn draw(view: View, layers: Layers, shown: [DugLayer], reserved: [Bounds]) -
   }
 
   for dug in shown {
-    name = layers.all[dug.layer].name
-    span = svg.text_span(name, 12.0)
-
     // A name stands on its base, since the layer's top may be far above the ground. If the layer is
     // too thin for that, it's centred on it.
     base = view.place(Point(0.0, metres(dug.base))).y
     thickness = metres(dug.top - dug.base) * view.scale
-    room = free_room(base - min(thickness, span.y) / 2.0, span, taken)
-    marks.add(label("layer-name halo", Point(room.low.x, room.high.y - 3.5), name))
-    taken.push(room)
+    middle = base - min(thickness, name_height) / 2.0
+    name = placed_name(layers.all[dug.layer].name, middle, taken)
+    marks.add(name.draw())
+    taken.push(name.room)
   }
 
   marks
 }
 
-// Finds the leftmost room at a height on the sheet. If there's none, it tries a line higher.
-fn free_room(height: F64, span: Point, taken: [Bounds]) -> Bounds {
+// Finds the leftmost room whose middle is at a height on the sheet. If there's none, it tries a
+// line higher.
+fn placed_name(words: Str, middle: F64, taken: [Bounds]) -> Label {
   left = svg.left_edge + pixels_beside_name
-  var low = Point(left, height - span.y / 2.0)
-  loop {
-    room = Bounds { low, high: low + span }
-    in_the_way = taken.first_where(other => other.overlaps(room)) else return room
-    low.x = in_the_way.high.x + pixels_beside_name
-    if low.x + span.x > svg.right_edge { low = Point(left, low.y - span.y) }
+  name_at = Label.from_top_left(:layer_name, words, _)
+  var name = name_at(Point(left, middle - name_height / 2.0))
+  while taken.first_where(other => other.overlaps(name.room)) is some(in_the_way) {
+    top = name.room.low.y
+    name = name_at(Point(in_the_way.high.x + pixels_beside_name, top))
+    if name.room.high.x > svg.right_edge { name = name_at(Point(left, top - name_height)) }
   }
+
+  name
 }

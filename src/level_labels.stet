@@ -1,14 +1,14 @@
 // Writes the levels on the plan, clear of each other and of the starts. Points here are pixels.
 import markup
 import ./geometry { Point }
+import ./labels { Label, Lettering }
 import ./svg { Bounds }
 import ./units { Millimetres, metres_text }
 
-// `drop` is how far the words' baseline is below their centre.
-pub table Feature | class: Str                         | font_size: F64 | drop: F64 {
-  floor           | "centred halo"                     | 12.0           | 4.0
-  ledge           | "small centred halo"               | 10.0           | 3.5
-  contour         | "small centred halo contour-level" | 10.0           | 3.5
+pub table Feature | lettering: Lettering {
+  floor           | :floor_level
+  ledge           | :ledge_level
+  contour         | :contour_level
 }
 
 pub data LevelLabel { feature: Feature, level: Millimetres, centre: Point }
@@ -19,9 +19,9 @@ fn LevelLabel.words(self) -> Text {
   if @feature is :floor { "floor {metres_text(@level)} m" } else { metres_text(@level) }
 }
 
-pub fn LevelLabel.room(self) -> Bounds {
-  Bounds.centred(@centre, svg.text_span(@words(), @feature.font_size))
-}
+fn LevelLabel.written(self) -> Label { Label.centred(@feature.lettering, @words(), @centre) }
+
+pub fn LevelLabel.room(self) -> Bounds { @written().room }
 
 fn LevelLabel.is_clear_of(self, reserved: [Bounds]) -> Bool {
   room = @room()
@@ -60,7 +60,5 @@ fn arrange(floor: LevelLabel, others: [LevelLabel], reserved: [Bounds]) -> List<
 }
 
 pub fn draw(floor: LevelLabel, others: [LevelLabel], reserved: [Bounds]) -> Html {
-  Html.join(arrange(floor, others, reserved).map(label => {
-    svg.label(label.feature.class, label.centre + Point(0.0, label.feature.drop), label.words())
-  }))
+  Html.join(arrange(floor, others, reserved).map(label => label.written().draw()))
 }

@@ -4,7 +4,7 @@ import markup
 import ./base_map
 import ./benches
 import ./boundary { Boundary, Fit }
-import ./comparison { Comparison, Start }
+import ./comparison { Comparison }
 import ./contours { Contour }
 import ./geometry { Point, Segment }
 import ./level_labels { LevelLabel }
@@ -12,16 +12,17 @@ import ./pit { Pit }
 import ./road { Road }
 import ./section { Section }
 import ./site { Site }
+import ./start_marks { StartMark }
 import ./svg { Bounds, Heading, View, circle, label }
 import ./units { fixed_text, metres }
 
 const pixels_between_arrows = 70.0
-const start_radius = 8.0
 
 pub fn draw(site: Site, found: Comparison, heading: Heading) -> Text {
   pit = found.pit
   view = View(area_to_show(site, pit), 1000.0)
   traced = contours.within(site.ground, view.world)
+  starts = start_marks.all(view, site.floor, found)
   svg.sheet(heading, view.bottom_edge() + 80.0, [
     view.frame("land"),
     view.clipped("frame", view.corners(), base_map.contour_lines(view, traced)),
@@ -32,8 +33,8 @@ pub fn draw(site: Site, found: Comparison, heading: Heading) -> Text {
     haul_road(view, pit.road),
     view.clipped("map", view.corners(), [property(view, site.boundary)]),
     Html.join(Section.all.map(cut => section_line(view, cut.letter, cut.line(site, pit)))),
-    levels(view, site, found, traced),
-    starts(view, site, found),
+    levels(view, site, pit, traced, starts),
+    Html.join(starts.map(start => start.draw())),
     tightest_place(view, found.chosen().fit, site.floor.centre()),
     dead_end_mark(view, found.chosen().dead_end, site.floor.centre()),
     view.frame("frame"),
@@ -91,34 +92,13 @@ fn section_line(view: View, letter: Str, line: Segment) -> Html {
   ])
 }
 
-fn levels(view: View, site: Site, found: Comparison, traced: [Contour]) -> Html {
+fn levels(view: View, site: Site, pit: Pit, traced: [Contour], starts: [StartMark]) -> Html {
   centre = view.place(site.floor.centre()) + Point(0.0, -10.0)
   level_labels.draw(
     LevelLabel { feature: :floor, level: site.wall.floor_level(), centre },
-    benches.ledge_labels(view, found.pit, site)
-      + base_map.contour_labels(view, traced, found.pit.rim()),
-    found.starts.tried.map(start => start_room(view, site, start)),
+    benches.ledge_labels(view, pit, site) + base_map.contour_labels(view, traced, pit.rim()),
+    starts.map(start => start.room()),
   )
-}
-
-// This takes in the ring's stroke, and a number that's too long to fit inside it.
-fn start_room(view: View, site: Site, start: Start) -> Bounds {
-  across = 2.0 * (start_radius + 1.0)
-  width = max(across, svg.text_span("{start.number}", 10.0).x)
-  Bounds.centred(view.place(site.floor.point_at(start.place)), Point(width, across))
-}
-
-// Numbers the starts as the report does. The chosen one is drawn last, to be on top in a crowd.
-fn starts(view: View, site: Site, found: Comparison) -> Html {
-  chosen = found.chosen().start
-  var marks: Html = ""
-  for start in found.starts.tried.filter(other => other != chosen) + [chosen] {
-    at = view.place(site.floor.point_at(start.place))
-    marks.add(circle(if start == chosen { "chosen" } else { "start" }, at, start_radius))
-    marks.add(label("small centred", at + Point(0.0, 3.5), "{start.number}"))
-  }
-
-  marks
 }
 
 // The words go on the side that's away from the pit's centre, so that they don't hide the rim.

@@ -3,10 +3,11 @@ import markup
 import ./geometry { Point, Segment }
 import ./layer_marks
 import ./pit { Pit }
-import ./plane { Plane, RoadCut }
+import ./plane { Plane }
+import ./road_marks
 import ./site { Site }
 import ./svg { Bounds, Heading, View, label }
-import ./units { Millimetres, fixed_text, metres, metres_text, millimetres }
+import ./units { Millimetres, metres, metres_text, millimetres }
 import ./volumes { DugLayer, Volumes }
 import ./wall { Wall }
 
@@ -52,6 +53,7 @@ pub fn Section.draw(self, site: Site, pit: Pit, volumes: Volumes, heading: Headi
   land = Bounds.around(before + after + level_ends + road_cuts.flat_map(cut => cut.points))
   headroom = max(land.span().x * 0.04, land.span().y * 0.08)
   view = View(land.grown(Point(0.0, headroom)), 700.0)
+  road_rooms = road_cuts.map(cut => road_marks.room(view, cut))
   bottom_corners = [Point(land.high.x, view.world.low.y), Point(land.low.x, view.world.low.y)]
 
   svg.sheet(heading, view.bottom_edge() + 45.0, [
@@ -61,8 +63,8 @@ pub fn Section.draw(self, site: Site, pit: Pit, volumes: Volumes, heading: Headi
     view.rules_across(),
     view.polyline("old-ground", before),
     view.polyline("new-ground", after),
-    layer_marks.draw(view, site.wall.layers, layers, road_cuts.map(cut => road_room(view, cut))),
-    road_marks(view, road_cuts),
+    layer_marks.draw(view, site.wall.layers, layers, road_rooms),
+    Html.join(road_cuts.map(cut => road_marks.draw(view, cut))),
     boundary_marks(view, site, plane),
     view.frame("frame"),
     label("strong", Point(svg.left_edge + 8.0, svg.top_edge + 20.0), @letter),
@@ -93,23 +95,6 @@ fn level_scale(view: View, site: Site) -> Html {
   }
 
   marks
-}
-
-fn road_marks(view: View, cuts: [RoadCut]) -> Html {
-  var marks: Html = ""
-  for cut in cuts {
-    middle = cut.middle()
-    marks.add(view.polyline("road-cut", cut.points))
-    marks.add(label("centred halo", view.place(middle) + Point(0.0, -8.0), "road"))
-    marks.add(label("centred", view.place(middle) + Point(0.0, 17.0), fixed_text(middle.y, 1)))
-  }
-
-  marks
-}
-
-// Returns the room that's taken by the words above and below a cut through the road.
-fn road_room(view: View, cut: RoadCut) -> Bounds {
-  Bounds.centred(view.place(cut.middle()), Point(46.0, 40.0))
 }
 
 fn boundary_marks(view: View, site: Site, plane: Plane) -> Html {

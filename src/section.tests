@@ -2,6 +2,7 @@ import ./digging
 import ./drafts { Draft, LayerDraft }
 import ./floor { Place }
 import ./model
+import ./plane { RoadCut }
 import ./road { Road }
 import ./shapes { is_near, polygon, rectangle, square }
 import ./sheets { Mark, Sheet }

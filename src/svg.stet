@@ -1,6 +1,5 @@
 // What the drawings share. Points here are pixels on the sheet, with y running down.
 import markup
-import unicode
 import ./geometry { Point, Segment }
 import ./units { fixed_text }
 
@@ -42,6 +41,11 @@ pub fn Bounds.overlaps(self, other: Bounds) -> Bool {
 
 pub fn Bounds.centred(centre: Point, span: Point) -> Bounds {
   Bounds.around([centre]).grown(span / 2.0)
+}
+
+// Returns the least bounds that take in both.
+pub fn Bounds.joined(self, other: Bounds) -> Bounds {
+  Bounds.around([@low, @high, other.low, other.high])
 }
 
 // A part of the world, drawn across the sheet at the same scale in both directions.
@@ -117,11 +121,6 @@ fn pair(at: Point) -> Text { "{number(at.x)},{number(at.y)}" }
 
 pub fn label(class: Str, at: Point, words: Str) -> Html {
   "<text class='{class}' x='{number(at.x)}' y='{number(at.y)}'>{words}</text>\n"
-}
-
-// Returns the room that digits or fixed-width letters need, with their halo.
-pub fn text_span(words: Str, font_size: F64) -> Point {
-  Point(F64(unicode.display_width(words)) * 0.6, 1.0) * font_size + 3.0
 }
 
 pub fn circle(class: Str, at: Point, radius: F64) -> Html {
