@@ -1,5 +1,5 @@
 // The property line, and the margin inside it that the rim has to keep out of.
-import ./geometry { Point, Segment }
+import ./geometry { Point, Segment, same_place }
 import ./units { Millimetres, fixed_text, metres, millimetres }
 
 // The line needn't be convex.
@@ -67,8 +67,8 @@ pub fn Boundary.corners(self) -> List<Point> { @edges.map(edge => edge.from) }
 
 // Returns each place where a line meets the boundary, at a corner or between two.
 pub fn Boundary.places_on(self, line: Segment) -> List<Point> {
-  @edges.filter_map(edge => line.crossing(edge))
-    + @corners().filter(corner => line.side_of(corner) == 0.0 and line.distance_to(corner) < 0.001)
+  @edges.filter_map(edge => line.crossing(edge)) + @corners()
+    .filter(corner => line.side_of(corner) == 0.0 and line.distance_to(corner) < same_place)
 }
 
 // Even with no margin, the rim may not touch the line.

@@ -1,6 +1,6 @@
 // The convex outline of the pit's floor, and the places on it where a road can start.
 import math { pi, tau }
-import ./geometry { Point, Segment }
+import ./geometry { Point, Segment, same_place }
 
 // The corners run anticlockwise, from the first one that was given.
 pub type Floor {
@@ -77,12 +77,16 @@ pub fn Floor.spaced_places(self, count: Size) -> List<Place> {
   List.filled_by(count, i => place_along(edges, gap * F64(i)))
 }
 
-// A place that's within a millimetre of a corner is at that corner.
+// A place that only rounding keeps from a corner is put right on it, since a road sets off
+// differently from there.
 fn place_along(edges: [Segment], distance: F64) -> Place {
   var left = distance
   for i, edge in edges {
-    if left < 0.001 { return Place { edge: i, fraction: 0.0 } }
-    if left <= edge.length() - 0.001 { return Place { edge: i, fraction: left / edge.length() } }
+    if left < same_place { return Place { edge: i, fraction: 0.0 } }
+    if left <= edge.length() - same_place {
+      return Place { edge: i, fraction: left / edge.length() }
+    }
+
     left -= edge.length()
   }
 

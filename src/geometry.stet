@@ -1,6 +1,10 @@
 // Points, segments and polygons on the map. Lengths are in metres, x runs east and y runs north.
 import ./units { fixed_text }
 
+// Points that are nearer than this are the same place. Sites are surveyed and roads are pegged to
+// a millimetre, so any smaller gap comes from rounding.
+pub const same_place = 0.001
+
 pub data Point { x: F64, y: F64 }
 pub Point is vector
 
@@ -85,16 +89,16 @@ pub fn turns_round(outline: [Segment], point: Point) -> Int {
 
 pub fn encloses(outline: [Segment], point: Point) -> Bool { turns_round(outline, point) % 2 != 0 }
 
-// Drops each corner that's within a millimetre of the last, as when a survey closes an outline by
+// Drops each corner that's in the same place as the last, as when a survey closes an outline by
 // repeating its first point.
 pub fn distinct_corners(polygon: [Point]) -> List<Point> {
   var corners = List<Point>()
   for point in polygon {
-    if corners.last() is some(last) and last.distance_to(point) < 0.001 { continue }
+    if corners.last() is some(last) and last.distance_to(point) < same_place { continue }
     corners.push(point)
   }
 
-  while corners.size > 1 and corners[corners.size - 1].distance_to(corners[0]) < 0.001 {
+  while corners.size > 1 and corners[corners.size - 1].distance_to(corners[0]) < same_place {
     _ = corners.pop()
   }
 

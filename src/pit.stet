@@ -1,6 +1,6 @@
 // The whole pit that follows from one start of the road.
 import ./floor { Place }
-import ./geometry { Point, Segment }
+import ./geometry { Point, Segment, same_place }
 import ./ground { Ground }
 import ./rib { Rib, grow_rims }
 import ./rim { follow_rim }
@@ -45,9 +45,10 @@ pub fn Pit.new(site: Site, start: Place, winding: Winding) -> Pit {
 
 // If the road ends between two ribs, both reach as far out as it does.
 fn take_in_end(edit ribs: [Rib], road: Road) {
-  before = (road.stations.size - 2).floor_mod(ribs.size - 1)
+  last_but_one = road.stations.size - 2
+  before = last_but_one.floor_mod(route.stations_per_lap(ribs.size))
   (from, to, corner) = (ribs[before].spoke, ribs[before + 1].spoke, road.end().outer.point())
-  if to.distance_to(corner) < 0.001 { return }
+  if to.distance_to(corner) < same_place { return }
   distance = Segment(from.foot, to.foot).distance_to(corner)
   for edit rib in ribs[before..before + 2] { rib.rim = max(rib.rim, distance) }
 }

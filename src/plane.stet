@@ -1,5 +1,5 @@
 // The upright plane that a section is drawn on, and where that cuts through the road.
-import ./geometry { Point, Segment }
+import ./geometry { Point, Segment, same_place }
 import ./road { Peg, Road }
 import ./units { Millimetres, metres, millimetres }
 
@@ -40,7 +40,7 @@ pub fn Plane.road_cuts(self, road: Road) -> List<RoadCut> {
   }
 
   // Where the line only touches a corner of the road, there's nothing to mark.
-  passes.retain(points => points.any(point => point.x - points[0].x >= 0.001))
+  passes.retain(points => points.any(point => point.x - points[0].x >= same_place))
   passes.sorted_by(points => points[0].x).map(points => RoadCut { points })
 }
 

@@ -79,9 +79,13 @@ fn part_way(road: Road, next: Station, fraction: F64, wall: Wall) -> Station {
   })
 }
 
-// The last spoke of one lap is the first of the next, and each lap is a road's width further out.
+// The last spoke lies along the first, so a station there ends one lap and begins the next. It's
+// counted in the next.
+pub fn stations_per_lap(spoke_count: Int) -> Int { spoke_count - 1 }
+
+// Each lap is a road's width further out than the one before.
 fn spoke_for(station: Int, spokes: [Spoke], road_width: F64) -> Spoke {
-  lap_size = spokes.size - 1
+  lap_size = stations_per_lap(spokes.size)
   spoke = spokes[station % lap_size]
   Spoke { ..spoke, foot: spoke.at(F64(station / lap_size) * road_width) }
 }
@@ -91,7 +95,7 @@ pub fn stations_on(road: Road, spoke: Int, spoke_count: Int) -> List<Station> {
   var stations = List<Station>(), at = spoke
   while road.stations.get(at) is some(station) {
     stations.push(station)
-    at += spoke_count - 1
+    at += stations_per_lap(spoke_count)
   }
 
   stations
