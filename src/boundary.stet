@@ -20,6 +20,15 @@ pub data Fit { tightest: Approach, breaches: List<Segment> }
 
 pub fn Fit.is_clear(self) -> Bool { @breaches.is_empty() }
 
+pub fn Boundary.new(outline: [Point], margin: Millimetres) -> Boundary {
+  corners = geometry.distinct_corners(outline)
+  edges = geometry.edges(corners)
+  if crossing_between_corners(edges) is some(point) { fail BoundaryError.crosses_itself(point) }
+  if crossing_corner(edges) is some(corner) { fail BoundaryError.crosses_itself(corner) }
+  if has_no_area(corners) { fail BoundaryError.no_area }
+  Boundary { edges, margin }
+}
+
 // A corner that's this near a side is on it. Reading its decimals as floats moves it by far less,
 // even at the largest coordinates.
 const touching = 1e-6
@@ -28,31 +37,35 @@ fn has_end_on(edge: Segment, line: Segment) -> Bool {
   [edge.from, edge.to].any(end => line.side_of(end).abs() <= touching * line.length())
 }
 
-pub fn Boundary.new(outline: [Point], margin: Millimetres) -> Boundary {
-  corners = geometry.distinct_corners(outline)
-  edges = geometry.edges(corners)
+// Sides that meet at a corner may only touch, so they're left to `crossing_corner`.
+fn crossing_between_corners(edges: [Segment]) -> Point? {
   for i, edge in edges {
     for earlier in edges[..i] {
       point = edge.crossing(earlier) else continue
       is_at_corner = has_end_on(edge, earlier) or has_end_on(earlier, edge)
-      if not is_at_corner { fail BoundaryError.crosses_itself(point) }
+      if not is_at_corner { return point }
     }
   }
 
-  if crossing_corner(edges) is some(corner) { fail BoundaryError.crosses_itself(corner) }
-  least_area = touching * edges.sum(edge => edge.length())
-  if geometry.signed_area(corners).abs() <= least_area { fail BoundaryError.no_area }
-  Boundary { edges, margin }
+  none
 }
+
+// The land by a corner is sampled this far along each of its sides. No side is shorter than
+// `same_place`, and this is under half of that, so a sample stays nearest to its own end.
+const sample_distance = 0.0004
+
+// Each sample is turned off its side by this many radians, to the left and to the right. That's
+// little enough to stay inside a sharp corner, yet puts it four times `touching` from the side.
+const sample_angle = 0.01
 
 // At a corner, a line may just touch itself or pass right through. If it passes through, it goes
 // round some land twice or the wrong way, and that land reaches to beside a corner.
 fn crossing_corner(edges: [Segment]) -> Point? {
   var fewest = 0, most = 0
   for edge in edges {
-    step = edge.direction() / edge.length() * 0.0004
+    step = edge.direction() / edge.length() * sample_distance
     for (corner, along) in [(edge.from, step), (edge.to, -step)] {
-      for aside in [-0.01, 0.01] {
+      for aside in [-sample_angle, sample_angle] {
         turns = geometry.turns_round(edges, corner + along.turned(aside))
         (fewest, most) = (min(fewest, turns), max(most, turns))
         if most - fewest > 1 { return corner }
@@ -61,6 +74,15 @@ fn crossing_corner(edges: [Segment]) -> Point? {
   }
 
   none
+}
+
+// A line that only doubles back on itself may seem to have a sliver of land, once its decimals are
+// read as floats. So its area has to be more than that of a strip this wide, all along its length.
+const sliver_width = 1e-6
+
+fn has_no_area(corners: [Point]) -> Bool {
+  length = geometry.edges(corners).sum(edge => edge.length())
+  geometry.signed_area(corners).abs() <= sliver_width * length
 }
 
 pub fn Boundary.corners(self) -> List<Point> { @edges.map(edge => edge.from) }
