@@ -1,4 +1,4 @@
-// Sites that the tests share.
+// Sites that the tests share: first the named ones, and then recipes for generated ones.
 import ./drafts { Draft, LayerDraft, surveyed }
 import ./floor { Floor, Place }
 import ./geometry { Point }
@@ -68,12 +68,17 @@ pub fn missing_reading(mark: F64) -> Draft {
   })
 }
 
-// The land is at 140 m, and the new wall digs away all the wall of an older pit that's 40 m deep.
+// The land is at 140 m, and an older pit's square floor is 40 m below that.
+fn old_floor(east: Int, north: Int, reach: Int) -> F64 {
+  if max(east.abs(), north.abs()) <= reach { 100.0 } else { 140.0 }
+}
+
+// The new wall digs away all of the older pit's.
 pub const deepening = surveyed(reach: 210, spacing: 30, (east, north) => old_floor(east, north, 90))
 
 // The older pit's floor is so wide that the new pit doesn't reach its wall.
 pub const wide_floor =
-  surveyed(reach: 200, spacing: 50, (east, north) => { old_floor(east, north, 150) })
+  surveyed(reach: 200, spacing: 50, (east, north) => old_floor(east, north, 150))
 
 // Level land, with a dip north of the floor in which the anticlockwise road comes out at 90 m.
 pub fn dip(land: F64) -> Draft {
@@ -102,10 +107,6 @@ pub fn large_floor(level_at: fn(Int, Int) -> F64) -> Site {
 // Level land, with a ridge that runs north along E 25.
 pub fn site_with_ridge(crest: F64) -> Site {
   large_floor((east, _) => if east == 25 { crest } else { 100.0 })
-}
-
-fn old_floor(east: Int, north: Int, reach: Int) -> F64 {
-  if max(east.abs(), north.abs()) <= reach { 100.0 } else { 140.0 }
 }
 
 pub fn square_over(older: OlderPit) -> Site {
