@@ -1,48 +1,161 @@
 # benchplan
 
-Grows a stepped quarry outward from its floor, winds a haul road up the sides, and checks the rim
-against the property line. It compares starting points for the road, and draws the one that digs
-least while keeping the boundary margin, with a road that isn't a dead end.
+This command gives a quarry's planner a quick drawing of a deeper pit. It grows a stepped wall outward
+from the floor, winds a haul road up the sides, and checks the rim against the property line. It compares
+several starting points for the road, and chooses the one that digs least, of those that keep the boundary
+margin and whose road isn't a dead end. It then writes a plan, two cross sections and the volume dug at
+each level.
 
-    stet build -o tmp/benchplan
-    tmp/benchplan examples/wheal-morva.json tmp/pit
-    tmp/benchplan examples/wheal-morva.json tmp/pit --starts 24
-    tmp/benchplan examples/wheal-morva.json tmp/pit --round 1000
+## Designing a pit
 
-It prints the comparison, the verdict and the volume dug at each level and in each layer. The folder gets
-the same as `report.txt`, with `plan.svg`, `section-a.svg` (west to east) and `section-b.svg` (south to
-north).
-Each start is tried in both directions, and there are 8 unless `--starts` gives from 1 to 1,000.
-A start is left out if the floor's edge isn't below the ground there.
+You describe the site in a JSON file. This one is `examples/square-pit.json`, where the floor is 80 m
+square and the land falls gently to the south-east.
+
+```json
+{
+  "name": "Square pit",
+  "floor": {"level": 70, "outline": [[-40, -40], [40, -40], [40, 40], [-40, 40]]},
+  "wall": {"step_height": 10, "slope_degrees": 45, "ledge_width": 5},
+  "road": {"width": 12, "one_in": 10},
+  "boundary": {"margin": 20, "outline": [[-150, -150], [150, -150], [150, 150], [-150, 150]]},
+  "ground": {"south_west": [-200, -200], "spacing": 400, "levels": [[115, 105], [100, 95]]}
+}
+```
+
+Build the program, and give it the site file and a folder for the results.
+
+```sh
+stet build -o tmp/benchplan
+tmp/benchplan examples/square-pit.json tmp/pit --starts 2
+```
+
+It prints this report.
+
+```text
+Square pit
+
+Start  At                Direction      Road m   Dug m3  Clearance m
+    1  E -40.0, N -40.0  anticlockwise     442  659,030         45.0  fits
+    1  E -40.0, N -40.0  clockwise         403  660,761         45.0  fits
+    2  E 40.0, N 40.0    anticlockwise     417  659,230         45.0  fits
+    2  E 40.0, N 40.0    clockwise         455  658,060         45.0  fits, chosen
+
+From start 2, the road climbs clockwise from 70 m to 105.9 m in 455 m, never steeper than 1 in 10.
+ACCEPTED: the rim keeps the 20 m margin. It's closest at E -41.1, N 104.9, 45.075 m inside the boundary.
+
+Level m      Dug m3
+100 to 110  134,055
+90 to 100   265,332
+80 to 90    169,063
+70 to 80     89,610
+Total       658,060
+```
+
+The first table has a row for each trial, which is one start of the road in one direction. Its clearance
+is how far that pit's rim stays inside the property line. The rest of the report is about the chosen
+trial, and gives its road, the verdict and the cubic metres dug at each level.
+
+The folder gets four files.
+
+| File | What it holds |
+|-|-|
+| `report.txt` | It has the report that was printed. |
+| `plan.svg` | It shows the pit from above, with the road, the starts and the boundary. |
+| `section-a.svg` | It cuts through the centre of the floor from west to east. |
+| `section-b.svg` | It cuts through the centre of the floor from south to north. |
+
+There are two options.
+- `--starts N` compares from 1 to 1,000 starts, in place of the usual 8. A start is left out if the
+  floor's edge isn't below the ground there.
+- `--round N` shows the volumes in [round figures](#round-figures).
+
+The exit code says how the run ended.
 
 | Exit code | Meaning |
 |-|-|
 | 0 | The design is accepted. |
-| 1 | Every compared start crosses the margin or is a dead end. One is drawn, with the place marked in red. |
-| 2 | The command line or the site file is wrong, and no file is written. |
+| 1 | Every compared start crosses the margin or is a [dead end](#dead-ends). One is drawn, with the place marked in red. |
+| 2 | The command line or the site file is wrong, or a result would replace the site file. No file is written. |
 | 3 | The results couldn't be written. |
 
 **A failed run, or two at once, can leave mixed files in a folder,** such as a rejected plan beside an
 accepted report. Run it again after a failure, and give each run its own folder if they may overlap.
 
-To see a rejection, lower the example's floor from 140 to 110.
+`examples/wheal-morva.json` is a larger site on the national grid, which takes a fifth of a second. To see
+a rejection, lower its floor from 140 to 110. A pit of 70 steps on a survey of a million levels takes
+about ten seconds, and the time grows with the square of the number of steps.
 
-## Round figures
+## The site file
 
-`--round N` shows every figure under `Dug m3` as a multiple of N cubic metres, where N is a whole number
-from 1 to 10,000. Unless N is 1, the report's last line says so. The starts are still compared on their
-unrounded volumes, and the drawings don't change.
+Lengths are in metres, and a point is `[easting, northing]`. The `name` heads the report and the drawings,
+and is "Open pit" if you leave it out. You may also add [layers](#layers). Everything else is required.
 
-Each figure is the nearest multiple to the whole number that's shown without the option, and a half goes
-up. A level or a layer that comes to nothing keeps its row, and shows `0`.
+The floor is the bottom of the new pit.
+- `floor.outline` must be convex, and its corners must be below the ground. It may run in either direction.
+- A dented floor is refused, even for a dent under a millimetre, as when a corner on a straight side
+  is rounded to `[10, 6.667]`. The message names the corner, and you can leave that corner out. Only a
+  bend of under a millionth of a radian is taken as straight.
+- Rounding a finely drawn floor's corners to millimetres can dent it, so that it's refused. Export it
+  with more decimals, or with fewer corners.
+- A floor of more than 100 corners is built on just those that it needs to stay within 1 cm of its
+  outline. So a shape gets about the same road and volume however finely it's drawn. The agreement is
+  looser on roads gentler than 1 in 20: a circle's road has differed by about 2% at 1 in 20, 4% at 1 in
+  50 and 7% at 1 in 100.
 
-**The levels still add up exactly to the total, and so do the layers.** Where a table's nearest multiples
-wouldn't, as few of its rows as possible are rounded the other way, starting with the closest to a half.
-So with `--round 1000`, the example's level of 235,449 is shown as 236,000, to make 4,781,000.
-- Such a row is still less than N m3 from its unrounded figure. The trials and the total are always the
-  nearest multiple.
-- With layers, those are rounded first, to make the total. Then each layer's levels are rounded in the
-  same way to make its figure, so **a layer is always exactly the sum of its own levels.**
+The wall is a staircase of steps, each of which is a sloping face with a level ledge on top. The road
+climbs it.
+- `slope_degrees` is the angle of each step's face from the horizontal, from 5 to 90.
+- `step_height` and the road's `width` are from 0.5 to 200, and `ledge_width` is from 0 to 200.
+- `one_in` is the road's greatest steepness, from 1 to 100, with up to two decimals. So 12.5 means 8%.
+
+The boundary is the property line, and the rim has to stay inside it by at least the `margin`.
+- `boundary.outline` is any shape that doesn't cross itself, though it may touch itself. It may run in
+  either direction.
+- A corner of the boundary may be on another side, to within a thousandth of a millimetre, so long as
+  the line doesn't pass through there. One that's further across is refused.
+
+The ground is the land as it is today.
+- `ground.levels` is a square grid, laid out like a map with the northern row first. `south_west` places
+  its corner, and `spacing` is the distance between its levels. It has to cover the floor and the
+  boundary. Scattered spot heights have to be gridded first.
+- A ground level that's 9,000 m or more from zero, such as -9999, is refused as a missing reading,
+  wherever it is in the grid. The message names the first in the file, by its row and column from 1.
+- **A gap in the survey that's written as 0 or -999 is taken for ground** at that level, with no warning.
+  That can change the road, the volumes and the verdict, so fill such gaps first.
+
+## Layers
+
+Ground that needs its own wall or road is given as up to 20 layers, in any order. Add them to the site
+file beside `wall`:
+
+```json
+"layers": [
+  {"name": "overburden", "base": 97.5, "step_height": 4, "slope_degrees": 30, "ledge_width": 3},
+  {"name": "clay", "base": 84, "step_height": 8, "slope_degrees": 40, "ledge_width": 8, "one_in": 15}
+],
+```
+
+A layer is level, and runs from its base up to the next base. **Dipping layers aren't modelled.** Below
+the lowest base is `bedrock`, which has the numbers in `wall` and `road`.
+- Only `one_in` may be left out. The numbers have the same ranges as in `wall` and `road`. Bases are
+  taken to the nearest millimetre, and no two may be equal. A name is one line, and isn't empty.
+- A layer may be wholly below the floor or above the ground. A base at the floor's level governs from
+  the floor.
+- A layer's steps are counted up from its base, or from the floor if that's higher, and the next base
+  cuts its last step short. Every base above the floor has a ledge, the wider of the two layers'.
+- In each layer, the road keeps to the gentler of that layer's `one_in` and its own. The report's "never
+  steeper than", and the 50 m rule for dead ends, use the road's own.
+
+The report then ends with a row for each layer that's dug. With these layers and the usual 8 starts,
+the square pit crosses its margin, and its report ends like this.
+
+    Layer       Level m        Overall deg   Dug m3
+    overburden  97.5 to 113.5         21.9  325,969
+    clay        84 to 97.5            24.5  388,938
+    bedrock     70 to 84              33.7  149,814
+
+The overall angle is that of one whole step with its own ledge, without the road. Each section names
+these layers, and shows the bases between them as dotted brown lines.
 
 ## Dead ends
 
@@ -81,89 +194,34 @@ Ground levels can't always show whether a lorry can get away, and the rule has i
 - The margin applies to the whole rim as it's drawn, even across land that isn't dug. Beside a cliff
   that's stepped back, the rim runs straight out to the cut, and a design may be rejected there.
 
-## The site file
+## Round figures
 
-Lengths are in metres, and a point is `[easting, northing]`.
+`--round N` shows every figure under `Dug m3` as a multiple of N cubic metres, where N is a whole number
+from 1 to 10,000. Unless N is 1, the report's last line says so. The starts are still compared on their
+unrounded volumes, and the drawings don't change.
 
-```json
-{
-  "name": "Square pit",
-  "floor": {"level": 70, "outline": [[-40, -40], [40, -40], [40, 40], [-40, 40]]},
-  "wall": {"step_height": 10, "slope_degrees": 45, "ledge_width": 5},
-  "road": {"width": 12, "one_in": 10},
-  "boundary": {"margin": 20, "outline": [[-150, -150], [150, -150], [150, 150], [-150, 150]]},
-  "ground": {"south_west": [-200, -200], "spacing": 400, "levels": [[115, 105], [100, 95]]}
-}
-```
+Each figure is the nearest multiple to the whole number that's shown without the option, and a half goes
+up. A level or a layer that comes to nothing keeps its row, and shows `0`.
 
-- `floor.outline` is convex, and its corners are below the ground. `boundary.outline` is any shape
-  that doesn't cross itself, though it may touch itself. Either may run in either direction.
-- A corner of the boundary may be on another side, to within a thousandth of a millimetre, so long as
-  the line doesn't pass through there. One that's further across is refused.
-- A dented floor is refused, even for a dent under a millimetre, as when a corner on a straight side
-  is rounded to `[10, 6.667]`. The message names the corner, and you can leave that corner out. Only a
-  bend of under a millionth of a radian is taken as straight.
-- A floor of more than 100 corners is built on just those that it needs to stay within 1 cm of its
-  outline. So a shape gets about the same road and volume however finely it's drawn. The agreement is
-  looser on roads gentler than 1 in 20: a circle's road has differed by about 2% at 1 in 20, 4% at 1 in
-  50 and 7% at 1 in 100.
-- Rounding a finely drawn floor's corners to millimetres can dent it, so that it's refused. Export it
-  with more decimals, or with fewer corners.
-- `slope_degrees` is the angle of each step's face from the horizontal, from 5 to 90.
-- `step_height` and the road's `width` are from 0.5 to 200, and `ledge_width` is from 0 to 200.
-- `one_in` is the road's greatest steepness, from 1 to 100, with up to two decimals. 12.5 is 8%.
-- `ground.levels` is a square grid, laid out like a map with the northern row first. It has to cover
-  the floor and the boundary. Scattered spot heights have to be gridded first.
-- A ground level that's 9,000 m or more from zero, such as -9999, is refused as a missing reading,
-  wherever it is in the grid. The message names the first in the file, by its row and column from 1.
-- **A gap in the survey that's written as 0 or -999 is taken for ground** at that level, with no warning.
-  That can change the road, the volumes and the verdict, so fill such gaps first.
-
-## Layers
-
-Ground that needs its own wall or road is given as up to 20 layers, in any order. Add them to the site
-file beside `wall`:
-
-```json
-"layers": [
-  {"name": "overburden", "base": 97.5, "step_height": 4, "slope_degrees": 30, "ledge_width": 3},
-  {"name": "clay", "base": 84, "step_height": 8, "slope_degrees": 40, "ledge_width": 8, "one_in": 15}
-],
-```
-
-A layer is level, and runs from its base up to the next base. **Dipping layers aren't modelled.** Below
-the lowest base is `bedrock`, which has the numbers in `wall` and `road`.
-- Only `one_in` may be left out. The numbers have the same ranges as in `wall` and `road`. Bases are
-  taken to the nearest millimetre, and no two may be equal. A name is one line, and isn't empty.
-- A layer may be wholly below the floor or above the ground. A base at the floor's level governs from
-  the floor.
-- A layer's steps are counted up from its base, or from the floor if that's higher, and the next base
-  cuts its last step short. Every base above the floor has a ledge, the wider of the two layers'.
-- In each layer, the road keeps to the gentler of that layer's `one_in` and its own. The report's "never
-  steeper than", and the 50 m rule for dead ends, use the road's own.
-
-The report then ends with a row for each layer that's dug. These layers push the square pit above over
-its margin, and give:
-
-    Layer       Level m        Overall deg   Dug m3
-    overburden  97.5 to 113.5         21.9  325,969
-    clay        84 to 97.5            24.5  388,938
-    bedrock     70 to 84              33.7  149,814
-
-The overall angle is that of one whole step with its own ledge, without the road. Each section names
-these layers, and shows the bases between them as dotted brown lines.
+**The levels still add up exactly to the total, and so do the layers.** Where a table's nearest multiples
+wouldn't, as few of its rows as possible are rounded the other way, starting with the closest to a half.
+So with `--round 1000`, Wheal Morva's level of 235,449 is shown as 236,000, to make 4,781,000.
+- Such a row is still less than N m3 from its unrounded figure. The trials and the total are always the
+  nearest multiple.
+- With layers, those are rounded first, to make the total. Then each layer's levels are rounded in the
+  same way to make its figure, so **a layer is always exactly the sum of its own levels.**
 
 ## What's proved, and what's only tested
 
 The rules below are proved for every run that makes a design. They all rest on three jobs that are only
-tested:
-- Reading the site file's numbers, and which files are refused.
-- The geometry: finding the ground's level at a point, placing the starts, the road and the rim, and
-  measuring volumes and distances to the boundary.
-- Turning the results into the report and the drawings. That includes the word ACCEPTED or REJECTED, the
-  red marks, and putting each figure in its row.
+tested.
+- The first is reading the site file's numbers, and deciding which files are refused.
+- The second is the geometry: finding the ground's level at a point, placing the starts, the road and the
+  rim, and measuring volumes and distances to the boundary.
+- The third is turning the results into the report and the drawings. That includes the word ACCEPTED or
+  REJECTED, the red marks, and putting each figure in its row.
 
-Proved:
+These rules are proved.
 - **The survey** has no level that's 9,000 m or more from zero.
 - **The layers** above the floor are just those that were read, in order of level. The floor is in the
   highest one whose base isn't above it, or else in bedrock.
@@ -206,7 +264,7 @@ Proved:
 - **The exit code** of a design is 0 only if it's accepted, and 1 only if it's rejected. Either means that
   no write failed. That all four files are written is only tested.
 
-Tested on generated sites, many of which have layers or an older pit in them:
+These rules are only tested, on generated sites, many of which have layers or an older pit in them.
 - The wall leaves room for the road's full width, and faces and ledges keep their slope and width.
 - The road's centre line has ground under it up to its last stretch. Its edges may not.
 - On level land, at 1 in 5 to 1 in 20, a floor of thousands of corners has the same road and volume as one
@@ -234,11 +292,21 @@ from the program. Which ground a pit undercuts, and which it leaves alone, is te
 So are interpolating the ground, reading the file, the slope ticks, keeping the layers' names apart, and
 the other exit codes. The contours are compared with generated ground.
 
-Checked as it runs: that the site's numbers are in range, its floor is convex with its corners below
-the ground, its boundary doesn't cross itself, and the survey covers both. It isn't proved that the
-road's loop or the rounding's ends, or that the program never panics.
+Every run checks that the site's numbers are in range, that its floor is convex with its corners below
+the ground, that its boundary doesn't cross itself, and that the survey covers both. It isn't proved that
+the road's loop or the rounding's ends, or that the program never panics.
 
-The example takes a fifth of a second. A pit of 70 steps on a survey of a million levels takes about
-ten seconds, and the time grows with the square of the number of steps.
+## Working on the code
 
-To read the code, start with `src/spokes.stet`, which explains the geometry, and then `src/pit.stet`.
+Start with `src/spokes.stet`, which explains the geometry, and then read `src/pit.stet`, which builds one
+pit. `src/comparison.stet` chooses among the pits, and `src/report.stet`, `src/plan.stet` and
+`src/section.stet` show the result. NOTES.md lists the rules that a change has to keep.
+
+A module's tests are in the `.tests` file beside it. Those in `src/end_to_end/` run the whole command, with
+a file for each subject, and the scripts in `test/` run the built program. To make a site for a test, name
+the numbers that differ from a plain square pit, as in `Draft { one_in: 4 }` (`src/drafts.tests`). The
+sites that several tests share are in `src/sites.tests`. The slow model in `src/model.tests` repeats some
+of the program's working on purpose, so that one slip can't change both.
+
+Run `stet test` as you work. A change is finished when `stet prove --thorough` and
+`stet test --thorough --scripts` both pass.

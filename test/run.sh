@@ -18,7 +18,19 @@ expect_text() {
   grep -qF -- "$2" "$1" || { echo "expected '$2' in $1, but got: $(cat "$1")"; exit 1; }
 }
 
-example="$(dirname "$0")/../examples/wheal-morva.json"
+project="$(dirname "$0")/.."
+
+# Prints the first block in README.md that's fenced as the given language.
+readme_block() {
+  awk -v fence="\`\`\`$1" '$0 == fence { inside = 1; next } inside && /^```/ { exit } inside' \
+    "$project/README.md"
+}
+
+readme_block json | diff - "$project/examples/square-pit.json"
+expect_exit 0 "$PROGRAM" "$project/examples/square-pit.json" pit --starts 2
+readme_block text | diff - out
+
+example="$project/examples/wheal-morva.json"
 
 expect_exit 0 "$PROGRAM" "$example" pit
 expect_text out ACCEPTED
